@@ -1,0 +1,90 @@
+// The table that maps separation distance to the highest permitted speed.
+import csv
+
+pub type Distance = Int where it >= 0  // in mm
+pub type Speed = Int where it >= 0     // in mm/s
+
+// From this distance outward, the robots may move at this speed.
+pub data Row { distance: Distance, speed: Speed }
+
+Row is csv.Csv {
+  distance as "distance_mm"
+  speed as "speed_mm_s"
+}
+
+pub type Rejection = empty | faster_when_nearer(near: Row, far: Row) | two_speeds(Row, Row)
+
+pub Rejection is Shown {
+  fn text(self) -> Text {
+    match self {
+      :empty => "the table has no rows"
+      :faster_when_nearer(near, far) => "{near.speed} mm/s at {near.distance} mm is higher than {far.speed} mm/s at {far.distance} mm"
+      :two_speeds(first, second) =>
+        "{first.distance} mm has two speeds, {first.speed} and {second.speed} mm/s"
+    }
+  }
+}
+
+// No speed is higher than another at the same distance or a greater one.
+pub spec fn is_consistent(rows: [Row]) -> Bool {
+  every near in rows {
+    every far in rows {
+      if near.distance <= far.distance { near.speed <= far.speed }
+    }
+  }
+}
+
+pub type Table { pub readonly rows: List<Row> }
+  claim @rows.size > 0
+  claim every i in 0..@rows.size {
+    every j in i..@rows.size { @rows[i].distance <= @rows[j].distance }
+  }
+  claim is_consistent(@rows)
+
+// The rows may come in any order.
+pub fn Table.new(rows: [Row]) -> Table {
+  claim succeeds == (rows.size > 0 and is_consistent(rows))
+  claim if succeeds { is_permutation(result.rows, rows) }
+
+  if rows.is_empty() { fail Rejection.empty }
+  sorted = rows.sorted_by(row => row.distance)
+  for at in 1..sorted.size {
+    invariant is_consistent(sorted[..at])
+
+    near = sorted[at - 1]
+    far = sorted[at]
+    if near.distance == far.distance and near.speed != far.speed {
+      fail Rejection.two_speeds(near, far)
+    }
+
+    if near.speed > far.speed { fail Rejection.faster_when_nearer(near, far) }
+  }
+
+  Table { rows: sorted }
+}
+
+pub fn Table.from_csv(text: Str) -> Table {
+  Table.new(csv.decode<Row>(text, ',', csv.RecordOptions { trim_cells: true }))
+}
+
+pub fn Table.speed_at(self, distance: Int) -> Speed {
+  // It's the highest speed of the rows at this distance or less, or zero if there are none.
+  claim every row in @rows {
+    if row.distance <= distance { row.speed <= result }
+  }
+
+  claim result == 0 or any row in @rows { row.distance <= distance and row.speed == result }
+
+  // It's never more than the table allows at this distance or farther out.
+  claim every row in @rows {
+    if distance <= row.distance { result <= row.speed }
+  }
+
+  reached = @rows.partition_point(row => row.distance <= distance)
+  if reached == 0 { 0 } else { @rows[reached - 1].speed }
+}
+
+pub proof fn nearer_is_never_faster(speeds: Table, near: Int, far: Int) {
+  require near <= far
+  claim speeds.speed_at(near) <= speeds.speed_at(far)
+}

@@ -1,0 +1,43 @@
+fn read(rows: Str) -> Table { Table.from_csv("distance_mm,speed_mm_s\n{rows}") }
+
+test "a row's speed starts at its distance, and lasts until the next row" {
+  speeds = read("500,250\n1000,800\n")
+  distances = [Int.min_value(), 0, 499, 500, 999, 1000, Int.max_value()]
+  expect distances.map(distance => speeds.speed_at(distance)) == [0, 0, 0, 250, 250, 800, 800]
+}
+
+test "rows may be unsorted, repeated, padded or equal in speed" {
+  speeds = read("900, 40\r\n100 ,40\r\n\r\n900,40\r\n0,5")
+  expect [0, 99, 100, 900].map(distance => speeds.speed_at(distance)) == [5, 5, 40, 40]
+}
+
+test "a table is rejected if it's faster nearer, ambiguous or empty" {
+  expect read("2000,100\n500,50\n1000,101\n") fails Rejection.faster_when_nearer(
+    Row { distance: 1000, speed: 101 },
+    Row { distance: 2000, speed: 100 },
+  )
+  expect read("500,1\n500,2\n") fails Rejection.two_speeds(_, _)
+  expect read("") fails Rejection.empty
+}
+
+test "a cell has to be a whole number that isn't negative" {
+  expect read(each("-1,5", "1,-5", "1.5,5", "1,fast", "1,")) fails csv.RecordError { line: 2, .. }
+}
+
+type Small = Int where 0 <= it <= 6
+
+test "a table matches a search of its rows" (cells: List<(Small, Small)>) {
+  rows = cells.map(((distance, speed)) => Row { distance, speed })
+  is_bad =
+    rows.is_empty() or rows.any(a => rows.any(b => a.distance <= b.distance and a.speed > b.speed))
+  speeds = Table.new(rows) catch _ {
+    expect is_bad
+    return
+  }
+
+  expect not is_bad
+  for distance in 0..8 {
+    reached = rows.filter(row => row.distance <= distance)
+    expect speeds.speed_at(distance) == (reached.max_by(row => row.distance)?.speed else 0)
+  }
+}
