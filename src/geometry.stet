@@ -1,0 +1,90 @@
+// Shapes on the floor, in whole millimetres. The arithmetic is exact, so a point on an edge never
+// falls on the wrong side of it by rounding.
+
+// A kilometre each way keeps the product of two areas well inside an i128.
+pub const max_coordinate = 1_000_000
+
+pub type Coordinate = Int where -max_coordinate <= it <= max_coordinate
+pub type Length = Int where 1 <= it <= max_coordinate
+
+pub data Point { x: Coordinate, y: Coordinate }
+pub data Segment { from: Point, to: Point }
+
+pub data Circle { centre: Point, radius: Length }
+  where centre.x.abs() + radius <= max_coordinate and centre.y.abs() + radius <= max_coordinate
+
+// The last corner is joined to the first.
+pub data Polygon { corners: List<Point> } where corners.size >= 3
+
+// A shape includes its outline.
+pub type Shape = circle(Circle) | polygon(Polygon)
+
+// Twice the area of the triangle. It's positive if `point` is to the left of the line from `from`
+// through `to`, and zero if it's on that line.
+pub fn turn(from: Point, to: Point, point: Point) -> Int {
+  (to.x - from.x) * (point.y - from.y) - (to.y - from.y) * (point.x - from.x)
+}
+
+fn Point.squared_distance(self, other: Point) -> Int {
+  (@x - other.x) * (@x - other.x) + (@y - other.y) * (@y - other.y)
+}
+
+// The square of the distance to the segment's nearest point, rounded down.
+fn Segment.squared_distance(self, point: Point) -> Int {
+  along = (@to.x - @from.x) * (point.x - @from.x) + (@to.y - @from.y) * (point.y - @from.y)
+  squared_length = @from.squared_distance(@to)
+  if along <= 0 { return point.squared_distance(@from) }
+  if along >= squared_length { return point.squared_distance(@to) }
+  area = i128(turn(@from, @to, point))
+  Int(area * area / squared_length)
+}
+
+fn Segment.contains(self, point: Point) -> Bool {
+  min(@from.x, @to.x) <= point.x <= max(@from.x, @to.x)
+    and min(@from.y, @to.y) <= point.y <= max(@from.y, @to.y)
+    and turn(@from, @to, point) == 0
+}
+
+// The edge that ends at this corner.
+pub fn Polygon.edge(self, corner: Int) -> Segment {
+  require 0 <= corner < @corners.size
+
+  previous = if corner == 0 { @corners.size - 1 } else { corner - 1 }
+  Segment { from: @corners[previous], to: @corners[corner] }
+}
+
+// Counts how often the outline winds round the point, so ground that it loops over twice is inside.
+fn Polygon.contains(self, point: Point) -> Bool {
+  var winding = 0
+  for corner in 0..@corners.size {
+    edge = @edge(corner)
+    if edge.contains(point) { return true }
+    side = turn(edge.from, edge.to, point)
+    if edge.from.y <= point.y < edge.to.y and side > 0 { winding += 1 }
+    if edge.to.y <= point.y < edge.from.y and side < 0 { winding -= 1 }
+  }
+
+  winding != 0
+}
+
+fn Polygon.distance_to_outline(self, point: Point) -> Int {
+  var least = Int.max_value()
+  for corner in 0..@corners.size { least = min(least, @edge(corner).squared_distance(point)) }
+  least.isqrt()
+}
+
+pub fn Shape.contains(self, point: Point) -> Bool {
+  match self {
+    :circle(circle) => point.squared_distance(circle.centre) <= circle.radius * circle.radius
+    :polygon(polygon) => polygon.contains(point)
+  }
+}
+
+// The distance to the shape's nearest point. It's rounded down, which can only lower a speed.
+pub fn Shape.distance_from(self, point: Point) -> Int {
+  if @contains(point) { return 0 }
+  match self {
+    :circle(circle) => point.squared_distance(circle.centre).isqrt() - circle.radius
+    :polygon(polygon) => polygon.distance_to_outline(point)
+  }
+}
