@@ -1,5 +1,6 @@
 // Shapes on the floor, in whole millimetres. The arithmetic is exact, so a point on an edge never
 // falls on the wrong side of it by rounding.
+import math { tau }
 
 // A kilometre each way keeps the product of two areas well inside an i128.
 pub const max_coordinate = 1_000_000
@@ -86,5 +87,56 @@ pub fn Shape.distance_from(self, point: Point) -> Int {
   match self {
     :circle(circle) => point.squared_distance(circle.centre).isqrt() - circle.radius
     :polygon(polygon) => polygon.distance_to_outline(point)
+  }
+}
+
+// A circle's outline is a polygon that lies inside the circle, and within 2 mm of it. Since it
+// never sticks out, a fence that just touches the circle is never crossed by its outline.
+pub fn Shape.outline(self) -> Polygon {
+  match self {
+    :circle(circle) => circle.inner_polygon()
+    :polygon(polygon) => polygon
+  }
+}
+
+fn Circle.inner_polygon(self) -> Polygon {
+  // With this many edges, none is more than 0.5 mm from its arc. Rounding the corners toward the
+  // centre adds less than 1.5 mm.
+  count = 4 * (@radius.isqrt() + 1)
+  corners = List.filled_by(count, index => {
+    angle = tau * F64(index) / F64(count)
+    Point {
+      x: @centre.x + @share_of_radius(angle.cos()),
+      y: @centre.y + @share_of_radius(angle.sin()),
+    }
+  })
+
+  Polygon { corners }
+}
+
+fn Circle.share_of_radius(self, share: F64) -> Int {
+  (F64(@radius) * share).trunc().to_int() else panic("a sine or a cosine is from -1 to 1")
+}
+
+// An upright rectangle, with its edges.
+pub data Bounds { low: Point, high: Point }
+
+pub fn Polygon.bounds(self) -> Bounds {
+  var low = @corners[0], high = @corners[0]
+  for corner in @corners {
+    low = Point { x: min(low.x, corner.x), y: min(low.y, corner.y) }
+    high = Point { x: max(high.x, corner.x), y: max(high.y, corner.y) }
+  }
+
+  Bounds { low, high }
+}
+
+pub fn Bounds.contains(self, point: Point) -> Bool {
+  @low.x <= point.x <= @high.x and @low.y <= point.y <= @high.y
+}
+
+pub fn Bounds.outline(self) -> Polygon {
+  Polygon {
+    corners: [@low, Point { x: @high.x, y: @low.y }, @high, Point { x: @low.x, y: @high.y }],
   }
 }

@@ -57,3 +57,12 @@ test "a polygon matches a model" (first: [GridPoint; 3], rest: List<GridPoint>) 
     }
   }
 }
+
+test "a circle's outline is inside it, and within 2 mm of it" {
+  radius = each(1, 2, 3, 8, 15, 99, 1300, 2499, max_coordinate)
+  shape = circle(0, 0, radius)
+  outline = shape.outline()
+  expect outline.corners.all(corner => shape.contains(corner))
+  expect outline.distance_to_outline(at(0, 0)) >= radius - 2
+  expect outline.bounds() == Bounds { low: at(-radius, -radius), high: at(radius, radius) }
+}

@@ -1,0 +1,109 @@
+// Decides whether fences stand between a point and the whole of a shape.
+//
+// Seen from the point, each fence casts a shadow. The shape is hidden if the shadows together cover
+// every edge of its outline. That's worked out in exact fractions, so no gap is too narrow to find,
+// and nothing leaks through where two fences meet.
+import ./geometry { Bounds, Point, Polygon, Segment, Shape, turn }
+
+// A shape, prepared for being looked at from many points.
+pub type Target { outline: Polygon, bounds: Bounds, frame: Polygon }
+
+pub fn Target.new(shape: Shape) -> Target {
+  outline = shape.outline()
+  bounds = outline.bounds()
+  Target { outline, bounds, frame: bounds.outline() }
+}
+
+// Whether every straight line from the viewer, who is outside the target, meets a fence on its way
+// there. Touching a fence counts, unless the viewer is in line with that fence.
+pub fn Target.is_hidden(self, viewer: Point, fences: [Segment]) -> Bool {
+  var shadows = List<Shadow>()
+  for fence in fences {
+    if Shadow.of(fence, viewer) is some(shadow) and not shadow.misses(@frame) {
+      shadows.push(shadow)
+    }
+  }
+
+  // The frame's four edges settle most hidden points, and save a walk round the whole outline.
+  (not @bounds.contains(viewer) and covers_outline(shadows, @frame))
+    or covers_outline(shadows, @outline)
+}
+
+// The ground behind a fence, which is all that's on or to the left of three lines.
+data Shadow { sides: [Segment; 3] }
+
+// A fence that's seen edge on casts no shadow.
+fn Shadow.of(fence: Segment, viewer: Point) -> Shadow? {
+  area = turn(viewer, fence.from, fence.to)
+  if area == 0 { return none }
+  (right, left) = if area > 0 { (fence.from, fence.to) } else { (fence.to, fence.from) }
+  Shadow {
+    sides: [
+      Segment { from: left, to: viewer },
+      Segment { from: viewer, to: right },
+      Segment { from: left, to: right },
+    ],
+  }
+}
+
+// A quick test, which may say false of a polygon that the shadow does miss.
+fn Shadow.misses(self, polygon: Polygon) -> Bool {
+  @sides.any(side => polygon.corners.all(corner => turn(side.from, side.to, corner) < 0))
+}
+
+// How far along an edge a place is.
+data Fraction { part: Int, whole: Int } where 0 <= part <= whole and whole > 0
+
+const edge_start = Fraction { part: 0, whole: 1 }
+const edge_end = Fraction { part: 1, whole: 1 }
+
+fn Fraction.is_before(self, other: Fraction) -> Bool {
+  i128(@part) * other.whole < i128(other.part) * @whole
+}
+
+// A stretch of an edge, with both its ends.
+data Span { start: Fraction, end: Fraction }
+
+fn Shadow.span_on(self, edge: Segment) -> Span? {
+  var start = edge_start, end = edge_end
+  for side in @sides {
+    first = turn(side.from, side.to, edge.from)
+    last = turn(side.from, side.to, edge.to)
+    if first < 0 and last < 0 { return none }
+    if first < 0 {
+      enters = Fraction { part: -first, whole: last - first }
+      if start.is_before(enters) { start = enters }
+    } else if last < 0 {
+      leaves = Fraction { part: first, whole: first - last }
+      if leaves.is_before(end) { end = leaves }
+    }
+  }
+
+  if end.is_before(start) { none } else { Span { start, end } }
+}
+
+fn covers_edge(shadows: [Shadow], edge: Segment) -> Bool {
+  var spans = List<Span>()
+  for shadow in shadows {
+    span = shadow.span_on(edge) else continue
+    if span == (Span { start: edge_start, end: edge_end }) { return true }
+    spans.push(span)
+  }
+
+  spans.sort_with((a, b) => a.start.is_before(b.start))
+  var covered = edge_start
+  for span in spans {
+    if covered.is_before(span.start) { return false }
+    if covered.is_before(span.end) { covered = span.end }
+  }
+
+  not covered.is_before(edge_end)
+}
+
+fn covers_outline(shadows: [Shadow], outline: Polygon) -> Bool {
+  for corner in 0..outline.corners.size {
+    if not covers_edge(shadows, outline.edge(corner)) { return false }
+  }
+
+  true
+}

@@ -1,0 +1,100 @@
+import ./fixtures { at, circle, polygon, rectangle, segment }
+
+fn hides(fences: [Segment], shape: Shape, x: Int, y: Int) -> Bool {
+  Target(shape).is_hidden(at(x, y), fences)
+}
+
+test "a fence hides a shape only from the far side" {
+  fences = [segment(2000, -9000, 2000, 9000)]
+  expect hides(fences, circle(0, 0, 1000), 2001, 0)
+  expect not hides(fences, circle(0, 0, 1000), each(1999, 2000, -3000), 0)
+  expect not hides([], circle(0, 0, 1000), 2001, 0)
+}
+
+test "a post that hides only the nearest part of a shape doesn't hide the shape" {
+  expect not hides([segment(2000, -100, 2000, 100)], circle(0, 0, 1000), 4000, 0)
+}
+
+test "fences that meet leave no gap, but a millimetre is a gap" {
+  reach = rectangle(-500, -500, 500, 500)
+  lower = segment(2000, -9000, 2000, 7)
+  expect hides([lower, segment(2000, 7, 2000, 9000)], reach, 900_000, 13)
+  expect not hides([lower, segment(2000, 8, 2000, 9000)], reach, 900_000, 13)
+}
+
+test "a reach may touch a fence, but isn't hidden if it sticks out" {
+  upright = [segment(1000, -9000, 1000, 9000)]
+  expect hides(upright, circle(0, 0, 1000), 3000, 500)
+  expect not hides(upright, circle(0, 0, 1001), 3000, 500)
+
+  sloping = [segment(3000, -1000, -1000, 2000)]
+  expect hides(sloping, circle(0, 0, 1000), 900, 900)
+  expect not hides(sloping, circle(0, 0, 1002), 900, 900)
+}
+
+test "a viewer inside a shape's bounds can see it, though fences hide the bounds" {
+  corner = polygon([(0, 0), (100, 0), (0, 100)])
+  fences = [
+    segment(0, 0, 100, 0),
+    segment(100, 0, 100, 100),
+    segment(100, 100, 0, 100),
+    segment(0, 100, 0, 0),
+  ]
+  expect not hides(fences, corner, 90, 90)
+}
+
+test "the largest coordinates don't overflow" {
+  far = geometry.max_coordinate
+  fences = [segment(-far, -far, 1, 1), segment(1, 1, far, far)]
+  expect hides(fences, polygon([(-far, -far), (far, -far), (far, far - 1)]), -far, far)
+}
+
+type Line = Int where -3 <= it <= 3
+type Spot = (Line, Line)
+
+// On this grid, a stretch of an edge that can be seen is more than 1/72² of it, so steps of this
+// size can't skip one.
+const steps = 5200
+
+fn side_of(a: (Int, Int), b: (Int, Int), c: (Int, Int)) -> Int {
+  ((b.0 - a.0) * (c.1 - a.1) - (b.1 - a.1) * (c.0 - a.0)).sign()
+}
+
+fn magnified(spot: Spot) -> (Int, Int) { (spot.0 * steps, spot.1 * steps) }
+
+// Walks round the outline, and tries the line from the viewer to each step against every fence.
+fn model_is_hidden(viewer: Spot, corners: [Spot], fences: [(Spot, Spot)]) -> Bool {
+  eye = magnified(viewer)
+  for index, a in corners {
+    b = corners[(index + 1) % corners.size]
+    for step in 0..steps {
+      goal = (a.0 * steps + (b.0 - a.0) * step, a.1 * steps + (b.1 - a.1) * step)
+      is_blocked = fences.any(fence => {
+        (c, d) = (magnified(fence.0), magnified(fence.1))
+        side_of(c, d, eye) != 0
+          and side_of(c, d, eye) != side_of(c, d, goal)
+          and side_of(eye, goal, c) * side_of(eye, goal, d) <= 0
+      })
+
+      if not is_blocked { return false }
+    }
+  }
+
+  true
+}
+
+test "matches a walk round the outline" (
+  corners: [Spot; 4],
+  some_fences: [(Spot, Spot); 6],
+  count: u8,
+) {
+  ends = some_fences[..Int(count) % 6 + 1]
+  fences = ends.map(((a, b)) => segment(a.0, a.1, b.0, b.1))
+  shape = polygon(corners[..].map(((x, y)) => (x, y)))
+  for x in -3..=3 {
+    for y in -3..=3 {
+      if shape.contains(at(x, y)) { continue }
+      expect hides(fences, shape, x, y) == model_is_hidden((x, y), corners, ends)
+    }
+  }
+}
