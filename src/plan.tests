@@ -1,0 +1,45 @@
+import ./fixtures { circle, polygon, segment }
+
+const sample = """
+  \{
+    "floor": \{"width": 900, "depth": 600},
+    "robots": [\{"circle": \{"centre": [300, -20], "radius": 100}}],
+    "fences": [[[0, 0], [5, 0], [5, 7]], [[8, 8], [9, 9]]],
+    "sensors": [\{"polygon": [[1, 2], [3, 4], [5, 0]]}]
+  }
+  """
+
+test "a plan is read, and a fence isn't closed unless it says so" {
+  plan = Plan.from_json(sample)
+  expect plan.floor == Floor { width: 900, depth: 600 }
+  expect plan.robots.map(robot => robot.reach) == [circle(300, -20, 100)]
+  expect plan.fences == [segment(0, 0, 5, 0), segment(5, 0, 5, 7), segment(8, 8, 9, 9)]
+  expect plan.sensors == [polygon([(1, 2), (3, 4), (5, 0)])]
+}
+
+fn problem_with(good: Str, bad: Str) -> Text {
+  _ = Plan.from_json(sample.replace(good, bad)) catch e { return "{e}" }
+  "accepted"
+}
+
+test "a mistake is refused, with its place" {
+  expect problem_with(`{"circle": {"centre": [300, -20], "radius": 100}}`, "")
+    == `"robots": needs at least one robot`
+  expect problem_with("[8, 8], ", "") == `"fences[1]": needs at least two points`
+  expect problem_with("[1, 2], ", "") == `"sensors[0].polygon": needs at least three corners`
+  expect problem_with("900", "0") == `"floor.width": must be 1 to 1000000`
+  expect problem_with("[5, 7]", "[5, 1000001]") == `"fences[0][2][1]": must be -1000000 to 1000000`
+  expect problem_with("[5, 7]", "[5, 7.5]") == `"fences[0][2][1]": must be a whole number`
+  expect problem_with("[5, 7]", "[5, 7, 9]") == `"fences[0][2][2]": has the wrong number of items`
+  expect problem_with("300", "999901") == `"robots[0].circle": reaches past a coordinate of 1000000`
+  expect problem_with("fences", "fence") == `line 4: fence isn't allowed here. Did you mean fences?`
+  expect problem_with("100}}", `100}, "polygon": [[1, 2], [3, 4], [5, 0]]}`)
+    == `"robots[0].circle": isn't valid`
+}
+
+test "a damaged plan never causes a panic" (position: u16, new_byte: u8?) {
+  var source = copy sample.bytes
+  index = Int(position) % source.size
+  if new_byte is some(byte) { source[index] = byte } else { source.truncate(index) }
+  _ = Plan.from_json(source) catch _ { return }
+}
