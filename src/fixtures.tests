@@ -1,5 +1,7 @@
-// Short ways to write shapes in tests.
+// Short ways to write shapes, plans and tables in tests.
 import ./geometry { Circle, Point, Polygon, Segment, Shape }
+import ./plan { Floor, Plan, Robot }
+import ./speeds { Row, Table }
 
 // On a small grid, generated points often coincide or line up.
 pub type GridLine = Int where -6 <= it <= 6
@@ -19,4 +21,18 @@ pub fn rectangle(left: Int, bottom: Int, right: Int, top: Int) -> Shape {
 
 pub fn segment(from_x: Int, from_y: Int, to_x: Int, to_y: Int) -> Segment {
   Segment { from: at(from_x, from_y), to: at(to_x, to_y) }
+}
+
+pub fn speed_table(rows: [(Int, Int)]) -> Table {
+  Table(rows.map(((distance, speed)) => Row { distance, speed }))
+}
+
+// A floor of 4 m by 2 m, with a fence across it at x = 3000, and a sensor that sees its lower part.
+pub fn small_cell(reaches: [Shape]) -> Plan {
+  Plan {
+    floor: Floor { width: 4000, depth: 2000 },
+    robots: reaches.map(reach => Robot(reach)),
+    fences: [segment(3000, 0, 3000, 2000)],
+    sensors: [rectangle(0, 0, 4000, 1500)],
+  }
 }

@@ -1,0 +1,75 @@
+// Decides how fast the robots may move while a person stands at a point.
+import ./geometry { Point }
+import ./plan { Plan }
+import ./speeds { Speed, Table }
+
+// `separation` is the distance in mm to the nearest reach.
+pub type Verdict =
+  | in_reach
+  | fenced_off
+  | unseen(separation: Int)
+  | seen(separation: Int, speed: Speed)
+
+pub fn Verdict.speed(self) -> Speed {
+  match self {
+    :in_reach | :fenced_off | :unseen(_) => 0
+    :seen(_, speed) => speed
+  }
+}
+
+spec fn is_in_reach(plan: Plan, point: Point) -> Bool {
+  any robot in plan.robots { robot.reach.contains(point) }
+}
+
+spec fn is_behind_fences(plan: Plan, point: Point) -> Bool {
+  every robot in plan.robots { robot.target.is_hidden(point, plan.fences) }
+}
+
+spec fn is_covered(plan: Plan, point: Point) -> Bool {
+  any sensor in plan.sensors { sensor.contains(point) }
+}
+
+spec fn is_separation(plan: Plan, point: Point, distance: Int) -> Bool {
+  (every robot in plan.robots { distance <= robot.reach.distance_from(point) })
+    and (any robot in plan.robots { distance == robot.reach.distance_from(point) })
+}
+
+pub fn judge(plan: Plan, speeds: Table, point: Point) -> Verdict {
+  claim (result is :in_reach) == is_in_reach(plan, point)
+  claim (result is :fenced_off) == (not is_in_reach(plan, point) and is_behind_fences(plan, point))
+  claim if result is :unseen(distance) {
+    not is_covered(plan, point) and is_separation(plan, point, distance)
+  }
+
+  claim if result is :seen(distance, _) {
+    is_separation(plan, point, distance) and result.speed() == speeds.speed_at(distance)
+  }
+
+  // Nothing moves while a person is within its reach, where no sensor sees, or on fenced-off
+  // ground.
+  claim if is_in_reach(plan, point)
+      or not is_covered(plan, point)
+      or is_behind_fences(plan, point) {
+    result.speed() == 0
+  }
+
+  // With any robot at or within a row's distance, the speed is no more than that row's.
+  claim every robot in plan.robots {
+    every row in speeds.rows {
+      if robot.reach.distance_from(point) <= row.distance { result.speed() <= row.speed }
+    }
+  }
+
+  if plan.robots.any(robot => robot.reach.contains(point)) { return :in_reach }
+  if plan.robots.all(robot => robot.target.is_hidden(point, plan.fences)) { return :fenced_off }
+  distance = separation(plan, point)
+  if not plan.sensors.any(sensor => sensor.contains(point)) { return :unseen(distance) }
+  :seen(distance, speeds.speed_at(distance))
+}
+
+// A robot counts even if it's behind a fence, which can only lower the speed.
+fn separation(plan: Plan, point: Point) -> Int {
+  claim is_separation(plan, point, result)
+
+  plan.robots.map(robot => robot.reach.distance_from(point)).min() else panic("a plan has a robot")
+}
