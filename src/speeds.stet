@@ -84,6 +84,8 @@ pub fn Table.speed_at(self, distance: Int) -> Speed {
   if reached == 0 { 0 } else { @rows[reached - 1].speed }
 }
 
+pub fn Table.top_speed(self) -> Speed { @rows[@rows.size - 1].speed }
+
 pub proof fn nearer_is_never_faster(speeds: Table, near: Int, far: Int) {
   require near <= far
   claim speeds.speed_at(near) <= speeds.speed_at(far)

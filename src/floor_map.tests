@@ -1,0 +1,26 @@
+import ./fixtures { circle, small_cell, speed_table }
+
+// At 10 mm to a pixel, the reach ends at column 90 of row 100, and the fence is at column 300.
+fn small_map() -> Canvas {
+  plan = small_cell([circle(500, 1000, 400)])
+  draw(plan, speed_table([(300, 300), (1000, 900)]), Grid(plan.floor, 10))
+}
+
+fn colors_in(map: Canvas, column: Int, row: Int) -> Set<Int> {
+  Set.of(List.filled_by(144, at => map.hex_at(column + at % 12, row + at / 12)))
+}
+
+test "each band has its speed's color" {
+  map = small_map()
+  expect (map.width, map.height) == (400, 200)
+  expect colors_in(map, 44, 94) == Set.of([0x7d_12_1e])
+  expect colors_in(map, 99, 94) == Set.of([0xbe_2a_2e])
+  expect colors_in(map, 150, 94) == Set.of([0xf5_ad_3d])
+  expect colors_in(map, 250, 94) == Set.of([0xb4_f0_b0])
+}
+
+test "unseen ground is dotted red, and fenced-off ground is hatched" {
+  map = small_map()
+  expect colors_in(map, 250, 20).has_all(Set.of([0xbe_2a_2e, 0x4f_0a_14]))
+  expect colors_in(map, 340, each(20, 94)).has_all(Set.of([0xd3_d6_db, 0x7b_82_8d]))
+}

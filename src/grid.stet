@@ -1,0 +1,49 @@
+// Lays pixels over the floor. On the floor y runs upward, and in a picture rows run downward.
+import ./geometry { Length, Point }
+import ./plan { Floor }
+
+// This keeps a map within about a gigabyte of memory.
+pub const max_pixels_across = 10_000
+const usual_pixels_across = 1500
+
+// `scale` is the size of a pixel in mm.
+pub type Grid {
+  pub readonly floor: Floor,
+  pub readonly scale: Length,
+  pub readonly columns: Int,
+  pub readonly rows: Int,
+}
+
+pub data ScaleTooFine { finest: Int }
+
+// With no scale, it chooses a round one that suits a screen.
+pub fn Grid.new(floor: Floor, chosen_scale: Length?) -> Grid {
+  longer_side = max(floor.width, floor.depth)
+  scale = chosen_scale else round_number_from(longer_side.ceil_div(usual_pixels_across))
+  finest = longer_side.ceil_div(max_pixels_across)
+  if scale < finest { fail ScaleTooFine { finest } }
+  Grid { floor, scale, columns: floor.width.ceil_div(scale), rows: floor.depth.ceil_div(scale) }
+}
+
+// The first of 1, 2, 5, 10, 20, 50 and so on that's at least `least`.
+pub fn round_number_from(least: Int) -> Int {
+  var power = 1
+  loop {
+    for digit in [1, 2, 5] {
+      if digit * power >= least { return digit * power }
+    }
+
+    power *= 10
+  }
+}
+
+// The point that a pixel stands for: the middle of the part of it that's on the floor.
+pub fn Grid.point_at(self, column: Int, row: Int) -> Point {
+  require 0 <= column < @columns and 0 <= row < @rows
+
+  Point { x: @middle(column, @floor.width), y: @middle(@rows - 1 - row, @floor.depth) }
+}
+
+fn Grid.middle(self, index: Int, floor_end: Int) -> Int {
+  (index * @scale + min((index + 1) * @scale, floor_end)) / 2
+}

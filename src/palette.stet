@@ -1,0 +1,35 @@
+// The map's colors and patterns. Patterns are measured in pixels, so they look the same at any
+// scale.
+import shading { Rgb, Vec2, abs, modulo, smoothstep, srgb }
+import ./speeds { Speed }
+
+pub const reach = srgb(0x7d_12_1e)
+const stopped = srgb(0xbe_2a_2e)
+const unseen_dots = srgb(0x4f_0a_14)
+const hatch_ground = srgb(0xd3_d6_db)
+const hatch_lines = srgb(0x7b_82_8d)
+
+// Each is lighter than the last, so the order survives a gray print and color blindness.
+const ramp = [srgb(0xe8_6f_2d), srgb(0xf5_ad_3d), srgb(0xec_df_6b), srgb(0xb4_f0_b0)]
+
+// Zero has a red of its own, so that a crawl can't be taken for a stop.
+pub fn speed_color(speed: Speed, top_speed: Speed) -> Rgb {
+  require speed <= top_speed
+
+  if speed == 0 { return stopped }
+  position = F64(speed) / F64(top_speed) * F64(ramp.size - 1)
+  stop = position.floor().to_int_clamped(0, ramp.size - 2)
+  ramp[stop].mix(ramp[stop + 1], F32(position - F64(stop)))
+}
+
+// Gray diagonal lines, which share no color with any speed.
+pub fn fenced_off(pixel: Vec2) -> Rgb {
+  from_line = abs(modulo(pixel.x + pixel.y, 12) - 6)
+  hatch_lines.mix(hatch_ground, smoothstep(0.2, 1.8, from_line))
+}
+
+// The color of zero speed, with dots to say why.
+pub fn unseen(pixel: Vec2) -> Rgb {
+  from_dot = pixel.map(value => modulo(value, 8) - 4).length()
+  unseen_dots.mix(stopped, smoothstep(0.8, 1.9, from_dot))
+}
