@@ -17,7 +17,7 @@ pub type Rejection = empty | faster_when_nearer(near: Row, far: Row) | two_speed
 pub Rejection is Shown {
   fn text(self) -> Text {
     match self {
-      :empty => "the table has no rows"
+      :empty => "it has no rows"
       :faster_when_nearer(near, far) => "{near.speed} mm/s at {near.distance} mm is higher than {far.speed} mm/s at {far.distance} mm"
       :two_speeds(first, second) =>
         "{first.distance} mm has two speeds, {first.speed} and {second.speed} mm/s"
