@@ -3,7 +3,7 @@ import ./fixtures { circle, small_cell, speed_table }
 // At 10 mm to a pixel, the reach ends at column 90 of row 100, and the fence is at column 300.
 fn small_map() -> Canvas {
   plan = small_cell([circle(500, 1000, 400)])
-  draw(plan, speed_table([(300, 300), (1000, 900)]), Grid(plan.floor, 10))
+  draw(plan, speed_table([(300, 100), (1000, 900)]), Grid(plan.floor, 10))
 }
 
 fn colors_in(map: Canvas, column: Int, row: Int) -> Set<Int> {
@@ -23,4 +23,12 @@ test "unseen ground is dotted red, and fenced-off ground is hatched" {
   map = small_map()
   expect colors_in(map, 250, 20).has_all(Set.of([0xbe_2a_2e, 0x4f_0a_14]))
   expect colors_in(map, 340, each(20, 94)).has_all(Set.of([0xd3_d6_db, 0x7b_82_8d]))
+}
+
+test "along a line out from the reach, contours cross at the breakpoints" {
+  map = small_map()
+  dark = List
+    .filled_by(290, column => column)
+    .filter(column => column > 95 and map.hex_at(column, 100) < 0x90_00_00)
+  expect dark == [119, 120, 189, 190]
 }

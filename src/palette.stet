@@ -4,6 +4,7 @@ import shading { Rgb, Vec2, abs, modulo, smoothstep, srgb }
 import ./speeds { Speed }
 
 pub const reach = srgb(0x7d_12_1e)
+pub const contour = srgb(0x3a_22_14)
 const stopped = srgb(0xbe_2a_2e)
 const unseen_dots = srgb(0x4f_0a_14)
 const hatch_ground = srgb(0xd3_d6_db)
@@ -12,12 +13,13 @@ const hatch_lines = srgb(0x7b_82_8d)
 // Each is lighter than the last, so the order survives a gray print and color blindness.
 const ramp = [srgb(0xe8_6f_2d), srgb(0xf5_ad_3d), srgb(0xec_df_6b), srgb(0xb4_f0_b0)]
 
-// Zero has a red of its own, so that a crawl can't be taken for a stop.
+// Zero has a red of its own, so that a crawl can't be taken for a stop. The square root spreads
+// out the low speeds, where a table's steps are usually small.
 pub fn speed_color(speed: Speed, top_speed: Speed) -> Rgb {
   require speed <= top_speed
 
   if speed == 0 { return stopped }
-  position = F64(speed) / F64(top_speed) * F64(ramp.size - 1)
+  position = (F64(speed) / F64(top_speed)).sqrt() * F64(ramp.size - 1)
   stop = position.floor().to_int_clamped(0, ramp.size - 2)
   ramp[stop].mix(ramp[stop + 1], F32(position - F64(stop)))
 }
