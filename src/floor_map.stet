@@ -1,7 +1,8 @@
-// Draws the floor, shaded by the verdict at each pixel.
+// Draws the floor, shaded by the verdict at each pixel, with the plan's outlines over it.
 import shading { Rgb, Vec2, vec2 }
-import ./canvas { Canvas }
+import ./canvas { Canvas, Pen }
 import ./contours { Contours }
+import ./geometry { Segment, Shape }
 import ./grid { Grid }
 import ./palette
 import ./plan { Plan }
@@ -9,6 +10,25 @@ import ./safety { Verdict }
 import ./speeds { Speed, Table }
 
 pub fn draw(plan: Plan, speeds: Table, grid: Grid) -> Canvas {
+  var map = shade(plan, speeds, grid)
+  for sensor in plan.sensors { draw_outline(edit map, grid, sensor, palette.sensor_pen) }
+  for fence in plan.fences { draw_segment(edit map, grid, fence, palette.fence_pen) }
+
+  // The outline shows a reach even if it's too small to cover the middle of any pixel.
+  for robot in plan.robots { draw_outline(edit map, grid, robot.reach, palette.reach_pen) }
+  map
+}
+
+fn draw_outline(edit map: Canvas, grid: Grid, shape: Shape, pen: Pen) {
+  outline = shape.outline()
+  for corner in 0..outline.corners.size { draw_segment(edit map, grid, outline.edge(corner), pen) }
+}
+
+fn draw_segment(edit map: Canvas, grid: Grid, segment: Segment, pen: Pen) {
+  map.stroke(grid.place_of(segment.from), grid.place_of(segment.to), pen)
+}
+
+fn shade(plan: Plan, speeds: Table, grid: Grid) -> Canvas {
   top_speed = speeds.top_speed()
   contours = Contours(speeds, grid.scale)
   Canvas.painted(grid.columns, grid.rows, (column, row) => {

@@ -32,3 +32,16 @@ test "along a line out from the reach, contours cross at the breakpoints" {
     .filter(column => column > 95 and map.hex_at(column, 100) < 0x90_00_00)
   expect dark == [119, 120, 189, 190]
 }
+
+test "fences, sensors and reaches are outlined where the plan has them" {
+  map = small_map()
+  expect map.hex_at(each(299, 300), each(0, 199)) == 0x16_19_1f
+  expect map.hex_at(250, each(49, 50)) == 0x14_55_d8
+  expect map.hex_at(50, each(59, 60)) == 0x38_05_0c
+}
+
+test "a reach that's smaller than a pixel still shows" {
+  plan = small_cell([circle(1000, 1000, 5)])
+  map = draw(plan, speed_table([(0, 900)]), Grid(plan.floor, 100))
+  expect map.hex_at(each(9, 10), each(9, 10)) == 0x38_05_0c
+}

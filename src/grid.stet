@@ -1,4 +1,5 @@
 // Lays pixels over the floor. On the floor y runs upward, and in a picture rows run downward.
+import shading { Vec2, vec2 }
 import ./geometry { Length, Point }
 import ./plan { Floor }
 
@@ -42,6 +43,11 @@ pub fn Grid.point_at(self, column: Int, row: Int) -> Point {
   require 0 <= column < @columns and 0 <= row < @rows
 
   Point { x: @middle(column, @floor.width), y: @middle(@rows - 1 - row, @floor.depth) }
+}
+
+// Where a point falls in the picture, in pixels from its top left.
+pub fn Grid.place_of(self, point: Point) -> Vec2 {
+  vec2(F32(point.x) / F32(@scale), F32(@rows) - F32(point.y) / F32(@scale))
 }
 
 fn Grid.middle(self, index: Int, floor_end: Int) -> Int {

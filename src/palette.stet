@@ -1,6 +1,7 @@
 // The map's colors and patterns. Patterns are measured in pixels, so they look the same at any
 // scale.
 import shading { Rgb, Vec2, abs, modulo, smoothstep, srgb }
+import ./canvas { Pen }
 import ./speeds { Speed }
 
 pub const reach = srgb(0x7d_12_1e)
@@ -9,6 +10,10 @@ const stopped = srgb(0xbe_2a_2e)
 const unseen_dots = srgb(0x4f_0a_14)
 const hatch_ground = srgb(0xd3_d6_db)
 const hatch_lines = srgb(0x7b_82_8d)
+
+pub const fence_pen = Pen { color: srgb(0x16_19_1f), width: 5 }
+pub const sensor_pen = Pen { color: srgb(0x14_55_d8), width: 2 }
+pub const reach_pen = Pen { color: srgb(0x38_05_0c), width: 2 }
 
 // Each is lighter than the last, so the order survives a gray print and color blindness.
 const ramp = [srgb(0xe8_6f_2d), srgb(0xf5_ad_3d), srgb(0xec_df_6b), srgb(0xb4_f0_b0)]
