@@ -19,6 +19,16 @@ pub fn Canvas.painted(width: Int, height: Int, color_at: pure fn(Int, Int) -> Rg
   Canvas { width, height, pixels }
 }
 
+pub fn Canvas.paste(edit self, other: Canvas, left: Int, top: Int) {
+  require 0 <= left <= @width - other.width and 0 <= top <= @height - other.height
+
+  for row in 0..other.height {
+    for column in 0..other.width {
+      @pixels[(top + row) * @width + left + column] = other.pixels[row * other.width + column]
+    }
+  }
+}
+
 // `width` is in pixels.
 pub data Pen { color: Rgb, width: F32 }
 

@@ -2,10 +2,10 @@
 import cli
 import io
 import system
-import ./floor_map
 import ./geometry { Length }
 import ./grid { Grid }
 import ./plan { Plan }
+import ./sheet
 import ./speeds { Table }
 
 // Maps the highest robot speed permitted if a person stood at each point of a cell's floor.
@@ -70,7 +70,7 @@ fn run(options: Options) {
   out = options.out.path()
   refuse_to_overwrite(options.plan.path(), out)
   refuse_to_overwrite(options.speeds.path(), out)
-  map = floor_map.draw(plan, speeds, grid)
+  map = sheet.draw(plan, speeds, grid)
   io.save_or_print(out, add => map.write_ppm(add)) catch e {
     fail Failure { problem: :not_saved, message: "the map isn't saved: {e}" }
   }

@@ -4,6 +4,8 @@ import shading { Rgb, Vec2, abs, modulo, smoothstep, srgb }
 import ./canvas { Pen }
 import ./speeds { Speed }
 
+pub const paper = srgb(0xff_ff_ff)
+pub const ink = srgb(0x22_26_2d)
 pub const reach = srgb(0x7d_12_1e)
 pub const contour = srgb(0x3a_22_14)
 const stopped = srgb(0xbe_2a_2e)

@@ -1,0 +1,61 @@
+// Lays out the whole picture: the map in a frame, with its axes, and the key to its right.
+import shading { vec2 }
+import ./canvas { Canvas, Pen }
+import ./floor_map
+import ./geometry { Point }
+import ./grid { Grid, round_number_from }
+import ./key
+import ./lettering { digit_height }
+import ./palette
+import ./plan { Plan }
+import ./speeds { Table }
+
+// These are in pixels.
+const map_left = 110
+const map_top = 40
+const gap = 50
+const tick_length = 8
+const least_tick_spacing = 100
+
+const axis_pen = Pen { color: palette.ink, width: 2 }
+
+pub fn draw(plan: Plan, speeds: Table, grid: Grid) -> Canvas {
+  legend = key.draw(speeds, grid.scale)
+  key_left = map_left + grid.columns + gap
+  height = map_top + max(grid.rows, legend.height) + gap
+  var sheet = Canvas(key_left + legend.width + gap / 2, height, palette.paper)
+  sheet.paste(floor_map.draw(plan, speeds, grid), map_left, map_top)
+  sheet.paste(legend, key_left, map_top)
+  draw_frame(edit sheet, grid)
+  draw_axes(edit sheet, grid)
+  sheet
+}
+
+// The frame is just outside the map, so that it hides none of it.
+fn draw_frame(edit sheet: Canvas, grid: Grid) {
+  (left, right) = (F32(map_left - 1), F32(map_left + grid.columns + 1))
+  (top, bottom) = (F32(map_top - 1), F32(map_top + grid.rows + 1))
+  for x in [left, right] { sheet.stroke(vec2(x, top), vec2(x, bottom), axis_pen) }
+  for y in [top, bottom] { sheet.stroke(vec2(left, y), vec2(right, y), axis_pen) }
+}
+
+fn draw_axes(edit sheet: Canvas, grid: Grid) {
+  spacing = round_number_from(least_tick_spacing * grid.scale)
+  origin = vec2(F32(map_left), F32(map_top))
+  for x in 0..=grid.floor.width by spacing {
+    tick = origin + grid.place_of(Point { x, y: 0 }) + vec2(0, 1)
+    sheet.stroke(tick, tick + vec2(0, F32(tick_length)), axis_pen)
+    left = map_left + x / grid.scale - lettering.width_of("{x}") / 2
+    lettering.write(edit sheet, "{x}", left, map_top + grid.rows + 2 * tick_length, palette.ink)
+  }
+
+  for y in 0..=grid.floor.depth by spacing {
+    tick = origin + grid.place_of(Point { x: 0, y }) - vec2(1, 0)
+    sheet.stroke(tick, tick - vec2(F32(tick_length), 0), axis_pen)
+    left = map_left - 2 * tick_length - lettering.width_of("{y}")
+    top = map_top + grid.rows - y / grid.scale - digit_height / 2
+    lettering.write(edit sheet, "{y}", left, top, palette.ink)
+  }
+
+  lettering.write(edit sheet, "floor in mm", map_left, map_top - 2 * digit_height, palette.ink)
+}
