@@ -2,6 +2,8 @@
 // falls on the wrong side of it by rounding.
 import math { tau }
 
+part distance_proofs
+
 // A kilometre each way keeps the product of two areas well inside an i128.
 pub const max_coordinate = 1_000_000
 
@@ -69,8 +71,17 @@ fn Polygon.contains(self, point: Point) -> Bool {
 }
 
 fn Polygon.distance_to_outline(self, point: Point) -> Int {
+  claim every corner in 0..@corners.size {
+    result * result <= @edge(corner).squared_distance(point)
+  }
+
   var least = Int.max_value()
-  for corner in 0..@corners.size { least = min(least, @edge(corner).squared_distance(point)) }
+  for corner in 0..@corners.size {
+    invariant every done in 0..corner { least <= @edge(done).squared_distance(point) }
+
+    least = min(least, @edge(corner).squared_distance(point))
+  }
+
   least.isqrt()
 }
 
@@ -83,6 +94,13 @@ pub fn Shape.contains(self, point: Point) -> Bool {
 
 // The distance to the shape's nearest point. It's rounded down, which can only lower a speed.
 pub fn Shape.distance_from(self, point: Point) -> Int {
+  // A circle that grew by the result would at most touch the point.
+  claim if self is :circle(circle) and result != 0 {
+    result > 0
+      and (circle.radius + result) * (circle.radius + result)
+        <= point.squared_distance(circle.centre)
+  }
+
   if @contains(point) { return 0 }
   match self {
     :circle(circle) => point.squared_distance(circle.centre).isqrt() - circle.radius

@@ -1,0 +1,102 @@
+// Proves that the distance to a polygon is never overstated.
+part of geometry
+
+// No place on a polygon's outline is nearer to a point than the distance that's reported.
+pub proof fn polygon_is_no_nearer(
+  polygon: Polygon,
+  point: Point,
+  corner: Int,
+  part: Int,
+  whole: Int,
+) {
+  require 0 <= corner < polygon.corners.size and 0 <= part <= whole
+  claim is_clear_of(
+    point,
+    polygon.edge(corner),
+    part,
+    whole,
+    Shape.polygon(polygon).distance_from(point) * Shape.polygon(polygon).distance_from(point),
+  )
+
+  no_place_on_a_segment_is_nearer(polygon.edge(corner), point, part, whole)
+}
+
+// Whether the point is at least the square root of `squared` from the place that's `part / whole`
+// of the way along the segment. Both sides are multiplied by `whole` squared, to keep them exact.
+spec fn is_clear_of(point: Point, segment: Segment, part: Int, whole: Int, squared: Int) -> Bool {
+  across = whole * (point.x - segment.from.x) - part * (segment.to.x - segment.from.x)
+  up = whole * (point.y - segment.from.y) - part * (segment.to.y - segment.from.y)
+  squared * whole * whole <= across * across + up * up
+}
+
+proof fn no_place_on_a_segment_is_nearer(segment: Segment, point: Point, part: Int, whole: Int) {
+  require 0 <= part <= whole
+  claim is_clear_of(point, segment, part, whole, segment.squared_distance(point))
+
+  (dx, dy) = (segment.to.x - segment.from.x, segment.to.y - segment.from.y)
+  (x, y) = (point.x - segment.from.x, point.y - segment.from.y)
+  if dx * x + dy * y <= 0 {
+    nearest_is_the_end(x, y, dx, dy, part, whole)
+  } else if dx * x + dy * y >= dx * dx + dy * dy {
+    nearest_is_the_end(x - dx, y - dy, -dx, -dy, whole - part, whole)
+  } else {
+    area = dx * y - dy * x
+    prove turn(segment.from, segment.to, point) == area
+    prove segment.from.squared_distance(segment.to) == norm(dx, dy)
+    prove segment.squared_distance(point) == area * area / norm(dx, dy)
+    quotient_is_rounded_down(area, norm(dx, dy))
+    nearest_is_square_on(x, y, dx, dy, part, whole, segment.squared_distance(point))
+  }
+}
+
+// The square of a vector's length.
+spec fn norm(x: Int, y: Int) -> Int { x * x + y * y }
+
+// Moving along (dx, dy), which leads away from (x, y), gets no nearer to it.
+proof fn nearest_is_the_end(x: Int, y: Int, dx: Int, dy: Int, part: Int, whole: Int) {
+  require part >= 0 and whole >= 0 and dx * x + dy * y <= 0
+  claim norm(x, y) * whole * whole <= norm(whole * x - part * dx, whole * y - part * dy)
+
+  prove whole * part * (dx * x + dy * y) <= 0
+  prove norm(part * dx, part * dy) >= 0
+  prove norm(whole * x - part * dx, whole * y - part * dy)
+    == norm(x, y) * whole * whole
+      - 2 * whole * part * (dx * x + dy * y)
+      + norm(part * dx, part * dy)
+}
+
+// No place on the line along (dx, dy) is nearer to (x, y) than the foot of the perpendicular.
+proof fn nearest_is_square_on(
+  x: Int,
+  y: Int,
+  dx: Int,
+  dy: Int,
+  part: Int,
+  whole: Int,
+  squared: Int,
+) {
+  require norm(dx, dy) > 0
+  require squared * norm(dx, dy) <= (dx * y - dy * x) * (dx * y - dy * x)
+  claim squared * whole * whole <= norm(whole * x - part * dx, whole * y - part * dy)
+
+  (across, up) = (whole * x - part * dx, whole * y - part * dy)
+  area = dx * y - dy * x
+  along = dx * across + dy * up
+  prove norm(across, up) * norm(dx, dy) == area * area * whole * whole + along * along
+  prove along * along >= 0
+  prove whole * whole >= 0
+  divide_through(squared, whole * whole, norm(dx, dy), area * area, norm(across, up))
+}
+
+proof fn divide_through(squared: Int, factor: Int, divisor: Int, middle: Int, bound: Int) {
+  require factor >= 0 and divisor > 0
+  require squared * divisor <= middle and middle * factor <= bound * divisor
+  claim squared * factor <= bound
+
+  prove squared * divisor * factor <= middle * factor
+}
+
+proof fn quotient_is_rounded_down(root: Int, divisor: Int) {
+  require divisor > 0
+  claim root * root / divisor * divisor <= root * root
+}
