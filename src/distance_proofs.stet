@@ -41,9 +41,6 @@ proof fn no_place_on_a_segment_is_nearer(segment: Segment, point: Point, part: I
     nearest_is_the_end(x - dx, y - dy, -dx, -dy, whole - part, whole)
   } else {
     area = dx * y - dy * x
-    prove turn(segment.from, segment.to, point) == area
-    prove segment.from.squared_distance(segment.to) == norm(dx, dy)
-    prove segment.squared_distance(point) == area * area / norm(dx, dy)
     quotient_is_rounded_down(area, norm(dx, dy))
     nearest_is_square_on(x, y, dx, dy, part, whole, segment.squared_distance(point))
   }
@@ -57,12 +54,7 @@ proof fn nearest_is_the_end(x: Int, y: Int, dx: Int, dy: Int, part: Int, whole: 
   require part >= 0 and whole >= 0 and dx * x + dy * y <= 0
   claim norm(x, y) * whole * whole <= norm(whole * x - part * dx, whole * y - part * dy)
 
-  prove whole * part * (dx * x + dy * y) <= 0
   prove norm(part * dx, part * dy) >= 0
-  prove norm(whole * x - part * dx, whole * y - part * dy)
-    == norm(x, y) * whole * whole
-      - 2 * whole * part * (dx * x + dy * y)
-      + norm(part * dx, part * dy)
 }
 
 // No place on the line along (dx, dy) is nearer to (x, y) than the foot of the perpendicular.
@@ -82,9 +74,10 @@ proof fn nearest_is_square_on(
   (across, up) = (whole * x - part * dx, whole * y - part * dy)
   area = dx * y - dy * x
   along = dx * across + dy * up
+
+  // By Pythagoras, the distance splits into a part across the line and a part along it.
   prove norm(across, up) * norm(dx, dy) == area * area * whole * whole + along * along
   prove along * along >= 0
-  prove whole * whole >= 0
   divide_through(squared, whole * whole, norm(dx, dy), area * area, norm(across, up))
 }
 
@@ -92,8 +85,6 @@ proof fn divide_through(squared: Int, factor: Int, divisor: Int, middle: Int, bo
   require factor >= 0 and divisor > 0
   require squared * divisor <= middle and middle * factor <= bound * divisor
   claim squared * factor <= bound
-
-  prove squared * divisor * factor <= middle * factor
 }
 
 proof fn quotient_is_rounded_down(root: Int, divisor: Int) {
