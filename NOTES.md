@@ -21,3 +21,25 @@
 5. Ground with a fence between it and every robot is hatched, and never looks safe. No other ground
    is hatched.
 6. The map never takes me to be farther from a robot than I am.
+
+## Other rules
+- A shape includes its outline, so the edge of a reach is in reach, and the edge of a sensor's
+  coverage is covered. Ground that a polygon loops over twice is inside it.
+- Distances are rounded down to a millimetre.
+- A line that just touches a fence is cut by it, unless it runs along that fence. So a reach may
+  touch a fence from inside, and a point on a fence isn't behind that fence.
+- For hatching and for its drawn outline, a circle is taken as a polygon up to 2 mm inside it. If
+  less than that shows past a fence, the ground beyond may still be hatched. Zero speed and distance
+  use the true circle.
+- Fences don't block sensors: coverage is taken as the plan gives it.
+- Shapes and fences may go past the floor's edge, which isn't a fence.
+- A plan needs all four of its fields and at least one robot, since with none all the floor would be
+  "fenced off". An unknown field is rejected. `fences` and `sensors` may be empty.
+- Everything in a plan lies within 1,000,000 mm of the origin on each axis, which keeps the
+  arithmetic exact. A scale that would make the floor over 10,000 pixels across is refused.
+- A table's rows may be in any order or repeated, and other columns are ignored. It's rejected if it
+  has no rows, a negative number, or two speeds for one distance.
+- Colors are relative to the table's top speed, so they can't be compared between tables.
+- Contours aren't drawn in a reach or on hatched ground. One that's under 3 pixels beyond the last
+  is left out, and the key lists at most 20 rows. The key says when either happens.
+- `--out` may not name an input.
