@@ -5,20 +5,32 @@ part of geometry
 pub proof fn polygon_is_no_nearer(
   polygon: Polygon,
   point: Point,
+  distance: Int,
   corner: Int,
   part: Int,
   whole: Int,
 ) {
+  require distance == Shape.polygon(polygon).distance_from(point)
   require 0 <= corner < polygon.corners.size and 0 <= part <= whole
-  claim is_clear_of(
-    point,
-    polygon.edge(corner),
-    part,
-    whole,
-    Shape.polygon(polygon).distance_from(point) * Shape.polygon(polygon).distance_from(point),
-  )
+  claim is_clear_of(point, polygon.edge(corner), part, whole, distance * distance)
 
-  no_place_on_a_segment_is_nearer(polygon.edge(corner), point, part, whole)
+  edge = polygon.edge(corner)
+  no_place_on_a_segment_is_nearer(edge, point, part, whole)
+
+  // Without this step, the proof takes a long search.
+  less_is_clear_too(point, edge, part, whole, distance * distance, squared_gap(edge, point))
+}
+
+proof fn less_is_clear_too(
+  point: Point,
+  segment: Segment,
+  part: Int,
+  whole: Int,
+  less: Int,
+  more: Int,
+) {
+  require less <= more and is_clear_of(point, segment, part, whole, more)
+  claim is_clear_of(point, segment, part, whole, less)
 }
 
 // Whether the point is at least the square root of `squared` from the place that's `part / whole`
@@ -31,7 +43,7 @@ spec fn is_clear_of(point: Point, segment: Segment, part: Int, whole: Int, squar
 
 proof fn no_place_on_a_segment_is_nearer(segment: Segment, point: Point, part: Int, whole: Int) {
   require 0 <= part <= whole
-  claim is_clear_of(point, segment, part, whole, segment.squared_distance(point))
+  claim is_clear_of(point, segment, part, whole, squared_gap(segment, point))
 
   (dx, dy) = (segment.to.x - segment.from.x, segment.to.y - segment.from.y)
   (x, y) = (point.x - segment.from.x, point.y - segment.from.y)
@@ -42,12 +54,9 @@ proof fn no_place_on_a_segment_is_nearer(segment: Segment, point: Point, part: I
   } else {
     area = dx * y - dy * x
     quotient_is_rounded_down(area, norm(dx, dy))
-    nearest_is_square_on(x, y, dx, dy, part, whole, segment.squared_distance(point))
+    nearest_is_square_on(x, y, dx, dy, part, whole, squared_gap(segment, point))
   }
 }
-
-// The square of a vector's length.
-spec fn norm(x: Int, y: Int) -> Int { x * x + y * y }
 
 // Moving along (dx, dy), which leads away from (x, y), gets no nearer to it.
 proof fn nearest_is_the_end(x: Int, y: Int, dx: Int, dy: Int, part: Int, whole: Int) {
@@ -89,5 +98,5 @@ proof fn divide_through(squared: Int, factor: Int, divisor: Int, middle: Int, bo
 
 proof fn quotient_is_rounded_down(root: Int, divisor: Int) {
   require divisor > 0
-  claim root * root / divisor * divisor <= root * root
+  claim 0 <= root * root / divisor and root * root / divisor * divisor <= root * root
 }

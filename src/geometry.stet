@@ -28,18 +28,42 @@ pub fn turn(from: Point, to: Point, point: Point) -> Int {
   (to.x - from.x) * (point.y - from.y) - (to.y - from.y) * (point.x - from.x)
 }
 
+// The square of a vector's length.
+spec fn norm(x: Int, y: Int) -> Int {
+  claim result >= 0
+
+  x * x + y * y
+}
+
 fn Point.squared_distance(self, other: Point) -> Int {
+  claim result == norm(other.x - @x, other.y - @y)
+
   (@x - other.x) * (@x - other.x) + (@y - other.y) * (@y - other.y)
 }
 
 // The square of the distance to the segment's nearest point, rounded down.
 fn Segment.squared_distance(self, point: Point) -> Int {
+  claim result == squared_gap(self, point)
+
   along = (@to.x - @from.x) * (point.x - @from.x) + (@to.y - @from.y) * (point.y - @from.y)
   squared_length = @from.squared_distance(@to)
   if along <= 0 { return point.squared_distance(@from) }
   if along >= squared_length { return point.squared_distance(@to) }
   area = i128(turn(@from, @to, point))
   Int(area * area / squared_length)
+}
+
+// The same in arithmetic that can't overflow, for the proofs to work with.
+spec fn squared_gap(segment: Segment, point: Point) -> Int {
+  claim result >= 0
+
+  (dx, dy) = (segment.to.x - segment.from.x, segment.to.y - segment.from.y)
+  (x, y) = (point.x - segment.from.x, point.y - segment.from.y)
+  if dx * x + dy * y <= 0 { return norm(x, y) }
+  if dx * x + dy * y >= norm(dx, dy) { return norm(x - dx, y - dy) }
+  area = dx * y - dy * x
+  proof quotient_is_rounded_down(area, norm(dx, dy))
+  area * area / norm(dx, dy)
 }
 
 fn Segment.contains(self, point: Point) -> Bool {
@@ -51,6 +75,8 @@ fn Segment.contains(self, point: Point) -> Bool {
 // The edge that ends at this corner.
 pub fn Polygon.edge(self, corner: Int) -> Segment {
   require 0 <= corner < @corners.size
+  claim result.to == @corners[corner]
+  claim result.from == @corners[(corner - 1).floor_mod(@corners.size)]
 
   previous = if corner == 0 { @corners.size - 1 } else { corner - 1 }
   Segment { from: @corners[previous], to: @corners[corner] }
@@ -71,13 +97,11 @@ fn Polygon.contains(self, point: Point) -> Bool {
 }
 
 fn Polygon.distance_to_outline(self, point: Point) -> Int {
-  claim every corner in 0..@corners.size {
-    result * result <= @edge(corner).squared_distance(point)
-  }
+  claim every corner in 0..@corners.size { result * result <= squared_gap(@edge(corner), point) }
 
   var least = Int.max_value()
   for corner in 0..@corners.size {
-    invariant every done in 0..corner { least <= @edge(done).squared_distance(point) }
+    invariant every done in 0..corner { least <= squared_gap(@edge(done), point) }
 
     least = min(least, @edge(corner).squared_distance(point))
   }
@@ -99,6 +123,12 @@ pub fn Shape.distance_from(self, point: Point) -> Int {
     result > 0
       and (circle.radius + result) * (circle.radius + result)
         <= point.squared_distance(circle.centre)
+  }
+
+  claim if self is :polygon(polygon) {
+    every corner in 0..polygon.corners.size {
+      result * result <= squared_gap(polygon.edge(corner), point)
+    }
   }
 
   if @contains(point) { return 0 }
