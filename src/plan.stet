@@ -8,13 +8,22 @@ pub data Floor { width: Length, depth: Length }
 
 pub type Robot { pub readonly reach: Shape, pub readonly target: Target }
 
-pub fn Robot.new(take reach: Shape) -> Robot { Robot { target: Target(reach), reach } }
+pub fn Robot.new(take reach: Shape) -> Robot {
+  claim result.reach == old reach
+
+  Robot { target: Target(reach), reach }
+}
 
 pub data Plan { floor: Floor, robots: List<Robot>, fences: List<Segment>, sensors: List<Shape> }
   where robots.size > 0
 
 // A misspelled or unknown name is refused, since skipping it could drop a robot from the map.
 pub fn Plan.from_json(source: [u8]) -> Plan {
+  claim succeeds == (json.decode_strict<PlanFile>(source) succeeds)
+  claim if json.decode_strict<PlanFile>(source) returns written {
+    succeeds and is_plan_of(result, written)
+  }
+
   file = json.decode_strict<PlanFile>(source)
   Plan {
     floor: file.floor,
@@ -38,9 +47,48 @@ data CircleEntry { centre: Pair, radius: Length }
   where max(centre.0.abs(), centre.1.abs()) + radius <= geometry.max_coordinate,
     "reaches past a coordinate of 1000000"
 
+// The plan has all that the file has, and nothing else.
+spec fn is_plan_of(plan: Plan, file: PlanFile) -> Bool {
+  plan.floor == file.floor
+    and plan.robots.size == file.robots.size
+    and (every at, robot in plan.robots { is_shape_of(robot.reach, file.robots[at]) })
+    and plan.sensors.size == file.sensors.size
+    and (every at, sensor in plan.sensors { is_shape_of(sensor, file.sensors[at]) })
+    and (every posts in file.fences {
+      every at in 1..posts.size {
+        any fence in plan.fences { joins(fence, posts, at) }
+      }
+    })
+    and (every fence in plan.fences {
+      any posts in file.fences {
+        any at in 1..posts.size { joins(fence, posts, at) }
+      }
+    })
+}
+
+spec fn is_shape_of(shape: Shape, entry: ShapeEntry) -> Bool {
+  match entry {
+    :circle(written) => shape is :circle(circle)
+      and is_at(circle.centre, written.centre)
+      and circle.radius == written.radius
+    :polygon(pairs) => shape is :polygon(polygon)
+      and polygon.corners.size == pairs.size
+      and every at, corner in polygon.corners { is_at(corner, pairs[at]) }
+  }
+}
+
+// Whether the fence runs to this post from the one before it.
+spec fn joins(fence: Segment, posts: [Pair], at: Int) -> Bool {
+  1 <= at < posts.size and is_at(fence.from, posts[at - 1]) and is_at(fence.to, posts[at])
+}
+
+spec fn is_at(point: Point, pair: Pair) -> Bool { point.x == pair.0 and point.y == pair.1 }
+
 fn point_at(pair: Pair) -> Point { Point { x: pair.0, y: pair.1 } }
 
 fn ShapeEntry.shape(self) -> Shape {
+  claim is_shape_of(result, self)
+
   match self {
     :circle(entry) => :circle(Circle { centre: point_at(entry.centre), radius: entry.radius })
     :polygon(corners) => :polygon(Polygon { corners: corners.map(point_at) })
@@ -48,6 +96,9 @@ fn ShapeEntry.shape(self) -> Shape {
 }
 
 fn segments_between(posts: Posts) -> List<Segment> {
+  claim result.size == posts.size - 1
+  claim every at, fence in result { joins(fence, posts, at + 1) }
+
   List.filled_by(posts.size - 1, at => Segment {
     from: point_at(posts[at]),
     to: point_at(posts[at + 1]),

@@ -17,6 +17,22 @@ test "a plan is read, and a fence isn't closed unless it says so" {
   expect plan.sensors == [polygon([(1, 2), (3, 4), (5, 0)])]
 }
 
+test "every robot and every sensor is kept, in order" {
+  shapes = [
+    `{"circle": {"centre": [1, 2], "radius": 3}}`,
+    `{"polygon": [[4, 5], [6, 7], [8, 0], [9, 1]]}`,
+    `{"circle": {"centre": [1, 2], "radius": 30}}`,
+  ]
+  (robots, sensors) = (shapes.join(","), shapes.reversed().join(","))
+  plan = Plan.from_json("""
+    \{"floor": \{"width": 9, "depth": 6}, "robots": [{robots}], "fences": [], "sensors": [{sensors}]}
+    """)
+
+  expected = [circle(1, 2, 3), polygon([(4, 5), (6, 7), (8, 0), (9, 1)]), circle(1, 2, 30)]
+  expect plan.robots.map(robot => robot.reach) == expected
+  expect plan.sensors == expected.reversed()
+}
+
 fn problem_with(good: Str, bad: Str) -> Text {
   _ = Plan.from_json(sample.replace(good, bad)) catch e { return "{e}" }
   "accepted"
@@ -35,6 +51,14 @@ test "a mistake is refused, with its place" {
   expect problem_with("fences", "fence") == `line 4: fence isn't allowed here. Did you mean fences?`
   expect problem_with("100}}", `100}, "polygon": [[1, 2], [3, 4], [5, 0]]}`)
     == `"robots[0].circle": isn't valid`
+}
+
+test "a field that's missing, null or repeated is refused, since the map would lack something" {
+  fences = `"fences": [[[0, 0], [5, 0], [5, 7]], [[8, 8], [9, 9]]],`
+  expect problem_with(fences, "") == `"fences": is needed`
+  expect problem_with(fences, `"fences": null,`) == `"fences": is null`
+  expect problem_with(fences, `"robots": [{"polygon": [[1, 2], [3, 4], [5, 0]]}],`)
+    == `"robots": appears twice`
 }
 
 test "a damaged plan never causes a panic" (position: u16, new_byte: u8?) {
