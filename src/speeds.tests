@@ -24,6 +24,13 @@ test "a cell has to be a whole number that isn't negative" {
   expect read(each("-1,5", "1,-5", "1.5,5", "1,fast", "1,")) fails csv.RecordError { line: 2, .. }
 }
 
+test "columns are found by name, and others are ignored" {
+  speeds = Table.from_csv("speed_mm_s,note,distance_mm\n250,near the door,500\n")
+  expect speeds.rows == [Row { distance: 500, speed: 250 }]
+}
+
+test "a comma in a number isn't taken for the end of a cell" { expect read("1,000,250\n") fails }
+
 type Small = Int where 0 <= it <= 6
 
 test "a table matches a search of its rows" (cells: List<(Small, Small)>) {
