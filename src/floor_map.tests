@@ -1,4 +1,4 @@
-import ./fixtures { circle, small_cell, speed_table }
+import ./fixtures { circle, rectangle, segment, small_cell, speed_table }
 
 // At 10 mm to a pixel, the reach ends at column 90 of row 100, and the fence is at column 300.
 fn small_map() -> Canvas {
@@ -33,11 +33,38 @@ test "along a line out from the reach, contours cross at the breakpoints" {
   expect dark == [119, 120, 189, 190]
 }
 
+test "contours cross ground that no sensor covers" {
+  // In row 20, the separation is 1000 mm at x = 1652.
+  expect small_map().hex_at(165, 20) == 0x3a_22_14
+}
+
+test "there's no contour in a reach or on hatched ground" {
+  plan = small_cell([circle(500, 1000, 400)])
+  map = draw(plan, speed_table([(0, 100), (2560, 900)]), Grid(plan.floor, 10))
+  expect colors_in(map, 44, 94) == Set.of([0x7d_12_1e])
+  expect colors_in(map, 340, 94) == colors_in(small_map(), 340, 94)
+}
+
 test "fences, sensors and reaches are outlined where the plan has them" {
   map = small_map()
   expect map.hex_at(each(299, 300), each(0, 199)) == 0x16_19_1f
   expect map.hex_at(250, each(49, 50)) == 0x14_55_d8
   expect map.hex_at(50, each(59, 60)) == 0x38_05_0c
+}
+
+test "each of several robots, fences and sensors is outlined all round" {
+  plan = Plan {
+    ..small_cell([rectangle(200, 200, 400, 400), rectangle(800, 200, 1000, 400)]),
+    fences: [segment(3000, 0, 3000, 2000), segment(3000, 1000, 4000, 1000)],
+    sensors: [rectangle(200, 1200, 400, 1400), rectangle(800, 1200, 1000, 1400)],
+  }
+
+  map = draw(plan, speed_table([(0, 900)]), Grid(plan.floor, 10))
+  left = each(20, 80)
+  (across, down) = each((0, 10), (10, 0), (20, 10), (10, 20))
+  expect map.hex_at(left + across, 160 + down) == 0x38_05_0c
+  expect map.hex_at(left + across, 60 + down) == 0x14_55_d8
+  expect [map.hex_at(300, 20), map.hex_at(350, 100)] == [0x16_19_1f, 0x16_19_1f]
 }
 
 test "a reach that's smaller than a pixel still shows" {

@@ -10,6 +10,12 @@ test "the key lists each row once, and the stop below the first" {
   expect labels([(0, 50)]) == ["allowed speed", "50 mm/s from 0 mm"]
 }
 
+test "a table of 20 rows is listed whole, and one of 21 is sampled" {
+  expect labels(List.filled_by(20, at => (at, at)))[1..]
+    == List.filled_by(20, at => "{19 - at} mm/s from {19 - at} mm")
+  expect labels(List.filled_by(21, at => (at, at)))[1] == "20 of 21 rows"
+}
+
 test "a long table is sampled from end to end, and the key says so" {
   shown = labels(List.filled_by(1000, at => (at, at + 1)))
   expect shown[1..3] == ["20 of 1000 rows", "1000 mm/s from 999 mm"]
@@ -21,6 +27,66 @@ test "the swatches have the map's colors" {
   key = draw(speed_table([(300, 100), (1000, 900)]), 10)
   expect [1, 2, 3, 4].map(line => key.hex_at(5, line * line_height + 5))
     == [0xb4_f0_b0, 0xf5_ad_3d, 0xbe_2a_2e, 0x7d_12_1e]
+}
+
+// Whether the key has these pixels at the start of one of its lines.
+fn shows(key: Canvas, line: Int, expected: Canvas) -> Bool {
+  every row in 0..expected.height {
+    every column in 0..expected.width {
+      key.hex_at(column, line * line_height + row) == expected.hex_at(column, row)
+    }
+  }
+}
+
+// A swatch, with its label beside it.
+fn line_of(label: Str, color_at: pure fn(Vec2) -> Rgb) -> Canvas {
+  var line = Canvas.painted(
+    50 + lettering.width_of("edge of sensor coverage"),
+    line_height,
+    (column, row) => {
+      if column < 40 and row < 22 {
+        color_at(vec2(F32(column) + 0.5, F32(row) + 0.5))
+      } else {
+        palette.paper
+      }
+    },
+  )
+
+  lettering.write(edit line, label, 50, 4, palette.ink)
+  line
+}
+
+fn stripe(pixel: Vec2, color: Rgb, half_width: F32) -> Rgb {
+  if (pixel.y - 11).abs() < half_width { color } else { palette.paper }
+}
+
+test "each label is beside the color, pattern or line that it names" {
+  key = draw(speed_table([(300, 100), (1000, 900)]), 10)
+  expected = [
+    line_of("allowed speed", _ => palette.paper),
+    line_of("900 mm/s from 1000 mm", _ => palette.speed_color(900, 900)),
+    line_of("100 mm/s from 300 mm", _ => palette.speed_color(100, 900)),
+    line_of("0 mm/s below 300 mm", _ => palette.speed_color(0, 900)),
+    line_of("0 mm/s in robot reach", _ => palette.reach),
+    line_of("0 mm/s with no sensor", palette.unseen),
+    line_of("", _ => palette.paper),
+    line_of("inaccessible", palette.fenced_off),
+    line_of("fence", pixel => stripe(pixel, palette.fence_pen.color, 2.5)),
+    line_of("edge of sensor coverage", pixel => stripe(pixel, palette.sensor_pen.color, 1)),
+    line_of("table breakpoint", pixel => stripe(pixel, palette.contour, 1)),
+  ]
+  expect key.height == expected.size * line_height
+  line = each(0..expected.size)
+  expect shows(key, line, expected[line])
+}
+
+test "the key says when some breakpoints have no contour at this scale" {
+  key = draw(speed_table([(300, 100), (1000, 900)]), 234)
+  expect shows(
+    key,
+    10,
+    line_of("some table breakpoints", pixel => stripe(pixel, palette.contour, 1)),
+  )
 }
 
 test "any table has a key" (distance: speeds.Distance, speed: speeds.Speed, scale: Length) {

@@ -14,6 +14,38 @@ test "the sheet holds the whole map, with nothing drawn over it" {
   }
 }
 
+// Whether the sheet has the picture's pixels, with its top left at this place.
+fn shows(sheet: Canvas, picture: Canvas, left: Int, top: Int) -> Bool {
+  every row in 0..picture.height {
+    every column in 0..picture.width {
+      sheet.hex_at(left + column, top + row) == picture.hex_at(column, row)
+    }
+  }
+}
+
+test "the sheet holds the key for the map's table and scale" {
+  plan = small_cell([circle(500, 1000, 400)])
+  speeds = speed_table([(300, 100), (1000, 900)])
+  grid = Grid(plan.floor, each(20, 500))
+  legend = key.draw(speeds, grid.scale)
+  expect shows(draw(plan, speeds, grid), legend, map_left + grid.columns + gap, map_top)
+}
+
+fn label(text: Str) -> Canvas {
+  var canvas = Canvas(lettering.width_of(text), digit_height, palette.paper)
+  lettering.write(edit canvas, text, 0, 0, palette.ink)
+  canvas
+}
+
+test "each tick is labeled with its distance" {
+  plan = small_cell([circle(500, 1000, 400)])
+  sheet = draw(plan, speed_table([(0, 100)]), Grid(plan.floor, 20))
+  expect shows(sheet, label("2000"), map_left + 100 - 24, map_top + 116)
+  expect shows(sheet, label("4000"), map_left + 200 - 24, map_top + 116)
+  expect shows(sheet, label("2000"), map_left - 64, map_top - 7)
+  expect shows(sheet, label("0"), map_left - 28, map_top + 100 - 7)
+}
+
 test "ticks mark round distances from the bottom left" {
   var sheet = Canvas(600, 300, palette.paper)
   draw_axes(edit sheet, Grid(Floor { width: 4000, depth: 1500 }, 10))
