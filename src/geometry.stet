@@ -2,7 +2,7 @@
 // falls on the wrong side of it by rounding.
 import math { tau }
 
-part distance_proofs
+part places, shape_proofs, distance_proofs
 
 // A kilometre each way keeps the product of two areas well inside an i128.
 pub const max_coordinate = 1_000_000
@@ -25,6 +25,8 @@ pub type Shape = circle(Circle) | polygon(Polygon)
 // Twice the area of the triangle. It's positive if `point` is to the left of the line from `from`
 // through `to`, and zero if it's on that line.
 pub fn turn(from: Point, to: Point, point: Point) -> Int {
+  claim result == Segment { from, to }.side_of(point.place())
+
   (to.x - from.x) * (point.y - from.y) - (to.y - from.y) * (point.x - from.x)
 }
 
@@ -67,6 +69,15 @@ spec fn squared_gap(segment: Segment, point: Point) -> Int {
 }
 
 fn Segment.contains(self, point: Point) -> Bool {
+  claim result == @has(point.place())
+
+  prove if @spans(point) { @has(point.place()) } by { spanned_point_is_on_segment(self, point) }
+  prove every blend: Blend {
+    if @at(blend).coincides_with(point.place()) { @spans(point) }
+  } by {
+    point_on_segment_is_spanned(self, point, blend)
+  }
+
   min(@from.x, @to.x) <= point.x <= max(@from.x, @to.x)
     and min(@from.y, @to.y) <= point.y <= max(@from.y, @to.y)
     and turn(@from, @to, point) == 0
@@ -84,8 +95,13 @@ pub fn Polygon.edge(self, corner: Int) -> Segment {
 
 // Counts how often the outline winds round the point, so ground that it loops over twice is inside.
 fn Polygon.contains(self, point: Point) -> Bool {
+  claim result == @has(point.place())
+
   var winding = 0
   for corner in 0..@corners.size {
+    invariant winding == @winding(point.place(), corner)
+    invariant every done in 0..corner { not @edge(done).has(point.place()) }
+
     edge = @edge(corner)
     if edge.contains(point) { return true }
     side = turn(edge.from, edge.to, point)
@@ -110,6 +126,8 @@ fn Polygon.distance_to_outline(self, point: Point) -> Int {
 }
 
 pub fn Shape.contains(self, point: Point) -> Bool {
+  claim result == @has(point.place())
+
   match self {
     :circle(circle) => point.squared_distance(circle.centre) <= circle.radius * circle.radius
     :polygon(polygon) => polygon.contains(point)

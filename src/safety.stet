@@ -18,7 +18,7 @@ pub fn Verdict.speed(self) -> Speed {
 }
 
 spec fn is_in_reach(plan: Plan, point: Point) -> Bool {
-  any robot in plan.robots { robot.reach.contains(point) }
+  any robot in plan.robots { robot.reach.has(point.place()) }
 }
 
 spec fn is_behind_fences(plan: Plan, point: Point) -> Bool {
@@ -26,7 +26,7 @@ spec fn is_behind_fences(plan: Plan, point: Point) -> Bool {
 }
 
 spec fn is_covered(plan: Plan, point: Point) -> Bool {
-  any sensor in plan.sensors { sensor.contains(point) }
+  any sensor in plan.sensors { sensor.has(point.place()) }
 }
 
 spec fn is_separation(plan: Plan, point: Point, distance: Int) -> Bool {
