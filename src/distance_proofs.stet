@@ -1,24 +1,221 @@
-// Proves that the distance to a polygon is never overstated.
+// Proves that the distance to a shape is the true one, rounded down.
 part of geometry
 
-// No place on a polygon's outline is nearer to a point than the distance that's reported.
-pub proof fn polygon_is_no_nearer(
-  polygon: Polygon,
-  point: Point,
-  distance: Int,
-  corner: Int,
-  part: Int,
-  whole: Int,
-) {
-  require distance == Shape.polygon(polygon).distance_from(point)
-  require 0 <= corner < polygon.corners.size and 0 <= part <= whole
-  claim is_clear_of(point, polygon.edge(corner), part, whole, distance * distance)
+pub proof fn less_is_at_least_too(shape: Shape, point: Point, less: Int, more: Int) {
+  require 0 <= less <= more and shape.is_at_least(more, point)
+  claim shape.is_at_least(less, point)
 
-  edge = polygon.edge(corner)
-  no_place_on_a_segment_is_nearer(edge, point, part, whole)
+  prove every place: Place {
+    if place.is_nearer_than(less, point) { place.is_nearer_than(more, point) }
+  } by {
+    mul_monotonic(less * less, more * more, place.scale * place.scale)
+  }
+}
 
-  // Without this step, the proof takes a long search.
-  less_is_clear_too(point, edge, part, whole, distance * distance, squared_gap(edge, point))
+proof fn circle_is_at(circle: Circle, point: Point, distance: Int) {
+  require distance >= 0
+  require (circle.radius + distance) * (circle.radius + distance)
+    <= point.place().gap_to(circle.centre)
+  require point.place().gap_to(circle.centre)
+    < (circle.radius + distance + 1) * (circle.radius + distance + 1)
+  claim Shape.circle(circle).is_at(distance, point)
+
+  prove every place: Place {
+    if circle.has(place) { not place.is_nearer_than(distance, point) }
+  } by {
+    circle_is_no_nearer(circle, point, distance, place)
+  }
+
+  // This place is on the line from the centre to the point.
+  (radius, more) = (circle.radius, distance + 1)
+  near = between(circle.centre.place(), point.place(), Blend { first: more, second: radius })
+  gap = point.place().gap_to(circle.centre)
+  prove near.gap_to(circle.centre) == gap * (radius * radius)
+  prove near.gap_to(point) == gap * (more * more)
+  mul_monotonic(gap + 1, near.scale * near.scale, radius * radius)
+  mul_monotonic(gap + 1, near.scale * near.scale, more * more)
+  prove Shape.circle(circle).has(near) and near.is_nearer_than(more, point)
+}
+
+proof fn circle_is_no_nearer(circle: Circle, point: Point, distance: Int, place: Place) {
+  require distance >= 0 and circle.has(place)
+  require (circle.radius + distance) * (circle.radius + distance)
+    <= point.place().gap_to(circle.centre)
+  claim not place.is_nearer_than(distance, point)
+
+  scale = place.scale
+  mul_monotonic(
+    (circle.radius + distance) * (circle.radius + distance),
+    point.place().gap_to(circle.centre),
+    scale * scale,
+  )
+  triangle_inequality(
+    place.x - circle.centre.x * scale,
+    place.y - circle.centre.y * scale,
+    point.x * scale - place.x,
+    point.y * scale - place.y,
+    circle.radius * scale,
+    distance * scale,
+  )
+}
+
+// If a step of at most `first` and then one of (dx, dy) get `first + second` away, the second step
+// is at least `second` long.
+proof fn triangle_inequality(x: Int, y: Int, dx: Int, dy: Int, first: Int, second: Int) {
+  require first > 0 and second >= 0 and norm(x, y) <= first * first
+  require (first + second) * (first + second) <= norm(x + dx, y + dy)
+  claim second * second <= norm(dx, dy)
+
+  total = first + second
+  prove total * (second * norm(x, y) + first * norm(dx, dy))
+    == first * second * norm(x + dx, y + dy)
+      + norm(second * x - first * dx, second * y - first * dy)
+  mul_monotonic(total * total, norm(x + dx, y + dy), first * second)
+  mul_monotonic(norm(x, y), first * first, total * second)
+  prove total * first * (second * second) <= total * first * norm(dx, dy)
+}
+
+proof fn polygon_is_at(polygon: Polygon, point: Point, distance: Int) {
+  require distance >= 0 and not polygon.has(point.place())
+  require every corner in 0..polygon.corners.size {
+    distance * distance <= squared_gap(polygon.edge(corner), point)
+  }
+
+  require any corner in 0..polygon.corners.size {
+    squared_gap(polygon.edge(corner), point) < (distance + 1) * (distance + 1)
+  }
+
+  claim Shape.polygon(polygon).is_at(distance, point)
+
+  prove every corner in 0..polygon.corners.size {
+    every place: Place {
+      if polygon.edge(corner).has(place) { not place.is_nearer_than(distance, point) }
+    }
+  } by {
+    edge_is_no_nearer(polygon.edge(corner), point, distance)
+  }
+
+  prove every place: Place {
+    if polygon.has(place) { not place.is_nearer_than(distance, point) }
+  } by {
+    line_into_polygon_meets_outline(polygon, point, place)
+    prove every blend: Blend {
+      if place.is_nearer_than(distance, point) {
+        between(point.place(), place, blend).is_nearer_than(distance, point)
+      }
+    } by {
+      place_on_the_way_is_nearer(point, place, blend, distance)
+    }
+  }
+
+  prove every corner in 0..polygon.corners.size {
+    if squared_gap(polygon.edge(corner), point) < (distance + 1) * (distance + 1) {
+      not Shape.polygon(polygon).is_at_least(distance + 1, point)
+    }
+  } by {
+    edge = polygon.edge(corner)
+    near = edge.at(nearest_blend(edge, point))
+    nearest_place_is_near(edge, point, distance + 1)
+    prove near.coincides_with(near)
+    prove Shape.polygon(polygon).has(near)
+  }
+}
+
+proof fn place_on_the_way_is_nearer(point: Point, goal: Place, blend: Blend, distance: Int) {
+  require goal.is_nearer_than(distance, point)
+  claim between(point.place(), goal, blend).is_nearer_than(distance, point)
+
+  place = between(point.place(), goal, blend)
+  (part, squared) = (blend.second * goal.scale, distance * distance)
+  prove place.gap_to(point) == goal.gap_to(point) * (blend.second * blend.second)
+  prove squared > 0
+  if blend.second > 0 {
+    mul_monotonic(
+      goal.gap_to(point) + 1,
+      squared * goal.scale * goal.scale,
+      blend.second * blend.second,
+    )
+    prove part * part <= place.scale * place.scale
+    mul_monotonic(part * part, place.scale * place.scale, squared)
+  }
+}
+
+spec fn nearest_blend(segment: Segment, point: Point) -> Blend {
+  (dx, dy) = (segment.to.x - segment.from.x, segment.to.y - segment.from.y)
+  along = dx * (point.x - segment.from.x) + dy * (point.y - segment.from.y)
+  if along <= 0 { return Blend { first: 1, second: 0 } }
+  if along >= norm(dx, dy) { return Blend { first: 0, second: 1 } }
+  Blend { first: norm(dx, dy) - along, second: along }
+}
+
+proof fn nearest_place_is_near(segment: Segment, point: Point, distance: Int) {
+  require squared_gap(segment, point) < distance * distance
+  claim segment.at(nearest_blend(segment, point)).is_nearer_than(distance, point)
+
+  (dx, dy) = (segment.to.x - segment.from.x, segment.to.y - segment.from.y)
+  (x, y) = (point.x - segment.from.x, point.y - segment.from.y)
+  if 0 < dx * x + dy * y < norm(dx, dy) {
+    area = dx * y - dy * x
+    foot = segment.at(nearest_blend(segment, point))
+    prove foot.scale == norm(dx, dy)
+    prove foot.x - point.x * foot.scale == area * dy
+    prove foot.y - point.y * foot.scale == -area * dx
+    norm_of_normal(foot.x - point.x * foot.scale, foot.y - point.y * foot.scale, area, dx, dy)
+    quotient_is_nearly_whole(area * area, norm(dx, dy), distance * distance)
+  }
+}
+
+proof fn norm_of_normal(x: Int, y: Int, factor: Int, dx: Int, dy: Int) {
+  require x == factor * dy and y == -factor * dx
+  claim norm(x, y) == factor * factor * norm(dx, dy)
+}
+
+proof fn quotient_is_nearly_whole(dividend: Int, divisor: Int, limit: Int) {
+  require dividend >= 0 and divisor > 0 and dividend / divisor < limit
+  claim dividend * divisor < limit * divisor * divisor
+}
+
+proof fn edge_is_no_nearer(edge: Segment, point: Point, distance: Int) {
+  require distance * distance <= squared_gap(edge, point)
+  claim every place: Place {
+    if edge.has(place) { not place.is_nearer_than(distance, point) }
+  }
+
+  prove every blend: Blend { not edge.at(blend).is_nearer_than(distance, point) } by {
+    (part, whole) = (blend.second, blend.first + blend.second)
+    no_place_on_a_segment_is_nearer(edge, point, part, whole)
+    less_is_clear_too(point, edge, part, whole, distance * distance, squared_gap(edge, point))
+  }
+
+  prove every place: Place {
+    if edge.has(place) { not place.is_nearer_than(distance, point) }
+  } by {
+    prove every blend: Blend {
+      if edge.at(blend).coincides_with(place) { not place.is_nearer_than(distance, point) }
+    } by {
+      same_place_is_no_nearer(edge.at(blend), place, point, distance)
+    }
+  }
+}
+
+proof fn same_place_is_no_nearer(place: Place, same: Place, point: Point, distance: Int) {
+  require place.coincides_with(same) and not place.is_nearer_than(distance, point)
+  claim not same.is_nearer_than(distance, point)
+
+  prove (place.x - point.x * place.scale) * same.scale
+    == (same.x - point.x * same.scale) * place.scale
+  prove (place.y - point.y * place.scale) * same.scale
+    == (same.y - point.y * same.scale) * place.scale
+  prove place.gap_to(point) * (same.scale * same.scale)
+    == same.gap_to(point) * (place.scale * place.scale)
+
+  divide_through(
+    distance * distance,
+    same.scale * same.scale,
+    place.scale * place.scale,
+    place.gap_to(point),
+    same.gap_to(point),
+  )
 }
 
 proof fn less_is_clear_too(

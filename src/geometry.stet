@@ -114,10 +114,19 @@ fn Polygon.contains(self, point: Point) -> Bool {
 
 fn Polygon.distance_to_outline(self, point: Point) -> Int {
   claim every corner in 0..@corners.size { result * result <= squared_gap(@edge(corner), point) }
+  claim result >= 0
+  claim any corner in 0..@corners.size {
+    squared_gap(@edge(corner), point) < (result + 1) * (result + 1)
+  }
 
   var least = Int.max_value()
   for corner in 0..@corners.size {
     invariant every done in 0..corner { least <= squared_gap(@edge(done), point) }
+    invariant if corner == 0 {
+      least == Int.max_value()
+    } else {
+      any done in 0..corner { least == squared_gap(@edge(done), point) }
+    }
 
     least = min(least, @edge(corner).squared_distance(point))
   }
@@ -136,6 +145,8 @@ pub fn Shape.contains(self, point: Point) -> Bool {
 
 // The distance to the shape's nearest point. It's rounded down, which can only lower a speed.
 pub fn Shape.distance_from(self, point: Point) -> Int {
+  claim @is_at(result, point)
+
   // A circle that grew by the result would at most touch the point.
   claim if self is :circle(circle) and result != 0 {
     result > 0
@@ -149,10 +160,22 @@ pub fn Shape.distance_from(self, point: Point) -> Int {
     }
   }
 
-  if @contains(point) { return 0 }
+  if @contains(point) {
+    prove point.place().is_nearer_than(1, point)
+    return 0
+  }
+
   match self {
-    :circle(circle) => point.squared_distance(circle.centre).isqrt() - circle.radius
-    :polygon(polygon) => polygon.distance_to_outline(point)
+    :circle(circle) => {
+      distance = point.squared_distance(circle.centre).isqrt() - circle.radius
+      proof circle_is_at(circle, point, distance)
+      distance
+    }
+    :polygon(polygon) => {
+      distance = polygon.distance_to_outline(point)
+      proof polygon_is_at(polygon, point, distance)
+      distance
+    }
   }
 }
 

@@ -10,6 +10,18 @@ test "a circle includes its outline, and a distance from it is rounded down" {
   expect reach.distance_from(at(700, 999)) == 499
 }
 
+test "a distance from a circle has no upper limit" {
+  expect circle(0, 0, 500).distance_from(at(3000, 4000)) == 4500
+  expect circle(-999_999, -999_999, 1).distance_from(at(1_000_000, 1_000_000)) == 2_828_424
+}
+
+test "a circle matches a model" (round: Circle, point: Point) {
+  (across, up) = (F64(point.x - round.centre.x), F64(point.y - round.centre.y))
+  beyond = (across * across + up * up).sqrt() - F64(round.radius)
+  expect Shape.circle(round).contains(point) == (beyond <= 0)
+  expect F64(Shape.circle(round).distance_from(point)) == max(beyond, 0).floor()
+}
+
 test "a notch in a polygon is outside it" {
   reach = polygon([(0, 0), (90, 0), (90, 90), (60, 90), (60, 30), (30, 30), (30, 90), (0, 90)])
   expect reach.contains(each(at(15, 30), at(30, 60), at(90, 90), at(45, 30)))

@@ -38,8 +38,12 @@ pub spec fn Segment.side_of(self, place: Place) -> Int {
 }
 
 // The square of the distance from the point to the place, times the square of the place's scale.
-pub spec fn Place.gap_to(self, point: Point) -> Int {
+spec fn Place.gap_to(self, point: Point) -> Int {
   norm(@x - point.x * @scale, @y - point.y * @scale)
+}
+
+pub spec fn Place.is_nearer_than(self, distance: Int, point: Point) -> Bool {
+  @gap_to(point) < distance * distance * @scale * @scale
 }
 
 // A circle has the places that are no more than its radius from its centre.
@@ -74,4 +78,16 @@ pub spec fn Shape.has(self, place: Place) -> Bool {
     :circle(circle) => circle.has(place)
     :polygon(polygon) => polygon.has(place)
   }
+}
+
+// Whether no place in the shape is nearer to the point than this.
+pub spec fn Shape.is_at_least(self, distance: Int, point: Point) -> Bool {
+  every place: Place {
+    if @has(place) { not place.is_nearer_than(distance, point) }
+  }
+}
+
+// Whether this is the distance from the point to the shape's nearest place, rounded down.
+pub spec fn Shape.is_at(self, distance: Int, point: Point) -> Bool {
+  distance >= 0 and @is_at_least(distance, point) and not @is_at_least(distance + 1, point)
 }

@@ -29,9 +29,10 @@ spec fn is_covered(plan: Plan, point: Point) -> Bool {
   any sensor in plan.sensors { sensor.has(point.place()) }
 }
 
+// Whether this is the distance to the nearest place that any robot can reach, rounded down.
 spec fn is_separation(plan: Plan, point: Point, distance: Int) -> Bool {
-  (every robot in plan.robots { distance <= robot.reach.distance_from(point) })
-    and (any robot in plan.robots { distance == robot.reach.distance_from(point) })
+  (every robot in plan.robots { robot.reach.is_at_least(distance, point) })
+    and (any robot in plan.robots { robot.reach.is_at(distance, point) })
 }
 
 pub fn judge(plan: Plan, speeds: Table, point: Point) -> Verdict {
@@ -53,10 +54,10 @@ pub fn judge(plan: Plan, speeds: Table, point: Point) -> Verdict {
     result.speed() == 0
   }
 
-  // With any robot at or within a row's distance, the speed is no more than that row's.
+  // If any robot can come within a row's distance, the speed is no more than that row's.
   claim every robot in plan.robots {
     every row in speeds.rows {
-      if robot.reach.distance_from(point) <= row.distance { result.speed() <= row.speed }
+      if not robot.reach.is_at_least(row.distance + 1, point) { result.speed() <= row.speed }
     }
   }
 
@@ -70,6 +71,17 @@ pub fn judge(plan: Plan, speeds: Table, point: Point) -> Verdict {
 // A robot counts even if it's behind a fence, which can only lower the speed.
 fn separation(plan: Plan, point: Point) -> Int {
   claim is_separation(plan, point, result)
+  claim every robot in plan.robots {
+    every less in 0..result { robot.reach.is_at_least(less + 1, point) }
+  }
 
-  plan.robots.map(robot => robot.reach.distance_from(point)).min() else panic("a plan has a robot")
+  distances = plan.robots.map(robot => robot.reach.distance_from(point))
+  least = distances.min() else panic("a plan has a robot")
+  prove every at, robot in plan.robots {
+    every less in 0..=least { robot.reach.is_at_least(less, point) }
+  } by {
+    geometry.less_is_at_least_too(robot.reach, point, less, distances[at])
+  }
+
+  least
 }
