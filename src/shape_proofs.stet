@@ -37,3 +37,8 @@ proof fn average_is_between(first: Int, second: Int, average: Int, blend: Blend)
   require blend.first * first + blend.second * second == average * (blend.first + blend.second)
   claim min(first, second) <= average <= max(first, second)
 }
+
+pub proof fn side_is_averaged(line: Segment, first: Place, second: Place, blend: Blend) {
+  claim line.side_of(between(first, second, blend))
+    == blend.first * line.side_of(first) + blend.second * line.side_of(second)
+}

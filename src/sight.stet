@@ -3,7 +3,9 @@
 // Seen from the point, each fence casts a shadow. The shape is hidden if the shadows together cover
 // every edge of its outline. That's worked out in exact fractions, so no gap is too narrow to find,
 // and nothing leaks through where two fences meet.
-import ./geometry { Bounds, Point, Polygon, Segment, Shape, turn }
+import ./geometry { Blend, Bounds, Place, Point, Polygon, Segment, Shape, turn }
+
+part sight_proofs
 
 // A shape, prepared for being looked at from many points.
 pub type Target { outline: Polygon, bounds: Bounds, frame: Polygon }
@@ -58,6 +60,8 @@ const edge_start = Fraction { part: 0, whole: 1 }
 const edge_end = Fraction { part: 1, whole: 1 }
 
 fn Fraction.is_before(self, other: Fraction) -> Bool {
+  claim result == precedes(@blend(), other.blend())
+
   i128(@part) * other.whole < i128(other.part) * @whole
 }
 
@@ -65,8 +69,18 @@ fn Fraction.is_before(self, other: Fraction) -> Bool {
 data Span { start: Fraction, end: Fraction }
 
 fn Shadow.span_on(self, edge: Segment) -> Span? {
+  claim every blend: Blend {
+    @has(edge.at(blend)) == (result is some(span) and span.has(blend))
+  }
+
   var start = edge_start, end = edge_end
-  for side in @sides {
+  for index, side in @sides {
+    invariant every blend: Blend {
+      Span { start, end }.has(blend)
+        == every done in 0..index { @sides[done].side_of(edge.at(blend)) >= 0 }
+    }
+
+    proof side_changes_once(side, edge)
     first = turn(side.from, side.to, edge.from)
     last = turn(side.from, side.to, edge.to)
     if first < 0 and last < 0 { return none }
@@ -83,18 +97,47 @@ fn Shadow.span_on(self, edge: Segment) -> Span? {
 }
 
 fn covers_edge(shadows: [Shadow], edge: Segment) -> Bool {
+  claim result == every blend: Blend { is_shaded(shadows, edge.at(blend)) }
+
   var spans = List<Span>()
-  for shadow in shadows {
+  for index, shadow in shadows {
+    invariant every blend: Blend {
+      is_spanned(spans, blend) == any done in 0..index { shadows[done].has(edge.at(blend)) }
+    }
+
     span = shadow.span_on(edge) else continue
     if span == (Span { start: edge_start, end: edge_end }) { return true }
     spans.push(span)
   }
 
   spans.sort_with((a, b) => a.start.is_before(b.start))
+  leave_no_gap(spans)
+}
+
+fn leave_no_gap(spans: [Span]) -> Bool {
+  proved require every i in 0..spans.size {
+    every j in 0..i { not precedes(spans[i].start.blend(), spans[j].start.blend()) }
+  }
+
+  claim result == every blend: Blend { is_spanned(spans, blend) }
+
   var covered = edge_start
-  for span in spans {
-    if covered.is_before(span.start) { return false }
+  for index, span in spans {
+    invariant every done in 0..index { not precedes(covered.blend(), spans[done].end.blend()) }
+    invariant if precedes(edge_start.blend(), covered.blend()) {
+      every blend: Blend { precedes(covered.blend(), blend) or is_spanned(spans, blend) }
+    }
+
+    if covered.is_before(span.start) {
+      prove not is_spanned(spans, midway(covered.blend(), span.start.blend()))
+      return false
+    }
+
     if covered.is_before(span.end) { covered = span.end }
+  }
+
+  prove if precedes(covered.blend(), edge_end.blend()) {
+    not is_spanned(spans, midway(covered.blend(), edge_end.blend()))
   }
 
   not covered.is_before(edge_end)
