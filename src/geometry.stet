@@ -182,6 +182,8 @@ pub fn Shape.distance_from(self, point: Point) -> Int {
 // A circle's outline is a polygon that lies inside the circle, and within 2 mm of it. Since it
 // never sticks out, a fence that just touches the circle is never crossed by its outline.
 pub fn Shape.outline(self) -> Polygon {
+  claim if self is :polygon(polygon) { result == polygon }
+
   match self {
     :circle(circle) => circle.inner_polygon()
     :polygon(polygon) => polygon
@@ -211,8 +213,12 @@ fn Circle.share_of_radius(self, share: F64) -> Int {
 pub data Bounds { low: Point, high: Point }
 
 pub fn Polygon.bounds(self) -> Bounds {
+  claim every corner in @corners { result.contains(corner) }
+
   var low = @corners[0], high = @corners[0]
-  for corner in @corners {
+  for index, corner in @corners {
+    invariant every done in 0..index { Bounds { low, high }.contains(@corners[done]) }
+
     low = Point { x: min(low.x, corner.x), y: min(low.y, corner.y) }
     high = Point { x: max(high.x, corner.x), y: max(high.y, corner.y) }
   }
@@ -222,6 +228,16 @@ pub fn Polygon.bounds(self) -> Bounds {
 
 pub fn Bounds.contains(self, point: Point) -> Bool {
   @low.x <= point.x <= @high.x and @low.y <= point.y <= @high.y
+}
+
+pub spec fn Bounds.is_outlined_by(self, polygon: Polygon) -> Bool {
+  @low.x <= @high.x
+    and @low.y <= @high.y
+    and polygon.corners.size == 4
+    and polygon.corners[0] == @low
+    and polygon.corners[1] == Point { x: @high.x, y: @low.y }
+    and polygon.corners[2] == @high
+    and polygon.corners[3] == Point { x: @low.x, y: @high.y }
 }
 
 pub fn Bounds.outline(self) -> Polygon {

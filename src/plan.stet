@@ -7,6 +7,7 @@ import ./sight { Target }
 pub data Floor { width: Length, depth: Length }
 
 pub type Robot { pub readonly reach: Shape, pub readonly target: Target }
+  claim @target.outline == @reach.outline()
 
 pub fn Robot.new(take reach: Shape) -> Robot {
   claim result.reach == old reach

@@ -1,6 +1,7 @@
 // Decides how fast the robots may move while a person stands at a point.
-import ./geometry { Point }
-import ./plan { Plan }
+import ./geometry { Place, Point }
+import ./plan { Plan, Robot }
+import ./sight { hide_outline, is_cut_off }
 import ./speeds { Speed, Table }
 
 // `separation` is the distance in mm to the nearest reach.
@@ -22,7 +23,7 @@ spec fn is_in_reach(plan: Plan, point: Point) -> Bool {
 }
 
 spec fn is_behind_fences(plan: Plan, point: Point) -> Bool {
-  every robot in plan.robots { robot.target.is_hidden(point, plan.fences) }
+  every robot in plan.robots { hide_outline(plan.fences, point, robot.target.outline) }
 }
 
 spec fn is_covered(plan: Plan, point: Point) -> Bool {
@@ -66,6 +67,24 @@ pub fn judge(plan: Plan, speeds: Table, point: Point) -> Verdict {
   distance = separation(plan, point)
   if not plan.sensors.any(sensor => sensor.contains(point)) { return :unseen(distance) }
   :seen(distance, speeds.speed_at(distance))
+}
+
+// Ground is never called inaccessible if a clear line leads from it to any place in a polygon
+// reach.
+pub proof fn no_clear_line_is_fenced_off(
+  plan: Plan,
+  speeds: Table,
+  point: Point,
+  robot: Robot,
+  goal: Place,
+) {
+  require plan.robots.has(robot) and robot.reach is :polygon(_) and robot.reach.has(goal)
+  require not is_cut_off(plan.fences, point, goal)
+  claim judge(plan, speeds, point) is not :fenced_off
+
+  if robot.reach is :polygon(polygon) and not polygon.has(point.place()) {
+    sight.outline_hides_inside(plan.fences, point, polygon)
+  }
 }
 
 // A robot counts even if it's behind a fence, which can only lower the speed.

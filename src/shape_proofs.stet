@@ -42,3 +42,134 @@ pub proof fn side_is_averaged(line: Segment, first: Place, second: Place, blend:
   claim line.side_of(between(first, second, blend))
     == blend.first * line.side_of(first) + blend.second * line.side_of(second)
 }
+
+pub proof fn same_place_has_same_side(line: Segment, place: Place, same: Place) {
+  require place.coincides_with(same)
+  claim (line.side_of(place) < 0) == (line.side_of(same) < 0)
+
+  prove line.side_of(place) * same.scale == line.side_of(same) * place.scale
+}
+
+pub proof fn segment_keeps_to_a_side(line: Segment, segment: Segment, place: Place) {
+  require line.side_of(segment.from.place()) >= 0 and line.side_of(segment.to.place()) >= 0
+  claim if segment.has(place) { line.side_of(place) >= 0 }
+
+  prove every blend: Blend {
+    if segment.at(blend).coincides_with(place) { line.side_of(place) >= 0 }
+  } by {
+    side_is_averaged(line, segment.from.place(), segment.to.place(), blend)
+    same_place_has_same_side(line, segment.at(blend), place)
+  }
+}
+
+pub spec fn Bounds.has(self, place: Place) -> Bool {
+  @low.x * place.scale <= place.x <= @high.x * place.scale
+    and @low.y * place.scale <= place.y <= @high.y * place.scale
+}
+
+pub proof fn segment_stays_in_bounds(bounds: Bounds, segment: Segment, blend: Blend) {
+  require bounds.contains(segment.from) and bounds.contains(segment.to)
+  claim bounds.has(segment.at(blend))
+}
+
+pub proof fn bounds_keep_to_a_side(bounds: Bounds, frame: Polygon, line: Segment, point: Point) {
+  require bounds.is_outlined_by(frame) and bounds.contains(point)
+  require every corner in frame.corners { line.side_of(corner.place()) < 0 }
+  claim line.side_of(point.place()) < 0
+
+  (dx, dy) = (line.to.x - line.from.x, line.to.y - line.from.y)
+  farthest = frame.corners[
+    if dx >= 0 {
+      if dy >= 0 { 3 } else { 2 }
+    } else if dy >= 0 {
+      0
+    } else {
+      1
+    }
+  ]
+  prove dx * (farthest.y - point.y) >= 0 and dy * (point.x - farthest.x) >= 0
+  prove line.side_of(point.place()) <= line.side_of(farthest.place())
+}
+
+// An upright rectangle has just the places that are within its extent each way.
+pub proof fn rectangle_has_its_bounds(bounds: Bounds, frame: Polygon, place: Place) {
+  require bounds.is_outlined_by(frame)
+  claim frame.has(place) == bounds.has(place)
+
+  prove every corner in 0..4 {
+    frame.edge(corner).has(place) == Bounds.around(frame.edge(corner)).has(place)
+  } by {
+    upright_segment_has_its_bounds(frame.edge(corner), place)
+  }
+
+  (left, bottom, right, top) = (frame.edge(0), frame.edge(1), frame.edge(2), frame.edge(3))
+  prove frame.winding(place, 4)
+      == left.passing(place)
+        + bottom.passing(place)
+        + right.passing(place)
+        + top.passing(place) by {
+    unfold frame.winding(place, 4) 5
+  }
+
+  prove bottom.passing(place) == 0 and top.passing(place) == 0
+  is_level = bounds.low.y * place.scale <= place.y < bounds.high.y * place.scale
+  upright_segment_passes(left, place)
+  upright_segment_passes(right, place)
+  mul_monotonic(bounds.low.x, bounds.high.x, place.scale)
+  mul_monotonic(bounds.low.y, bounds.high.y, place.scale)
+  prove left.passing(place)
+    == if is_level and place.x < bounds.low.x * place.scale { -1 } else { 0 }
+  prove right.passing(place)
+    == if is_level and place.x < bounds.high.x * place.scale { 1 } else { 0 }
+  prove frame.outline_has(place)
+    == (left.has(place) or bottom.has(place) or right.has(place) or top.has(place))
+}
+
+spec fn Bounds.around(segment: Segment) -> Bounds {
+  if segment.from.x + segment.from.y <= segment.to.x + segment.to.y {
+    Bounds { low: segment.from, high: segment.to }
+  } else {
+    Bounds { low: segment.to, high: segment.from }
+  }
+}
+
+proof fn upright_segment_passes(segment: Segment, place: Place) {
+  require segment.from.x == segment.to.x
+  claim if segment.from.y < segment.to.y {
+    (segment.side_of(place) > 0) == (place.x < segment.from.x * place.scale)
+  }
+
+  claim if segment.from.y > segment.to.y {
+    (segment.side_of(place) < 0) == (place.x < segment.from.x * place.scale)
+  }
+}
+
+proof fn upright_segment_has_its_bounds(segment: Segment, place: Place) {
+  require segment.from.x == segment.to.x or segment.from.y == segment.to.y
+  claim segment.has(place) == Bounds.around(segment).has(place)
+
+  (from, to, bounds) = (segment.from, segment.to, Bounds.around(segment))
+  if not bounds.has(place) {
+    prove every blend: Blend { not segment.at(blend).coincides_with(place) } by {
+      segment_stays_in_bounds(bounds, segment, blend)
+      same_place_is_in_bounds(bounds, segment.at(blend), place)
+    }
+  } else if from.x != to.x {
+    prove segment.at(Blend {
+      first: (to.x * place.scale - place.x).abs(),
+      second: (place.x - from.x * place.scale).abs(),
+    }).coincides_with(place)
+  } else if from.y != to.y {
+    prove segment.at(Blend {
+      first: (to.y * place.scale - place.y).abs(),
+      second: (place.y - from.y * place.scale).abs(),
+    }).coincides_with(place)
+  } else {
+    prove segment.at(Blend { first: 1, second: 0 }).coincides_with(place)
+  }
+}
+
+proof fn same_place_is_in_bounds(bounds: Bounds, place: Place, same: Place) {
+  require bounds.has(place)
+  claim if place.coincides_with(same) { bounds.has(same) }
+}

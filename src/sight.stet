@@ -3,14 +3,37 @@
 // Seen from the point, each fence casts a shadow. The shape is hidden if the shadows together cover
 // every edge of its outline. That's worked out in exact fractions, so no gap is too narrow to find,
 // and nothing leaks through where two fences meet.
-import ./geometry { Blend, Bounds, Place, Point, Polygon, Segment, Shape, turn }
+import ./geometry { Blend, Bounds, Place, Point, Polygon, Segment, Shape, between, turn }
 
-part sight_proofs
+part shadow_proofs, sight_proofs
+
+// Whether the straight line from the viewer to the goal meets the fence. Touching it counts, unless
+// the viewer is in line with that fence.
+pub spec fn cuts(fence: Segment, viewer: Point, goal: Place) -> Bool {
+  opaque
+
+  fence.side_of(viewer.place()) != 0
+    and any blend: Blend { fence.has(between(viewer.place(), goal, blend)) }
+}
+
+pub spec fn is_cut_off(fences: [Segment], viewer: Point, goal: Place) -> Bool {
+  any fence in fences { cuts(fence, viewer, goal) }
+}
+
+pub spec fn hide_outline(fences: [Segment], viewer: Point, polygon: Polygon) -> Bool {
+  every corner in 0..polygon.corners.size {
+    every blend: Blend { is_cut_off(fences, viewer, polygon.edge(corner).at(blend)) }
+  }
+}
 
 // A shape, prepared for being looked at from many points.
-pub type Target { outline: Polygon, bounds: Bounds, frame: Polygon }
+pub type Target { pub readonly outline: Polygon, bounds: Bounds, frame: Polygon }
+  claim every corner in @outline.corners { @bounds.contains(corner) }
+  claim @bounds.is_outlined_by(@frame)
 
 pub fn Target.new(shape: Shape) -> Target {
+  claim result.outline == shape.outline()
+
   outline = shape.outline()
   bounds = outline.bounds()
   Target { outline, bounds, frame: bounds.outline() }
@@ -19,11 +42,36 @@ pub fn Target.new(shape: Shape) -> Target {
 // Whether every straight line from the viewer, who is outside the target, meets a fence on its way
 // there. Touching a fence counts, unless the viewer is in line with that fence.
 pub fn Target.is_hidden(self, viewer: Point, fences: [Segment]) -> Bool {
+  claim result == hide_outline(fences, viewer, @outline)
+
   var shadows = List<Shadow>()
-  for fence in fences {
-    if Shadow.of(fence, viewer) is some(shadow) and not shadow.misses(@frame) {
-      shadows.push(shadow)
+  for index, fence in fences {
+    invariant every place: Place {
+      if is_shaded(shadows, place) { is_cut_off(fences, viewer, place) }
     }
+
+    invariant every done in 0..index {
+      every corner in 0..@outline.corners.size {
+        every blend: Blend {
+          if cuts(fences[done], viewer, @outline.edge(corner).at(blend)) {
+            is_shaded(shadows, @outline.edge(corner).at(blend))
+          }
+        }
+      }
+    }
+
+    shadow = Shadow.of(fence, viewer) else continue
+    prove if shadow.misses(@frame) { shadow.is_clear_of(@outline) } by {
+      missing_frame_misses_outline(shadow, self)
+    }
+
+    if not shadow.misses(@frame) { shadows.push(shadow) }
+  }
+
+  prove if not @bounds.contains(viewer) and hide_outline(fences, viewer, @frame) {
+    hide_outline(fences, viewer, @outline)
+  } by {
+    frame_hides_outline(fences, viewer, self)
   }
 
   // The frame's four edges settle most hidden points, and save a walk round the whole outline.
@@ -36,7 +84,20 @@ data Shadow { sides: [Segment; 3] }
 
 // A fence that's seen edge on casts no shadow.
 fn Shadow.of(fence: Segment, viewer: Point) -> Shadow? {
+  claim every goal: Place {
+    cuts(fence, viewer, goal) == (result is some(shadow) and shadow.has(goal))
+  }
+
   area = turn(viewer, fence.from, fence.to)
+  prove area == fence.side_of(viewer.place())
+  prove every goal: Place {
+    if area != 0 {
+      cuts(fence, viewer, goal) == shadow_of(fence, viewer).has(goal)
+    }
+  } by {
+    shadow_is_behind_fence(shadow_of(fence, viewer), fence, viewer, goal)
+  }
+
   if area == 0 { return none }
   (right, left) = if area > 0 { (fence.from, fence.to) } else { (fence.to, fence.from) }
   Shadow {
@@ -50,6 +111,10 @@ fn Shadow.of(fence: Segment, viewer: Point) -> Shadow? {
 
 // A quick test, which may say false of a polygon that the shadow does miss.
 fn Shadow.misses(self, polygon: Polygon) -> Bool {
+  claim if result {
+    any side in @sides { side_misses(side, polygon) }
+  }
+
   @sides.any(side => polygon.corners.all(corner => turn(side.from, side.to, corner) < 0))
 }
 
@@ -144,6 +209,10 @@ fn leave_no_gap(spans: [Span]) -> Bool {
 }
 
 fn covers_outline(shadows: [Shadow], outline: Polygon) -> Bool {
+  claim result == every corner in 0..outline.corners.size {
+    every blend: Blend { is_shaded(shadows, outline.edge(corner).at(blend)) }
+  }
+
   for corner in 0..outline.corners.size {
     if not covers_edge(shadows, outline.edge(corner)) { return false }
   }

@@ -34,7 +34,7 @@ spec fn Segment.crosses(self, viewer: Point, goal: Place) -> Bool {
     and straddle(side_of_line(viewer, goal, @from), side_of_line(viewer, goal, @to))
 }
 
-proof fn crossing_is_on_edge(edge: Segment, viewer: Point, goal: Place) {
+pub proof fn crossing_is_on_edge(edge: Segment, viewer: Point, goal: Place) {
   require edge.crosses(viewer, goal)
   claim any blend: Blend { edge.has(between(viewer.place(), goal, blend)) }
 

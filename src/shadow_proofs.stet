@@ -1,0 +1,181 @@
+// Proves that a fence's shadow is just the ground to which that fence cuts the viewer's line.
+part of sight
+
+// Whether this is the shadow of a fence from `right` to `left`, as the viewer sees it.
+spec fn Shadow.is_cast_by(self, viewer: Point, right: Point, left: Point) -> Bool {
+  Segment { from: viewer, to: right }.side_of(left.place()) > 0
+    and @sides[0] == Segment { from: left, to: viewer }
+    and @sides[1] == Segment { from: viewer, to: right }
+    and @sides[2] == Segment { from: left, to: right }
+}
+
+proof fn shadow_is_behind_fence(shadow: Shadow, fence: Segment, viewer: Point, goal: Place) {
+  require shadow.is_cast_by(viewer, fence.from, fence.to)
+    or shadow.is_cast_by(viewer, fence.to, fence.from)
+  claim shadow.has(goal) == cuts(fence, viewer, goal)
+
+  if shadow.has(goal) {
+    prove shadow.sides[0].side_of(goal)
+        + shadow.sides[1].side_of(goal)
+        + shadow.sides[2].side_of(viewer.place()) * goal.scale
+      == shadow.sides[2].side_of(goal)
+    prove shadow.sides[2].side_of(viewer.place()) * goal.scale < 0
+    geometry.crossing_is_on_edge(fence, viewer, goal)
+  } else {
+    prove every blend: Blend { not fence.has(between(viewer.place(), goal, blend)) } by {
+      fence_is_in_its_shadow(shadow, fence, viewer, between(viewer.place(), goal, blend))
+      shadow_runs_on(shadow, fence, viewer, goal, blend)
+    }
+  }
+}
+
+proof fn fence_is_in_its_shadow(shadow: Shadow, fence: Segment, viewer: Point, place: Place) {
+  require shadow.is_cast_by(viewer, fence.from, fence.to)
+    or shadow.is_cast_by(viewer, fence.to, fence.from)
+  claim if fence.has(place) { shadow.has(place) }
+
+  geometry.segment_keeps_to_a_side(shadow.sides[0], fence, place)
+  geometry.segment_keeps_to_a_side(shadow.sides[1], fence, place)
+  geometry.segment_keeps_to_a_side(shadow.sides[2], fence, place)
+}
+
+// A line from the viewer that gets into a shadow never leaves it.
+proof fn shadow_runs_on(shadow: Shadow, fence: Segment, viewer: Point, goal: Place, blend: Blend) {
+  require shadow.is_cast_by(viewer, fence.from, fence.to)
+    or shadow.is_cast_by(viewer, fence.to, fence.from)
+  claim if shadow.has(between(viewer.place(), goal, blend)) { shadow.has(goal) }
+
+  geometry.side_is_averaged(shadow.sides[0], viewer.place(), goal, blend)
+  geometry.side_is_averaged(shadow.sides[1], viewer.place(), goal, blend)
+  geometry.side_is_averaged(shadow.sides[2], viewer.place(), goal, blend)
+  prove shadow.sides[0].side_of(viewer.place()) == 0
+    and shadow.sides[1].side_of(viewer.place()) == 0
+  prove shadow.sides[2].side_of(viewer.place()) < 0
+}
+
+spec fn shadow_of(fence: Segment, viewer: Point) -> Shadow {
+  (right, left) = if fence.side_of(viewer.place()) > 0 {
+    (fence.from, fence.to)
+  } else {
+    (fence.to, fence.from)
+  }
+
+  Shadow {
+    sides: [
+      Segment { from: left, to: viewer },
+      Segment { from: viewer, to: right },
+      Segment { from: left, to: right },
+    ],
+  }
+}
+
+// A fence that cuts the line to a place also cuts the line to any place beyond it.
+proof fn cut_runs_on(fence: Segment, viewer: Point, near: Place, goal: Place, blend: Blend) {
+  require cuts(fence, viewer, near) and near.coincides_with(between(viewer.place(), goal, blend))
+  claim cuts(fence, viewer, goal)
+
+  shadow = shadow_of(fence, viewer)
+  on_the_way = between(viewer.place(), goal, blend)
+  shadow_is_behind_fence(shadow, fence, viewer, near)
+  geometry.same_place_has_same_side(shadow.sides[0], near, on_the_way)
+  geometry.same_place_has_same_side(shadow.sides[1], near, on_the_way)
+  geometry.same_place_has_same_side(shadow.sides[2], near, on_the_way)
+  shadow_runs_on(shadow, fence, viewer, goal, blend)
+  shadow_is_behind_fence(shadow, fence, viewer, goal)
+}
+
+// Fences that hide a polygon's outline from a viewer who is outside it hide all of the polygon.
+pub proof fn outline_hides_inside(fences: [Segment], viewer: Point, polygon: Polygon) {
+  require not polygon.has(viewer.place())
+  claim hide_outline(fences, viewer, polygon) == every place: Place {
+    if polygon.has(place) { is_cut_off(fences, viewer, place) }
+  }
+
+  if hide_outline(fences, viewer, polygon) {
+    prove every place: Place {
+      if polygon.has(place) { is_cut_off(fences, viewer, place) }
+    } by {
+      geometry.line_into_polygon_meets_outline(polygon, viewer, place)
+      prove every blend: Blend {
+        if polygon.outline_has(between(viewer.place(), place, blend)) {
+          is_cut_off(fences, viewer, place)
+        }
+      } by {
+        outline_hides_beyond(fences, viewer, polygon, place, blend)
+      }
+    }
+  } else {
+    prove every corner in 0..polygon.corners.size {
+      every blend: Blend { polygon.has(polygon.edge(corner).at(blend)) }
+    } by {
+      prove polygon.edge(corner).at(blend).coincides_with(polygon.edge(corner).at(blend))
+    }
+  }
+}
+
+proof fn outline_hides_beyond(
+  fences: [Segment],
+  viewer: Point,
+  polygon: Polygon,
+  goal: Place,
+  blend: Blend,
+) {
+  require hide_outline(fences, viewer, polygon)
+  require polygon.outline_has(between(viewer.place(), goal, blend))
+  claim is_cut_off(fences, viewer, goal)
+
+  prove every near: Place {
+    every fence in fences {
+      if cuts(fence, viewer, near) and near.coincides_with(between(viewer.place(), goal, blend)) {
+        cuts(fence, viewer, goal)
+      }
+    }
+  } by {
+    cut_runs_on(fence, viewer, near, goal, blend)
+  }
+}
+
+proof fn frame_hides_outline(fences: [Segment], viewer: Point, target: Target) {
+  require not target.bounds.contains(viewer) and hide_outline(fences, viewer, target.frame)
+  claim hide_outline(fences, viewer, target.outline)
+
+  geometry.rectangle_has_its_bounds(target.bounds, target.frame, viewer.place())
+  outline_hides_inside(fences, viewer, target.frame)
+  prove every corner in 0..target.outline.corners.size {
+    every blend: Blend { target.frame.has(target.outline.edge(corner).at(blend)) }
+  } by {
+    geometry.segment_stays_in_bounds(target.bounds, target.outline.edge(corner), blend)
+    geometry.rectangle_has_its_bounds(
+      target.bounds,
+      target.frame,
+      target.outline.edge(corner).at(blend),
+    )
+  }
+}
+
+// A shadow that has no place on the target's outline can be left out.
+spec fn Shadow.is_clear_of(self, polygon: Polygon) -> Bool {
+  every corner in 0..polygon.corners.size {
+    every blend: Blend { not @has(polygon.edge(corner).at(blend)) }
+  }
+}
+
+proof fn missing_frame_misses_outline(shadow: Shadow, target: Target) {
+  require any side in shadow.sides { side_misses(side, target.frame) }
+  claim shadow.is_clear_of(target.outline)
+
+  if shadow.sides.first_where(side => side_misses(side, target.frame)) is some(side) {
+    prove every corner in 0..target.outline.corners.size {
+      every blend: Blend { side.side_of(target.outline.edge(corner).at(blend)) < 0 }
+    } by {
+      edge = target.outline.edge(corner)
+      geometry.bounds_keep_to_a_side(target.bounds, target.frame, side, edge.from)
+      geometry.bounds_keep_to_a_side(target.bounds, target.frame, side, edge.to)
+      geometry.side_is_averaged(side, edge.from.place(), edge.to.place(), blend)
+    }
+  }
+}
+
+spec fn side_misses(side: Segment, polygon: Polygon) -> Bool {
+  every corner in polygon.corners { side.side_of(corner.place()) < 0 }
+}
