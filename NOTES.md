@@ -24,7 +24,8 @@
 
 ## Other rules
 - A shape includes its outline, so the edge of a reach is in reach, and the edge of a sensor's
-  coverage is covered. Ground that a polygon loops over twice is inside it.
+  coverage is covered. Ground that a polygon loops over twice in the same direction is inside it. A
+  loop in the opposite direction makes a hole.
 - Distances are rounded down to a millimetre.
 - A line that just touches a fence is cut by it, unless it runs along that fence. So a reach may
   touch a fence from inside, and a point on a fence isn't behind that fence.

@@ -34,6 +34,23 @@ test "an outline that goes round twice still has an inside" {
   expect polygon([(0, 0), (9, 0), (0, 9), (0, 0), (9, 0), (0, 9)]).contains(at(2, 2))
 }
 
+test "a loop in the opposite direction makes a hole" {
+  ring = polygon([
+    (0, 0),
+    (90, 0),
+    (90, 90),
+    (0, 90),
+    (0, 0),
+    (30, 30),
+    (30, 60),
+    (60, 60),
+    (60, 30),
+    (30, 30),
+  ])
+  expect ring.contains(each(at(10, 45), at(30, 45)))
+  expect ring.distance_from(at(45, 45)) == 15
+}
+
 test "the largest coordinates don't overflow" {
   far = max_coordinate
   half = polygon([(-far, -far), (far, -far), (far, far)])
@@ -78,3 +95,20 @@ test "a circle's outline is inside it, and within 2 mm of it" {
   expect outline.distance_to_outline(at(0, 0)) >= radius - 2
   expect outline.bounds() == Bounds { low: at(-radius, -radius), high: at(radius, radius) }
 }
+
+// The outline is worked out in floats, so no proof covers it, and hatching depends on it.
+fn expect_close_outline(round: Circle) {
+  shape = Shape.circle(round)
+  outline = shape.outline()
+  expect outline.corners.all(corner => shape.contains(corner))
+  expect outline.contains(round.centre)
+  expect outline.distance_to_outline(round.centre) >= round.radius - 2
+}
+
+test "the outline is that close for each radius up to 5 m" {
+  for radius in 1..=5000 {
+    expect_close_outline(Circle { centre: at(-70, 900), radius })
+  }
+}
+
+test "the outline is that close for any circle" (round: Circle) { expect_close_outline(round) }
