@@ -1,26 +1,64 @@
 // A picture in memory. Pixel (0, 0) is at the top left, and its centre is at (0.5, 0.5).
+import parallel
 import shading { Rgb, Rgba, Vec2, saturate, smoothstep, vec2 }
 
 // Pixels are kept as packed sRGB bytes, row by row.
 pub type Canvas { pub readonly width: Int, pub readonly height: Int, pixels: List<u32> }
   where width > 0 and height > 0
+  claim @pixels.size == @width * @height
+
+pub spec fn Canvas.at(self, column: Int, row: Int) -> u32 {
+  @pixels.get(row * @width + column) else 0
+}
+
+pub spec fn Canvas.has_color(self, column: Int, row: Int, color: Rgb) -> Bool {
+  @at(column, row) == color.opaque().to_packed()
+}
 
 pub fn Canvas.new(width: Int, height: Int, background: Rgb) -> Canvas {
+  claim result.width == width and result.height == height
+
   Canvas { width, height, pixels: List.filled(width * height, background.opaque().to_packed()) }
 }
 
 // Asks `color_at` for the color of each column and row, on all cores.
 pub fn Canvas.painted(width: Int, height: Int, color_at: pure fn(Int, Int) -> Rgb) -> Canvas {
-  var pixels = List.filled(width * height, u32(0))
-  pixels.parallel_chunks(width, (start, edit line) => {
-    for column, edit pixel in line { pixel = color_at(column, start / width).opaque().to_packed() }
-  })
+  claim result.width == width and result.height == height
+  claim every row in 0..height {
+    every column in 0..width {
+      if color_at(column, row) returns color { result.has_color(column, row, color) }
+    }
+  }
+
+  pixels = parallel.filled_by(
+    width * height,
+    index => color_at(index % width, index / width).opaque().to_packed(),
+  )
+  prove every row in 0..height {
+    every column in 0..width {
+      if color_at(column, row) returns color {
+        pixels[row * width + column] == color.opaque().to_packed()
+      }
+    }
+  } by {
+    index_splits(row, column, width)
+    prove 0 <= row * width + column < width * height
+  }
 
   Canvas { width, height, pixels }
 }
 
+proof fn index_splits(row: Int, column: Int, width: Int) {
+  require row >= 0 and 0 <= column < width
+  claim (row * width + column) / width == row and (row * width + column) % width == column
+}
+
 pub fn Canvas.paste(edit self, other: Canvas, left: Int, top: Int) {
   require 0 <= left <= @width - other.width and 0 <= top <= @height - other.height
+  claim @width == old @width and @height == old @height
+  claim every row in 0..other.height {
+    every column in 0..other.width { @at(left + column, top + row) == other.at(column, row) }
+  }
 
   for row in 0..other.height {
     for column in 0..other.width {
@@ -32,10 +70,24 @@ pub fn Canvas.paste(edit self, other: Canvas, left: Int, top: Int) {
 // `width` is in pixels.
 pub data Pen { color: Rgb, width: F32 }
 
+// How much of a pixel is covered by this pen's line between two places, from 0 to 1.
+pub fn Pen.coverage(self, from: Vec2, to: Vec2, column: Int, row: Int) -> F32 {
+  (radius, path) = (@width / 2, to - from)
+  offset = vec2(F32(column) + 0.5, F32(row) + 0.5) - from
+  share = if from == to { 0 } else { saturate(offset.dot(path) / path.length_squared()) }
+  smoothstep(radius + 0.5, radius - 0.5, (offset - path * share).length())
+}
+
 // Draws a smooth line with round ends. Any part of it may be off the canvas.
 pub fn Canvas.stroke(edit self, from: Vec2, to: Vec2, pen: Pen) {
-  radius = pen.width / 2
-  margin = radius + 1
+  claim @width == old @width and @height == old @height
+  claim every row in 0..@height {
+    every column in 0..@width {
+      pen.coverage(from, to, column, row) > 0 or @at(column, row) == (old self).at(column, row)
+    }
+  }
+
+  margin = pen.width / 2 + 1
   path = to - from
   (top, bottom) = pixels_between(from.y, to.y, margin, @height)
   for row in top..bottom {
@@ -53,9 +105,7 @@ pub fn Canvas.stroke(edit self, from: Vec2, to: Vec2, pen: Pen) {
 
     (left, right) = pixels_between(enters, leaves, margin, @width)
     for column in left..right {
-      offset = vec2(F32(column) + 0.5, y) - from
-      share = if from == to { 0 } else { saturate(offset.dot(path) / path.length_squared()) }
-      coverage = smoothstep(radius + 0.5, radius - 0.5, (offset - path * share).length())
+      coverage = pen.coverage(from, to, column, row)
       edit pixel = @pixels[row * @width + column]
       if coverage > 0 {
         pixel = Rgba.from_packed(pixel).mix(pen.color.opaque(), coverage).to_packed()
