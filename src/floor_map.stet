@@ -2,7 +2,7 @@
 import shading { Rgb, Vec2, vec2 }
 import ./canvas { Canvas, Pen }
 import ./contours { Contours }
-import ./geometry { Segment, Shape }
+import ./geometry { Polygon, Segment, Shape }
 import ./grid { Grid }
 import ./palette
 import ./plan { Plan }
@@ -22,22 +22,91 @@ spec fn color_for(verdict: Verdict, speeds: Table, contours: Contours, pixel: Ve
   }
 }
 
+// Whether the line of a fence, of a sensor's edge or of a reach's edge covers any of this pixel.
+pub spec fn is_on_a_line(plan: Plan, grid: Grid, column: Int, row: Int) -> Bool {
+  (any sensor in plan.sensors {
+    is_on_outline(sensor.outline(), palette.sensor_pen, grid, column, row)
+  })
+    or (any fence in plan.fences { is_on_segment(fence, palette.fence_pen, grid, column, row) })
+    or (any robot in plan.robots {
+      is_on_outline(robot.target.outline, palette.reach_pen, grid, column, row)
+    })
+}
+
+spec fn is_on_outline(outline: Polygon, pen: Pen, grid: Grid, column: Int, row: Int) -> Bool {
+  any corner in 0..outline.corners.size {
+    is_on_segment(outline.edge(corner), pen, grid, column, row)
+  }
+}
+
+spec fn is_on_segment(segment: Segment, pen: Pen, grid: Grid, column: Int, row: Int) -> Bool {
+  pen.coverage(grid.place_of(segment.from), grid.place_of(segment.to), column, row) > 0
+}
+
 pub fn draw(plan: Plan, speeds: Table, grid: Grid) -> Canvas {
+  claim result.width == grid.columns and result.height == grid.rows
+  claim every row in 0..grid.rows {
+    every column in 0..grid.columns {
+      if shade_at(plan, speeds, grid, Contours(speeds, grid.scale), column, row) returns color {
+        is_on_a_line(plan, grid, column, row) or result.has_color(column, row, color)
+      }
+    }
+  }
+
   var map = shade(plan, speeds, grid)
-  for sensor in plan.sensors { draw_outline(edit map, grid, sensor, palette.sensor_pen) }
-  for fence in plan.fences { draw_segment(edit map, grid, fence, palette.fence_pen) }
+  spec shaded = map
+  for sensor in plan.sensors {
+    invariant differs_only_on_lines(map, shaded, plan, grid)
+
+    draw_outline(edit map, grid, sensor, palette.sensor_pen)
+  }
+
+  for fence in plan.fences {
+    invariant differs_only_on_lines(map, shaded, plan, grid)
+
+    draw_segment(edit map, grid, fence, palette.fence_pen)
+  }
 
   // The outline shows a reach even if it's too small to cover the middle of any pixel.
-  for robot in plan.robots { draw_outline(edit map, grid, robot.reach, palette.reach_pen) }
+  for robot in plan.robots {
+    invariant differs_only_on_lines(map, shaded, plan, grid)
+
+    draw_outline(edit map, grid, robot.reach, palette.reach_pen)
+  }
+
   map
 }
 
+spec fn differs_only_on_lines(map: Canvas, shaded: Canvas, plan: Plan, grid: Grid) -> Bool {
+  map.width == grid.columns and map.height == grid.rows and every row in 0..grid.rows {
+    every column in 0..grid.columns {
+      is_on_a_line(plan, grid, column, row) or map.at(column, row) == shaded.at(column, row)
+    }
+  }
+}
+
 fn draw_outline(edit map: Canvas, grid: Grid, shape: Shape, pen: Pen) {
+  claim map.width == old map.width and map.height == old map.height
+  claim every row in 0..map.height {
+    every column in 0..map.width {
+      is_on_outline(shape.outline(), pen, grid, column, row)
+        or map.at(column, row) == (old map).at(column, row)
+    }
+  }
+
   outline = shape.outline()
   for corner in 0..outline.corners.size { draw_segment(edit map, grid, outline.edge(corner), pen) }
 }
 
 fn draw_segment(edit map: Canvas, grid: Grid, segment: Segment, pen: Pen) {
+  claim map.width == old map.width and map.height == old map.height
+  claim every row in 0..map.height {
+    every column in 0..map.width {
+      is_on_segment(segment, pen, grid, column, row)
+        or map.at(column, row) == (old map).at(column, row)
+    }
+  }
+
   map.stroke(grid.place_of(segment.from), grid.place_of(segment.to), pen)
 }
 

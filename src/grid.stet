@@ -14,11 +14,19 @@ pub type Grid {
   pub readonly columns: Int,
   pub readonly rows: Int,
 }
+  // The pixels cover all of the floor, and each has some of it.
+  claim (@columns - 1) * @scale < @floor.width <= @columns * @scale
+  claim (@rows - 1) * @scale < @floor.depth <= @rows * @scale
+  claim @columns <= max_pixels_across and @rows <= max_pixels_across
 
 pub data ScaleTooFine { finest: Int }
 
 // With no scale, it chooses a round one that suits a screen.
 pub fn Grid.new(floor: Floor, chosen_scale: Length?) -> Grid {
+  claim if succeeds {
+    result.floor == floor and result.scale == (chosen_scale else result.scale)
+  }
+
   longer_side = max(floor.width, floor.depth)
   scale = chosen_scale else round_number_from(longer_side.ceil_div(usual_pixels_across))
   finest = longer_side.ceil_div(max_pixels_across)
@@ -41,6 +49,10 @@ pub fn round_number_from(least: Int) -> Int {
 // The point that a pixel stands for: the middle of the part of it that's on the floor.
 pub fn Grid.point_at(self, column: Int, row: Int) -> Point {
   require 0 <= column < @columns and 0 <= row < @rows
+  claim 0 <= result.x < @floor.width and 0 <= result.y < @floor.depth
+  claim result.x / @scale == column and result.y / @scale == @rows - 1 - row
+  claim if (column + 1) * @scale <= @floor.width { result.x % @scale == @scale / 2 }
+  claim if (@rows - row) * @scale <= @floor.depth { result.y % @scale == @scale / 2 }
 
   Point { x: @middle(column, @floor.width), y: @middle(@rows - 1 - row, @floor.depth) }
 }

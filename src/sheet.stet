@@ -1,6 +1,7 @@
 // Lays out the whole picture: the map in a frame, with its axes, and the key to its right.
 import shading { vec2 }
 import ./canvas { Canvas, Pen }
+import ./contours { Contours }
 import ./floor_map
 import ./geometry { Point }
 import ./grid { Grid, round_number_from }
@@ -20,14 +21,34 @@ const least_tick_spacing = 100
 const axis_pen = Pen { color: palette.ink, width: 2 }
 
 pub fn draw(plan: Plan, speeds: Table, grid: Grid) -> Canvas {
+  // Each pixel of the floor that has no line on it shows the verdict at its point.
+  claim map_left + grid.columns <= result.width and map_top + grid.rows <= result.height
+  claim every row in 0..grid.rows {
+    every column in 0..grid.columns {
+      if floor_map.shade_at(
+        plan,
+        speeds,
+        grid,
+        Contours(speeds, grid.scale),
+        column,
+        row,
+      ) returns color {
+        floor_map.is_on_a_line(plan, grid, column, row)
+          or result.has_color(map_left + column, map_top + row, color)
+      }
+    }
+  }
+
   legend = key.draw(speeds, grid.scale)
   key_left = map_left + grid.columns + gap
   height = map_top + max(grid.rows, legend.height) + gap
   var sheet = Canvas(key_left + legend.width + gap / 2, height, palette.paper)
-  sheet.paste(floor_map.draw(plan, speeds, grid), map_left, map_top)
   sheet.paste(legend, key_left, map_top)
   draw_frame(edit sheet, grid)
   draw_axes(edit sheet, grid)
+
+  // The map goes on last, so that nothing can hide any of it.
+  sheet.paste(floor_map.draw(plan, speeds, grid), map_left, map_top)
   sheet
 }
 
