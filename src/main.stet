@@ -2,6 +2,7 @@
 import cli
 import io
 import system
+import ./canvas { Canvas }
 import ./geometry { Length }
 import ./grid { Grid }
 import ./plan { Plan }
@@ -58,6 +59,18 @@ fn refuse_to_overwrite(input: Path, out: Path) {
 }
 
 fn run(options: Options) {
+  // What's drawn is the plan and the table just as they were read, over the plan's own floor.
+  claim before sheet.draw(drawn_plan, drawn_speeds, drawn_grid) {
+    (last Plan.from_json returned read and identical(read, drawn_plan))
+      and (last Table.from_csv returned rows and identical(rows, drawn_speeds))
+      and drawn_grid.floor == drawn_plan.floor
+  }
+
+  // What's written is that drawing.
+  claim before Canvas.write_ppm(written, _) {
+    last sheet.draw returned drawn and identical(drawn, written)
+  }
+
   plan = read_plan(options.plan.path())
   speeds = read_table(options.speeds.path())
   grid = Grid(plan.floor, options.scale) catch e {

@@ -64,6 +64,11 @@ pub fn Table.new(rows: [Row]) -> Table {
 }
 
 pub fn Table.from_csv(text: Str) -> Table {
+  claim if csv.decode<Row>(text, ',', csv.RecordOptions { trim_cells: true }) returns rows {
+    succeeds == (rows.size > 0 and is_consistent(rows))
+      and if succeeds { is_permutation(result.rows, rows) }
+  }
+
   Table.new(csv.decode<Row>(text, ',', csv.RecordOptions { trim_cells: true }))
 }
 
@@ -84,7 +89,12 @@ pub fn Table.speed_at(self, distance: Int) -> Speed {
   if reached == 0 { 0 } else { @rows[reached - 1].speed }
 }
 
-pub fn Table.top_speed(self) -> Speed { @rows[@rows.size - 1].speed }
+pub fn Table.top_speed(self) -> Speed {
+  claim every row in @rows { row.speed <= result }
+  claim any row in @rows { row.speed == result }
+
+  @rows[@rows.size - 1].speed
+}
 
 pub proof fn nearer_is_never_faster(speeds: Table, near: Int, far: Int) {
   require near <= far
