@@ -44,7 +44,9 @@ pub fn judge(plan: Plan, speeds: Table, point: Point) -> Verdict {
   }
 
   claim if result is :seen(distance, _) {
-    is_separation(plan, point, distance) and result.speed() == speeds.speed_at(distance)
+    is_covered(plan, point)
+      and is_separation(plan, point, distance)
+      and result.speed() == speeds.speed_at(distance)
   }
 
   // Nothing moves while a person is within its reach, where no sensor sees, or on fenced-off
