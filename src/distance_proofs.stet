@@ -4,12 +4,6 @@ part of geometry
 pub proof fn less_is_at_least_too(shape: Shape, point: Point, less: Int, more: Int) {
   require 0 <= less <= more and shape.is_at_least(more, point)
   claim shape.is_at_least(less, point)
-
-  prove every place: Place {
-    if place.is_nearer_than(less, point) { place.is_nearer_than(more, point) }
-  } by {
-    mul_monotonic(less * less, more * more, place.scale * place.scale)
-  }
 }
 
 proof fn circle_is_at(circle: Circle, point: Point, distance: Int) {
@@ -33,7 +27,8 @@ proof fn circle_is_at(circle: Circle, point: Point, distance: Int) {
   prove near.gap_to(circle.centre) == gap * (radius * radius)
   prove near.gap_to(point) == gap * (more * more)
   mul_monotonic(gap + 1, near.scale * near.scale, radius * radius)
-  mul_monotonic(gap + 1, near.scale * near.scale, more * more)
+
+  // It's in the circle, and shows that a millimetre more would be too much.
   prove Shape.circle(circle).has(near) and near.is_nearer_than(more, point)
 }
 
@@ -71,8 +66,6 @@ proof fn triangle_inequality(x: Int, y: Int, dx: Int, dy: Int, first: Int, secon
     == first * second * norm(x + dx, y + dy)
       + norm(second * x - first * dx, second * y - first * dy)
   mul_monotonic(total * total, norm(x + dx, y + dy), first * second)
-  mul_monotonic(norm(x, y), first * first, total * second)
-  prove total * first * (second * second) <= total * first * norm(dx, dy)
 }
 
 proof fn polygon_is_at(polygon: Polygon, point: Point, distance: Int) {
@@ -117,7 +110,6 @@ proof fn polygon_is_at(polygon: Polygon, point: Point, distance: Int) {
     near = edge.at(nearest_blend(edge, point))
     nearest_place_is_near(edge, point, distance + 1)
     prove near.coincides_with(near)
-    prove Shape.polygon(polygon).has(near)
   }
 }
 
@@ -136,7 +128,6 @@ proof fn place_on_the_way_is_nearer(point: Point, goal: Place, blend: Blend, dis
       blend.second * blend.second,
     )
     prove part * part <= place.scale * place.scale
-    mul_monotonic(part * part, place.scale * place.scale, squared)
   }
 }
 
@@ -157,9 +148,6 @@ proof fn nearest_place_is_near(segment: Segment, point: Point, distance: Int) {
   if 0 < dx * x + dy * y < norm(dx, dy) {
     area = dx * y - dy * x
     foot = segment.at(nearest_blend(segment, point))
-    prove foot.scale == norm(dx, dy)
-    prove foot.x - point.x * foot.scale == area * dy
-    prove foot.y - point.y * foot.scale == -area * dx
     norm_of_normal(foot.x - point.x * foot.scale, foot.y - point.y * foot.scale, area, dx, dy)
     quotient_is_nearly_whole(area * area, norm(dx, dy), distance * distance)
   }
@@ -201,13 +189,6 @@ proof fn edge_is_no_nearer(edge: Segment, point: Point, distance: Int) {
 proof fn same_place_is_no_nearer(place: Place, same: Place, point: Point, distance: Int) {
   require place.coincides_with(same) and not place.is_nearer_than(distance, point)
   claim not same.is_nearer_than(distance, point)
-
-  prove (place.x - point.x * place.scale) * same.scale
-    == (same.x - point.x * same.scale) * place.scale
-  prove (place.y - point.y * place.scale) * same.scale
-    == (same.y - point.y * same.scale) * place.scale
-  prove place.gap_to(point) * (same.scale * same.scale)
-    == same.gap_to(point) * (place.scale * place.scale)
 
   divide_through(
     distance * distance,

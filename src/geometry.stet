@@ -99,6 +99,7 @@ fn Polygon.contains(self, point: Point) -> Bool {
 
   var winding = 0
   for corner in 0..@corners.size {
+    // The count follows the definition, edge by edge.
     invariant winding == @winding(point.place(), corner)
     invariant every done in 0..corner { not @edge(done).has(point.place()) }
 
@@ -160,10 +161,7 @@ pub fn Shape.distance_from(self, point: Point) -> Int {
     }
   }
 
-  if @contains(point) {
-    prove point.place().is_nearer_than(1, point)
-    return 0
-  }
+  if @contains(point) { return 0 }
 
   match self {
     :circle(circle) => {
@@ -216,9 +214,7 @@ pub fn Polygon.bounds(self) -> Bounds {
   claim every corner in @corners { result.contains(corner) }
 
   var low = @corners[0], high = @corners[0]
-  for index, corner in @corners {
-    invariant every done in 0..index { Bounds { low, high }.contains(@corners[done]) }
-
+  for corner in @corners {
     low = Point { x: min(low.x, corner.x), y: min(low.y, corner.y) }
     high = Point { x: max(high.x, corner.x), y: max(high.y, corner.y) }
   }

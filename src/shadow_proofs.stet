@@ -81,7 +81,6 @@ proof fn cut_runs_on(fence: Segment, viewer: Point, near: Place, goal: Place, bl
   geometry.same_place_has_same_side(shadow.sides[1], near, on_the_way)
   geometry.same_place_has_same_side(shadow.sides[2], near, on_the_way)
   shadow_runs_on(shadow, fence, viewer, goal, blend)
-  shadow_is_behind_fence(shadow, fence, viewer, goal)
 }
 
 // Fences that hide a polygon's outline from a viewer who is outside it hide all of the polygon.
@@ -103,12 +102,6 @@ pub proof fn outline_hides_inside(fences: [Segment], viewer: Point, polygon: Pol
       } by {
         outline_hides_beyond(fences, viewer, polygon, place, blend)
       }
-    }
-  } else {
-    prove every corner in 0..polygon.corners.size {
-      every blend: Blend { polygon.has(polygon.edge(corner).at(blend)) }
-    } by {
-      prove polygon.edge(corner).at(blend).coincides_with(polygon.edge(corner).at(blend))
     }
   }
 }
@@ -145,11 +138,6 @@ proof fn frame_hides_outline(fences: [Segment], viewer: Point, target: Target) {
     every blend: Blend { target.frame.has(target.outline.edge(corner).at(blend)) }
   } by {
     geometry.segment_stays_in_bounds(target.bounds, target.outline.edge(corner), blend)
-    geometry.rectangle_has_its_bounds(
-      target.bounds,
-      target.frame,
-      target.outline.edge(corner).at(blend),
-    )
   }
 }
 

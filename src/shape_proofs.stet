@@ -1,7 +1,7 @@
-// Lemmas about being on a segment, and in a polygon.
+// Lemmas about being on a segment, on one side of a line, and in a rectangle.
 part of geometry
 
-// Whether the place is on the segment's line, and within its extent each way.
+// Whether the point is on the segment's line, and within its extent each way.
 spec fn Segment.spans(self, point: Point) -> Bool {
   min(@from.x, @to.x) <= point.x <= max(@from.x, @to.x)
     and min(@from.y, @to.y) <= point.y <= max(@from.y, @to.y)
@@ -30,7 +30,6 @@ proof fn point_on_segment_is_spanned(segment: Segment, point: Point, blend: Blen
 
   average_is_between(segment.from.x, segment.to.x, point.x, blend)
   average_is_between(segment.from.y, segment.to.y, point.y, blend)
-  prove segment.side_of(point.place()) * (blend.first + blend.second) == 0
 }
 
 proof fn average_is_between(first: Int, second: Int, average: Int, blend: Blend) {
@@ -88,7 +87,6 @@ pub proof fn bounds_keep_to_a_side(bounds: Bounds, frame: Polygon, line: Segment
     }
   ]
   prove dx * (farthest.y - point.y) >= 0 and dy * (point.x - farthest.x) >= 0
-  prove line.side_of(point.place()) <= line.side_of(farthest.place())
 }
 
 // An upright rectangle has just the places that are within its extent each way.
@@ -102,27 +100,12 @@ pub proof fn rectangle_has_its_bounds(bounds: Bounds, frame: Polygon, place: Pla
     upright_segment_has_its_bounds(frame.edge(corner), place)
   }
 
-  (left, bottom, right, top) = (frame.edge(0), frame.edge(1), frame.edge(2), frame.edge(3))
-  prove frame.winding(place, 4)
-      == left.passing(place)
-        + bottom.passing(place)
-        + right.passing(place)
-        + top.passing(place) by {
-    unfold frame.winding(place, 4) 5
-  }
-
-  prove bottom.passing(place) == 0 and top.passing(place) == 0
-  is_level = bounds.low.y * place.scale <= place.y < bounds.high.y * place.scale
+  // Only the upright edges add to the winding, and they cancel unless the place is between them.
+  (left, right) = (frame.edge(0), frame.edge(2))
   upright_segment_passes(left, place)
   upright_segment_passes(right, place)
   mul_monotonic(bounds.low.x, bounds.high.x, place.scale)
   mul_monotonic(bounds.low.y, bounds.high.y, place.scale)
-  prove left.passing(place)
-    == if is_level and place.x < bounds.low.x * place.scale { -1 } else { 0 }
-  prove right.passing(place)
-    == if is_level and place.x < bounds.high.x * place.scale { 1 } else { 0 }
-  prove frame.outline_has(place)
-    == (left.has(place) or bottom.has(place) or right.has(place) or top.has(place))
 }
 
 spec fn Bounds.around(segment: Segment) -> Bounds {

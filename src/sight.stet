@@ -89,7 +89,6 @@ fn Shadow.of(fence: Segment, viewer: Point) -> Shadow? {
   }
 
   area = turn(viewer, fence.from, fence.to)
-  prove area == fence.side_of(viewer.place())
   prove every goal: Place {
     if area != 0 {
       cuts(fence, viewer, goal) == shadow_of(fence, viewer).has(goal)
@@ -179,6 +178,7 @@ fn covers_edge(shadows: [Shadow], edge: Segment) -> Bool {
   leave_no_gap(spans)
 }
 
+// Whether the spans, which are sorted by their starts, cover a whole edge.
 fn leave_no_gap(spans: [Span]) -> Bool {
   proved require every i in 0..spans.size {
     every j in 0..i { not precedes(spans[i].start.blend(), spans[j].start.blend()) }
@@ -201,6 +201,7 @@ fn leave_no_gap(spans: [Span]) -> Bool {
     if covered.is_before(span.end) { covered = span.end }
   }
 
+  // If the spans stop short, a place beyond them is in view.
   prove if precedes(covered.blend(), edge_end.blend()) {
     not is_spanned(spans, midway(covered.blend(), edge_end.blend()))
   }

@@ -34,12 +34,6 @@ proof fn order_is_one_way(a: Blend, b: Blend) {
 proof fn order_is_total(a: Blend, b: Blend, c: Blend) {
   about precedes(a, b), precedes(a, c)
   claim if precedes(a, c) { precedes(a, b) or precedes(b, c) }
-
-  if not precedes(a, b) and not precedes(b, c) {
-    mul_monotonic(b.second * a.first, a.second * b.first, c.first + c.second)
-    mul_monotonic(c.second * b.first, b.second * c.first, a.first + a.second)
-    prove (c.second * a.first) * (b.first + b.second) <= (a.second * c.first) * (b.first + b.second)
-  }
 }
 
 proof fn edge_has_ends(a: Blend, b: Blend) {

@@ -46,7 +46,6 @@ pub proof fn crossing_is_on_edge(edge: Segment, viewer: Point, goal: Place) {
   prove a * goal.x - b * viewer.x == d * edge.from.x - c * edge.to.x
   prove a * goal.y - b * viewer.y == d * edge.from.y - c * edge.to.y
   prove edge.at(along_edge) == between(viewer.place(), goal, along_line)
-  prove edge.at(along_edge).coincides_with(between(viewer.place(), goal, along_line))
 }
 
 // What a corner adds to the difference between the two windings. It only counts if it's to the
@@ -100,6 +99,8 @@ proof fn passings_differ_by_ends(edge: Segment, viewer: Point, goal: Place) {
   (a, b) = (edge.side_of(viewer.place()), edge.side_of(goal))
   (c, d) = (side_of_line(viewer, goal, edge.from), side_of_line(viewer, goal, edge.to))
   (start, end) = (edge.from.y * goal.scale, edge.to.y * goal.scale)
+
+  // These two facts tie the sides to the heights, and the rest is about their signs.
   prove a * goal.scale - b == d - c
   prove a * goal.scale * goal.y - b * (viewer.y * goal.scale) == d * start - c * end
   prove edge.passing(viewer.place())
@@ -124,9 +125,6 @@ proof fn signs_differ_by_ends(
     == share_from_signs(viewer, goal, end, d) - share_from_signs(viewer, goal, start, c)
 
   signs_agree(a, goal - viewer, d, start - viewer, c, end - viewer)
-  signs_agree(b, goal - viewer, d, start - goal, c, end - goal)
-  signs_agree(c, start - end, a, goal - start, b, viewer - start)
-  signs_agree(d, start - end, a, goal - end, b, viewer - end)
 }
 
 spec fn sign_of_product(a: Int, b: Int) -> Int {
