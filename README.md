@@ -53,21 +53,39 @@ pixel may show only as the sensors' blue edges. NOTES.md has the finer rules.
 
 ## What's proved and what's tested
 Proved, for all inputs:
-- A table's rows are accepted exactly when there's at least one, and no speed is higher than another
-  at the same or a greater distance. No row is lost or changed.
-- The speed looked up for a distance is the highest of the rows at or below it, or zero if there are
-  none. It's never above the speed looked up for a larger distance.
-- A point that's found to be in a reach, outside all coverage or behind fences from every robot gets
-  zero speed. It's marked inaccessible exactly when it's found to be behind fences and in no reach.
-  Any other point gets the table's speed for the least of its distances to the reaches.
-- The distance from a point to a circle or to a polygon's outline is never overstated.
+- **The table.** Its rows are accepted exactly when there's at least one, and no speed is higher
+  than another at the same or a greater distance. No row is lost or changed. The speed looked up for
+  a distance is the highest of the rows at or below it, or zero if there are none. It's never above
+  the speed looked up for a larger distance.
+- **The plan.** Once its JSON is decoded, every robot, sensor and length of fence in it is kept
+  unchanged, and none is added. The command draws that plan and that table.
+- **Shapes.** A point is in a circle exactly when it's no more than the radius from the centre. It's
+  in a polygon exactly when it's on the outline or the outline winds round it, and no straight line
+  gets into a polygon without meeting the outline. src/places.stet has the definitions.
+- **Zero speed.** A point in a reach, or outside every sensor's coverage, gets zero speed.
+- **Fences.** A point is marked inaccessible, with zero speed, exactly when it's in no reach, and a
+  fence meets every straight line from it to every reach's outline. A fence that's in line with the
+  point doesn't count. So a point with a clear line to any part of a polygon reach is never marked.
+  For a circle, the proof is about the polygon that stands in for its outline.
+- **Distance.** A point that none of those rules stops gets the table's speed for its true distance
+  from the nearest place that a robot can reach, rounded down to a millimetre.
+- **Pixels.** The pixels cover the floor, and each stands for a point inside it. In the finished
+  picture, each has the color or pattern for that point's verdict, mixed with any contour there,
+  unless the line of a fence, a sensor or a reach is over it. That proof takes the palette, the
+  contours and which pixels a line covers as the code gives them.
 
 Only tested:
-- Finding whether a point is in a shape or behind fences, and that a distance isn't understated.
-  For polygons, these are compared with slow models on generated inputs.
-- Reading the two files, all of the drawing, and that a failed save never leaves half a map.
+- Decoding the JSON and the CSV, and that each is read from the file that was named for it.
+- That the polygon which stands in for a circle is inside it, and within 2 mm of it.
+- What the colors and patterns look like, where contours and lines fall, that every fence, sensor
+  and reach gets its line, the key and the axes.
+- Writing the picture as a PPM, and that a failed save never leaves half a map.
 
-Overflow and indexes are checked at run time.
+One test runs the command on generated cells of discs, boxes and straight fences, and compares the
+saved floor with a separate model, at every pixel but the soft edges of lines.
+
+Overflow and indexes are checked at run time. The proofs are about runs that finish, so they don't
+rule out a crash.
 
 On four cores, the example takes 0.2 s, and a map of 10,000 pixels each way about 11 s and 800 MB.
 A hall of 20 robots and 770 lengths of fence takes about 45 s at the default scale.
