@@ -2,6 +2,7 @@
 #   layout=round  one reach of 2 * size corners, in a round guard of `size` lengths
 #   layout=hall   size * size robots, each in a square cage of 20 panels
 #   door=1        leaves an opening in each guard or cage
+#   order=forward, backward or loose, which lists each length by itself and shuffles them
 
 function point(x, y) { return sprintf("[%d,%d]", x, y) }
 
@@ -20,7 +21,14 @@ function joined(list, item) { return list == "" ? item : list "," item }
 
 # Adds the fence through posts[first] to posts[last].
 function add_fence(first, last,    at, line) {
-  for (at = first; at <= last; at++) line = joined(line, posts[at])
+  if (order == "loose") {
+    for (at = first; at < last; at++) {
+      fences[fence_count++] = "[" posts[at + at % 2] "," posts[at + 1 - at % 2] "]"
+    }
+    return
+  }
+
+  for (at = first; at <= last; at++) line = joined(line, posts[order == "backward" ? first + last - at : at])
   fences[fence_count++] = "[" line "]"
 }
 
@@ -47,6 +55,9 @@ BEGIN {
   if (layout == "round") round_cell(); else hall()
   printf "{\"floor\":{\"width\":%d,\"depth\":%d},\"sensors\":[],\"robots\":[", side, side
   print robots "],\"fences\":["
-  for (at = 0; at < fence_count; at++) print (at ? "," : "") fences[at]
+
+  # Striding by a large prime visits each fence once.
+  stride = order == "loose" ? 7919 : 1
+  for (at = 0; at < fence_count; at++) print (at ? "," : "") fences[at * stride % fence_count]
   print "]}"
 }
