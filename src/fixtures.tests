@@ -1,6 +1,6 @@
 // Short ways to write shapes, plans and tables in tests.
 import ./geometry { Circle, Point, Polygon, Segment, Shape }
-import ./plan { Floor, Plan, Robot }
+import ./plan { Floor, Plan }
 import ./speeds { Row, Table }
 
 // On a small grid, generated points often coincide or line up.
@@ -29,10 +29,10 @@ pub fn speed_table(rows: [(Int, Int)]) -> Table {
 
 // A floor of 4 m by 2 m, with a fence across it at x = 3000, and a sensor that sees its lower part.
 pub fn small_cell(reaches: [Shape]) -> Plan {
-  Plan {
-    floor: Floor { width: 4000, depth: 2000 },
-    robots: reaches.map(reach => Robot(reach)),
+  Plan(
+    Floor { width: 4000, depth: 2000 },
+    reaches,
     fences: [segment(3000, 0, 3000, 2000)],
     sensors: [rectangle(0, 0, 4000, 1500)],
-  }
+  )
 }

@@ -1,4 +1,5 @@
 import ./fixtures { circle, rectangle, segment, small_cell, speed_table }
+import ./plan { Floor }
 
 // At 10 mm to a pixel, the reach ends at column 90 of row 100, and the fence is at column 300.
 fn small_map() -> Canvas {
@@ -53,11 +54,12 @@ test "fences, sensors and reaches are outlined where the plan has them" {
 }
 
 test "each of several robots, fences and sensors is outlined all round" {
-  plan = Plan {
-    ..small_cell([rectangle(200, 200, 400, 400), rectangle(800, 200, 1000, 400)]),
+  plan = Plan(
+    Floor { width: 4000, depth: 2000 },
+    [rectangle(200, 200, 400, 400), rectangle(800, 200, 1000, 400)],
     fences: [segment(3000, 0, 3000, 2000), segment(3000, 1000, 4000, 1000)],
     sensors: [rectangle(200, 1200, 400, 1400), rectangle(800, 1200, 1000, 1400)],
-  }
+  )
 
   map = draw(plan, speed_table([(0, 900)]), Grid(plan.floor, 10))
   left = each(20, 80)

@@ -44,7 +44,7 @@ fn Point.squared_distance(self, other: Point) -> Int {
 }
 
 // The square of the distance to the segment's nearest point, rounded down.
-fn Segment.squared_distance(self, point: Point) -> Int {
+pub fn Segment.squared_distance(self, point: Point) -> Int {
   claim result == squared_gap(self, point)
 
   along = (@to.x - @from.x) * (point.x - @from.x) + (@to.y - @from.y) * (point.y - @from.y)
@@ -224,6 +224,10 @@ pub fn Polygon.bounds(self) -> Bounds {
 
 pub fn Bounds.contains(self, point: Point) -> Bool {
   @low.x <= point.x <= @high.x and @low.y <= point.y <= @high.y
+}
+
+pub fn Bounds.centre(self) -> Point {
+  Point { x: (@low.x + @high.x) / 2, y: (@low.y + @high.y) / 2 }
 }
 
 pub spec fn Bounds.is_outlined_by(self, polygon: Polygon) -> Bool {

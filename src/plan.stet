@@ -9,14 +9,29 @@ pub data Floor { width: Length, depth: Length }
 pub type Robot { pub readonly reach: Shape, pub readonly target: Target }
   claim @target.outline == @reach.outline()
 
-pub fn Robot.new(take reach: Shape) -> Robot {
-  claim result.reach == old reach
+pub type Plan {
+  pub floor: Floor,
+  pub readonly robots: List<Robot>,
+  pub readonly fences: List<Segment>,
+  pub sensors: List<Shape>,
+} where robots.size > 0
+  // Each robot is looked for behind the plan's own fences.
+  claim every robot in @robots { is_permutation(robot.target.fences(), @fences) }
 
-  Robot { target: Target(reach), reach }
+pub fn Plan.new(
+  floor: Floor,
+  reaches: [Shape],
+  take fences: List<Segment>,
+  take sensors: List<Shape>,
+) -> Plan {
+  require reaches.size > 0
+  claim result.floor == floor and result.fences == old fences and result.sensors == old sensors
+  claim result.robots.size == reaches.size
+  claim every at, robot in result.robots { robot.reach == reaches[at] }
+
+  robots = reaches.map(reach => Robot { reach, target: Target(reach, fences) })
+  Plan { floor, robots, fences, sensors }
 }
-
-pub data Plan { floor: Floor, robots: List<Robot>, fences: List<Segment>, sensors: List<Shape> }
-  where robots.size > 0
 
 // A misspelled or unknown name is refused, since skipping it could drop a robot from the map.
 pub fn Plan.from_json(source: [u8]) -> Plan {
@@ -26,12 +41,12 @@ pub fn Plan.from_json(source: [u8]) -> Plan {
   }
 
   file = json.decode_strict<PlanFile>(source)
-  Plan {
-    floor: file.floor,
-    robots: file.robots.map(entry => Robot(entry.shape())),
-    fences: file.fences.flat_map(posts => segments_between(posts)),
-    sensors: file.sensors.map(entry => entry.shape()),
-  }
+  Plan(
+    file.floor,
+    file.robots.map(entry => entry.shape()),
+    file.fences.flat_map(posts => segments_between(posts)),
+    file.sensors.map(entry => entry.shape()),
+  )
 }
 
 data PlanFile { floor: Floor, robots: Reaches, fences: List<Posts>, sensors: List<ShapeEntry> }

@@ -65,7 +65,7 @@ pub fn judge(plan: Plan, speeds: Table, point: Point) -> Verdict {
   }
 
   if plan.robots.any(robot => robot.reach.contains(point)) { return :in_reach }
-  if plan.robots.all(robot => robot.target.is_hidden(point, plan.fences)) { return :fenced_off }
+  if plan.robots.all(robot => robot.target.is_hidden(point)) { return :fenced_off }
   distance = separation(plan, point)
   if not plan.sensors.any(sensor => sensor.contains(point)) { return :unseen(distance) }
   :seen(distance, speeds.speed_at(distance))

@@ -128,16 +128,98 @@ proof fn outline_hides_beyond(
   }
 }
 
-proof fn frame_hides_outline(fences: [Segment], viewer: Point, target: Target) {
-  require not target.bounds.contains(viewer) and hide_outline(fences, viewer, target.frame)
-  claim hide_outline(fences, viewer, target.outline)
+// Whether a line from the viewer can only get deeper into the shadow.
+spec fn Shadow.falls_from(self, viewer: Point) -> Bool {
+  @sides[0].side_of(viewer.place()) <= 0
+    and @sides[1].side_of(viewer.place()) <= 0
+    and @sides[2].side_of(viewer.place()) <= 0
+}
+
+proof fn shade_runs_on(shadow: Shadow, viewer: Point, near: Place, goal: Place, blend: Blend) {
+  require shadow.falls_from(viewer) and shadow.has(near)
+  require blend.second > 0 and near.coincides_with(between(viewer.place(), goal, blend))
+  claim shadow.has(goal)
+
+  side_runs_on(shadow.sides[0], viewer, near, goal, blend)
+  side_runs_on(shadow.sides[1], viewer, near, goal, blend)
+  side_runs_on(shadow.sides[2], viewer, near, goal, blend)
+}
+
+proof fn side_runs_on(side: Segment, viewer: Point, near: Place, goal: Place, blend: Blend) {
+  require side.side_of(viewer.place()) <= 0 and side.side_of(near) >= 0
+  require blend.second > 0 and near.coincides_with(between(viewer.place(), goal, blend))
+  claim side.side_of(goal) >= 0
+
+  geometry.same_place_has_same_side(side, near, between(viewer.place(), goal, blend))
+  geometry.side_is_averaged(side, viewer.place(), goal, blend)
+}
+
+proof fn start_is_viewer(near: Place, viewer: Point, goal: Place, blend: Blend) {
+  require blend.second == 0 and near.coincides_with(between(viewer.place(), goal, blend))
+  claim near.coincides_with(viewer.place())
+}
+
+proof fn outline_shades_beyond(
+  shadows: [Shadow],
+  viewer: Point,
+  polygon: Polygon,
+  goal: Place,
+  blend: Blend,
+) {
+  require every shadow in shadows { shadow.falls_from(viewer) }
+  require shade_outline(shadows, polygon) and not polygon.outline_has(viewer.place())
+  require polygon.outline_has(between(viewer.place(), goal, blend))
+  claim is_shaded(shadows, goal)
+
+  prove every near: Place {
+    if blend.second == 0 and near.coincides_with(between(viewer.place(), goal, blend)) {
+      near.coincides_with(viewer.place())
+    }
+  } by {
+    start_is_viewer(near, viewer, goal, blend)
+  }
+
+  prove blend.second > 0
+  prove every near: Place {
+    every shadow in shadows {
+      if shadow.has(near) and near.coincides_with(between(viewer.place(), goal, blend)) {
+        shadow.has(goal)
+      }
+    }
+  } by {
+    shade_runs_on(shadow, viewer, near, goal, blend)
+  }
+}
+
+proof fn outline_shades_inside(shadows: [Shadow], viewer: Point, polygon: Polygon, goal: Place) {
+  require every shadow in shadows { shadow.falls_from(viewer) }
+  require shade_outline(shadows, polygon) and not polygon.has(viewer.place()) and polygon.has(goal)
+  claim is_shaded(shadows, goal)
+
+  geometry.line_into_polygon_meets_outline(polygon, viewer, goal)
+  prove every blend: Blend {
+    if polygon.outline_has(between(viewer.place(), goal, blend)) { is_shaded(shadows, goal) }
+  } by {
+    outline_shades_beyond(shadows, viewer, polygon, goal, blend)
+  }
+}
+
+proof fn frame_shades_outline(shadows: [Shadow], viewer: Point, target: Target) {
+  require every shadow in shadows { shadow.falls_from(viewer) }
+  require not target.bounds.contains(viewer) and shade_outline(shadows, target.frame)
+  claim shade_outline(shadows, target.outline)
 
   geometry.rectangle_has_its_bounds(target.bounds, target.frame, viewer.place())
-  outline_hides_inside(fences, viewer, target.frame)
   prove every corner in 0..target.outline.corners.size {
-    every blend: Blend { target.frame.has(target.outline.edge(corner).at(blend)) }
+    every blend: Blend { is_shaded(shadows, target.outline.edge(corner).at(blend)) }
   } by {
     geometry.segment_stays_in_bounds(target.bounds, target.outline.edge(corner), blend)
+    geometry.rectangle_has_its_bounds(
+      target.bounds,
+      target.frame,
+      target.outline.edge(corner).at(blend),
+    )
+    outline_shades_inside(shadows, viewer, target.frame, target.outline.edge(corner).at(blend))
   }
 }
 

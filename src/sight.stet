@@ -5,7 +5,7 @@
 // and nothing leaks through where two fences meet.
 import ./geometry { Blend, Bounds, Place, Point, Polygon, Segment, Shape, between, turn }
 
-part shadow_proofs, sight_proofs
+part walls, shadow_proofs, sight_proofs, wall_proofs
 
 // Whether the straight line from the viewer to the goal meets the fence. Touching it counts, unless
 // the viewer is in line with that fence.
@@ -26,52 +26,82 @@ pub spec fn hide_outline(fences: [Segment], viewer: Point, polygon: Polygon) -> 
   }
 }
 
-// A shape, prepared for being looked at from many points.
-pub type Target { pub readonly outline: Polygon, bounds: Bounds, frame: Polygon }
+// A shape and the fences, prepared for being looked at from many points.
+pub type Target { pub readonly outline: Polygon, bounds: Bounds, frame: Polygon, walls: List<Wall> }
   claim every corner in @outline.corners { @bounds.contains(corner) }
   claim @bounds.is_outlined_by(@frame)
+  claim every wall in @walls { wall.is_measured_for(@outline) }
 
-pub fn Target.new(shape: Shape) -> Target {
+pub spec fn Target.fences(self) -> [Segment] { @walls.map(wall => wall.fence) }
+
+pub fn Target.new(shape: Shape, fences: [Segment]) -> Target {
   claim result.outline == shape.outline()
+  claim is_permutation(result.fences(), fences)
 
   outline = shape.outline()
   bounds = outline.bounds()
-  Target { outline, bounds, frame: bounds.outline() }
+  walls = in_runs(fences, bounds.centre()).map(fence => Wall(fence, outline))
+  Target { outline, bounds, frame: bounds.outline(), walls }
 }
 
 // Whether every straight line from the viewer, who is outside the target, meets a fence on its way
 // there. Touching a fence counts, unless the viewer is in line with that fence.
-pub fn Target.is_hidden(self, viewer: Point, fences: [Segment]) -> Bool {
-  claim result == hide_outline(fences, viewer, @outline)
+pub fn Target.is_hidden(self, viewer: Point) -> Bool {
+  claim result == hide_outline(@fences(), viewer, @outline)
 
   var shadows = List<Shadow>()
-  for index, fence in fences {
+  for index, wall in @walls {
+    invariant every shadow in shadows { shadow.falls_from(viewer) }
     invariant every place: Place {
-      if is_shaded(shadows, place) { is_cut_off(fences, viewer, place) }
-    }
-
-    invariant every done in 0..index {
-      every corner in 0..@outline.corners.size {
-        every blend: Blend {
-          if cuts(fences[done], viewer, @outline.edge(corner).at(blend)) {
-            is_shaded(shadows, @outline.edge(corner).at(blend))
-          }
-        }
+      if is_along(@outline, place) {
+        is_shaded(shadows, place)
+          == any done in 0..index { cuts(@walls[done].fence, viewer, place) }
       }
     }
 
-    shadow = Shadow.of(fence, viewer) else continue
-    prove if shadow.misses(@frame) { shadow.is_clear_of(@outline) } by {
-      missing_frame_misses_outline(shadow, self)
+    prove every place: Place {
+      if is_along(@outline, place) { wall.is_true_of(place) }
+    } by {
+      wall_is_true_of_outline(wall, @outline, place)
     }
 
-    if not shadow.misses(@frame) { shadows.push(shadow) }
+    if wall.shadow(viewer) is some(shadow) { @add_shadow(edit shadows, shadow, viewer) }
   }
 
-  prove if not @bounds.contains(viewer) and hide_outline(fences, viewer, @frame) {
-    hide_outline(fences, viewer, @outline)
+  proof outline_has_its_places(@outline)
+  @is_shaded_by(shadows, viewer)
+}
+
+// Keeps the list short, by joining the shadow to the last one, or leaving it out if it misses.
+fn Target.add_shadow(self, edit shadows: List<Shadow>, shadow: Shadow, viewer: Point) {
+  proved require shadow.falls_from(viewer) and every other in shadows { other.falls_from(viewer) }
+  claim every other in shadows { other.falls_from(viewer) }
+  claim every place: Place {
+    if is_along(@outline, place) {
+      is_shaded(shadows, place) == (is_shaded(old shadows, place) or shadow.has(place))
+    }
+  }
+
+  prove if shadow.misses(@frame) { shadow.is_clear_of(@outline) } by {
+    missing_frame_misses_outline(shadow, self)
+  }
+
+  proof outline_has_its_places(@outline)
+  if shadows.last() is some(last) and last.joined(shadow, viewer) is some(both) {
+    shadows[shadows.size - 1] = both
+  } else if not shadow.misses(@frame) {
+    shadows.push(shadow)
+  }
+}
+
+fn Target.is_shaded_by(self, shadows: [Shadow], viewer: Point) -> Bool {
+  proved require every shadow in shadows { shadow.falls_from(viewer) }
+  claim result == shade_outline(shadows, @outline)
+
+  prove if not @bounds.contains(viewer) and shade_outline(shadows, @frame) {
+    shade_outline(shadows, @outline)
   } by {
-    frame_hides_outline(fences, viewer, self)
+    frame_shades_outline(shadows, viewer, self)
   }
 
   // The frame's four edges settle most hidden points, and save a walk round the whole outline.
@@ -87,6 +117,8 @@ fn Shadow.of(fence: Segment, viewer: Point) -> Shadow? {
   claim every goal: Place {
     cuts(fence, viewer, goal) == (result is some(shadow) and shadow.has(goal))
   }
+
+  claim if result is some(shadow) { shadow.falls_from(viewer) }
 
   area = turn(viewer, fence.from, fence.to)
   prove every goal: Place {
@@ -210,9 +242,7 @@ fn leave_no_gap(spans: [Span]) -> Bool {
 }
 
 fn covers_outline(shadows: [Shadow], outline: Polygon) -> Bool {
-  claim result == every corner in 0..outline.corners.size {
-    every blend: Blend { is_shaded(shadows, outline.edge(corner).at(blend)) }
-  }
+  claim result == shade_outline(shadows, outline)
 
   for corner in 0..outline.corners.size {
     if not covers_edge(shadows, outline.edge(corner)) { return false }

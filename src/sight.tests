@@ -1,7 +1,7 @@
 import ./fixtures { at, circle, polygon, rectangle, segment }
 
 fn hides(fences: [Segment], shape: Shape, x: Int, y: Int) -> Bool {
-  Target(shape).is_hidden(at(x, y), fences)
+  Target(shape, fences).is_hidden(at(x, y))
 }
 
 test "a fence hides a shape only from the far side" {
@@ -97,4 +97,58 @@ test "matches a walk round the outline" (
       expect hides(fences, shape, x, y) == model_is_hidden((x, y), corners, ends)
     }
   }
+}
+
+fn lengths_between(posts: [(Int, Int)]) -> List<Segment> {
+  List.filled_by(
+    posts.size - 1,
+    at => segment(posts[at].0, posts[at].1, posts[at + 1].0, posts[at + 1].1),
+  )
+}
+
+test "a fence through several posts matches a walk round the outline" (
+  corners: [Spot; 3],
+  posts: [Spot; 7],
+) {
+  ends = List.filled_by(6, at => (posts[at], posts[at + 1]))
+  fences = lengths_between(posts[..].map(((x, y)) => (x, y)))
+
+  // A small shape is more often wholly to one side of a fence, so that wedges are joined.
+  small: List<Spot> = corners[..].map(((x, y)) => (x / 2, y / 2))
+  shape = polygon(small.map(((x, y)) => (x, y)))
+  for x in -3..=3 {
+    for y in -3..=3 {
+      if shape.contains(at(x, y)) { continue }
+      expect hides(fences, shape, x, y) == model_is_hidden((x, y), small, ends)
+    }
+  }
+}
+
+test "a guard that's tighter than a shape's bounds hides it, except through a missing length" {
+  posts = [
+    (110, 45),
+    (45, 110),
+    (-45, 110),
+    (-110, 45),
+    (-110, -45),
+    (-45, -110),
+    (45, -110),
+    (110, -45),
+  ]
+  open = lengths_between(posts)
+  expect hides(open + [segment(110, -45, 110, 45)], circle(0, 0, 100), each(-300, 120, 300), 0)
+  expect hides(open, circle(0, 0, 100), each(-300, 90), 90)
+  expect not hides(open, circle(0, 0, 100), 300, 0)
+}
+
+test "fences are put in runs round the centre, with the nearest run first" {
+  near = [
+    segment(-5, 5, -5, 0),
+    segment(-5, -5, -5, 0),
+    segment(-5, -5, 1, -5),
+    segment(5, -5, 1, -5),
+  ]
+  far = [segment(9, -9, 9, 2), segment(9, 2, 9, 9)]
+  shuffled = [far[1], near[2], near[0], far[0], near[3], near[1]]
+  expect in_runs(shuffled, at(0, 0)) == copy near[..] + far
 }

@@ -9,6 +9,12 @@ spec fn is_shaded(shadows: [Shadow], place: Place) -> Bool {
   any shadow in shadows { shadow.has(place) }
 }
 
+spec fn shade_outline(shadows: [Shadow], polygon: Polygon) -> Bool {
+  every corner in 0..polygon.corners.size {
+    every blend: Blend { is_shaded(shadows, polygon.edge(corner).at(blend)) }
+  }
+}
+
 // Whether the first blend's place comes before the second's, along an edge.
 spec fn precedes(first: Blend, second: Blend) -> Bool {
   opaque
