@@ -2,7 +2,7 @@
 //
 // Seen from the point, each fence casts a shadow. The shape is hidden if the shadows together cover
 // every edge of its outline. That's worked out in exact fractions, so no gap is too narrow to find,
-// and nothing leaks through where two fences meet.
+// and nothing leaks through where two fences meet. walls.stet keeps the shadows few.
 import ./geometry { Blend, Bounds, Place, Point, Polygon, Segment, Shape, between, turn }
 
 part walls, shadow_proofs, sight_proofs, wall_proofs
@@ -44,12 +44,16 @@ pub fn Target.new(shape: Shape, fences: [Segment]) -> Target {
   Target { outline, bounds, frame: bounds.outline(), walls }
 }
 
+// This is about as many lengths as one robot's cage has. It only affects speed.
+const nearby_walls = 32
+
 // Whether every straight line from the viewer, who is outside the target, meets a fence on its way
 // there. Touching a fence counts, unless the viewer is in line with that fence.
 pub fn Target.is_hidden(self, viewer: Point) -> Bool {
   claim result == hide_outline(@fences(), viewer, @outline)
 
-  var shadows = List<Shadow>()
+  proof outline_has_its_places(@outline)
+  var shadows = List<Shadow>(), next_look = nearby_walls
   for index, wall in @walls {
     invariant every shadow in shadows { shadow.falls_from(viewer) }
     invariant every place: Place {
@@ -57,6 +61,12 @@ pub fn Target.is_hidden(self, viewer: Point) -> Bool {
         is_shaded(shadows, place)
           == any done in 0..index { cuts(@walls[done].fence, viewer, place) }
       }
+    }
+
+    // The nearest walls usually hide the target by themselves. Doubling keeps the looks few.
+    if index == next_look {
+      if @is_shaded_by(shadows, viewer) { return true }
+      next_look *= 2
     }
 
     prove every place: Place {
@@ -68,7 +78,6 @@ pub fn Target.is_hidden(self, viewer: Point) -> Bool {
     if wall.shadow(viewer) is some(shadow) { @add_shadow(edit shadows, shadow, viewer) }
   }
 
-  proof outline_has_its_places(@outline)
   @is_shaded_by(shadows, viewer)
 }
 

@@ -152,3 +152,9 @@ test "fences are put in runs round the centre, with the nearest run first" {
   shuffled = [far[1], near[2], near[0], far[0], near[3], near[1]]
   expect in_runs(shuffled, at(0, 0)) == copy near[..] + far
 }
+
+test "a far fence hides a shape, however many nearer ones don't" {
+  behind = lengths_between(List.filled_by(each(32, 33, 34, 200), at => (-200, at)))
+  expect not hides(behind, circle(0, 0, 100), 9000, 0)
+  expect hides(behind + [segment(8000, -500, 8000, 500)], circle(0, 0, 100), 9000, 0)
+}
