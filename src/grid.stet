@@ -27,6 +27,10 @@ pub fn Grid.new(floor: Floor, chosen_scale: Length?) -> Grid {
     result.floor == floor and result.scale == (chosen_scale else result.scale)
   }
 
+  // Only a chosen scale is refused, and only if the map would be too large.
+  claim fails
+    == (chosen_scale is some(chosen) and max(floor.width, floor.depth) > chosen * max_pixels_across)
+
   longer_side = max(floor.width, floor.depth)
   scale = chosen_scale else round_number_from(longer_side.ceil_div(usual_pixels_across))
   finest = longer_side.ceil_div(max_pixels_across)

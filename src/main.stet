@@ -71,6 +71,9 @@ fn run(options: Options) {
     last sheet.draw returned drawn and identical(drawn, written)
   }
 
+  // It never reports success with an older map left in place.
+  claim if succeeds { io.save_or_print returned _ }
+
   plan = read_plan(options.plan.path())
   speeds = read_table(options.speeds.path())
   grid = Grid(plan.floor, options.scale) catch e {

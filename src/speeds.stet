@@ -64,6 +64,10 @@ pub fn Table.new(rows: [Row]) -> Table {
 }
 
 pub fn Table.from_csv(text: Str) -> Table {
+  claim if succeeds {
+    csv.decode<Row>(text, ',', csv.RecordOptions { trim_cells: true }) succeeds
+  }
+
   claim if csv.decode<Row>(text, ',', csv.RecordOptions { trim_cells: true }) returns rows {
     succeeds == (rows.size > 0 and is_consistent(rows))
       and if succeeds { is_permutation(result.rows, rows) }
