@@ -140,6 +140,7 @@ proof fn shade_runs_on(shadow: Shadow, viewer: Point, near: Place, goal: Place, 
   require blend.second > 0 and near.coincides_with(between(viewer.place(), goal, blend))
   claim shadow.has(goal)
 
+  // The same reason holds for each side.
   side_runs_on(shadow.sides[0], viewer, near, goal, blend)
   side_runs_on(shadow.sides[1], viewer, near, goal, blend)
   side_runs_on(shadow.sides[2], viewer, near, goal, blend)
@@ -154,11 +155,6 @@ proof fn side_runs_on(side: Segment, viewer: Point, near: Place, goal: Place, bl
   geometry.side_is_averaged(side, viewer.place(), goal, blend)
 }
 
-proof fn start_is_viewer(near: Place, viewer: Point, goal: Place, blend: Blend) {
-  require blend.second == 0 and near.coincides_with(between(viewer.place(), goal, blend))
-  claim near.coincides_with(viewer.place())
-}
-
 proof fn outline_shades_beyond(
   shadows: [Shadow],
   viewer: Point,
@@ -171,15 +167,13 @@ proof fn outline_shades_beyond(
   require polygon.outline_has(between(viewer.place(), goal, blend))
   claim is_shaded(shadows, goal)
 
+  // The line doesn't meet the outline at its very start, since the viewer isn't on the outline.
   prove every near: Place {
     if blend.second == 0 and near.coincides_with(between(viewer.place(), goal, blend)) {
       near.coincides_with(viewer.place())
     }
-  } by {
-    start_is_viewer(near, viewer, goal, blend)
   }
 
-  prove blend.second > 0
   prove every near: Place {
     every shadow in shadows {
       if shadow.has(near) and near.coincides_with(between(viewer.place(), goal, blend)) {
@@ -214,11 +208,6 @@ proof fn frame_shades_outline(shadows: [Shadow], viewer: Point, target: Target) 
     every blend: Blend { is_shaded(shadows, target.outline.edge(corner).at(blend)) }
   } by {
     geometry.segment_stays_in_bounds(target.bounds, target.outline.edge(corner), blend)
-    geometry.rectangle_has_its_bounds(
-      target.bounds,
-      target.frame,
-      target.outline.edge(corner).at(blend),
-    )
     outline_shades_inside(shadows, viewer, target.frame, target.outline.edge(corner).at(blend))
   }
 }

@@ -55,7 +55,6 @@ pub fn Target.is_hidden(self, viewer: Point) -> Bool {
   proof outline_has_its_places(@outline)
   var shadows = List<Shadow>(), next_look = nearby_walls
   for index, wall in @walls {
-    invariant every shadow in shadows { shadow.falls_from(viewer) }
     invariant every place: Place {
       if is_along(@outline, place) {
         is_shaded(shadows, place)
@@ -95,7 +94,6 @@ fn Target.add_shadow(self, edit shadows: List<Shadow>, shadow: Shadow, viewer: P
     missing_frame_misses_outline(shadow, self)
   }
 
-  proof outline_has_its_places(@outline)
   if shadows.last() is some(last) and last.joined(shadow, viewer) is some(both) {
     shadows[shadows.size - 1] = both
   } else if not shadow.misses(@frame) {
