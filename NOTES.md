@@ -4,13 +4,27 @@
 1. **When is a fence "between" a point and a robot?** Here, when every straight line from the point
    to the robot's reach meets a fence. So ground behind a free-standing panel is hatched if the
    panel hides every reach completely, even though a person could walk round it. The other reading,
-   that no walk leads from the point to a robot, would hatch less.
+   that no walk leads from the point to a robot, would hatch less. In examples/cell.json, the
+   hatched ground at (3000, 300) is a short walk from the open doorway, and no sensor covers it.
 2. **What if a reach sticks out past a fence?** The fence isn't trusted to stop the robot. The part
    that sticks out has zero speed, and ground with a clear line to it isn't hatched.
 3. **What's the speed between two rows of the table?** The nearer-to-the-robot row's, with no
    interpolation. Below the first row it's zero, and beyond the last row it's the last row's.
 4. **Does a robot behind a fence count toward the separation distance?** Yes, at any point that
    isn't hatched. That can only lower the speed.
+5. **Should a reach whose outline crosses itself be rejected?** Here it's accepted. So a square whose
+   corners are listed out of order becomes a bow tie, and the half that's lost can be given a speed.
+   So can a hole that a backward loop makes. Rejecting crossings would catch the first mistake, and
+   could still allow a ring.
+6. **Should a pixel show the worst point in it?** Here it shows its middle, and lines are drawn over
+   it. On an 80 m floor, the default scale is 100 mm. There a blind strip of 200 mm shows no red,
+   only the sensors' blue edges, and a 400 mm gap in a fence looks closed. The other ways are to
+   paint zero speed over the lines, or to warn of what's too narrow to see.
+7. **Do fences block sensors?** Here they don't, so ground in a sensor's shape counts as covered even
+   behind a solid panel. That suits a plan whose shapes are already cut to what each sensor sees.
+8. **Should each row of the table have a clearly different color?** Here color follows the speed's
+   share of the top speed. If the last row says 999999 for "no limit", then 100, 250 and 600 mm/s
+   look the same, and only the contours part them. Coloring by row would avoid that.
 
 ## Rules that must always hold
 1. A table is rejected if any speed in it is higher than the speed at a greater distance.
@@ -32,7 +46,6 @@
 - For hatching and for its drawn outline, a circle is taken as a polygon up to 2 mm inside it. If
   less than that shows past a fence, the ground beyond may still be hatched. Zero speed and distance
   use the true circle.
-- Fences don't block sensors: coverage is taken as the plan gives it.
 - Shapes and fences may go past the floor's edge, which isn't a fence.
 - A plan needs all four of its fields and at least one robot, since with none all the floor would be
   "fenced off". An unknown field is rejected. `fences` and `sensors` may be empty.

@@ -48,8 +48,12 @@ Thin dark contours mark the table's distances, black lines are fences, and blue 
 of the sensors' coverage.
 
 Hatching means that fences cut every straight line to every reach. It doesn't mean that nobody can
-walk there. And each pixel shows the point at its middle, so a blind strip that's narrower than a
-pixel may show only as the sensors' blue edges. NOTES.md has the finer rules.
+walk there.
+
+Each pixel shows the point at its middle, and lines hide what's under them. So a blind strip up to
+about 3 pixels wide may show only as blue or black lines, and a gap of up to 5 pixels in a fence may
+look closed. On a large floor that's hundreds of millimetres, so choose a finer `--scale` there.
+NOTES.md has the finer rules.
 
 ## What's proved and what's tested
 Proved, for all inputs:
@@ -58,7 +62,8 @@ Proved, for all inputs:
   a distance is the highest of the rows at or below it, or zero if there are none. It's never above
   the speed looked up for a larger distance.
 - **The plan.** Once its JSON is decoded, every robot, sensor and length of fence in it is kept
-  unchanged, and none is added. The command draws that plan and that table.
+  unchanged, and none is added. The command draws that plan and that table, and only succeeds if the
+  save did.
 - **Shapes.** A point is in a circle exactly when it's no more than the radius from the centre. It's
   in a polygon exactly when it's on the outline or the outline winds round it, and no straight line
   gets into a polygon without meeting the outline. src/places.stet has the definitions.
@@ -80,6 +85,7 @@ Only tested:
 - What the colors and patterns look like, where contours and lines fall, that every fence, sensor
   and reach gets its line, the key and the axes.
 - Writing the picture as a PPM, and that a failed save never leaves half a map.
+- That time grows roughly in step with the plan, for round guards and for halls of cages.
 
 One test runs the command on generated cells of discs, boxes and straight fences, and compares the
 saved floor with a separate model, at every pixel but the soft edges of lines.
@@ -88,4 +94,6 @@ Overflow and indexes are checked at run time. The proofs are about runs that fin
 rule out a crash.
 
 On four cores, the example takes 0.2 s, and a map of 10,000 pixels each way about 11 s and 800 MB.
-A hall of 20 robots and 770 lengths of fence takes about 45 s at the default scale.
+At the default scale, a reach of 720 corners in a round guard of 360 lengths takes 4 s, and a hall
+of 100 robots and 2,000 lengths of fence 11 s. A reach that touches such a guard all the way round
+is the slow case, at about a minute.
