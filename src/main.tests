@@ -114,3 +114,71 @@ test "a wrong command line exits with 2, and a failed save with 3" with scenario
 test "whatever fails, the file holds the old map or the whole new one" with scenarios {
   with_tool(() => check_all_or_nothing("plan table -o map --scale 1000"))
 }
+
+const small_disc = `{"circle":{"centre":[5200,3400],"radius":400}}`
+const whole_floor = `{"polygon":[[0,0],[6000,0],[6000,4000],[0,4000]]}`
+const bow_tie = `{"polygon":[[1000,1000],[3000,1000],[1000,3000],[3000,3000]]}`
+
+// Writes a plan of 6 m by 4 m, with no fence.
+fn write_open_plan(robots: [Str], sensor: Str) {
+  write_file(
+    "plan",
+    """
+      \{"floor": \{"width": 6000, "depth": 4000}, "robots": [{robots.join(",")}], "fences": [],
+      "sensors": [{sensor}]}
+      """,
+  )
+}
+
+fn expect_rejected_reach(robots: [Str], message: Str) {
+  write_open_plan(robots, whole_floor)
+  expect_refusal("plan table -o map --scale 100", 1, "the plan is rejected: {message}")
+}
+
+test "a reach that crosses or touches itself is rejected, and the first is named" with scenarios {
+  with_tool(() => {
+    tangled = "its outline crosses or touches itself:"
+    expect_rejected_reach(
+      [small_disc, bow_tie, bow_tie],
+      "\"robots[1]\": {tangled} the edge from (3000, 3000) to (1000, 1000) meets the edge from (3000, 1000) to (1000, 3000)",
+    )
+
+    pinched =
+      `{"polygon":[[1000,1000],[3000,1000],[2000,2000],[1000,3000],[3000,3000],[2000,2000]]}`
+    expect_rejected_reach(
+      [pinched],
+      "\"robots[0]\": {tangled} the edge from (2000, 2000) to (1000, 1000) meets the edge from (2000, 2000) to (1000, 3000)",
+    )
+
+    triangle = `{"polygon":[[4000,500],[5000,500],[4500,1500]]}`
+    flat = `{"polygon":[[1000,1000],[2000,1000],[3000,1000]]}`
+    expect_rejected_reach(
+      [small_disc, triangle, flat],
+      "\"robots[2]\": {tangled} the edge from (3000, 1000) to (1000, 1000) meets the edge from (1000, 1000) to (2000, 1000)",
+    )
+
+    outer = "[1000,1000],[3000,1000],[3000,3000],[1000,3000],[1000,1000]"
+    inner = "[1500,1500],[1500,2500],[2500,2500],[2500,1500],[1500,1500]"
+    expect_rejected_reach(
+      ["\{\"polygon\":[{outer},{inner}]}"],
+      "\"robots[0]\": {tangled} the edge from (1500, 1500) to (1000, 1000) meets the edge from (1000, 3000) to (1000, 1000)",
+    )
+
+    expect_rejected_reach(
+      [`{"polygon":[[1000,1000],[2000,1000],[2000,1000],[1000,1000]]}`, bow_tie],
+      `"robots[0]": its outline needs at least three corners, not counting repeats`,
+    )
+  })
+}
+
+test "repeated corners, overlapping reaches and a tangled sensor are accepted" with scenarios {
+  with_tool(() => {
+    repeats = "[1000,1000],[2000,1000],[3000,1000],[3000,2000],[3000,2000],[2000,2000],[2000,3000],[1000,3000],[1000,1000]"
+    overlapping = `{"polygon":[[2500,1500],[2500,3500],[4000,2500]]}`
+    write_open_plan(["\{\"polygon\":[{repeats}]}", overlapping], whole_floor)
+    expect run_command("plan table -o map --scale 100") == CommandResult {}
+
+    write_open_plan([small_disc], bow_tie)
+    expect run_command("plan table -o map --scale 100") == CommandResult {}
+  })
+}
