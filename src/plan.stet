@@ -8,6 +8,7 @@ pub data Floor { width: Length, depth: Length }
 
 pub type Robot { pub readonly reach: Shape, pub readonly target: Target }
   claim @target.outline == @reach.outline()
+  claim not @reach.is_tangled()
 
 pub type Plan {
   pub floor: Floor,
@@ -25,9 +26,14 @@ pub fn Plan.new(
   take sensors: List<Shape>,
 ) -> Plan {
   require reaches.size > 0
-  claim result.floor == floor and result.fences == old fences and result.sensors == old sensors
-  claim result.robots.size == reaches.size
-  claim every at, robot in result.robots { robot.reach == reaches[at] }
+  claim succeeds == every reach in reaches { not reach.is_tangled() }
+  claim if succeeds {
+    result.floor == floor
+      and result.fences == old fences
+      and result.sensors == old sensors
+      and result.robots.size == reaches.size
+      and every at, robot in result.robots { robot.reach == reaches[at] }
+  }
 
   robots = reaches.map(reach => Robot { reach, target: Target(reach, fences) })
   Plan { floor, robots, fences, sensors }
