@@ -12,10 +12,6 @@
    interpolation. Below the first row it's zero, and beyond the last row it's the last row's.
 4. **Does a robot behind a fence count toward the separation distance?** Yes, at any point that
    isn't hatched. That can only lower the speed.
-5. **Should a reach whose outline crosses itself be rejected?** Here it's accepted. So a square whose
-   corners are listed out of order becomes a bow tie, and the half that's lost can be given a speed.
-   So can a hole that a backward loop makes. Rejecting crossings would catch the first mistake, and
-   could still allow a ring.
 6. **Should a pixel show the worst point in it?** Here it shows its middle, and lines are drawn over
    it. On an 80 m floor, the default scale is 100 mm. There a blind strip of 200 mm shows no red,
    only the sensors' blue edges, and a 400 mm gap in a fence looks closed. The other ways are to
@@ -35,11 +31,15 @@
 5. Ground with a fence between it and every robot is hatched, and never looks safe. No other ground
    is hatched.
 6. The map never takes me to be farther from a robot than I am.
+7. A plan is never drawn if a reach's outline crosses or touches itself, and no other reach is
+   rejected on that ground.
 
 ## Other rules
 - A shape includes its outline, so the edge of a reach is in reach, and the edge of a sensor's
-  coverage is covered. Ground that a polygon loops over twice in the same direction is inside it. A
-  loop in the opposite direction makes a hole.
+  coverage is covered. A sensor's outline may cross itself. Ground that it loops over twice in the
+  same direction is covered, and a loop in the opposite direction makes a hole.
+- A mistake in the plan's form, such as a polygon that lists only two corners, is reported ahead of
+  any tangled reach.
 - Distances are rounded down to a millimetre.
 - A line that just touches a fence is cut by it, unless it runs along that fence. So a reach may
   touch a fence from inside, and a point on a fence isn't behind that fence.

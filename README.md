@@ -24,6 +24,12 @@ points, so repeat the first point to close it.
 }
 ```
 
+The plan is rejected if a polygon reach's outline crosses or touches itself, and the message names
+the first such reach, as `robots[1]` for the second. A corner that repeats the one before it is
+disregarded, and so is a last corner that repeats the first. At least three must remain. Then
+neighbouring edges may share only their common corner, and other edges may share no point. So a flat
+reach is rejected, and so is a ring: give its outer edge alone. Different reaches may overlap.
+
 The **table** is CSV, in whole numbers. A row's speed applies from its distance out to the next
 row's, and the speed below the first is zero. The table is rejected if any speed is higher than the
 speed at a greater distance.
@@ -61,9 +67,10 @@ Proved, for all inputs:
   than another at the same or a greater distance. No row is lost or changed. The speed looked up for
   a distance is the highest of the rows at or below it, or zero if there are none. It's never above
   the speed looked up for a larger distance.
-- **The plan.** Once its JSON is decoded, every robot, sensor and length of fence in it is kept
-  unchanged, and none is added. The command draws that plan and that table, and only succeeds if the
-  save did.
+- **The plan.** Once its JSON is decoded, it's rejected exactly when a reach's outline crosses or
+  touches itself, or has too few corners, and the first such reach is the one picked. Otherwise
+  every robot, sensor and length of fence in it is kept unchanged, and none is added. The command
+  draws that plan and that table, and only succeeds if the save did.
 - **Shapes.** A point is in a circle exactly when it's no more than the radius from the centre. It's
   in a polygon exactly when it's on the outline or the outline winds round it, and no straight line
   gets into a polygon without meeting the outline. src/places.stet has the definitions.
@@ -81,6 +88,7 @@ Proved, for all inputs:
 
 Only tested:
 - Decoding the JSON and the CSV, and that each is read from the file that was named for it.
+- The exit codes, and the wording of a rejection, with the two edges that it names.
 - That the polygon which stands in for a circle is inside it, and within 2 mm of it.
 - What the colors and patterns look like, where contours and lines fall, that every fence, sensor
   and reach gets its line, the key and the axes.

@@ -1,6 +1,6 @@
 // The floor plan of a cell, and the JSON file that it's read from.
 import json { Json }
-import ./geometry { Circle, Coordinate, Length, Point, Polygon, Segment, Shape }
+import ./geometry { Circle, Coordinate, Length, Point, Polygon, Segment, Shape, Tangle }
 import ./sight { Target }
 
 // The floor reaches from (0, 0) to (width, depth).
@@ -19,6 +19,13 @@ pub type Plan {
   // Each robot is looked for behind the plan's own fences.
   claim every robot in @robots { is_permutation(robot.target.fences(), @fences) }
 
+// `robot` counts from zero.
+pub data TangledReach { robot: Int, tangle: Tangle }
+
+pub TangledReach is Shown {
+  fn text(self) -> Text { "\"robots[{@robot}]\": {@tangle}" }
+}
+
 pub fn Plan.new(
   floor: Floor,
   reaches: [Shape],
@@ -35,15 +42,27 @@ pub fn Plan.new(
       and every at, robot in result.robots { robot.reach == reaches[at] }
   }
 
+  // The reach that's named is the first tangled one.
+  claim if fails TangledReach { robot, .. } {
+    0 <= robot < reaches.size
+      and reaches[robot].is_tangled()
+      and every earlier in 0..robot { not reaches[earlier].is_tangled() }
+  }
+
+  for robot, reach in reaches {
+    if reach.tangle() is some(tangle) { fail TangledReach { robot, tangle } }
+  }
+
   robots = reaches.map(reach => Robot { reach, target: Target(reach, fences) })
   Plan { floor, robots, fences, sensors }
 }
 
 // A misspelled or unknown name is refused, since skipping it could drop a robot from the map.
 pub fn Plan.from_json(source: [u8]) -> Plan {
-  claim succeeds == (json.decode_strict<PlanFile>(source) succeeds)
+  claim if succeeds { json.decode_strict<PlanFile>(source) succeeds }
   claim if json.decode_strict<PlanFile>(source) returns written {
-    succeeds and is_plan_of(result, written)
+    succeeds == (every entry in written.robots { not entry.shape().is_tangled() })
+      and if succeeds { is_plan_of(result, written) }
   }
 
   file = json.decode_strict<PlanFile>(source)

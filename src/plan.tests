@@ -20,7 +20,7 @@ test "a plan is read, and a fence isn't closed unless it says so" {
 test "every robot and every sensor is kept, in order" {
   shapes = [
     `{"circle": {"centre": [1, 2], "radius": 3}}`,
-    `{"polygon": [[4, 5], [6, 7], [8, 0], [9, 1]]}`,
+    `{"polygon": [[4, 5], [6, 7], [9, 1], [8, 0]]}`,
     `{"circle": {"centre": [1, 2], "radius": 30}}`,
   ]
   (robots, sensors) = (shapes.join(","), shapes.reversed().join(","))
@@ -28,7 +28,7 @@ test "every robot and every sensor is kept, in order" {
     \{"floor": \{"width": 9, "depth": 6}, "robots": [{robots}], "fences": [], "sensors": [{sensors}]}
     """)
 
-  expected = [circle(1, 2, 3), polygon([(4, 5), (6, 7), (8, 0), (9, 1)]), circle(1, 2, 30)]
+  expected = [circle(1, 2, 3), polygon([(4, 5), (6, 7), (9, 1), (8, 0)]), circle(1, 2, 30)]
   expect plan.robots.map(robot => robot.reach) == expected
   expect plan.sensors == expected.reversed()
 }

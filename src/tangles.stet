@@ -37,3 +37,103 @@ spec fn meet_apart_from(first: Segment, second: Segment, corner: Point) -> Bool 
     first.has(place) and second.has(place) and not place.coincides_with(corner.place())
   }
 }
+
+pub type Tangle = too_few_corners | edges_meet(Segment, Segment)
+
+pub Tangle is Shown {
+  fn text(self) -> Text {
+    match self {
+      :too_few_corners => "its outline needs at least three corners, not counting repeats"
+      :edges_meet(first, second) =>
+        "its outline crosses or touches itself: {first.as_edge()} meets {second.as_edge()}"
+    }
+  }
+}
+
+fn Segment.as_edge(self) -> Text { "the edge from ({@from.x}, {@from.y}) to ({@to.x}, {@to.y})" }
+
+// What's wrong with the shape's outline, if anything.
+pub fn Shape.tangle(self) -> Tangle? {
+  claim (result is not none) == @is_tangled()
+
+  :polygon(polygon) = self else return none
+  var corners = copy polygon.corners
+  corners.dedup()
+  if corners[corners.size - 1] == corners[0] { corners.truncate(corners.size - 1) }
+  prove identical(corners[..], polygon.true_corners())
+  if corners.size < 3 { return :too_few_corners }
+  Polygon { corners }.first_clash()
+}
+
+// Takes the edges from left to right, and compares each with those that start before it ends.
+fn Polygon.first_clash(self) -> Tangle? {
+  proved require @has_no_repeats()
+  claim (result is not none) == is_tangled_loop(@corners)
+
+  order = List.filled_by(@corners.size, corner => corner).sorted_by(corner => @edge(corner).left())
+  for at, one in order {
+    invariant every i in 0..at {
+      every j in i + 1..order.size { not clash_either_way(@corners, order[i], order[j]) }
+    }
+
+    right = @edge(one).right()
+    for next in at + 1..order.size {
+      invariant every j in at + 1..next { not clash_either_way(@corners, one, order[j]) }
+
+      other = order[next]
+      if @edge(other).left() > right {
+        prove every j in next..order.size { not clash_either_way(@corners, one, order[j]) } by {
+          edges_far_apart_do_not_clash(self, one, order[j])
+        }
+
+        break
+      }
+
+      (earlier, later) = (min(one, other), max(one, other))
+      if @has_clash(earlier, later) { return :edges_meet(@edge(earlier), @edge(later)) }
+    }
+  }
+
+  none
+}
+
+fn Segment.left(self) -> Int { min(@from.x, @to.x) }
+fn Segment.right(self) -> Int { max(@from.x, @to.x) }
+
+fn Polygon.has_clash(self, earlier: Int, later: Int) -> Bool {
+  require 0 <= earlier <= later < @corners.size
+  proved require @has_no_repeats()
+  claim result == edges_clash(@corners, earlier, later)
+
+  if earlier == later { return false }
+  (first, second) = (@edge(earlier), @edge(later))
+  if later == earlier + 1 { return second.doubles_back_on(first) }
+  if earlier == 0 and later == @corners.size - 1 { return first.doubles_back_on(second) }
+  first.meets(second)
+}
+
+fn Segment.doubles_back_on(self, last: Segment) -> Bool {
+  proved require last.to == @from and last.from != last.to and @from != @to
+  claim result == meet_apart_from(last, self, last.to)
+
+  proof neighbours_overlap_at_an_end(last, self)
+  @contains(last.from) or last.contains(@to)
+}
+
+fn Segment.meets(self, other: Segment) -> Bool {
+  claim result == meet(self, other)
+
+  proof segments_cross_or_touch(self, other)
+  (@parts_ends_of(other) and other.parts_ends_of(self))
+    or @contains(other.from)
+    or @contains(other.to)
+    or other.contains(@from)
+    or other.contains(@to)
+}
+
+// Whether the other segment has an end strictly on each side of this one's line.
+fn Segment.parts_ends_of(self, other: Segment) -> Bool {
+  claim result == are_opposite(@side_of(other.from.place()), @side_of(other.to.place()))
+
+  turn(@from, @to, other.from).sign() * turn(@from, @to, other.to).sign() < 0
+}
