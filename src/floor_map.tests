@@ -74,3 +74,36 @@ test "a reach that's smaller than a pixel still shows" {
   map = draw(plan, speed_table([(0, 900)]), Grid(plan.floor, 100))
   expect map.hex_at(each(9, 10), each(9, 10)) == 0x38_05_0c
 }
+
+// An 80 m floor, at 100 mm to a pixel. The cage runs from column 100 to 300, and from row 100 to
+// 300, with a gap of 400 mm in its right side. The sensors leave a strip of 200 mm between them.
+fn hall_map() -> Canvas {
+  plan = Plan(
+    Floor { width: 80000, depth: 40000 },
+    [circle(20000, 20000, 2500)],
+    fences: [
+      segment(30000, 19800, 30000, 10000),
+      segment(30000, 10000, 10000, 10000),
+      segment(10000, 10000, 10000, 30000),
+      segment(10000, 30000, 30000, 30000),
+      segment(30000, 30000, 30000, 20200),
+    ],
+    sensors: [rectangle(0, 0, 19900, 40000), rectangle(20100, 0, 80000, 40000)],
+  )
+
+  speeds = speed_table([(300, 100), (700, 250), (1200, 600), (1900, 1000), (2800, 1600)])
+  draw(plan, speeds, Grid(plan.floor, none))
+}
+
+test "a blind strip of two pixels shows red, with a blue line on each side" {
+  map = hall_map()
+  blue = 0x14_55_d8
+  for row in [104, 112, 280, 288] {
+    expect [198, 199, 200, 201].map(column => map.hex_at(column, row))
+      == [blue, 0xbe_2a_2e, 0xbe_2a_2e, blue]
+  }
+
+  // The sensors' lines still cross hatched ground and the reach, and a fence still crosses the
+  // strip.
+  expect [50, 200, 100].map(row => map.hex_at(199, row)) == [blue, blue, 0x16_19_1f]
+}
