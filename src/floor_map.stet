@@ -22,15 +22,22 @@ spec fn color_for(verdict: Verdict, speeds: Table, contours: Contours, pixel: Ve
   }
 }
 
-// Whether the line of a fence, of a sensor's edge or of a reach's edge covers any of this pixel.
+// Whether a line may be drawn over this pixel. That of a fence or a reach may wherever it covers
+// any of the pixel, and so may a sensor's, except on ground that's marked as having no sensor.
 pub spec fn is_on_a_line(plan: Plan, grid: Grid, column: Int, row: Int) -> Bool {
-  (any sensor in plan.sensors {
+  (not is_blind(plan, grid, column, row) and any sensor in plan.sensors {
     is_on_outline(sensor.outline(), palette.sensor_pen, grid, column, row)
   })
     or (any fence in plan.fences { is_on_segment(fence, palette.fence_pen, grid, column, row) })
     or (any robot in plan.robots {
       is_on_outline(robot.target.outline, palette.reach_pen, grid, column, row)
     })
+}
+
+spec fn is_blind(plan: Plan, grid: Grid, column: Int, row: Int) -> Bool {
+  0 <= column < grid.columns
+    and 0 <= row < grid.rows
+    and safety.is_unseen(plan, grid.point_at(column, row))
 }
 
 spec fn is_on_outline(outline: Polygon, pen: Pen, grid: Grid, column: Int, row: Int) -> Bool {

@@ -128,10 +128,18 @@ pub fn hex_of(color: Rgb) -> Int {
 // The pixel's color, or none if it's on the soft edge of a line.
 pub fn Cell.color_at(self, column: Int, row: Int) -> Int? {
   (x, y) = ((F64(column) + 0.5) * F64(scale), (F64(rows - row) - 0.5) * F64(scale))
+  offsets = @robots.map(robot => robot.offset(x, y))
+  separation = (offsets.min_by(offset => offset) else panic("a cell has a robot")).floor()
+  room = @room_at(x, y)
+  is_fenced_off = not @robots.any(robot => robot.enters(room))
+  is_blind =
+    separation >= 0 and not is_fenced_off and @sensors.all(sensor => sensor.offset(x, y) > 0)
+
+  shown_sensors = if is_blind { @sensors[..0] } else { @sensors[..] }
   lines = [
     (@robots.map(robot => robot.offset(x, y).abs()), palette.reach_pen),
     (@walls.map(wall => wall.distance(x, y)), palette.fence_pen),
-    (@sensors.map(sensor => sensor.offset(x, y).abs()), palette.sensor_pen),
+    (shown_sensors.map(sensor => sensor.offset(x, y).abs()), palette.sensor_pen),
   ]
   for (distances, pen) in lines {
     pixels = (distances.min_by(distance => distance) else continue) / F64(scale)
@@ -141,13 +149,10 @@ pub fn Cell.color_at(self, column: Int, row: Int) -> Int? {
     if pixels < F64(pen.width) / 2 + 0.52 { return none }
   }
 
-  offsets = @robots.map(robot => robot.offset(x, y))
-  separation = (offsets.min_by(offset => offset) else panic("a cell has a robot")).floor()
   if separation < 0 { return hex_of(palette.reach) }
 
   pixel = vec2(F32(column) + 0.5, F32(row) + 0.5)
-  room = @room_at(x, y)
-  if not @robots.any(robot => robot.enters(room)) { return hex_of(palette.fenced_off(pixel)) }
+  if is_fenced_off { return hex_of(palette.fenced_off(pixel)) }
 
   for breakpoint in @breakpoints() {
     pixels = (separation - breakpoint).abs() / F64(scale)
@@ -155,6 +160,6 @@ pub fn Cell.color_at(self, column: Int, row: Int) -> Int? {
     if pixels < 1.3 { return none }
   }
 
-  if @sensors.all(sensor => sensor.offset(x, y) > 0) { return hex_of(palette.unseen(pixel)) }
+  if is_blind { return hex_of(palette.unseen(pixel)) }
   band_colors[@breakpoints().count(breakpoint => breakpoint <= separation)]
 }

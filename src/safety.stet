@@ -30,6 +30,11 @@ spec fn is_covered(plan: Plan, point: Point) -> Bool {
   any sensor in plan.sensors { sensor.has(point.place()) }
 }
 
+// Whether the point is to be marked as "0 mm/s with no sensor".
+pub spec fn is_unseen(plan: Plan, point: Point) -> Bool {
+  not is_in_reach(plan, point) and not is_behind_fences(plan, point) and not is_covered(plan, point)
+}
+
 // Whether this is the distance to the nearest place that any robot can reach, rounded down.
 spec fn is_separation(plan: Plan, point: Point, distance: Int) -> Bool {
   (every robot in plan.robots { robot.reach.is_at_least(distance, point) })
@@ -39,10 +44,8 @@ spec fn is_separation(plan: Plan, point: Point, distance: Int) -> Bool {
 pub fn judge(plan: Plan, speeds: Table, point: Point) -> Verdict {
   claim (result is :in_reach) == is_in_reach(plan, point)
   claim (result is :fenced_off) == (not is_in_reach(plan, point) and is_behind_fences(plan, point))
-  claim if result is :unseen(distance) {
-    not is_covered(plan, point) and is_separation(plan, point, distance)
-  }
-
+  claim (result is :unseen(_)) == is_unseen(plan, point)
+  claim if result is :unseen(distance) { is_separation(plan, point, distance) }
   claim if result is :seen(distance, _) {
     is_covered(plan, point)
       and is_separation(plan, point, distance)
