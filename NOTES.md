@@ -13,9 +13,7 @@
 4. **Does a robot behind a fence count toward the separation distance?** Yes, at any point that
    isn't hatched. That can only lower the speed.
 6. **Should a pixel show the worst point in it?** Here it shows its middle, and lines are drawn over
-   it. On an 80 m floor, the default scale is 100 mm. There a blind strip of 200 mm shows no red,
-   only the sensors' blue edges, and a 400 mm gap in a fence looks closed. The other ways are to
-   paint zero speed over the lines, or to warn of what's too narrow to see.
+   it. On an 80 m floor, the default scale is 100 mm. There a 400 mm gap in a fence looks closed.
 7. **Do fences block sensors?** Here they don't, so ground in a sensor's shape counts as covered even
    behind a solid panel. That suits a plan whose shapes are already cut to what each sensor sees.
 8. **Should each row of the table have a clearly different color?** Here color follows the speed's
@@ -33,6 +31,7 @@
 6. The map never takes me to be farther from a robot than I am.
 7. A plan is never drawn if a reach's outline crosses or touches itself, and no other reach is
    rejected on that ground.
+8. A sensor's line never hides a pixel of ground that's marked as having no sensor.
 
 ## Other rules
 - A shape includes its outline, so the edge of a reach is in reach, and the edge of a sensor's

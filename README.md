@@ -51,15 +51,19 @@ The first line that fits a point decides how it's drawn. The picture has its own
 | anywhere else | the table's, for the distance to the nearest reach | red for zero, then orange to green |
 
 Thin dark contours mark the table's distances, black lines are fences, and blue lines are the edges
-of the sensors' coverage.
+of the sensors' coverage. A blue line is never drawn on dotted red, though the other lines are.
 
 Hatching means that fences cut every straight line to every reach. It doesn't mean that nobody can
 walk there.
 
-Each pixel shows the point at its middle, and lines hide what's under them. So a blind strip up to
-about 3 pixels wide may show only as blue or black lines, and a gap of up to 5 pixels in a fence may
-look closed. On a large floor that's hundreds of millimetres, so choose a finer `--scale` there.
-NOTES.md has the finer rules.
+Each pixel shows the point at its middle, so these can still be missed:
+- **A blind strip** up to 1 pixel wide, or a blind patch under 1.5 pixels across. A wider strip can
+  be hidden by a line that runs along it: up to 6 pixels by a fence, and up to 3 by a reach's outline
+  or a contour.
+- **A gap in a fence** of up to 5 pixels.
+
+On a large floor that's hundreds of millimetres, so choose a finer `--scale` there. NOTES.md has the
+finer rules.
 
 ## What's proved and what's tested
 Proved, for all inputs:
@@ -83,8 +87,9 @@ Proved, for all inputs:
   from the nearest place that a robot can reach, rounded down to a millimetre.
 - **Pixels.** The pixels cover the floor, and each stands for a point inside it. In the finished
   picture, each has the color or pattern for that point's verdict, mixed with any contour there,
-  unless the line of a fence, a sensor or a reach is over it. That proof takes the palette, the
-  contours and which pixels a line covers as the code gives them.
+  unless the line of a fence, a sensor or a reach is over it. A sensor's line never changes a pixel
+  that's marked as having no sensor. That proof takes the palette, the contours and which pixels a
+  line covers as the code gives them.
 
 Only tested:
 - Decoding the JSON and the CSV, and that each is read from the file that was named for it.

@@ -2,43 +2,59 @@
 import parallel
 import shading { Rgb, Rgba, Vec2, saturate, smoothstep, vec2 }
 
-// Pixels are kept as packed sRGB bytes, row by row.
-pub type Canvas { pub readonly width: Int, pub readonly height: Int, pixels: List<u32> }
+// Some pens leave a reserved pixel alone.
+pub data Paint { color: Rgb, is_reserved: Bool = false }
+
+// The color is kept as sRGB bytes, so that a pixel takes four in all.
+pub data Pixel { red: u8, green: u8, blue: u8, is_reserved: Bool }
+
+fn Pixel.of(packed: u32, is_reserved: Bool) -> Pixel {
+  [red, green, blue, _] = packed.le_bytes()
+  Pixel { red, green, blue, is_reserved }
+}
+
+fn Paint.pixel(self) -> Pixel { Pixel.of(@color.opaque().to_packed(), @is_reserved) }
+
+fn Pixel.mix(self, color: Rgb, share: F32) -> Pixel {
+  claim result.is_reserved == @is_reserved
+
+  packed = u32(@red) | (u32(@green) << 8) | (u32(@blue) << 16) | 0xff_00_00_00
+  Pixel.of(Rgba.from_packed(packed).mix(color.opaque(), share).to_packed(), @is_reserved)
+}
+
+// Pixels are kept row by row.
+pub type Canvas { pub readonly width: Int, pub readonly height: Int, pixels: List<Pixel> }
   where width > 0 and height > 0
   claim @pixels.size == @width * @height
 
-pub spec fn Canvas.at(self, column: Int, row: Int) -> u32 {
-  @pixels.get(row * @width + column) else 0
+pub spec fn Canvas.at(self, column: Int, row: Int) -> Pixel {
+  @pixels.get(row * @width + column) else Pixel { red: 0, green: 0, blue: 0, is_reserved: false }
 }
 
-pub spec fn Canvas.has_color(self, column: Int, row: Int, color: Rgb) -> Bool {
-  @at(column, row) == color.opaque().to_packed()
+pub spec fn Canvas.has_paint(self, column: Int, row: Int, paint: Paint) -> Bool {
+  @at(column, row) == paint.pixel()
 }
 
 pub fn Canvas.new(width: Int, height: Int, background: Rgb) -> Canvas {
   claim result.width == width and result.height == height
 
-  Canvas { width, height, pixels: List.filled(width * height, background.opaque().to_packed()) }
+  Canvas { width, height, pixels: List.filled(width * height, Paint { color: background }.pixel()) }
 }
 
-// Asks `color_at` for the color of each column and row, on all cores.
-pub fn Canvas.painted(width: Int, height: Int, color_at: pure fn(Int, Int) -> Rgb) -> Canvas {
+// Asks `paint_at` for the paint of each column and row, on all cores.
+pub fn Canvas.painted(width: Int, height: Int, paint_at: pure fn(Int, Int) -> Paint) -> Canvas {
   claim result.width == width and result.height == height
   claim every row in 0..height {
     every column in 0..width {
-      if color_at(column, row) returns color { result.has_color(column, row, color) }
+      if paint_at(column, row) returns paint { result.has_paint(column, row, paint) }
     }
   }
 
-  pixels = parallel.filled_by(
-    width * height,
-    index => color_at(index % width, index / width).opaque().to_packed(),
-  )
+  pixels =
+    parallel.filled_by(width * height, index => paint_at(index % width, index / width).pixel())
   prove every row in 0..height {
     every column in 0..width {
-      if color_at(column, row) returns color {
-        pixels[row * width + column] == color.opaque().to_packed()
-      }
+      if paint_at(column, row) returns paint { pixels[row * width + column] == paint.pixel() }
     }
   } by {
     index_splits(row, column, width)
@@ -68,7 +84,9 @@ pub fn Canvas.paste(edit self, other: Canvas, left: Int, top: Int) {
 }
 
 // `width` is in pixels.
-pub data Pen { color: Rgb, width: F32 }
+pub data Pen { color: Rgb, width: F32, spares_reserved: Bool = false }
+
+pub fn Pen.spares(self, pixel: Pixel) -> Bool { @spares_reserved and pixel.is_reserved }
 
 // How much of a pixel is covered by this pen's line between two places, from 0 to 1.
 pub fn Pen.coverage(self, from: Vec2, to: Vec2, column: Int, row: Int) -> F32 {
@@ -83,7 +101,8 @@ pub fn Canvas.stroke(edit self, from: Vec2, to: Vec2, pen: Pen) {
   claim @width == old @width and @height == old @height
   claim every row in 0..@height {
     every column in 0..@width {
-      pen.coverage(from, to, column, row) > 0 or @at(column, row) == (old self).at(column, row)
+      (pen.coverage(from, to, column, row) > 0 and not pen.spares((old self).at(column, row)))
+        or @at(column, row) == (old self).at(column, row)
     }
   }
 
@@ -107,9 +126,7 @@ pub fn Canvas.stroke(edit self, from: Vec2, to: Vec2, pen: Pen) {
     for column in left..right {
       coverage = pen.coverage(from, to, column, row)
       edit pixel = @pixels[row * @width + column]
-      if coverage > 0 {
-        pixel = Rgba.from_packed(pixel).mix(pen.color.opaque(), coverage).to_packed()
-      }
+      if coverage > 0 and not pen.spares(pixel) { pixel = pixel.mix(pen.color, coverage) }
     }
   }
 }
@@ -125,7 +142,7 @@ pub fn Canvas.write_ppm<E>(self, add: fn([u8]) fails E) {
   var bytes = List<u8>()
   for line in @pixels.chunks(@width) {
     bytes.clear()
-    for pixel in line { bytes.extend(pixel.le_bytes()[..3]) }
+    for pixel in line { bytes.extend([pixel.red, pixel.green, pixel.blue]) }
     add(bytes)
   }
 }
@@ -134,6 +151,6 @@ pub fn Canvas.write_ppm<E>(self, add: fn([u8]) fails E) {
 pub fn Canvas.hex_at(self, column: Int, row: Int) -> Int {
   require 0 <= column < @width and 0 <= row < @height
 
-  [red, green, blue, _] = @pixels[row * @width + column].le_bytes()
+  Pixel { red, green, blue, .. } = @pixels[row * @width + column]
   (Int(red) << 16) | (Int(green) << 8) | Int(blue)
 }

@@ -2,7 +2,7 @@ import shading { black, srgb, white }
 
 test "a PPM file has its rows from the top, and red, green and blue in each pixel" {
   canvas = Canvas.painted(3, 2, (column, row) => {
-    if (column, row) == (1, 0) { srgb(0x10_80_f0) } else { black }
+    Paint { color: if (column, row) == (1, 0) { srgb(0x10_80_f0) } else { black } }
   })
 
   var file = List<u8>()

@@ -1,6 +1,6 @@
 // Draws the floor, shaded by the verdict at each pixel, with the plan's outlines over it.
 import shading { Rgb, Vec2, vec2 }
-import ./canvas { Canvas, Pen }
+import ./canvas { Canvas, Paint, Pen }
 import ./contours { Contours }
 import ./geometry { Polygon, Segment, Shape }
 import ./grid { Grid }
@@ -54,8 +54,8 @@ pub fn draw(plan: Plan, speeds: Table, grid: Grid) -> Canvas {
   claim result.width == grid.columns and result.height == grid.rows
   claim every row in 0..grid.rows {
     every column in 0..grid.columns {
-      if shade_at(plan, speeds, grid, Contours(speeds, grid.scale), column, row) returns color {
-        is_on_a_line(plan, grid, column, row) or result.has_color(column, row, color)
+      if shade_at(plan, speeds, grid, Contours(speeds, grid.scale), column, row) returns paint {
+        is_on_a_line(plan, grid, column, row) or result.has_paint(column, row, paint)
       }
     }
   }
@@ -87,7 +87,9 @@ pub fn draw(plan: Plan, speeds: Table, grid: Grid) -> Canvas {
 spec fn differs_only_on_lines(map: Canvas, shaded: Canvas, plan: Plan, grid: Grid) -> Bool {
   map.width == grid.columns and map.height == grid.rows and every row in 0..grid.rows {
     every column in 0..grid.columns {
-      is_on_a_line(plan, grid, column, row) or map.at(column, row) == shaded.at(column, row)
+      if shaded.at(column, row).is_reserved == is_blind(plan, grid, column, row) {
+        is_on_a_line(plan, grid, column, row) or map.at(column, row) == shaded.at(column, row)
+      }
     }
   }
 }
@@ -96,7 +98,8 @@ fn draw_outline(edit map: Canvas, grid: Grid, shape: Shape, pen: Pen) {
   claim map.width == old map.width and map.height == old map.height
   claim every row in 0..map.height {
     every column in 0..map.width {
-      is_on_outline(shape.outline(), pen, grid, column, row)
+      (is_on_outline(shape.outline(), pen, grid, column, row)
+          and not pen.spares((old map).at(column, row)))
         or map.at(column, row) == (old map).at(column, row)
     }
   }
@@ -109,7 +112,7 @@ fn draw_segment(edit map: Canvas, grid: Grid, segment: Segment, pen: Pen) {
   claim map.width == old map.width and map.height == old map.height
   claim every row in 0..map.height {
     every column in 0..map.width {
-      is_on_segment(segment, pen, grid, column, row)
+      (is_on_segment(segment, pen, grid, column, row) and not pen.spares((old map).at(column, row)))
         or map.at(column, row) == (old map).at(column, row)
     }
   }
@@ -121,8 +124,8 @@ fn shade(plan: Plan, speeds: Table, grid: Grid) -> Canvas {
   claim result.width == grid.columns and result.height == grid.rows
   claim every row in 0..grid.rows {
     every column in 0..grid.columns {
-      if shade_at(plan, speeds, grid, Contours(speeds, grid.scale), column, row) returns color {
-        result.has_color(column, row, color)
+      if shade_at(plan, speeds, grid, Contours(speeds, grid.scale), column, row) returns paint {
+        result.has_paint(column, row, paint)
       }
     }
   }
@@ -142,10 +145,11 @@ pub fn shade_at(
   contours: Contours,
   column: Int,
   row: Int,
-) -> Rgb {
+) -> Paint {
   require 0 <= column < grid.columns and 0 <= row < grid.rows
+  claim result.is_reserved == is_blind(plan, grid, column, row)
   claim identical(
-    result,
+    result.color,
     color_for(
       safety.judge(plan, speeds, grid.point_at(column, row)),
       speeds,
@@ -156,11 +160,14 @@ pub fn shade_at(
 
   verdict = safety.judge(plan, speeds, grid.point_at(column, row))
   ground = ground_color(verdict, speeds.top_speed(), vec2(F32(column) + 0.5, F32(row) + 0.5))
-  match verdict {
+  color = match verdict {
     :in_reach | :fenced_off => ground
     :unseen(separation) | :seen(separation, _) =>
       ground.mix(palette.contour, contours.coverage(separation))
   }
+
+  // Blind ground is reserved, so that the lines of the sensors on each side of it can't hide it.
+  Paint { color, is_reserved: verdict is :unseen(_) }
 }
 
 fn ground_color(verdict: Verdict, top_speed: Speed, pixel: Vec2) -> Rgb {

@@ -49,7 +49,7 @@ test "there's no contour in a reach or on hatched ground" {
 test "fences, sensors and reaches are outlined where the plan has them" {
   map = small_map()
   expect map.hex_at(each(299, 300), each(0, 199)) == 0x16_19_1f
-  expect map.hex_at(250, each(49, 50)) == 0x14_55_d8
+  expect [map.hex_at(250, 49), map.hex_at(250, 50)] == [0xbe_2a_2e, 0x14_55_d8]
   expect map.hex_at(50, each(59, 60)) == 0x38_05_0c
 }
 
@@ -65,7 +65,9 @@ test "each of several robots, fences and sensors is outlined all round" {
   left = each(20, 80)
   (across, down) = each((0, 10), (10, 0), (20, 10), (10, 20))
   expect map.hex_at(left + across, 160 + down) == 0x38_05_0c
-  expect map.hex_at(left + across, 60 + down) == 0x14_55_d8
+
+  // The ground just outside each sensor is blind, so its line is on the inside.
+  expect map.hex_at(left + min(across, 19), 60 + min(down, 19)) == 0x14_55_d8
   expect [map.hex_at(300, 20), map.hex_at(350, 100)] == [0x16_19_1f, 0x16_19_1f]
 }
 

@@ -44,11 +44,8 @@ fn line_of(label: Str, color_at: pure fn(Vec2) -> Rgb) -> Canvas {
     50 + lettering.width_of("edge of sensor coverage"),
     line_height,
     (column, row) => {
-      if column < 40 and row < 22 {
-        color_at(vec2(F32(column) + 0.5, F32(row) + 0.5))
-      } else {
-        palette.paper
-      }
+      pixel = vec2(F32(column) + 0.5, F32(row) + 0.5)
+      Paint { color: if column < 40 and row < 22 { color_at(pixel) } else { palette.paper } }
     },
   )
 

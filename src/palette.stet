@@ -14,7 +14,7 @@ const hatch_ground = srgb(0xd3_d6_db)
 const hatch_lines = srgb(0x7b_82_8d)
 
 pub const fence_pen = Pen { color: srgb(0x16_19_1f), width: 5 }
-pub const sensor_pen = Pen { color: srgb(0x14_55_d8), width: 2 }
+pub const sensor_pen = Pen { color: srgb(0x14_55_d8), width: 2, spares_reserved: true }
 pub const reach_pen = Pen { color: srgb(0x38_05_0c), width: 2 }
 
 // Each is lighter than the last, so the order survives a gray print and color blindness.

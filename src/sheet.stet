@@ -32,9 +32,9 @@ pub fn draw(plan: Plan, speeds: Table, grid: Grid) -> Canvas {
         Contours(speeds, grid.scale),
         column,
         row,
-      ) returns color {
+      ) returns paint {
         floor_map.is_on_a_line(plan, grid, column, row)
-          or result.has_color(map_left + column, map_top + row, color)
+          or result.has_paint(map_left + column, map_top + row, paint)
       }
     }
   }
