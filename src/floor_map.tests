@@ -109,3 +109,12 @@ test "a blind strip of two pixels shows red, with a blue line on each side" {
   // strip.
   expect [50, 200, 100].map(row => map.hex_at(199, row)) == [blue, blue, 0x16_19_1f]
 }
+
+test "a gap of four pixels in a fence has no ink in it" {
+  map = hall_map()
+  for column in 296..304 {
+    expect [198, 199, 200, 201].map(row => map.hex_at(column, row)) == List.filled(4, 0xb4_f0_b0)
+  }
+
+  expect map.hex_at(each(298..302), each(197, 202)) == 0x16_19_1f
+}
