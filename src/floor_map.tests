@@ -1,4 +1,5 @@
-import ./fixtures { circle, rectangle, segment, small_cell, speed_table }
+import ./fixtures { at, circle, rectangle, segment, small_cell, speed_table }
+import ./geometry { Point }
 import ./plan { Floor }
 
 // At 10 mm to a pixel, the reach ends at column 90 of row 100, and the fence is at column 300.
@@ -8,7 +9,7 @@ fn small_map() -> Canvas {
 }
 
 fn colors_in(map: Canvas, column: Int, row: Int) -> Set<Int> {
-  Set.of(List.filled_by(144, at => map.hex_at(column + at % 12, row + at / 12)))
+  Set.of(List.filled_by(144, index => map.hex_at(column + index % 12, row + index / 12)))
 }
 
 test "each band has its speed's color" {
@@ -117,4 +118,125 @@ test "a gap of four pixels in a fence has no ink in it" {
   }
 
   expect map.hex_at(each(298..302), each(197, 202)) == 0x16_19_1f
+}
+
+// Draws fences through these posts, on 30 pixels each way of 100 mm. All the floor is in reach, so
+// that any other color is a fence's ink.
+fn map_of_fences(lines: [List<Point>]) -> Canvas {
+  fences = lines.flat_map(posts => {
+    List.filled_by(posts.size - 1, index => Segment { from: posts[index], to: posts[index + 1] })
+  })
+
+  floor = Floor { width: 3000, depth: 3000 }
+  plan = Plan(floor, [rectangle(-900, -900, 3900, 3900)], fences, sensors: [])
+  draw(plan, speed_table([(0, 100)]), Grid(floor, 100))
+}
+
+const bare_floor = 0x7d_12_1e
+const fence_ink = 0x16_19_1f
+
+type Stride = Int where -9 <= it <= 9
+type Shift = Int where 0 <= it < 100
+type Stub = Int where 0 <= it <= 40
+
+// A straight line through a point near the floor's middle, with posts at whole strides along it.
+data Course { shift: (Shift, Shift), across: Stride, up: Stride } where across != 0 or up != 0
+
+fn Course.post(self, strides: Int) -> Point {
+  at(1500 + @shift.0 + strides * @across, 1500 + @shift.1 + strides * @up)
+}
+
+fn Course.stride(self) -> F64 { F64(@across * @across + @up * @up).sqrt() }
+
+// How far a pixel's middle is along the course, and how far to its left, in pixels.
+fn Course.place_of(self, column: Int, row: Int) -> (F64, F64) {
+  (x, y) = (100 * column + 50 - @post(0).x, 2950 - 100 * row - @post(0).y)
+  unit = 100 * @stride()
+  (F64(x * @across + y * @up) / unit, F64(y * @across - x * @up) / unit)
+}
+
+const all_pixels = List.filled_by(900, index => (index % 30, index / 30))
+
+// Whether bare pixels lead, side by side, through the first three pixels' length of the course.
+fn shows_way_through(map: Canvas, course: Course) -> Bool {
+  var open = Set.of(all_pixels.filter(((column, row)) => {
+    0 < course.place_of(column, row).0 < 3 and map.hex_at(column, row) == bare_floor
+  }))
+
+  var reached = open.filter(((column, row)) => course.place_of(column, row).1 < -4).keys()
+  while reached.pop() is some((column, row)) {
+    if course.place_of(column, row).1 > 4 { return true }
+    for next in [(column + 1, row), (column - 1, row), (column, row + 1), (column, row - 1)] {
+      if open.has(next) {
+        _ = open.swap_remove(next)
+        reached.push(next)
+      }
+    }
+  }
+
+  false
+}
+
+// The ways to write a fence that ends at a gap.
+type Listing = whole | in_two_parts | there_and_back | stub_alone
+
+fn Listing.lines(self, end: Point, near: Point, far: Point) -> List<List<Point>> {
+  match self {
+    :whole => [[far, near, end]]
+    :in_two_parts => [[end, near], [far, near]]
+    :there_and_back => [[far, near, end, far]]
+    :stub_alone => [[near, end]]
+  }
+}
+
+test "a gap of three pixels shows floor all the way through, at any angle" (
+  course: Course,
+  stubs: (Stub, Stub),
+) {
+  gap = (300 / course.stride()).ceil().to_int() else panic("a stride is 1 mm or more")
+  for listing in Listing.all {
+    before = listing.lines(course.post(0), course.post(-stubs.0), course.post(-3000))
+    after = listing.lines(course.post(gap), course.post(gap + stubs.1), course.post(3000))
+    expect shows_way_through(map_of_fences(before + after), course)
+  }
+}
+
+test "fences that meet are inked right up to the post, and round it unless they fold back" (
+  first: Course,
+  turned: Course,
+) {
+  second = Course { ..turned, shift: first.shift }
+  lines: List<List<Point>> = [
+    [first.post(3000), first.post(0)],
+    [second.post(3000), second.post(0)],
+  ]
+  map = map_of_fences(lines)
+  cosine =
+    F64(first.across * second.across + first.up * second.up) / first.stride() / second.stride()
+  for (column, row) in all_pixels {
+    places = [first.place_of(column, row), second.place_of(column, row)]
+    from_post = places[0].0.hypot(places[0].1)
+    is_beside = places.any(((along, left)) => along >= 0 and left.abs() <= 1.9)
+    if is_beside or (from_post <= 1.9 and cosine < 0.85) {
+      expect map.hex_at(column, row) == fence_ink
+    }
+
+    if from_post > 3.1 and places.all(((along, left)) => along < 0 or left.abs() > 3.1) {
+      expect map.hex_at(column, row) == bare_floor
+    }
+  }
+}
+
+fn shows_ink(from: Point, to: Point) -> Bool {
+  map = map_of_fences([[from, to]])
+  all_pixels.any(((column, row)) => map.hex_at(column, row) == fence_ink)
+}
+
+test "a very short fence shows" (course: Course, strides: Stub) {
+  expect shows_ink(course.post(0), course.post(strides))
+}
+
+test "it shows even where four pixels meet, or in a corner of the floor" {
+  start = each(0, 1500, 2999)
+  expect shows_ink(at(start, start), at(start + each(0, 1), start + each(0, 1)))
 }
