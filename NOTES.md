@@ -12,8 +12,10 @@
    interpolation. Below the first row it's zero, and beyond the last row it's the last row's.
 4. **Does a robot behind a fence count toward the separation distance?** Yes, at any point that
    isn't hatched. That can only lower the speed.
-6. **Should a pixel show the worst point in it?** Here it shows its middle, and lines are drawn over
-   it. On an 80 m floor, the default scale is 100 mm. There a 400 mm gap in a fence looks closed.
+6. **Should a gap right beside a corner show too?** Here it may not. A fence's line is 5 pixels
+   thick, so one that runs alongside the way through covers up to 3 pixels of it, as where a doorway
+   has a length of fence turned in on each side. Thinner lines would show such gaps, and would
+   change every map.
 7. **Do fences block sensors?** Here they don't, so ground in a sensor's shape counts as covered even
    behind a solid panel. That suits a plan whose shapes are already cut to what each sensor sees.
 8. **Should each row of the table have a clearly different color?** Here color follows the speed's
@@ -45,6 +47,8 @@
 - For hatching and for its drawn outline, a circle is taken as a polygon up to 2 mm inside it. If
   less than that shows past a fence, the ground beyond may still be hatched. Zero speed and distance
   use the true circle.
+- A fence's line ends square, within half a pixel of its last post. One that's shorter than a pixel
+  shows as a tick or a dot.
 - Shapes and fences may go past the floor's edge, which isn't a fence.
 - A plan needs all four of its fields and at least one robot, since with none all the floor would be
   "fenced off". An unknown field is rejected. `fences` and `sensors` may be empty.

@@ -60,7 +60,10 @@ Each pixel shows the point at its middle, so these can still be missed:
 - **A blind strip** up to 1 pixel wide, or a blind patch under 1.5 pixels across. A wider strip can
   be hidden by a line that runs along it: up to 6 pixels by a fence, and up to 3 by a reach's outline
   or a contour.
-- **A gap in a fence** of up to 5 pixels.
+- **A gap in a fence** of under 3 pixels. In a straight stretch, at any angle, one of 3 or more has
+  no fence ink along a way through it, though a contour or an outline may still cross it. A fence
+  that runs alongside the way through, as at a corner, covers up to 3 pixels of it. With one on each
+  side, a gap of under 8 pixels can look closed.
 
 On a large floor that's hundreds of millimetres, so choose a finer `--scale` there. NOTES.md has the
 finer rules.
@@ -89,7 +92,7 @@ Proved, for all inputs:
   picture, each has the color or pattern for that point's verdict, mixed with any contour there,
   unless the line of a fence, a sensor or a reach is over it. A sensor's line never changes a pixel
   that's marked as having no sensor. That proof takes the palette, the contours and which pixels a
-  line covers as the code gives them.
+  line covers as the code gives them, and allows a fence's line round ends.
 
 Only tested:
 - Decoding the JSON and the CSV, and that each is read from the file that was named for it.
@@ -97,6 +100,7 @@ Only tested:
 - That the polygon which stands in for a circle is inside it, and within 2 mm of it.
 - What the colors and patterns look like, where contours and lines fall, that every fence, sensor
   and reach gets its line, the key and the axes.
+- That a gap in a fence shows, that fences which meet look joined, and that a short fence shows.
 - Writing the picture as a PPM, and that a failed save never leaves half a map.
 - That time grows roughly in step with the plan, for round guards and for halls of cages.
 

@@ -98,6 +98,17 @@ pub fn Pen.coverage(self, from: Vec2, to: Vec2, column: Int, row: Int) -> F32 {
 
 // Draws a smooth line with round ends. Any part of it may be off the canvas.
 pub fn Canvas.stroke(edit self, from: Vec2, to: Vec2, pen: Pen) {
+  @stroke_where(from, to, pen, _ => true)
+}
+
+// Draws just those pixels of that line whose middles `is_kept` accepts.
+pub fn Canvas.stroke_where(
+  edit self,
+  from: Vec2,
+  to: Vec2,
+  pen: Pen,
+  is_kept: pure fn(Vec2) -> Bool,
+) {
   claim @width == old @width and @height == old @height
   claim every row in 0..@height {
     every column in 0..@width {
@@ -126,7 +137,9 @@ pub fn Canvas.stroke(edit self, from: Vec2, to: Vec2, pen: Pen) {
     for column in left..right {
       coverage = pen.coverage(from, to, column, row)
       edit pixel = @pixels[row * @width + column]
-      if coverage > 0 and not pen.spares(pixel) { pixel = pixel.mix(pen.color, coverage) }
+      if coverage > 0 and not pen.spares(pixel) and is_kept(vec2(F32(column) + 0.5, y)) {
+        pixel = pixel.mix(pen.color, coverage)
+      }
     }
   }
 }

@@ -2,6 +2,7 @@
 import shading { Rgb, Vec2, vec2 }
 import ./canvas { Canvas, Paint, Pen }
 import ./contours { Contours }
+import ./fence_ends { Posts }
 import ./geometry { Polygon, Segment, Shape }
 import ./grid { Grid }
 import ./palette
@@ -68,10 +69,13 @@ pub fn draw(plan: Plan, speeds: Table, grid: Grid) -> Canvas {
     draw_outline(edit map, grid, sensor, palette.sensor_pen)
   }
 
+  posts = Posts(plan.fences, grid)
   for fence in plan.fences {
     invariant differs_only_on_lines(map, shaded, plan, grid)
 
-    draw_segment(edit map, grid, fence, palette.fence_pen)
+    trim = posts.trim_for(fence)
+    (from, to) = (grid.place_of(fence.from), grid.place_of(fence.to))
+    map.stroke_where(from, to, palette.fence_pen, pixel => trim.keeps(pixel))
   }
 
   // The outline shows a reach even if it's too small to cover the middle of any pixel.
