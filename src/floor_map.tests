@@ -240,3 +240,14 @@ test "it shows even where four pixels meet, or in a corner of the floor" {
   start = each(0, 1500, 2999)
   expect shows_ink(at(start, start), at(start + each(0, 1), start + each(0, 1)))
 }
+
+test "a huge top speed leaves the other bands clearly different" {
+  plan = Plan(Floor { width: 6000, depth: 4000 }, [circle(1500, 2000, 900)], fences: [], sensors: [
+    rectangle(0, 0, 6000, 4000),
+  ])
+
+  speeds = speed_table([(300, 100), (700, 250), (1200, 600), (2000, 999_999)])
+  map = draw(plan, speeds, Grid(plan.floor, 50))
+  expect [58, 67, 80, 100].map(column => map.hex_at(column, 40))
+    == [0xe8_6f_2d, 0xf5_ad_3d, 0xec_df_6b, 0xb4_f0_b0]
+}

@@ -89,3 +89,9 @@ test "the key says when some breakpoints have no contour at this scale" {
 test "any table has a key" (distance: speeds.Distance, speed: speeds.Speed, scale: Length) {
   expect draw(speed_table([(distance, speed)]), scale).height >= 9 * line_height
 }
+
+test "a huge top speed leaves the other swatches clearly different" {
+  key = draw(speed_table([(300, 100), (700, 250), (1200, 600), (2000, 999_999)]), 10)
+  expect [4, 3, 2, 1].map(line => key.hex_at(5, line * line_height + 5))
+    == [0xe8_6f_2d, 0xf5_ad_3d, 0xec_df_6b, 0xb4_f0_b0]
+}
