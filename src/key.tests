@@ -1,4 +1,6 @@
+import shading { srgb }
 import ./fixtures { speed_table }
+import ./model { hex_of }
 
 fn labels(rows: [(Int, Int)]) -> List<Text> {
   speed_entries(speed_table(rows)).map(entry => entry.label)
@@ -94,4 +96,25 @@ test "a huge top speed leaves the other swatches clearly different" {
   key = draw(speed_table([(300, 100), (700, 250), (1200, 600), (2000, 999_999)]), 10)
   expect [4, 3, 2, 1].map(line => key.hex_at(5, line * line_height + 5))
     == [0xe8_6f_2d, 0xf5_ad_3d, 0xec_df_6b, 0xb4_f0_b0]
+}
+
+// Seven different speeds fall on the ramp's four colors, and halfway between them.
+test "the swatches go by the order of the speeds, whatever their sizes" (
+  rises: [u32; 7],
+  repeated: u8,
+) {
+  ramp = [srgb(0xe8_6f_2d), srgb(0xf5_ad_3d), srgb(0xec_df_6b), srgb(0xb4_f0_b0)]
+  var ranks = List.filled_by(8, rank => rank)
+  ranks.insert(Int(repeated) % 8, Int(repeated) % 8)
+  rows = List.filled_by(9, at => (100 * at, rises[..ranks[at]].sum(rise => Int(rise) + 1)))
+  key = draw(speed_table(rows), 10)
+  for at, rank in ranks {
+    expected = if rank == 0 {
+      0xbe_2a_2e
+    } else {
+      hex_of(ramp[(rank - 1) / 2].mix(ramp[rank / 2], 0.5))
+    }
+
+    expect key.hex_at(5, (9 - at) * line_height + 5) == expected
+  }
 }

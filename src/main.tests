@@ -65,6 +65,7 @@ test "the saved picture shows every robot, fence and sensor of the plan" with sc
     walls: [:at_y(10), :at_x(15)],
     sensors: [:box(0, 0, 6, 6), :disc(11, 4, 5), :box(14, 8, 3, 3)],
     band_widths: [1, 2, 4],
+    rises: [:usual, :usual, :usual],
   })
 }
 

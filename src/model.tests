@@ -3,7 +3,7 @@
 //
 // Its cells are simple enough to judge at a glance. Each shape is a disc or an upright box, and
 // each fence is a wall that runs far past the floor, so the walls divide the floor into rooms.
-import shading { Rgb, vec2 }
+import shading { Rgb, srgb, vec2 }
 import ./palette
 
 // A cell is laid out in steps, so that its parts often touch or line up.
@@ -19,11 +19,20 @@ type Extent = Int where 1 <= it <= 6
 pub type Area = disc(Place, Place, Extent) | box(Place, Place, Extent, Extent)
 pub type Wall = at_x(Place) | at_y(Place)
 
+// How much faster a row of the table is than the one before it, in mm/s.
+pub table Rise | size: Int {
+  flat         | 0
+  slight       | 1
+  usual        | 300
+  huge         | 999_999
+}
+
 pub data Cell {
   robots: List<Area>,
   walls: List<Wall>,
   sensors: List<Area>,
   band_widths: [Extent; 3],
+  rises: [Rise; 3],
 } where 1 <= robots.size <= 3 and walls.size <= 4 and sensors.size <= 4
 
 fn mm(steps: Int) -> F64 { F64(steps) * step }
@@ -63,13 +72,25 @@ fn Cell.breakpoints(self) -> [F64; 3] {
   [mm(first), mm(first + second), mm(first + second + third)]
 }
 
-pub fn Cell.table_file(self) -> Text {
-  [near, middle, far] = @breakpoints()
-  "distance_mm,speed_mm_s\n{far},900\n{near},100\n{middle},400\n"
+// The speed below the first row, and then each row's.
+fn Cell.speeds(self) -> List<Int> {
+  List.filled_by(4, rows_passed => @rises[..rows_passed].sum(rise => rise.size))
 }
 
-// These are for 0, 100, 400 and 900 mm/s.
-const band_colors = [0xbe_2a_2e, 0xf5_ad_3d, 0xec_df_6b, 0xb4_f0_b0]
+pub fn Cell.table_file(self) -> Text {
+  ([near, middle, far], speeds) = (@breakpoints(), @speeds())
+  "distance_mm,speed_mm_s\n{far},{speeds[3]}\n{near},{speeds[1]}\n{middle},{speeds[2]}\n"
+}
+
+// The color of the band that's beyond this many rows. Three different speeds get the ramp's ends
+// and its middle.
+fn Cell.band_color(self, rows_passed: Int) -> Int {
+  speed = @speeds()[rows_passed]
+  if speed == 0 { return 0xbe_2a_2e }
+  if @speeds().all(other => other <= speed) { return 0xb4_f0_b0 }
+  if @speeds().all(other => other == 0 or other >= speed) { return 0xe8_6f_2d }
+  hex_of(srgb(0xf5_ad_3d).mix(srgb(0xec_df_6b), 0.5))
+}
 
 // The distance to the area's outline, which is negative inside it.
 fn Area.offset(self, x: F64, y: F64) -> F64 {
@@ -161,5 +182,5 @@ pub fn Cell.color_at(self, column: Int, row: Int) -> Int? {
   }
 
   if is_blind { return hex_of(palette.unseen(pixel)) }
-  band_colors[@breakpoints().count(breakpoint => breakpoint <= separation)]
+  @band_color(@breakpoints().count(breakpoint => breakpoint <= separation))
 }
