@@ -18,9 +18,6 @@
    change every map.
 7. **Do fences block sensors?** Here they don't, so ground in a sensor's shape counts as covered even
    behind a solid panel. That suits a plan whose shapes are already cut to what each sensor sees.
-8. **Should each row of the table have a clearly different color?** Here color follows the speed's
-   share of the top speed. If the last row says 999999 for "no limit", then 100, 250 and 600 mm/s
-   look the same, and only the contours part them. Coloring by row would avoid that.
 
 ## Rules that must always hold
 1. A table is rejected if any speed in it is higher than the speed at a greater distance.
@@ -56,7 +53,6 @@
   arithmetic exact. A scale that would make the floor over 10,000 pixels across is refused.
 - A table's rows may be in any order or repeated, and other columns are ignored. It's rejected if it
   has no rows, a negative number, or two speeds for one distance.
-- Colors are relative to the table's top speed, so they can't be compared between tables.
 - Contours aren't drawn in a reach or on hatched ground. One that's under 3 pixels beyond the last
   is left out, and the key lists at most 20 rows. The key says when either happens.
 - `--out` may not name an input.

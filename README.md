@@ -50,6 +50,10 @@ The first line that fits a point decides how it's drawn. The picture has its own
 | outside every sensor's coverage | zero | dotted red |
 | anywhere else | the table's, for the distance to the nearest reach | red for zero, then orange to green |
 
+Colors go by order, not by size, so they can't be compared between tables. The table's different
+speeds above zero are spread evenly from orange, for the lowest, to green, for the highest. If there's
+only one, it's green.
+
 Thin dark contours mark the table's distances, black lines are fences, and blue lines are the edges
 of the sensors' coverage. A blue line is never drawn on dotted red, though the other lines are.
 
@@ -74,6 +78,8 @@ Proved, for all inputs:
   than another at the same or a greater distance. No row is lost or changed. The speed looked up for
   a distance is the highest of the rows at or below it, or zero if there are none. It's never above
   the speed looked up for a larger distance.
+- **The order of the speeds.** The ranks that colors are chosen by count each of the table's
+  different speeds above zero once, from the lowest up. Turning a rank into a color is only tested.
 - **The plan.** Once its JSON is decoded, it's rejected exactly when a reach's outline crosses or
   touches itself, or has too few corners, and the first such reach is the one picked. Otherwise
   every robot, sensor and length of fence in it is kept unchanged, and none is added. The command

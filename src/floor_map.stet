@@ -8,7 +8,7 @@ import ./grid { Grid }
 import ./palette
 import ./plan { Plan }
 import ./safety { Verdict }
-import ./speeds { Speed, Table }
+import ./speeds { Table }
 
 // The color that says this verdict. Only ground that's shaded by distance has contours.
 spec fn color_for(verdict: Verdict, speeds: Table, contours: Contours, pixel: Vec2) -> Rgb {
@@ -16,10 +16,8 @@ spec fn color_for(verdict: Verdict, speeds: Table, contours: Contours, pixel: Ve
     :in_reach => palette.reach
     :fenced_off => palette.fenced_off(pixel)
     :unseen(separation) => palette.unseen(pixel).mix(palette.contour, contours.coverage(separation))
-    :seen(separation, speed) => palette.speed_color(
-      min(speed, speeds.top_speed()),
-      speeds.top_speed(),
-    ).mix(palette.contour, contours.coverage(separation))
+    :seen(separation, speed) =>
+      palette.speed_color(speed, speeds).mix(palette.contour, contours.coverage(separation))
   }
 }
 
@@ -163,7 +161,7 @@ pub fn shade_at(
   )
 
   verdict = safety.judge(plan, speeds, grid.point_at(column, row))
-  ground = ground_color(verdict, speeds.top_speed(), vec2(F32(column) + 0.5, F32(row) + 0.5))
+  ground = ground_color(verdict, speeds, vec2(F32(column) + 0.5, F32(row) + 0.5))
   color = match verdict {
     :in_reach | :fenced_off => ground
     :unseen(separation) | :seen(separation, _) =>
@@ -174,11 +172,11 @@ pub fn shade_at(
   Paint { color, is_reserved: verdict is :unseen(_) }
 }
 
-fn ground_color(verdict: Verdict, top_speed: Speed, pixel: Vec2) -> Rgb {
+fn ground_color(verdict: Verdict, speeds: Table, pixel: Vec2) -> Rgb {
   match verdict {
     :in_reach => palette.reach
     :fenced_off => palette.fenced_off(pixel)
     :unseen(_) => palette.unseen(pixel)
-    :seen(_, speed) => palette.speed_color(speed, top_speed)
+    :seen(_, speed) => palette.speed_color(speed, speeds)
   }
 }

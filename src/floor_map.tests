@@ -17,7 +17,7 @@ test "each band has its speed's color" {
   expect (map.width, map.height) == (400, 200)
   expect colors_in(map, 44, 94) == Set.of([0x7d_12_1e])
   expect colors_in(map, 99, 94) == Set.of([0xbe_2a_2e])
-  expect colors_in(map, 150, 94) == Set.of([0xf5_ad_3d])
+  expect colors_in(map, 150, 94) == Set.of([0xe8_6f_2d])
   expect colors_in(map, 250, 94) == Set.of([0xb4_f0_b0])
 }
 

@@ -45,7 +45,7 @@ fn speed_entries(speeds: Table) -> List<Entry> {
   var rows = copy speeds.rows
   rows.dedup()
   shown = sample_of(rows)
-  color_of_zero = palette.speed_color(0, speeds.top_speed())
+  color_of_zero = palette.speed_color(0, speeds)
 
   var entries: List<Entry> = [Entry { sample: :blank, label: "allowed speed" }]
   if shown.size < rows.size {
@@ -53,7 +53,7 @@ fn speed_entries(speeds: Table) -> List<Entry> {
   }
 
   for row in reverse shown {
-    color = palette.speed_color(row.speed, speeds.top_speed())
+    color = palette.speed_color(row.speed, speeds)
     entries.push(Entry { sample: :solid(color), label: "{row.speed} mm/s from {row.distance} mm" })
   }
 

@@ -28,7 +28,7 @@ test "a long table is sampled from end to end, and the key says so" {
 test "the swatches have the map's colors" {
   key = draw(speed_table([(300, 100), (1000, 900)]), 10)
   expect [1, 2, 3, 4].map(line => key.hex_at(5, line * line_height + 5))
-    == [0xb4_f0_b0, 0xf5_ad_3d, 0xbe_2a_2e, 0x7d_12_1e]
+    == [0xb4_f0_b0, 0xe8_6f_2d, 0xbe_2a_2e, 0x7d_12_1e]
 }
 
 // Whether the key has these pixels at the start of one of its lines.
@@ -60,12 +60,13 @@ fn stripe(pixel: Vec2, color: Rgb, half_width: F32) -> Rgb {
 }
 
 test "each label is beside the color, pattern or line that it names" {
-  key = draw(speed_table([(300, 100), (1000, 900)]), 10)
+  rows = speed_table([(300, 100), (1000, 900)])
+  key = draw(rows, 10)
   expected = [
     line_of("allowed speed", _ => palette.paper),
-    line_of("900 mm/s from 1000 mm", _ => palette.speed_color(900, 900)),
-    line_of("100 mm/s from 300 mm", _ => palette.speed_color(100, 900)),
-    line_of("0 mm/s below 300 mm", _ => palette.speed_color(0, 900)),
+    line_of("900 mm/s from 1000 mm", _ => palette.speed_color(900, rows)),
+    line_of("100 mm/s from 300 mm", _ => palette.speed_color(100, rows)),
+    line_of("0 mm/s below 300 mm", _ => palette.speed_color(0, rows)),
     line_of("0 mm/s in robot reach", _ => palette.reach),
     line_of("0 mm/s with no sensor", palette.unseen),
     line_of("", _ => palette.paper),

@@ -2,7 +2,7 @@
 // scale.
 import shading { Rgb, Vec2, abs, modulo, smoothstep, srgb }
 import ./canvas { Pen }
-import ./speeds { Speed }
+import ./speeds { Speed, Table }
 
 pub const paper = srgb(0xff_ff_ff)
 pub const ink = srgb(0x22_26_2d)
@@ -20,13 +20,13 @@ pub const reach_pen = Pen { color: srgb(0x38_05_0c), width: 2 }
 // Each is lighter than the last, so the order survives a gray print and color blindness.
 const ramp = [srgb(0xe8_6f_2d), srgb(0xf5_ad_3d), srgb(0xec_df_6b), srgb(0xb4_f0_b0)]
 
-// Zero has a red of its own, so that a crawl can't be taken for a stop. The square root spreads
-// out the low speeds, where a table's steps are usually small.
-pub fn speed_color(speed: Speed, top_speed: Speed) -> Rgb {
-  require speed <= top_speed
-
-  if speed == 0 { return stopped }
-  position = (F64(speed) / F64(top_speed)).sqrt() * F64(ramp.size - 1)
+// Zero has a red of its own, so that a crawl can't be taken for a stop. The table's other speeds
+// are spread evenly by their order, so that one huge speed can't make the rest look alike.
+pub fn speed_color(speed: Speed, speeds: Table) -> Rgb {
+  (rank, count) = (speeds.rank_of(speed), speeds.levels.size)
+  if rank == 0 { return stopped }
+  share = if count == 1 { 1.0 } else { F64(rank - 1) / F64(count - 1) }
+  position = share * F64(ramp.size - 1)
   stop = position.floor().to_int_clamped(0, ramp.size - 2)
   ramp[stop].mix(ramp[stop + 1], F32(position - F64(stop)))
 }

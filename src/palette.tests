@@ -1,4 +1,5 @@
 import shading { vec2 }
+import ./fixtures { speed_table }
 
 fn luminance(color: Rgb) -> F32 { 0.2126 * color.r + 0.7152 * color.g + 0.0722 * color.b }
 
@@ -7,15 +8,21 @@ fn is_gray(color: Rgb) -> Bool {
 }
 
 test "a higher speed is lighter, and no speed is gray" {
+  speeds = speed_table(List.filled_by(1001, speed => (speed, speed)))
   for speed in 1..=1000 {
-    expect luminance(speed_color(speed, 1000)) > luminance(speed_color(speed - 1, 1000))
-    expect not is_gray(speed_color(speed, 1000))
+    expect luminance(speed_color(speed, speeds)) > luminance(speed_color(speed - 1, speeds))
+    expect not is_gray(speed_color(speed, speeds))
   }
 }
 
 test "the slowest crawl is far lighter than a stop, and a table of zeros is all stopped" {
-  expect luminance(speed_color(1, Int.max_value())) > 2 * luminance(stopped)
-  expect speed_color(0, 0) == stopped
+  speeds = speed_table([(0, 1), (1, Int.max_value())])
+  expect luminance(speed_color(1, speeds)) > 2 * luminance(stopped)
+  expect speed_color(0, speed_table([(0, 0)])) == stopped
+}
+
+test "a table's only speed above zero is green" {
+  expect speed_color(7, speed_table([(0, 0), (1, 7), (2, 7)])) == ramp[3]
 }
 
 test "hatching is gray, and unseen ground is no lighter than a stop" (x: u8, y: u8) {

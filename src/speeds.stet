@@ -34,12 +34,20 @@ pub spec fn is_consistent(rows: [Row]) -> Bool {
   }
 }
 
-pub type Table { pub readonly rows: List<Row> }
+// `levels` has each different speed above zero, from the lowest up.
+pub type Table { pub readonly rows: List<Row>, pub readonly levels: List<Speed> }
   claim @rows.size > 0
   claim every i in 0..@rows.size {
     every j in i..@rows.size { @rows[i].distance <= @rows[j].distance }
   }
   claim is_consistent(@rows)
+  claim every i in 0..@levels.size {
+    every j in 0..i { @levels[j] < @levels[i] }
+  }
+  claim every row in @rows { row.speed == 0 or @levels.has(row.speed) }
+  claim every level in @levels {
+    level > 0 and any row in @rows { row.speed == level }
+  }
 
 // The rows may come in any order.
 pub fn Table.new(rows: [Row]) -> Table {
@@ -60,7 +68,9 @@ pub fn Table.new(rows: [Row]) -> Table {
     if near.speed > far.speed { fail Rejection.faster_when_nearer(near, far) }
   }
 
-  Table { rows: sorted }
+  var levels = rows.map(row => row.speed).filter(speed => speed > 0).sorted()
+  levels.dedup()
+  Table { rows: sorted, levels }
 }
 
 pub fn Table.from_csv(text: Str) -> Table {
@@ -93,11 +103,12 @@ pub fn Table.speed_at(self, distance: Int) -> Speed {
   if reached == 0 { 0 } else { @rows[reached - 1].speed }
 }
 
-pub fn Table.top_speed(self) -> Speed {
-  claim every row in @rows { row.speed <= result }
-  claim any row in @rows { row.speed == result }
+// How many of the table's different speeds are above zero, and no higher than this one.
+pub fn Table.rank_of(self, speed: Speed) -> Int {
+  claim 0 <= result <= @levels.size
+  claim every at, level in @levels { (at < result) == (level <= speed) }
 
-  @rows[@rows.size - 1].speed
+  @levels.partition_point(level => level <= speed)
 }
 
 pub proof fn nearer_is_never_faster(speeds: Table, near: Int, far: Int) {
