@@ -1,23 +1,10 @@
 # Notes
 
 ## Open questions about the spec
-1. **When is a fence "between" a point and a robot?** Here, when every straight line from the point
-   to the robot's reach meets a fence. So ground behind a free-standing panel is hatched if the
-   panel hides every reach completely, even though a person could walk round it. The other reading,
-   that no walk leads from the point to a robot, would hatch less. In examples/cell.json, the
-   hatched ground at (3000, 300) is a short walk from the open doorway, and no sensor covers it.
-2. **What if a reach sticks out past a fence?** The fence isn't trusted to stop the robot. The part
-   that sticks out has zero speed, and ground with a clear line to it isn't hatched.
-3. **What's the speed between two rows of the table?** The nearer-to-the-robot row's, with no
-   interpolation. Below the first row it's zero, and beyond the last row it's the last row's.
-4. **Does a robot behind a fence count toward the separation distance?** Yes, at any point that
-   isn't hatched. That can only lower the speed.
-6. **Should a gap right beside a corner show too?** Here it may not. A fence's line is 5 pixels
+1. **Should a gap right beside a corner show too?** Here it may not. A fence's line is 5 pixels
    thick, so one that runs alongside the way through covers up to 3 pixels of it, as where a doorway
    has a length of fence turned in on each side. Thinner lines would show such gaps, and would
    change every map.
-7. **Do fences block sensors?** Here they don't, so ground in a sensor's shape counts as covered even
-   behind a solid panel. That suits a plan whose shapes are already cut to what each sensor sees.
 
 ## Rules that must always hold
 1. A table is rejected if any speed in it is higher than the speed at a greater distance.
@@ -33,6 +20,13 @@
 8. A sensor's line never hides a pixel of ground that's marked as having no sensor.
 
 ## Other rules
+- Hatching goes by straight lines. So ground behind a free-standing panel is hatched if the panel
+  hides every reach completely, even though a person could walk round it.
+- A fence doesn't stop a reach. The part that sticks out has zero speed, and ground with a clear
+  line to it isn't hatched.
+- A fence doesn't block a sensor. Ground in a sensor's shape is covered, even behind a solid panel.
+- There's no interpolation between the table's rows. Beyond the last, the speed is the last row's.
+- A robot behind a fence counts toward the distance, at any point that isn't hatched.
 - A shape includes its outline, so the edge of a reach is in reach, and the edge of a sensor's
   coverage is covered. A sensor's outline may cross itself. Ground that it loops over twice in the
   same direction is covered, and a loop in the opposite direction makes a hole.
@@ -53,6 +47,7 @@
   arithmetic exact. A scale that would make the floor over 10,000 pixels across is refused.
 - A table's rows may be in any order or repeated, and other columns are ignored. It's rejected if it
   has no rows, a negative number, or two speeds for one distance.
+- With more than a few dozen different speeds, neighbouring ones look alike.
 - Contours aren't drawn in a reach or on hatched ground. One that's under 3 pixels beyond the last
   is left out, and the key lists at most 20 rows. The key says when either happens.
 - `--out` may not name an input.
