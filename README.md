@@ -108,7 +108,8 @@ Only tested:
   and reach gets its line, the key and the axes.
 - That a gap in a fence shows, that fences which meet look joined, and that a short fence shows.
 - Writing the picture as a PPM, and that a failed save never leaves half a map.
-- That time grows roughly in step with the plan, for round guards and for halls of cages.
+- That time grows roughly in step with the plan, for round guards and for halls of cages, and that a
+  round reach of 200,000 corners is checked for tangles in seconds.
 
 One test runs the command on generated cells of discs, boxes and straight fences, and compares the
 saved floor with a separate model, at every pixel but the soft edges of lines.
@@ -119,4 +120,5 @@ rule out a crash.
 On four cores, the example takes 0.2 s, and a map of 10,000 pixels each way about 11 s and 800 MB.
 At the default scale, a reach of 720 corners in a round guard of 360 lengths takes 4 s, and a hall
 of 100 robots and 2,000 lengths of fence 11 s. A reach that touches such a guard all the way round
-is the slow case, at about a minute.
+is the slow case, at about a minute. The check for tangles is slow only where most of a reach's edges
+lie above one another: it adds 2 s for a comb of 20,000 corners, and 50 s for one of 100,000.
