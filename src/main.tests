@@ -69,6 +69,16 @@ test "the saved picture shows every robot, fence and sensor of the plan" with sc
   })
 }
 
+test "a sensor's line stays off blind ground where it runs along a reach's" with scenarios {
+  expect_model_map(Cell {
+    robots: [:box(0, 0, 1, 1)],
+    walls: [],
+    sensors: [:box(0, 0, 1, 2)],
+    band_widths: [1, 1, 1],
+    rises: [:flat, :slight, :huge],
+  })
+}
+
 test "the saved picture of any simple cell matches the model" (cell: Cell) with scenarios {
   expect_model_map(cell)
 }
