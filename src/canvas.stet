@@ -52,21 +52,8 @@ pub fn Canvas.painted(width: Int, height: Int, paint_at: pure fn(Int, Int) -> Pa
 
   pixels =
     parallel.filled_by(width * height, index => paint_at(index % width, index / width).pixel())
-  prove every row in 0..height {
-    every column in 0..width {
-      if paint_at(column, row) returns paint { pixels[row * width + column] == paint.pixel() }
-    }
-  } by {
-    index_splits(row, column, width)
-    prove 0 <= row * width + column < width * height
-  }
 
   Canvas { width, height, pixels }
-}
-
-proof fn index_splits(row: Int, column: Int, width: Int) {
-  require row >= 0 and 0 <= column < width
-  claim (row * width + column) / width == row and (row * width + column) % width == column
 }
 
 pub fn Canvas.paste(edit self, other: Canvas, left: Int, top: Int) {

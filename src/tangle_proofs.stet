@@ -24,7 +24,6 @@ proof fn edges_far_apart_do_not_clash(polygon: Polygon, one: Int, other: Int) {
   } by {
     place_on_segment_is_spanned(polygon.edge(one), place)
     place_on_segment_is_spanned(polygon.edge(other), place)
-    mul_monotonic(polygon.edge(one).right() + 1, polygon.edge(other).left(), place.scale)
   }
 }
 
@@ -75,8 +74,6 @@ proof fn segments_cross_or_touch(first: Segment, second: Segment) {
     crossing_is_on_edge(first, second.from, second.to.place())
     prove every blend: Blend {
       second.has(between(second.from.place(), second.to.place(), blend))
-    } by {
-      prove second.at(blend).coincides_with(second.at(blend))
     }
   }
 }
@@ -84,6 +81,7 @@ proof fn segments_cross_or_touch(first: Segment, second: Segment) {
 proof fn ends_are_on_segment(segment: Segment) {
   claim segment.has(segment.from.place()) and segment.has(segment.to.place())
 
+  // The same reason holds for each end.
   spanned_point_is_on_segment(segment, segment.from)
   spanned_point_is_on_segment(segment, segment.to)
 }
@@ -100,6 +98,8 @@ proof fn shared_place_is_crossing_or_touch(first: Segment, second: Segment, plac
   (c, d) = (second.side_of(first.from.place()), second.side_of(first.to.place()))
   prove a - b == d - c
   if a == 0 and b == 0 and c == 0 and d == 0 { overlap_has_an_end(first, second, place) }
+
+  // Any of the four ends may be the one that touches.
   if first.spans(second.from) { spanned_point_is_on_segment(first, second.from) }
   if first.spans(second.to) { spanned_point_is_on_segment(first, second.to) }
   if second.spans(first.from) { spanned_point_is_on_segment(second, first.from) }
@@ -161,6 +161,7 @@ proof fn overlap_has_an_end(first: Segment, second: Segment, place: Place) {
   prove first.bounds().low.y <= second.bounds().high.y
     and second.bounds().low.y <= first.bounds().high.y
 
+  // The same reason holds for each end.
   one_extent_settles_both(first, second.from)
   one_extent_settles_both(first, second.to)
   one_extent_settles_both(second, first.from)
@@ -187,7 +188,6 @@ proof fn neighbours_overlap_at_an_end(first: Segment, second: Segment) {
     == (second.has(first.from.place()) or first.has(second.to.place()))
 
   ends_are_on_segment(first)
-  ends_are_on_segment(second)
   prove every place: Place {
     if first.has(place) and second.has(place) and not place.coincides_with(first.to.place()) {
       second.has(first.from.place()) or first.has(second.to.place())
@@ -205,6 +205,8 @@ proof fn overlap_runs_to_an_end(first: Segment, second: Segment, place: Place) {
   place_on_segment_is_spanned(first, place)
   place_on_segment_is_spanned(second, place)
   line_is_crossed_touched_or_followed(first, second, place)
+
+  // Both leave the corner along one line, so the shorter one ends on the longer.
   prove first.side_of(second.to.place()) == 0 and second.side_of(first.from.place()) == 0
   one_extent_settles_both(first, second.to)
   one_extent_settles_both(second, first.from)

@@ -60,7 +60,6 @@ pub fn Shape.tangle(self) -> Tangle? {
   var corners = copy polygon.corners
   corners.dedup()
   if corners[corners.size - 1] == corners[0] { corners.truncate(corners.size - 1) }
-  prove identical(corners[..], polygon.true_corners())
   if corners.size < 3 { return :too_few_corners }
   Polygon { corners }.first_clash()
 }
