@@ -51,8 +51,8 @@ The first line that fits a point decides how it's drawn. The picture has its own
 | anywhere else | the table's, for the distance to the nearest reach | red for zero, then orange to green |
 
 Colors go by order, not by size, so they can't be compared between tables. The table's different
-speeds above zero are spread evenly from orange, for the lowest, to green, for the highest. If there's
-only one, it's green.
+speeds above zero are spread evenly from orange, for the lowest, to green, for the highest. If
+there's only one, it's green.
 
 Thin dark contours mark the table's distances, black lines are fences, and blue lines are the edges
 of the sensors' coverage. A blue line is never drawn on dotted red, though the other lines are.
@@ -62,8 +62,8 @@ walk there.
 
 Each pixel shows the point at its middle, so these can still be missed:
 - **A blind strip** up to 1 pixel wide, or a blind patch under 1.5 pixels across. A wider strip can
-  be hidden by a line that runs along it: up to 6 pixels by a fence, and up to 3 by a reach's outline
-  or a contour.
+  be hidden by a line that runs along it: up to 6 pixels by a fence, and up to 3 by a reach's
+  outline or a contour.
 - **A gap in a fence** of under 3 pixels. In a straight stretch, at any angle, one of 3 or more has
   no fence ink along a way through it, though a contour or an outline may still cross it. A fence
   that runs alongside the way through, as at a corner, covers up to 3 pixels of it. With one on each
@@ -96,9 +96,10 @@ Proved, for all inputs:
   from the nearest place that a robot can reach, rounded down to a millimetre.
 - **Pixels.** The pixels cover the floor, and each stands for a point inside it. In the finished
   picture, each has the color or pattern for that point's verdict, mixed with any contour there,
-  unless the line of a fence, a sensor or a reach is over it. A sensor's line never changes a pixel
-  that's marked as having no sensor. That proof takes the palette, the contours and which pixels a
-  line covers as the code gives them, and allows a fence's line round ends.
+  unless the line of a fence, a sensor or a reach is over it. A pixel that's marked as having no
+  sensor keeps its pattern unless a fence's or a reach's line is over it, whatever the sensors'
+  lines do. That proof takes the palette, the contours and which pixels a line covers as the code
+  gives them, and counts a fence's line as if it had round ends.
 
 Only tested:
 - Decoding the JSON and the CSV, and that each is read from the file that was named for it.
@@ -120,5 +121,5 @@ rule out a crash.
 On four cores, the example takes 0.2 s, and a map of 10,000 pixels each way about 11 s and 800 MB.
 At the default scale, a reach of 720 corners in a round guard of 360 lengths takes 4 s, and a hall
 of 100 robots and 2,000 lengths of fence 11 s. A reach that touches such a guard all the way round
-is the slow case, at about a minute. The check for tangles is slow only where most of a reach's edges
-lie above one another: it adds 2 s for a comb of 20,000 corners, and 50 s for one of 100,000.
+is the slow case, at about a minute. The check for tangles is slow only where most of a reach's
+edges lie above one another: it adds 2 s for a comb of 20,000 corners, and 50 s for one of 100,000.

@@ -86,6 +86,8 @@ pub fn draw(plan: Plan, speeds: Table, grid: Grid) -> Canvas {
   map
 }
 
+// A sensor's line is kept off blind ground only by the pixel's being reserved, which shade_at
+// claims.
 spec fn differs_only_on_lines(map: Canvas, shaded: Canvas, plan: Plan, grid: Grid) -> Bool {
   map.width == grid.columns and map.height == grid.rows and every row in 0..grid.rows {
     every column in 0..grid.columns {
