@@ -1,10 +1,9 @@
 # Notes
 
 ## Open questions about the spec
-1. **Should a gap right beside a corner show too?** Here it may not. A fence's line is 5 pixels
-   thick, so one that runs alongside the way through covers up to 3 pixels of it, as where a doorway
-   has a length of fence turned in on each side. Thinner lines would show such gaps, and would
-   change every map.
+1. **Should a fence along the floor's edge leave me nowhere to start?** Here it does. A point under
+   50 mm from a fence is no place, and the next row in isn't an outermost one. So a floor that's
+   fenced all round on its edge passes `--walk`, whatever is inside. A doorway there has starts.
 
 ## Rules that must always hold
 1. A table is rejected if any speed in it is higher than the speed at a greater distance.
@@ -18,6 +17,9 @@
 7. A plan is never drawn if a reach's outline crosses or touches itself, and no other reach is
    rejected on that ground.
 8. A sensor's line never hides a pixel of ground that's marked as having no sensor.
+9. If unseen steps lead from a start to a place that's too near a robot, the verdict is `FAIL`.
+10. Every place that's reported as too near is so, and I can get there never seen.
+11. Without `--walk`, no walk is checked, printed or drawn, and its limit on the floor doesn't apply.
 
 ## Other rules
 - Hatching goes by straight lines. So ground behind a free-standing panel is hatched if the panel
@@ -39,7 +41,7 @@
   less than that shows past a fence, the ground beyond may still be hatched. Zero speed and distance
   use the true circle.
 - A fence's line ends square, within half a pixel of its last post. One that's shorter than a pixel
-  shows as a tick or a dot.
+  shows as a tick or a dot. It's 5 pixels thick, even where that covers part of a gap beside it.
 - Shapes and fences may go past the floor's edge, which isn't a fence.
 - A plan needs all four of its fields and at least one robot, since with none all the floor would be
   "fenced off". An unknown field is rejected. `fences` and `sensors` may be empty.
@@ -51,3 +53,14 @@
 - Contours aren't drawn in a reach or on hatched ground. One that's under 3 pixels beyond the last
   is left out, and the key lists at most 20 rows. The key says when either happens.
 - `--out` may not name an input.
+- If a side of the floor isn't a multiple of 50 mm, its outermost row or column is the last that fits.
+- A place or a step exactly 50 mm from a fence is allowed, so a gap of 100 mm can let me through.
+- If the table gives its highest speed at 0 mm, as when all its speeds are zero, I'm too near only
+  in a reach. Under a millimetre outside one, my distance is 0 mm, but I'm not in it.
+- Each robot is judged by itself: the fences may cut every line to one robot on ground that isn't
+  hatched, because another is in view.
+- With `--walk` and no `--out`, a `--scale` that's too fine for the floor is ignored.
+- A rejected plan or table is reported ahead of a floor that's too large to walk.
+- The report is printed after the map is saved. The key has the magenta line only if a way is drawn,
+  so with no `FAIL` the map is the same as without `--walk`.
+- A way and its ring are drawn over everything else, and a ring at the floor's edge is drawn whole.
