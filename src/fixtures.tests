@@ -36,3 +36,8 @@ pub fn small_cell(reaches: [Shape]) -> Plan {
     sensors: [rectangle(0, 0, 4000, 1500)],
   )
 }
+
+// A floor to walk on, with a small robot at its bottom left.
+pub fn yard(width: Int, depth: Int, fences: [Segment], sensors: [Shape]) -> Plan {
+  Plan(Floor { width, depth }, [circle(0, 0, 1)], fences, sensors)
+}

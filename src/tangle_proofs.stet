@@ -27,13 +27,6 @@ proof fn edges_far_apart_do_not_clash(polygon: Polygon, one: Int, other: Int) {
   }
 }
 
-spec fn Segment.bounds(self) -> Bounds {
-  Bounds {
-    low: Point { x: min(@from.x, @to.x), y: min(@from.y, @to.y) },
-    high: Point { x: max(@from.x, @to.x), y: max(@from.y, @to.y) },
-  }
-}
-
 proof fn place_on_segment_is_spanned(segment: Segment, place: Place) {
   claim if segment.has(place) { segment.bounds().has(place) and segment.side_of(place) == 0 }
 
