@@ -210,16 +210,33 @@ fn Circle.share_of_radius(self, share: F64) -> Int {
 // An upright rectangle, with its edges.
 pub data Bounds { low: Point, high: Point }
 
-pub fn Polygon.bounds(self) -> Bounds {
-  claim every corner in @corners { result.contains(corner) }
+pub fn Bounds.of(points: [Point]) -> Bounds {
+  require points.size > 0
+  claim every point in points { result.contains(point) }
 
-  var low = @corners[0], high = @corners[0]
-  for corner in @corners {
-    low = Point { x: min(low.x, corner.x), y: min(low.y, corner.y) }
-    high = Point { x: max(high.x, corner.x), y: max(high.y, corner.y) }
+  var low = points[0], high = points[0]
+  for point in points {
+    low = Point { x: min(low.x, point.x), y: min(low.y, point.y) }
+    high = Point { x: max(high.x, point.x), y: max(high.y, point.y) }
   }
 
   Bounds { low, high }
+}
+
+pub fn Polygon.bounds(self) -> Bounds {
+  claim every corner in @corners { result.contains(corner) }
+
+  Bounds.of(@corners)
+}
+
+pub fn Shape.bounds(self) -> Bounds {
+  match self {
+    :circle(Circle { centre, radius }) => Bounds {
+      low: Point { x: centre.x - radius, y: centre.y - radius },
+      high: Point { x: centre.x + radius, y: centre.y + radius },
+    }
+    :polygon(polygon) => polygon.bounds()
+  }
 }
 
 pub fn Bounds.contains(self, point: Point) -> Bool {
@@ -228,6 +245,14 @@ pub fn Bounds.contains(self, point: Point) -> Bool {
 
 pub fn Bounds.centre(self) -> Point {
   Point { x: (@low.x + @high.x) / 2, y: (@low.y + @high.y) / 2 }
+}
+
+// Nothing in the bounds is farther than this from their centre.
+pub fn Bounds.radius(self) -> Int {
+  centre = @centre()
+  across = max(centre.x - @low.x, @high.x - centre.x)
+  up = max(centre.y - @low.y, @high.y - centre.y)
+  (across * across + up * up).isqrt() + 1
 }
 
 pub spec fn Bounds.is_outlined_by(self, polygon: Polygon) -> Bool {

@@ -1,6 +1,6 @@
 // The places on the floor, and the steps between them: which are possible, and which are seen.
 import parallel
-import ./geometry { Overlap, Point, Run, Segment }
+import ./geometry { Overlap, Point, Run, Segment, Shape }
 import ./plan { Floor, Plan }
 
 // These are in mm.
@@ -59,6 +59,18 @@ pub fn Ground.step(self, place: Point, direction: Direction) -> Step {
   }
 
   step else :impossible
+}
+
+pub fn Ground.places_in(self, shape: Shape) -> List<Point> {
+  bounds = shape.bounds()
+  var places = List<Point>()
+  for column in max(bounds.low.x / step_length, 0)..min(bounds.high.x / step_length + 1, @columns) {
+    for row in max(bounds.low.y / step_length, 0)..min(bounds.high.y / step_length + 1, @rows) {
+      if shape.contains(place_at(column, row)) { places.push(place_at(column, row)) }
+    }
+  }
+
+  places
 }
 
 fn starts_of(plan: Plan, columns: Int, rows: Int) -> List<Point> {

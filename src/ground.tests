@@ -59,3 +59,10 @@ test "a floor over 200,000 mm either way is refused" {
   expect Ground(yard(200_001, 1, [], [])) fails FloorTooLarge {}
   expect Ground(yard(1, 200_001, [], [])) fails FloorTooLarge {}
 }
+
+test "a shape has the places on its outline, and none off the floor" {
+  ground = Ground(yard(200, 100, [], []))
+  expect ground.places_in(circle(200, 0, 50)) == [at(150, 0), at(200, 0), at(200, 50)]
+  expect ground.places_in(rectangle(-70, 51, 50, 900)) == [at(0, 100), at(50, 100)]
+  expect ground.places_in(circle(each(-500, 25, 900), 25, 30)) == []
+}

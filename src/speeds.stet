@@ -103,6 +103,16 @@ pub fn Table.speed_at(self, distance: Int) -> Speed {
   if reached == 0 { 0 } else { @rows[reached - 1].speed }
 }
 
+// The least distance at which the table gives its highest speed.
+pub fn Table.full_speed_distance(self) -> Distance {
+  highest = @rows[@rows.size - 1].speed
+  if highest == 0 {
+    0
+  } else {
+    @rows[@rows.partition_point(row => row.speed < highest)].distance
+  }
+}
+
 // How many of the table's different speeds are above zero, and no higher than this one.
 pub fn Table.rank_of(self, speed: Speed) -> Int {
   claim 0 <= result <= @levels.size

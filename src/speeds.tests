@@ -1,3 +1,5 @@
+import ./fixtures { speed_table }
+
 fn read(rows: Str) -> Table { Table.from_csv("distance_mm,speed_mm_s\n{rows}") }
 
 test "a row's speed starts at its distance, and lasts until the next row" {
@@ -47,4 +49,10 @@ test "a table matches a search of its rows" (cells: List<(Small, Small)>) {
     reached = rows.filter(row => row.distance <= distance)
     expect speeds.speed_at(distance) == (reached.max_by(row => row.distance)?.speed else 0)
   }
+}
+
+test "the highest speed starts at the first row that has it, or at once if it's zero" {
+  expect speed_table([(300, 100), (900, 250), (700, 250)]).full_speed_distance() == 700
+  expect speed_table([(0, 100), (900, 100)]).full_speed_distance() == 0
+  expect speed_table([(300, 0), (900, 0)]).full_speed_distance() == 0
 }

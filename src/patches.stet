@@ -1,0 +1,18 @@
+// Gathers places that lie close together, so that a search can pass over many at once.
+import ./geometry { Bounds, Point, Shape }
+
+// This is in mm, and only affects speed.
+const patch_side = 1600
+
+pub type Patch { pub readonly places: List<Point>, pub readonly bounds: Bounds }
+
+pub fn patches_of(places: [Point]) -> List<Patch> {
+  places
+    .group_by(place => (place.x / patch_side, place.y / patch_side))
+    .map((_, group) => Patch { places: group, bounds: Bounds.of(group) })
+}
+
+// None of the patch's places is nearer to the shape than this, though all may be farther.
+pub fn Patch.least_distance(self, shape: Shape) -> Int {
+  max(shape.distance_from(@bounds.centre()) - @bounds.radius(), 0)
+}
