@@ -1,11 +1,14 @@
 // speedmap PLAN TABLE --out MAP [--scale MM]
+// speedmap PLAN TABLE --walk [--out MAP] [--scale MM]
 import cli
 import io
 import system
 import ./canvas { Canvas }
 import ./geometry { Length }
 import ./grid { Grid }
+import ./ground { max_floor_side }
 import ./plan { Plan }
+import ./report { Report }
 import ./sheet
 import ./speeds { Table }
 
@@ -13,9 +16,10 @@ import ./speeds { Table }
 data Options {
   plan: cli.File,    // the floor plan, in JSON
   speeds: cli.File,  // the speed table, in CSV with the columns distance_mm and speed_mm_s
-  out: cli.File,     // where to save the PPM map
+  out: cli.File?,    // where to save the PPM map (required without --walk)
   scale: Length?,    // millimetres to a pixel (by default, a round number that suits a screen)
-}
+  walk: Bool,        // check whether a person can walk too near a robot unseen, and print a report
+} where walk or out is not none, "--out is needed"
 
 Options is cli.Cli {
   plan as "PLAN"
@@ -58,7 +62,17 @@ fn refuse_to_overwrite(input: Path, out: Path) {
   }
 }
 
-fn run(options: Options) {
+fn check_walks(plan: Plan, speeds: Table) -> Report {
+  Report(plan, speeds) catch _ {
+    fail Failure {
+      problem: :bad_usage,
+      message: "--walk needs a floor of at most {max_floor_side} mm each way",
+    }
+  }
+}
+
+// Returns the exit code.
+fn run(options: Options) -> u8 {
   // What's drawn is the plan and the table just as they were read, over the plan's own floor.
   claim before sheet.draw(drawn_plan, drawn_speeds, drawn_grid) {
     (last Plan.from_json returned read and identical(read, drawn_plan))
@@ -72,31 +86,37 @@ fn run(options: Options) {
   }
 
   // It never reports success with an older map left in place.
-  claim if succeeds { io.save_or_print returned _ }
+  claim if succeeds and options.out is not none { io.save_or_print returned _ }
 
   plan = read_plan(options.plan.path())
   speeds = read_table(options.speeds.path())
-  grid = Grid(plan.floor, options.scale) catch e {
-    fail Failure {
-      problem: :bad_usage,
-      message: "--scale must be at least {e.finest} for this floor",
+  report: Report? = if options.walk { check_walks(plan, speeds) } else { none }
+  if options.out is some(file) {
+    grid = Grid(plan.floor, options.scale) catch e {
+      fail Failure {
+        problem: :bad_usage,
+        message: "--scale must be at least {e.finest} for this floor",
+      }
+    }
+
+    out = file.path()
+    refuse_to_overwrite(options.plan.path(), out)
+    refuse_to_overwrite(options.speeds.path(), out)
+    map = sheet.draw(plan, speeds, grid)
+    io.save_or_print(out, add => map.write_ppm(add)) catch e {
+      fail Failure { problem: :not_saved, message: "the map isn't saved: {e}" }
     }
   }
 
-  out = options.out.path()
-  refuse_to_overwrite(options.plan.path(), out)
-  refuse_to_overwrite(options.speeds.path(), out)
-  map = sheet.draw(plan, speeds, grid)
-  io.save_or_print(out, add => map.write_ppm(add)) catch e {
-    fail Failure { problem: :not_saved, message: "the map isn't saved: {e}" }
-  }
+  // The report comes last, so that a run which fails prints none.
+  checked = report else return 0
+  Console.print(checked.text())
+  checked.outcome().exit_code
 }
 
 fn main() -> u8 {
   options = cli.read<Options>("speedmap") catch e { return cli.report(e) }
   run(options) catch failure {
-    return io.report(failure.problem.exit_code, "speedmap: {system.unquoted_line(failure.message)}")
+    io.report(failure.problem.exit_code, "speedmap: {system.unquoted_line(failure.message)}")
   }
-
-  0
 }

@@ -193,3 +193,169 @@ test "repeated corners, overlapping reaches and a tangled sensor are accepted" w
     expect run_command("plan table -o map --scale 100") == CommandResult {}
   })
 }
+
+const two_rows = "500,250\n1500,1000\n"
+const five_rows = "300,100\n700,250\n1200,600\n1900,1000\n2800,1600\n"
+
+fn with_walk_cell(plan: Str, rows: Str, scene: fn()) {
+  files: [(Str, [u8])] = [
+    ("plan", plan),
+    ("table", "distance_mm,speed_mm_s\n{rows}"),
+    ("map", "an older map"),
+  ]
+  scenarios.run(main, autostart: false, files: files, scene)
+}
+
+// The report is the same with a map as without, and the map is saved whatever the verdict.
+fn expect_report(plan: Str, rows: Str, exit_code: u8, lines: [Str]) {
+  expected = CommandResult { exit_code, stdout: "{lines.join("\n")}\n" }
+  with_walk_cell(plan, rows, () => {
+    expect run_command("plan table --walk") == expected
+    expect run_command("plan table --walk --out map --scale 200") == expected
+    expect (read_file_bytes("map") else []).starts_with("P6\n")
+  })
+}
+
+test "a robot that's watched and one that's caged pass" with scenarios {
+  plan = [
+    `{"floor":{"width":12000,"depth":8000},`,
+    `"robots":[{"circle":{"centre":[4000,4000],"radius":1000}},`,
+    `{"polygon":[[9200,3200],[10800,3200],[10800,4800],[9200,4800]]}],`,
+    `"fences":[[[9000,3000],[11000,3000],[11000,5000],[9000,5000],[9000,3000]]],`,
+    `"sensors":[{"circle":{"centre":[4000,4000],"radius":2500}}]}`,
+  ]
+  expect_report(plan.join(""), two_rows, 0, ["robots[0]: ok", "robots[1]: ok", "PASS"])
+}
+
+test "a hiding place behind a watched door is a warning" with scenarios {
+  plan = [
+    `{"floor":{"width":10000,"depth":7000},`,
+    `"robots":[{"circle":{"centre":[3000,4200],"radius":1400}}],`,
+    `"fences":[[[6500,1000],[1000,1000],[1000,6200],[9000,6200],[9000,1000],[7700,1000]],`,
+    `[[5200,3000],[5200,5400]]],`,
+    `"sensors":[{"polygon":[[1000,1000],[3996,1000],[3996,6200],[1000,6200]]},`,
+    `{"polygon":[[4004,1000],[5200,1000],[5200,6200],[4004,6200]]},`,
+    `{"polygon":[[5200,0],[9000,0],[9000,3000],[5200,3000]]}]}`,
+  ]
+  expect_report(plan.join(""), five_rows, 0, [
+    "robots[0]: ok",
+    "hiding place: (5250, 3050) to (8950, 6150), 850 mm from robots[0]",
+    "WARN",
+  ])
+}
+
+test "hiding places are listed nearest first" with scenarios {
+  plan = [
+    `{"floor":{"width":12000,"depth":8000},`,
+    `"robots":[{"circle":{"centre":[3600,5200],"radius":1300}},`,
+    `{"polygon":[[6600,5600],[7000,6300],[9400,6300],[9800,5600],[9400,4900],[8600,4900],[8600,4000],[7800,4000],[7800,4900],[7000,4900]]}],`,
+    `"fences":[[[4500,600],[1000,600],[1000,7200],[11000,7200],[11000,600],[8000,600]]],`,
+    `"sensors":[{"polygon":[[1000,7200],[6500,7200],[6500,0],[3600,0],[1000,2200]]},`,
+    `{"circle":{"centre":[8000,4200],"radius":3700}}]}`,
+  ]
+  expect_report(plan.join(""), five_rows, 0, [
+    "robots[0]: ok",
+    "robots[1]: ok",
+    "hiding place: (10250, 6450) to (10950, 7150), 1202 mm from robots[1]",
+    "hiding place: (1050, 650) to (2800, 2150), 2675 mm from robots[0]",
+    "hiding place: (9050, 650) to (10950, 1950), 3114 mm from robots[1]",
+    "WARN",
+  ])
+}
+
+test "a beam across the whole doorway leaves a hiding place in a reach" with scenarios {
+  plan = [
+    `{"floor":{"width":8000,"depth":6000},`,
+    `"robots":[{"circle":{"centre":[2500,3000],"radius":1000}},`,
+    `{"polygon":[[4000,1200],[4800,1200],[4800,1800],[4000,1800]]}],`,
+    `"fences":[[[7000,2500],[7000,1000],[1000,1000],[1000,5000],[7000,5000],[7000,3500]]],`,
+    `"sensors":[{"polygon":[[7010,2400],[7030,2400],[7030,3600],[7010,3600]]}]}`,
+  ]
+  expect_report(plan.join(""), two_rows, 0, [
+    "robots[0]: ok",
+    "robots[1]: ok",
+    "hiding place: (1050, 1050) to (7000, 4950), 0 mm from robots[0]",
+    "WARN",
+  ])
+}
+
+test "a beam that stops short of a post fails" with scenarios {
+  plan = [
+    `{"floor":{"width":8000,"depth":6000},`,
+    `"robots":[{"circle":{"centre":[2500,3000],"radius":1000}}],`,
+    `"fences":[[[7000,2500],[7000,1000],[1000,1000],[1000,5000],[7000,5000],[7000,3500]]],`,
+    `"sensors":[{"polygon":[[7010,2400],[7030,2400],[7030,3400],[7010,3400]]}]}`,
+  ]
+  expect_report(plan.join(""), two_rows, 4, ["robots[0]: too near at (3350, 3450), 0 mm", "FAIL"])
+}
+
+test "following a fence on hatched ground to its door fails" with scenarios {
+  plan = [
+    `{"floor":{"width":8000,"depth":6000},`,
+    `"robots":[{"polygon":[[3500,3600],[4500,3600],[4500,4600],[3500,4600]]}],`,
+    `"fences":[[[3500,3000],[2000,3000],[2000,5500],[6000,5500],[6000,3000],[4500,3000]]],`,
+    `"sensors":[{"polygon":[[2000,3000],[6000,3000],[6000,5500],[2000,5500]]},`,
+    `{"polygon":[[3300,3000],[4700,3000],[7700,1200],[300,1200]]}]}`,
+  ]
+  expect_report(plan.join(""), two_rows, 4, [
+    "robots[0]: too near at (3200, 2950), 1000 mm",
+    "FAIL",
+  ])
+}
+
+test "a gap of 100 mm lets me in, one of 99 doesn't, and a covered start counts" with scenarios {
+  plan = [
+    `{"floor":{"width":12000,"depth":6000},`,
+    `"robots":[{"circle":{"centre":[2000,4500],"radius":500}},`,
+    `{"circle":{"centre":[6000,4500],"radius":500}},`,
+    `{"circle":{"centre":[11000,3000],"radius":400}}],`,
+    `"fences":[[[1950,2000],[500,2000],[500,5500],[3500,5500],[3500,2000],[2049,2000]],`,
+    `[[5950,2000],[4500,2000],[4500,5500],[7500,5500],[7500,2000],[6050,2000]]],`,
+    `"sensors":[{"circle":{"centre":[11000,3000],"radius":2500}}]}`,
+  ]
+  expect_report(plan.join(""), two_rows, 4, [
+    "robots[0]: ok",
+    "robots[1]: too near at (6000, 4000), 0 mm",
+    "robots[2]: too near at (12000, 3000), 600 mm",
+    "FAIL",
+  ])
+}
+
+test "only --walk refuses a floor over 200,000 mm" with scenarios {
+  plan = [
+    `{"floor":{"width":6000,"depth":200001},"fences":[],"sensors":[],`,
+    `"robots":[{"circle":{"centre":[2500,3000],"radius":1000}}]}`,
+  ]
+  with_walk_cell(plan.join(""), two_rows, () => {
+    message = "--walk needs a floor of at most 200000 mm each way"
+    expect_refusal("plan table --walk", 2, message)
+    expect_refusal("plan table --walk -o map", 2, message)
+    expect run_command("plan table -o map --scale 5000") == CommandResult {}
+  })
+}
+
+test "a run that's refused, or can't save its map, prints no report" with scenarios {
+  with_tool(() => {
+    write_file("bad", header)
+    expect_refusal("plan bad --walk", 1, "the table is rejected: it has no rows")
+    expect_refusal("plan table --walk -o table", 2, "--out names an input")
+    expect_refusal(
+      "plan table --walk -o map --scale 1",
+      2,
+      "--scale must be at least 2 for this floor",
+    )
+    expect_refusal(
+      "plan table --walk -o x/map --scale 100",
+      3,
+      `the map isn't saved: "x/map": no such file or folder`,
+    )
+  })
+}
+
+test "--out is needed without --walk, and --scale affects only the map" with scenarios {
+  with_tool(() => {
+    expect_refusal("plan table", 2, "--out is needed (see --help)")
+    expect run_command("plan table --walk --scale 1")
+      == CommandResult { exit_code: 4, stdout: "robots[0]: too near at (400, 500), 0 mm\nFAIL\n" }
+  })
+}

@@ -1,0 +1,54 @@
+// The check that --walk prints.
+import parallel
+import ./approach { Approach, NeverSeen }
+import ./geometry { Point }
+import ./ground { Ground }
+import ./hiding { HidingPlace, hiding_places }
+import ./plan { Plan }
+import ./speeds { Table }
+
+pub table Outcome | word: Str | exit_code: u8 {
+  passed          | "PASS"    | 0
+  warned          | "WARN"    | 0
+  failed          | "FAIL"    | 4
+}
+
+// `approaches` has an entry for each robot, which is none if that robot is ok.
+pub type Report {
+  pub readonly approaches: List<Approach?>,
+  pub readonly hiding_places: List<HidingPlace>,
+}
+
+pub fn Report.new(plan: Plan, speeds: Table) -> Report {
+  ground = Ground(plan)
+  never_seen = NeverSeen(ground)
+  Report {
+    approaches: parallel.map(plan.robots, robot => never_seen.nearest_approach(robot, speeds)),
+    hiding_places: hiding_places(ground, never_seen.walks, plan.robots),
+  }
+}
+
+pub fn Report.outcome(self) -> Outcome {
+  if @approaches.any(approach => approach is not none) { return :failed }
+  if @hiding_places.is_empty() { :passed } else { :warned }
+}
+
+// The last line has no newline.
+pub fn Report.text(self) -> Text {
+  var text = ""
+  for robot, approach in @approaches {
+    text.add(match approach {
+      none => "robots[{robot}]: ok\n"
+      some(near) => "robots[{robot}]: too near at {pair(near.place)}, {near.distance} mm\n"
+    })
+  }
+
+  for HidingPlace { bounds, distance, robot } in @hiding_places {
+    extent = "{pair(bounds.low)} to {pair(bounds.high)}"
+    text.add("hiding place: {extent}, {distance} mm from robots[{robot}]\n")
+  }
+
+  text + @outcome().word
+}
+
+fn pair(point: Point) -> Text { "({point.x}, {point.y})" }
