@@ -20,8 +20,12 @@ type Sample = blank | solid(Rgb) | dotted | hatched | line(Pen)
 
 data Entry { sample: Sample, label: Text }
 
-pub fn draw(speeds: Table, scale: Length) -> Canvas {
-  entries = speed_entries(speeds) + other_entries(Contours(speeds, scale))
+pub fn draw(speeds: Table, scale: Length, has_way: Bool = false) -> Canvas {
+  var entries = speed_entries(speeds) + other_entries(Contours(speeds, scale))
+  if has_way {
+    entries.push(Entry { sample: :line(palette.way_pen), label: "unseen way to a robot" })
+  }
+
   widest =
     entries.map(entry => lettering.width_of(entry.label)).max() else panic("the key has entries")
   var key = Canvas(label_left + widest, entries.size * line_height, palette.paper)

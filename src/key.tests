@@ -119,3 +119,13 @@ test "the swatches go by the order of the speeds, whatever their sizes" (
     expect key.hex_at(5, (9 - at) * line_height + 5) == expected
   }
 }
+
+test "the key ends with a magenta line if the map has a way" {
+  key = draw(speed_table([(300, 100), (1000, 900)]), 10, has_way: true)
+  expect key.height == 12 * line_height
+  expect shows(
+    key,
+    11,
+    line_of("unseen way to a robot", pixel => stripe(pixel, srgb(0xff_00_ff), 1.5)),
+  )
+}

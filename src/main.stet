@@ -74,7 +74,7 @@ fn check_walks(plan: Plan, speeds: Table) -> Report {
 // Returns the exit code.
 fn run(options: Options) -> u8 {
   // What's drawn is the plan and the table just as they were read, over the plan's own floor.
-  claim before sheet.draw(drawn_plan, drawn_speeds, drawn_grid) {
+  claim before sheet.draw(drawn_plan, drawn_speeds, drawn_grid, _) {
     (last Plan.from_json returned read and identical(read, drawn_plan))
       and (last Table.from_csv returned rows and identical(rows, drawn_speeds))
       and drawn_grid.floor == drawn_plan.floor
@@ -102,7 +102,7 @@ fn run(options: Options) -> u8 {
     out = file.path()
     refuse_to_overwrite(options.plan.path(), out)
     refuse_to_overwrite(options.speeds.path(), out)
-    map = sheet.draw(plan, speeds, grid)
+    map = sheet.draw(plan, speeds, grid, report?.ways() else [])
     io.save_or_print(out, add => map.write_ppm(add)) catch e {
       fail Failure { problem: :not_saved, message: "the map isn't saved: {e}" }
     }

@@ -212,7 +212,13 @@ fn expect_report(plan: Str, rows: Str, exit_code: u8, lines: [Str]) {
   with_walk_cell(plan, rows, () => {
     expect run_command("plan table --walk") == expected
     expect run_command("plan table --walk --out map --scale 200") == expected
-    expect (read_file_bytes("map") else []).starts_with("P6\n")
+    expect run_command("plan table --out plain --scale 200") == CommandResult {}
+
+    // Only a way, which only a failed check has, makes it differ from the map without --walk.
+    map = read_file_bytes("map") else []
+    expect map.starts_with("P6\n")
+    expect (map == (read_file_bytes("plain") else [])) == (exit_code == 0)
+    expect map.contains([u8(0xff), 0, 0xff, 0xff, 0, 0xff]) == (exit_code == 4)
   })
 }
 

@@ -16,6 +16,7 @@ const hatch_lines = srgb(0x7b_82_8d)
 pub const fence_pen = Pen { color: srgb(0x16_19_1f), width: 5 }
 pub const sensor_pen = Pen { color: srgb(0x14_55_d8), width: 2, spares_reserved: true }
 pub const reach_pen = Pen { color: srgb(0x38_05_0c), width: 2 }
+pub const way_pen = Pen { color: srgb(0xff_00_ff), width: 3 }
 
 // Each is lighter than the last, so the order survives a gray print and color blindness.
 const ramp = [srgb(0xe8_6f_2d), srgb(0xf5_ad_3d), srgb(0xec_df_6b), srgb(0xb4_f0_b0)]

@@ -33,6 +33,9 @@ pub fn Report.outcome(self) -> Outcome {
   if @hiding_places.is_empty() { :passed } else { :warned }
 }
 
+// The way to each place that's reported as too near.
+pub fn Report.ways(self) -> List<List<Point>> { @approaches.filter_map(approach => approach?.way) }
+
 // The last line has no newline.
 pub fn Report.text(self) -> Text {
   var text = ""

@@ -10,6 +10,7 @@ import ./lettering { digit_height }
 import ./palette
 import ./plan { Plan }
 import ./speeds { Table }
+import ./way_lines
 
 // These are in pixels.
 const map_left = 110
@@ -18,9 +19,10 @@ const gap = 50
 const tick_length = 8
 const least_tick_spacing = 100
 
+const origin = vec2(F32(map_left), F32(map_top))
 const axis_pen = Pen { color: palette.ink, width: 2 }
 
-pub fn draw(plan: Plan, speeds: Table, grid: Grid) -> Canvas {
+pub fn draw(plan: Plan, speeds: Table, grid: Grid, ways: [List<Point>] = []) -> Canvas {
   // Each pixel of the floor that has no line on it shows the verdict at its point.
   claim map_left + grid.columns <= result.width and map_top + grid.rows <= result.height
   claim every row in 0..grid.rows {
@@ -34,12 +36,17 @@ pub fn draw(plan: Plan, speeds: Table, grid: Grid) -> Canvas {
         row,
       ) returns paint {
         floor_map.is_on_a_line(plan, grid, column, row)
+          or way_lines.is_on_a_stroke(
+            way_lines.strokes_of(ways, grid, origin),
+            map_left + column,
+            map_top + row,
+          )
           or result.has_paint(map_left + column, map_top + row, paint)
       }
     }
   }
 
-  legend = key.draw(speeds, grid.scale)
+  legend = key.draw(speeds, grid.scale, has_way: not ways.is_empty())
   key_left = map_left + grid.columns + gap
   height = map_top + max(grid.rows, legend.height) + gap
   var sheet = Canvas(key_left + legend.width + gap / 2, height, palette.paper)
@@ -47,8 +54,11 @@ pub fn draw(plan: Plan, speeds: Table, grid: Grid) -> Canvas {
   draw_frame(edit sheet, grid)
   draw_axes(edit sheet, grid)
 
-  // The map goes on last, so that nothing can hide any of it.
+  // The map goes on next, so that nothing but a way can hide any of it.
   sheet.paste(floor_map.draw(plan, speeds, grid), map_left, map_top)
+
+  // Ways are drawn on the sheet, so that a ring at the floor's edge isn't cut off.
+  way_lines.draw(edit sheet, way_lines.strokes_of(ways, grid, origin))
   sheet
 }
 
@@ -62,7 +72,6 @@ fn draw_frame(edit sheet: Canvas, grid: Grid) {
 
 fn draw_axes(edit sheet: Canvas, grid: Grid) {
   spacing = round_number_from(least_tick_spacing * grid.scale)
-  origin = vec2(F32(map_left), F32(map_top))
   for x in 0..=grid.floor.width by spacing {
     tick = origin + grid.place_of(Point { x, y: 0 }) + vec2(0, 1)
     sheet.stroke(tick, tick + vec2(0, F32(tick_length)), axis_pen)

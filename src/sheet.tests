@@ -1,4 +1,4 @@
-import ./fixtures { circle, small_cell, speed_table }
+import ./fixtures { at, circle, small_cell, speed_table }
 import ./plan { Floor }
 
 test "the sheet holds the whole map, with nothing drawn over it" {
@@ -52,4 +52,30 @@ test "ticks mark round distances from the bottom left" {
   expect sheet.hex_at(map_left + each(0, 100, 400), map_top + 155) == 0x22_26_2d
   expect sheet.hex_at(map_left - 5, map_top + each(150, 50)) == 0x22_26_2d
   expect sheet.hex_at(map_left - 5, map_top + each(100, 0)) == 0xff_ff_ff
+}
+
+test "each way is magenta and ends in a whole ring, even at the floor's corner" {
+  plan = small_cell([circle(500, 1000, 400)])
+  speeds = speed_table([(300, 100), (1000, 900)])
+  grid = Grid(plan.floor, 10)
+  ways: List<List<Point>> = [[at(2000, 0), at(2000, 1000), at(1000, 1000)], [at(4000, 2000)]]
+  (plain, sheet) = (draw(plan, speeds, grid), draw(plan, speeds, grid, ways))
+  for (column, row) in [(200, 199), (200, 150), (150, 100), (101, 100)] {
+    expect sheet.hex_at(map_left + column, map_top + row) == 0xff_00_ff
+  }
+
+  for (column, row) in [(100, 100), (400, 0)] {
+    for (across, down) in [(9, 0), (-9, 0), (0, 9), (0, -9), (6, 6)] {
+      expect sheet.hex_at(map_left + column + across, map_top + row + down) == 0xff_00_ff
+    }
+  }
+
+  // A ring is hollow, and the start has none.
+  for (column, row) in [(100, 95), (400, 0), (209, 199), (150, 104)] {
+    expect sheet.hex_at(map_left + column, map_top + row)
+      == plain.hex_at(map_left + column, map_top + row)
+  }
+
+  legend = key.draw(speeds, grid.scale, has_way: true)
+  expect shows(sheet, legend, map_left + grid.columns + gap, map_top)
 }
