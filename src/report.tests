@@ -1,0 +1,88 @@
+import random { Rng }
+import ./fixtures { at, circle, polygon, rectangle, speed_table }
+import ./geometry { Segment, Shape }
+import ./plan { Floor }
+import ./walk_model { Model }
+
+// Most lengths are on the places' own grid or a millimetre off it, where the rules have their
+// edges.
+fn length(edit rng: Rng, most: Int) -> Int {
+  round = 50 * rng.below(most / 50 + 1)
+  round + [0, 0, 0, 25, 1, -1, rng.below(50)][rng.below(7)]
+}
+
+fn point_on(edit rng: Rng, floor: Floor) -> Point {
+  at(length(edit rng, floor.width + 200) - 100, length(edit rng, floor.depth + 200) - 100)
+}
+
+fn shape_at(edit rng: Rng, corner: Point, size: Int) -> Shape {
+  (x, y, wide, deep) = (corner.x, corner.y, 2 + length(edit rng, size), 2 + length(edit rng, size))
+  match rng.below(3) {
+    0 => circle(x, y, wide)
+    1 => rectangle(x, y, x + wide, y + deep)
+    else => polygon([(x, y), (x + wide, y + deep / 2), (x - rng.below(50), y + deep)])
+  }
+}
+
+// Robots stand alone or in crooked cages. A cage is shut, or has a gap that a sensor may watch.
+fn generated_plan(edit rng: Rng) -> Plan {
+  floor = Floor { width: 2 + length(edit rng, 3600), depth: 2 + length(edit rng, 2000) }
+  var reaches = List<Shape>(), fences = List<Segment>(), sensors = List<Shape>()
+  for _ in 0..=rng.below(3) {
+    middle = point_on(edit rng, floor)
+    reaches.push(shape_at(edit rng, middle, 250))
+    if rng.below(4) == 0 { continue }
+
+    (left, right) = (middle.x - 100 - length(edit rng, 400), middle.x + 100 + length(edit rng, 600))
+    (bottom, top) = (middle.y - 100 - length(edit rng, 400), middle.y + 100 + length(edit rng, 600))
+    gap = [0, 20, 99, 100, 150, 300][rng.below(6)]
+    posts = [
+      at(left + gap, bottom),
+      at(right, bottom),
+      at(right + 90 * rng.below(2), top),
+      at(left, top + 70 * rng.below(2)),
+      at(left, bottom),
+    ]
+    for post in 1..posts.size {
+      fences.push(Segment { from: posts[post - 1], to: posts[post] })
+    }
+
+    if rng.below(3) > 0 {
+      margin = 2 + length(edit rng, 200)
+      sensors.push(rectangle(left - margin, bottom - margin, left + gap + margin, bottom + margin))
+    }
+  }
+
+  for _ in 0..rng.below(3) {
+    fences.push(Segment { from: point_on(edit rng, floor), to: point_on(edit rng, floor) })
+  }
+
+  for _ in 0..rng.below(4) {
+    sensors.push(shape_at(edit rng, point_on(edit rng, floor), 900))
+  }
+
+  // A sensor's outline may cross itself, and this one may go there and back, as a beam.
+  if rng.below(2) == 0 {
+    corners = List
+      .filled_by(3 + rng.below(4), _ => point_on(edit rng, floor))
+      .map(point => (Int(point.x), Int(point.y)))
+    sensors.push(
+      polygon(if rng.below(2) == 0 { corners } else { corners + corners[..1] + corners.reversed() })
+    )
+  }
+
+  Plan(floor, reaches, fences, sensors)
+}
+
+test "the report and the ways of a generated cell match the model" (seed: u64) {
+  set_time_limit(120s)
+  var rng = random.new(seed)
+  plan = generated_plan(edit rng)
+  far = [0, 1 + length(edit rng, 400), 1 + length(edit rng, 2000), 99_000][rng.below(4)]
+  speeds = speed_table([(far, 250), (far + 100, 250)])
+  (report, model) = (Report(plan, speeds), Model(plan))
+  expect report.text() == model.report(speeds)
+  for approach in report.approaches {
+    if approach is some(near) { expect model.is_shortest_unseen_way(near.way, near.place) }
+  }
+}
