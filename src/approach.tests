@@ -35,7 +35,7 @@ test "behind a fence, the distance is that of the shortest walk, seen or not" {
   reach = circle(200, 1000, 1)
   fence = segment(100, 500, 100, 1500)
   blind = [rectangle(60, 0, 3000, 2000), rectangle(0, 0, 60, 920), rectangle(0, 1080, 60, 2000)]
-  expect nearest(reach, [fence], blind, [(5000, 9)]) == (at(0, 450), 750)
+  expect nearest(reach, [fence], blind, [(each(751, 5000), 9)]) == (at(0, 450), 750)
   expect nearest(reach, [fence], blind, [(750, 9)]) is none
 }
 

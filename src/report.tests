@@ -1,5 +1,5 @@
 import random { Rng }
-import ./fixtures { at, circle, polygon, rectangle, speed_table }
+import ./fixtures { at, circle, polygon, rectangle, segment, speed_table }
 import ./geometry { Segment, Shape }
 import ./plan { Floor }
 import ./walk_model { Model }
@@ -33,9 +33,9 @@ fn generated_plan(edit rng: Rng) -> Plan {
     reaches.push(shape_at(edit rng, middle, 250))
     if rng.below(4) == 0 { continue }
 
-    (left, right) = (middle.x - 100 - length(edit rng, 400), middle.x + 100 + length(edit rng, 600))
-    (bottom, top) = (middle.y - 100 - length(edit rng, 400), middle.y + 100 + length(edit rng, 600))
-    gap = [0, 20, 99, 100, 150, 300][rng.below(6)]
+    (left, right) = (middle.x - 100 - length(edit rng, 400), middle.x + 300 + length(edit rng, 600))
+    (bottom, top) = (middle.y - 200 - length(edit rng, 400), middle.y + 100 + length(edit rng, 600))
+    gap = [0, 20, 99, 100, 150, 150, 200][rng.below(7)]
     posts = [
       at(left + gap, bottom),
       at(right, bottom),
@@ -45,6 +45,11 @@ fn generated_plan(edit rng: Rng) -> Plan {
     ]
     for post in 1..posts.size {
       fences.push(Segment { from: posts[post - 1], to: posts[post] })
+    }
+
+    // A screen inside the gap hides the robot, so that its distance is that of a walk.
+    if rng.below(2) == 0 {
+      fences.push(segment(left, bottom + 150, left + gap + 250, bottom + 150))
     }
 
     if rng.below(3) > 0 {
@@ -74,9 +79,13 @@ fn generated_plan(edit rng: Rng) -> Plan {
   Plan(floor, reaches, fences, sensors)
 }
 
-test "the report and the ways of a generated cell match the model" (seed: u64) {
+test "the report and the ways of generated cells match the model" (seed: u64) {
   set_time_limit(120s)
   var rng = random.new(seed)
+  for _ in 0..5 { expect_model_report(edit rng) }
+}
+
+fn expect_model_report(edit rng: Rng) {
   plan = generated_plan(edit rng)
   far = [0, 1 + length(edit rng, 400), 1 + length(edit rng, 2000), 99_000][rng.below(4)]
   speeds = speed_table([(far, 250), (far + 100, 250)])
