@@ -1,8 +1,9 @@
 // Finds how near a person can get to a robot without ever being seen.
-import ./geometry { Point }
+import ./geometry { Point, Shape }
 import ./ground { Ground, step_length }
 import ./patches { Patch, patches_of }
 import ./plan { Robot }
+import ./sight { Target }
 import ./speeds { Table }
 import ./walks { Walks }
 
@@ -27,15 +28,19 @@ pub fn NeverSeen.nearest_approach(self, robot: Robot, speeds: Table) -> Approach
   too_near_below = speeds.full_speed_distance()
   from_reach =
     Walks(@ground, @ground.places_in(robot.reach), :any_steps, too_near_below / step_length)
-  nearest_first =
-    @patches.map(patch => (patch.least_distance(robot.reach), patch)).sorted_by(pair => pair.0)
+  least_distances = @patches.map(patch => patch.least_distance(robot.reach))
+  nearest_first = List.filled_by(@patches.size, at => at).sorted_by(at => least_distances[at])
 
+  // A walk is never shorter than the straight line, so what's too far in a straight line is left
+  // out.
   var best: Rank? = none
-  for (least_distance, patch) in nearest_first {
-    // A walk is never shorter than the straight line, so no later patch can do better.
-    if least_distance > (best?.distance else too_near_below) { break }
+  for at in nearest_first {
+    if least_distances[at] > (best?.distance else too_near_below) { break }
+    patch = @patches[at]
+    target = robot.target.seen_from(patch.bounds)
     for place in patch.places {
-      distance = distance_from(robot, from_reach, place) else continue
+      if best is some(other) and robot.reach.distance_from(place) > other.distance { continue }
+      distance = distance_from(robot.reach, target, from_reach, place) else continue
       if distance >= too_near_below and from_reach.steps_to(place) != 0 { continue }
       steps = @walks.steps_to(place) else panic("a patch has only places that are reached")
       rank = Rank { distance, steps, x: place.x, y: place.y }
@@ -48,8 +53,8 @@ pub fn NeverSeen.nearest_approach(self, robot: Robot, speeds: Table) -> Approach
 }
 
 // It's none if fences hide the reach, and `from_reach` has no walk to the place.
-fn distance_from(robot: Robot, from_reach: Walks, place: Point) -> Int? {
+fn distance_from(reach: Shape, target: Target, from_reach: Walks, place: Point) -> Int? {
   steps = from_reach.steps_to(place)
-  if steps == 0 or robot.target.is_hidden(place) { return step_length * try steps }
-  robot.reach.distance_from(place)
+  if steps == 0 or target.is_hidden(place) { return step_length * try steps }
+  reach.distance_from(place)
 }

@@ -44,6 +44,26 @@ pub fn Target.new(shape: Shape, fences: [Segment]) -> Target {
   Target { outline, bounds, frame: bounds.outline(), walls }
 }
 
+// The same target for viewers in these bounds, without the fences that lie well out of their way.
+pub fn Target.seen_from(self, viewers: Bounds) -> Target {
+  sides = sides_round(@frame.corners + viewers.outline().corners)
+  walls = @walls.filter(wall => not sides.any(side => is_right_of(wall.fence, side)))
+  Target { outline: @outline, bounds: @bounds, frame: @frame, walls }
+}
+
+// The lines through two of the points that have none of the points to their right.
+fn sides_round(points: [Point]) -> List<Segment> {
+  points
+    .flat_map(from => points.map(to => Segment { from, to }))
+    .filter(
+      side => side.from != side.to and points.all(point => turn(side.from, side.to, point) >= 0)
+    )
+}
+
+fn is_right_of(fence: Segment, side: Segment) -> Bool {
+  turn(side.from, side.to, fence.from) < 0 and turn(side.from, side.to, fence.to) < 0
+}
+
 // This is about as many lengths as one robot's cage has. It only affects speed.
 const nearby_walls = 32
 

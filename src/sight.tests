@@ -158,3 +158,19 @@ test "a far fence hides a shape, however many nearer ones don't" {
   expect not hides(behind, circle(0, 0, 100), 9000, 0)
   expect hides(behind + [segment(8000, -500, 8000, 500)], circle(0, 0, 100), 9000, 0)
 }
+
+test "leaving out the fences that are out of some viewers' way changes nothing for them" (
+  corners: [Spot; 3],
+  posts: [Spot; 9],
+  viewers: [Spot; 2],
+) {
+  shape = polygon(corners[..].map(((x, y)) => (x / 2, y / 2)))
+  target = Target(shape, lengths_between(posts[..].map(((x, y)) => (x, y))))
+  bounds = Bounds.of(viewers[..].map(((x, y)) => at(x, y)))
+  narrowed = target.seen_from(bounds)
+  for x in bounds.low.x..=bounds.high.x {
+    for y in bounds.low.y..=bounds.high.y {
+      expect narrowed.is_hidden(at(x, y)) == target.is_hidden(at(x, y))
+    }
+  }
+}
