@@ -11,12 +11,15 @@ import ./walks { Walks }
 pub data Approach { place: Point, distance: Int, way: List<Point> }
 
 // The places where a person is never seen.
-pub type NeverSeen { ground: read Ground, pub readonly walks: Walks, patches: List<Patch> }
+pub type NeverSeen { pub readonly walks: Walks, patches: List<Patch> }
+  claim every patch in @patches {
+    every place in patch.places { @walks.ground.has(place) }
+  }
 
 pub fn NeverSeen.new(ground: Ground) -> NeverSeen {
   walks = Walks(ground, ground.starts, :unseen_steps)
   patches = patches_of(walks.places())
-  NeverSeen { ground, walks, patches }
+  NeverSeen { walks, patches }
 }
 
 // Of two places that are too near, the lesser is reported.
@@ -26,8 +29,9 @@ Rank is Ordered
 
 pub fn NeverSeen.nearest_approach(self, robot: Robot, speeds: Table) -> Approach? {
   too_near_below = speeds.full_speed_distance()
+  ground = @walks.ground
   from_reach =
-    Walks(@ground, @ground.places_in(robot.reach), :any_steps, too_near_below / step_length)
+    Walks(ground, ground.places_in(robot.reach), :any_steps, too_near_below / step_length)
   least_distances = @patches.map(patch => patch.least_distance(robot.reach))
   nearest_first = List.filled_by(@patches.size, at => at).sorted_by(at => least_distances[at])
 
@@ -54,6 +58,8 @@ pub fn NeverSeen.nearest_approach(self, robot: Robot, speeds: Table) -> Approach
 
 // It's none if fences hide the reach, and `from_reach` has no walk to the place.
 fn distance_from(reach: Shape, target: Target, from_reach: Walks, place: Point) -> Int? {
+  proved require from_reach.ground.has(place)
+
   steps = from_reach.steps_to(place)
   if steps == 0 or target.is_hidden(place) { return step_length * try steps }
   reach.distance_from(place)

@@ -1,6 +1,6 @@
 // The places on the floor, and the steps between them: which are possible, and which are seen.
 import parallel
-import ./geometry { Overlap, Point, Run, Segment, Shape }
+import ./geometry { Bounds, Overlap, Point, Run, Segment, Shape }
 import ./plan { Floor, Plan }
 
 // These are in mm.
@@ -24,6 +24,41 @@ pub type Ground {
   pub readonly starts: List<Point>,
   eastward: List<List<Step>>,   // by row, and then by the column that a step leaves
   northward: List<List<Step>>,  // by column, and then by row
+}
+  claim 0 < @columns <= max_floor_side / step_length + 1
+  claim 0 < @rows <= max_floor_side / step_length + 1
+  claim every start in @starts { is_place(start, @columns, @rows) }
+  claim @eastward.size == @rows and every steps in @eastward { steps.size == @columns - 1 }
+  claim @northward.size == @columns and every steps in @northward { steps.size == @rows - 1 }
+
+pub spec fn is_aligned(point: Point) -> Bool {
+  point.x >= 0 and point.y >= 0 and point.x % step_length == 0 and point.y % step_length == 0
+}
+
+spec fn is_place(point: Point, columns: Int, rows: Int) -> Bool {
+  is_aligned(point) and point.x < columns * step_length and point.y < rows * step_length
+}
+
+pub spec fn Ground.has(self, point: Point) -> Bool { is_place(point, @columns, @rows) }
+
+pub spec fn are_adjacent(one: Point, other: Point) -> Bool {
+  (one.x == other.x and (one.y - other.y).abs() == step_length)
+    or (one.y == other.y and (one.x - other.x).abs() == step_length)
+}
+
+// What kind of step there is between two points.
+pub spec fn Ground.between(self, one: Point, other: Point) -> Step {
+  opaque
+
+  claim if result != :impossible { @has(one) and @has(other) and are_adjacent(one, other) }
+
+  if not (@has(one) and @has(other) and are_adjacent(one, other)) { return :impossible }
+  (column, row) = (min(one.x, other.x) / step_length, min(one.y, other.y) / step_length)
+  if one.y == other.y { @eastward[row][column] } else { @northward[column][row] }
+}
+
+pub proof fn steps_go_both_ways(ground: Ground, one: Point, other: Point) {
+  claim ground.between(one, other) == ground.between(other, one)
 }
 
 pub data FloorTooLarge {}
@@ -50,6 +85,9 @@ pub fn neighbour(place: Point, direction: Direction) -> Point {
 
 // A step off the floor is impossible.
 pub fn Ground.step(self, place: Point, direction: Direction) -> Step {
+  proved require @has(place)
+  claim result == @between(place, neighbour(place, direction))
+
   (column, row) = (place.x / step_length, place.y / step_length)
   step = match direction {
     :west => @eastward[row].get(column - 1)
@@ -61,19 +99,58 @@ pub fn Ground.step(self, place: Point, direction: Direction) -> Step {
   step else :impossible
 }
 
+pub fn Ground.bounds(self) -> Bounds {
+  Bounds { low: place_at(0, 0), high: place_at(@columns - 1, @rows - 1) }
+}
+
 pub fn Ground.places_in(self, shape: Shape) -> List<Point> {
-  bounds = shape.bounds()
+  claim every place in result { @has(place) }
+
+  @places_where(shape.bounds(), place => shape.contains(place))
+}
+
+// The places in the bounds that pass the test.
+pub fn Ground.places_where(self, bounds: Bounds, is_wanted: pure fn(Point) -> Bool) -> List<Point> {
+  claim every place: Point {
+    result.has(place) == (@has(place) and bounds.contains(place) and is_wanted(place))
+  }
+
+  (first_column, end_column) = lines_between(bounds.low.x, bounds.high.x, @columns)
+  (first_row, end_row) = lines_between(bounds.low.y, bounds.high.y, @rows)
   var places = List<Point>()
-  for column in max(bounds.low.x / step_length, 0)..min(bounds.high.x / step_length + 1, @columns) {
-    for row in max(bounds.low.y / step_length, 0)..min(bounds.high.y / step_length + 1, @rows) {
-      if shape.contains(place_at(column, row)) { places.push(place_at(column, row)) }
+  for column in first_column..end_column {
+    invariant every place: Point {
+      places.has(place)
+        == (@has(place)
+          and bounds.contains(place)
+          and place.x < column * step_length
+          and is_wanted(place))
+    }
+
+    for row in first_row..end_row {
+      invariant every place: Point {
+        places.has(place)
+          == (@has(place)
+            and bounds.contains(place)
+            and (place.x, place.y) < (column * step_length, row * step_length)
+            and is_wanted(place))
+      }
+
+      if is_wanted(place_at(column, row)) { places.push(place_at(column, row)) }
     }
   }
 
   places
 }
 
+// The range of rows or columns, out of `count`, that lie from `low` to `high`.
+fn lines_between(low: Int, high: Int, count: Int) -> (Int, Int) {
+  (max(low.ceil_div(step_length), 0), min(high.floor_div(step_length) + 1, count))
+}
+
 fn starts_of(plan: Plan, columns: Int, rows: Int) -> List<Point> {
+  claim every start in result { is_place(start, columns, rows) }
+
   var starts = List<Point>()
   for column in 0..columns {
     for row in 0..rows {
@@ -103,6 +180,8 @@ fn Line.run(self, first: Int, last: Int) -> Run {
 
 // The steps along a row or a column.
 fn survey(plan: Plan, line: Line, count: Int) -> List<Step> {
+  claim result.size == count
+
   var steps = List.filled(count, Step.unseen)
   for sensor in plan.sensors {
     mark(edit steps, line, 0, count, :seen, run => sensor.overlap(run))
@@ -127,6 +206,8 @@ fn mark(
   marking: Step,
   overlap_of: pure fn(Run) -> Overlap,
 ) {
+  claim steps.size == old steps.size
+
   match overlap_of(line.run(first, last)) {
     :apart => {}
     :partly if last - first > 1 => {

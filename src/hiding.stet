@@ -11,7 +11,8 @@ import ./walks { Walks }
 pub data HidingPlace { bounds: Bounds, distance: Int, robot: Int }
 
 // The nearest to a robot comes first.
-pub fn hiding_places(ground: Ground, never_seen: Walks, robots: [Robot]) -> List<HidingPlace> {
+pub fn hiding_places(never_seen: Walks, robots: [Robot]) -> List<HidingPlace> {
+  ground = never_seen.ground
   var is_grouped = List.filled(ground.columns, List.filled(ground.rows, false))
   var groups = List<List<Point>>()
   for place in Walks(ground, ground.starts, :any_steps).places() {
@@ -32,6 +33,8 @@ pub fn hiding_places(ground: Ground, never_seen: Walks, robots: [Robot]) -> List
 
 // The places that unseen steps join to this one. Unlike a Walks, it takes time for just those.
 fn gather(ground: Ground, first: Point, edit is_grouped: List<List<Bool>>) -> List<Point> {
+  proved require ground.has(first)
+
   var group = List<Point>(), waiting: List<Point> = [first]
   while waiting.pop() is some(place) {
     if replace(edit is_grouped[place.x / step_length][place.y / step_length], true) { continue }

@@ -6,7 +6,7 @@ import ./plan { Floor, Plan }
 fn found(reaches: [Shape], fences: [Segment], sensors: [Shape]) -> List<[Int; 6]> {
   plan = Plan(Floor { width: 4000, depth: 2000 }, reaches, fences, sensors)
   ground = Ground(plan)
-  hiding_places(ground, Walks(ground, ground.starts, :unseen_steps), plan.robots).map(hiding => {
+  hiding_places(Walks(ground, ground.starts, :unseen_steps), plan.robots).map(hiding => {
     Bounds { low, high } = hiding.bounds
     [low.x, low.y, high.x, high.y, hiding.distance, hiding.robot]
   })

@@ -5,8 +5,17 @@ import ./geometry { Bounds, Point, Shape }
 const patch_side = 1600
 
 pub type Patch { pub readonly places: List<Point>, pub readonly bounds: Bounds }
+  claim every place in @places { @bounds.contains(place) }
 
 pub fn patches_of(places: [Point]) -> List<Patch> {
+  claim every patch in result {
+    every place in patch.places { places.has(place) }
+  }
+
+  claim every place in places {
+    any patch in result { patch.places.has(place) }
+  }
+
   places
     .group_by(place => (place.x / patch_side, place.y / patch_side))
     .map((_, group) => Patch { places: group, bounds: Bounds.of(group) })

@@ -24,7 +24,7 @@ pub fn Report.new(plan: Plan, speeds: Table) -> Report {
   never_seen = NeverSeen(ground)
   Report {
     approaches: parallel.map(plan.robots, robot => never_seen.nearest_approach(robot, speeds)),
-    hiding_places: hiding_places(ground, never_seen.walks, plan.robots),
+    hiding_places: hiding_places(never_seen.walks, plan.robots),
   }
 }
 

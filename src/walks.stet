@@ -1,6 +1,6 @@
 // Finds where steps lead from some places, and how few it takes.
 import ./geometry { Point }
-import ./ground { Direction, Ground, Step, neighbour, place_at, step_length }
+import ./ground { Direction, Ground, Step, is_aligned, neighbour, step_length }
 
 pub table Gait | takes_seen_steps: Bool {
   any_steps    | true
@@ -15,70 +15,279 @@ fn Gait.takes(self, step: Step) -> Bool {
   }
 }
 
+pub spec fn can_step(ground: Ground, gait: Gait, from: Point, to: Point) -> Bool {
+  ground.between(from, to) == :unseen or (gait == :any_steps and ground.between(from, to) == :seen)
+}
+
+// Whether a walk of this many steps, or fewer, leads from one of the sources to the place.
+pub spec fn can_walk(
+  ground: Ground,
+  sources: [Point],
+  gait: Gait,
+  place: Point,
+  steps: Int,
+) -> Bool {
+  decreases steps
+
+  if steps < 0 { return false }
+  sources.has(place)
+    or (steps > 0 and any last: Point {
+      can_step(ground, gait, last, place) and can_walk(ground, sources, gait, last, steps - 1)
+    })
+}
+
+pub spec fn is_way(
+  ground: Ground,
+  sources: [Point],
+  gait: Gait,
+  way: [Point],
+  goal: Point,
+) -> Bool {
+  way.size > 0
+    and sources.has(way[0])
+    and way[way.size - 1] == goal
+    and every at in 1..way.size { can_step(ground, gait, way[at - 1], way[at]) }
+}
+
 const not_reached = -1
 
-// `counts` has the fewest steps to each place, by column and then by row.
-pub type Walks { ground: read Ground, gait: Gait, counts: List<List<i32>> }
+// The fewest steps to each place, by column and then by row.
+type Counts { columns: List<List<i32>> }
 
-// With `max_steps`, it leaves out the places that are farther than that.
-pub fn Walks.new(ground: Ground, sources: [Point], gait: Gait, max_steps: Int? = none) -> Walks {
-  var counts = List.filled(ground.columns, List.filled(ground.rows, i32(not_reached)))
-  for source in sources { counts[source.x / step_length][source.y / step_length] = 0 }
+spec fn Counts.at(self, place: Point) -> Int {
+  opaque
 
-  var frontier = copy sources, steps = 0
-  while not frontier.is_empty() and steps != max_steps {
-    steps += 1
-    var next_frontier = List<Point>()
-    for place in frontier {
-      for direction in Direction.all {
-        if not gait.takes(ground.step(place, direction)) { continue }
-        next = neighbour(place, direction)
-        edit count = counts[next.x / step_length][next.y / step_length]
-        if count == not_reached {
-          count = i32(steps)
-          next_frontier.push(next)
+  if not is_aligned(place) { return not_reached }
+  column = @columns.get(place.x / step_length) else return not_reached
+  column.get(place.y / step_length) else not_reached
+}
+
+fn Counts.new(ground: Ground) -> Counts {
+  claim every place: Point { result.at(place) == not_reached }
+
+  Counts { columns: List.filled(ground.columns, List.filled(ground.rows, i32(not_reached))) }
+}
+
+fn Counts.get(self, place: Point) -> Int {
+  proved require is_aligned(place)
+  claim result == @at(place)
+
+  @columns[place.x / step_length][place.y / step_length]
+}
+
+fn Counts.set(edit self, place: Point, count: Int) {
+  proved require is_aligned(place)
+  claim every other: Point {
+    @at(other) == if other == place { count } else { (old self).at(other) }
+  }
+
+  @columns[place.x / step_length][place.y / step_length] = i32(count)
+}
+
+pub type Walks {
+  pub readonly ground: read Ground,
+  pub readonly sources: [Point],
+  pub readonly gait: Gait,
+  pub readonly max_steps: Int,
+  counts: Counts,
+}
+  claim is_sound(@counts, @ground, @sources, @gait, @max_steps)
+  claim is_complete(@counts, @ground, @gait, @max_steps)
+
+// Just the sources have a count of zero, and each higher count is a step from one that's one less.
+spec fn is_sound(counts: Counts, ground: Ground, sources: [Point], gait: Gait, most: Int) -> Bool {
+  (every place: Point { not_reached <= counts.at(place) <= most })
+    and (every place: Point {
+      if counts.at(place) != not_reached { ground.has(place) }
+    })
+    and (every place: Point { (counts.at(place) == 0) == sources.has(place) })
+    and every place: Point {
+      if counts.at(place) > 0 {
+        any last: Point {
+          can_step(ground, gait, last, place) and counts.at(last) == counts.at(place) - 1
         }
       }
     }
+}
 
-    frontier = next_frontier
+// Every step has been followed from each place whose count is below `most`.
+spec fn is_complete(counts: Counts, ground: Ground, gait: Gait, most: Int) -> Bool {
+  every from: Point {
+    every to: Point {
+      if can_step(ground, gait, from, to) and 0 <= counts.at(from) < most {
+        0 <= counts.at(to) <= counts.at(from) + 1
+      }
+    }
+  }
+}
+
+// It leaves out the places that are more than `max_steps` away.
+pub fn Walks.new(
+  ground: Ground,
+  sources: [Point],
+  gait: Gait,
+  max_steps: Int = Int.max_value(),
+) -> Walks {
+  require max_steps >= 0
+  proved require every source in sources { ground.has(source) }
+  claim identical(result.ground, ground) and result.sources == sources
+  claim result.gait == gait and result.max_steps == max_steps
+
+  var counts = Counts(ground)
+  for at, source in sources {
+    invariant every place: Point {
+      counts.at(place) == if sources[..at].has(place) { 0 } else { not_reached }
+    }
+
+    counts.set(source, 0)
   }
 
-  Walks { ground, gait, counts }
+  var frontier = copy sources, steps = 0
+  while not frontier.is_empty() and steps < max_steps {
+    invariant 0 <= steps <= max_steps
+    invariant is_sound(counts, ground, sources, gait, steps)
+    invariant is_complete(counts, ground, gait, steps)
+    invariant every place: Point { frontier.has(place) == (counts.at(place) == steps) }
+
+    steps += 1
+    frontier = advance(edit counts, ground, gait, frontier, steps)
+  }
+
+  Walks { ground, sources, gait, max_steps, counts }
 }
 
-pub fn Walks.steps_to(self, place: Point) -> Int? {
-  count = @counts[place.x / step_length][place.y / step_length]
-  if count == not_reached { none } else { Int(count) }
-}
+// Gives this count to each new place that's a step from the frontier, and returns those places.
+fn advance(
+  edit counts: Counts,
+  ground: Ground,
+  gait: Gait,
+  frontier: [Point],
+  count: Int,
+) -> List<Point> {
+  proved require count > 0 and every place in frontier { ground.has(place) }
+  claim is_advance(old counts, counts, ground, gait, frontier, count, result)
+  claim every from in frontier { has_no_new_step(counts, ground, gait, from) }
 
-pub fn Walks.reaches(self, place: Point) -> Bool { @steps_to(place) is not none }
+  var reached = List<Point>()
+  for at, place in frontier {
+    invariant is_advance(old counts, counts, ground, gait, frontier, count, reached)
+    invariant every done in 0..at { has_no_new_step(counts, ground, gait, frontier[done]) }
 
-// Every place that's reached.
-pub fn Walks.places(self) -> List<Point> {
-  var places = List<Point>()
-  for column in 0..@ground.columns {
-    for row in 0..@ground.rows {
-      if @reaches(place_at(column, row)) { places.push(place_at(column, row)) }
+    for turn, direction in Direction.all {
+      invariant is_advance(old counts, counts, ground, gait, frontier, count, reached)
+      invariant every done in 0..at { has_no_new_step(counts, ground, gait, frontier[done]) }
+      invariant every tried in Direction.all[..turn] {
+        if can_step(ground, gait, place, neighbour(place, tried)) {
+          counts.at(neighbour(place, tried)) != not_reached
+        }
+      }
+
+      next = neighbour(place, direction)
+      if gait.takes(ground.step(place, direction)) and counts.get(next) == not_reached {
+        counts.set(next, count)
+        reached.push(next)
+      }
     }
   }
 
-  places
+  reached
+}
+
+spec fn is_advance(
+  before: Counts,
+  after: Counts,
+  ground: Ground,
+  gait: Gait,
+  frontier: [Point],
+  count: Int,
+  reached: [Point],
+) -> Bool {
+  (every place: Point {
+    after.at(place) == if reached.has(place) { count } else { before.at(place) }
+  })
+    and every place in reached {
+      before.at(place) == not_reached
+        and any from in frontier { can_step(ground, gait, from, place) }
+    }
+}
+
+spec fn has_no_new_step(counts: Counts, ground: Ground, gait: Gait, from: Point) -> Bool {
+  every to: Point {
+    if can_step(ground, gait, from, to) { counts.at(to) != not_reached }
+  }
+}
+
+pub spec fn Walks.leads_to(self, place: Point, steps: Int) -> Bool {
+  can_walk(@ground, @sources, @gait, place, steps)
+}
+
+proof fn counts_are_fewest(walks: Walks, place: Point, steps: Int) {
+  decreases steps
+  require steps <= walks.max_steps
+  claim walks.leads_to(place, steps) == (0 <= walks.counts.at(place) <= steps)
+
+  if steps > 0 {
+    prove every last: Point {
+      walks.leads_to(last, steps - 1) == (0 <= walks.counts.at(last) <= steps - 1)
+    } by {
+      counts_are_fewest(walks, last, steps - 1)
+    }
+  }
+}
+
+pub fn Walks.steps_to(self, place: Point) -> Int? {
+  proved require @ground.has(place)
+  claim if result is some(fewest) { 0 <= fewest <= @max_steps }
+  claim every steps: Int {
+    if steps <= @max_steps {
+      @leads_to(place, steps) == (result is some(fewest) and fewest <= steps)
+    }
+  } by {
+    counts_are_fewest(self, place, steps)
+  }
+
+  count = @counts.get(place)
+  if count == not_reached { none } else { count }
+}
+
+pub fn Walks.reaches(self, place: Point) -> Bool {
+  proved require @ground.has(place)
+
+  @steps_to(place) is not none
+}
+
+// Every place that's reached.
+pub fn Walks.places(self) -> List<Point> {
+  claim every place: Point { result.has(place) == @leads_to(place, @max_steps) } by {
+    counts_are_fewest(self, place, @max_steps)
+  }
+
+  claim every place in result { @ground.has(place) }
+
+  @ground.places_where(@ground.bounds(), place => @counts.get(place) != not_reached)
 }
 
 // The places of a shortest walk from a source to the goal, with both of those.
 pub fn Walks.way_to(self, goal: Point) -> List<Point> {
+  proved require @ground.has(goal)
+  claim is_way(@ground, @sources, @gait, result, goal)
+  claim @steps_to(goal) == result.size - 1
+
   count = @steps_to(goal) else panic("the goal is reached")
-  var way: List<Point> = [goal], place = goal
+  var way = List.filled(count + 1, goal)
   for steps in reverse 0..count {
+    invariant way.size == count + 1 and way[count] == goal and @counts.at(way[steps]) == steps
+    invariant every at in steps + 1..way.size { can_step(@ground, @gait, way[at - 1], way[at]) }
+
+    place = way[steps + 1]
     back = Direction.all.first_where(direction => {
       @gait.takes(@ground.step(place, direction))
-        and @steps_to(neighbour(place, direction)) == steps
+        and @counts.get(neighbour(place, direction)) == steps
     }) else panic("each place is reached from one that's a step nearer")
 
-    place = neighbour(place, back)
-    way.push(place)
+    way[steps] = neighbour(place, back)
+    proof ground.steps_go_both_ways(@ground, place, way[steps])
   }
 
-  way.reversed()
+  way
 }
