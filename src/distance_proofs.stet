@@ -278,3 +278,34 @@ proof fn quotient_is_rounded_down(root: Int, divisor: Int) {
   require divisor > 0
   claim 0 <= root * root / divisor and root * root / divisor * divisor <= root * root
 }
+
+pub proof fn distance_is_unique(shape: Shape, point: Point, one: Int, other: Int) {
+  require shape.is_at(one, point) and shape.is_at(other, point)
+  claim one == other
+
+  if one != other {
+    less_is_at_least_too(shape, point, min(one, other) + 1, max(one, other))
+  }
+}
+
+// A move of at most `moved` gets at most that much nearer to a shape.
+pub proof fn moving_gains_little(shape: Shape, from: Point, to: Point, left: Int, moved: Int) {
+  require left >= 0 and moved > 0 and shape.is_at_least(left + moved, from)
+  require to.place().gap_to(from) <= moved * moved
+  claim shape.is_at_least(left, to)
+
+  prove every place: Place {
+    if shape.has(place) { not place.is_nearer_than(left, to) }
+  } by {
+    scale = place.scale
+    mul_monotonic(to.place().gap_to(from), moved * moved, scale * scale)
+    triangle_inequality(
+      (to.x - from.x) * scale,
+      (to.y - from.y) * scale,
+      place.x - to.x * scale,
+      place.y - to.y * scale,
+      moved * scale,
+      left * scale,
+    )
+  }
+}

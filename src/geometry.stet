@@ -230,12 +230,29 @@ pub fn Polygon.bounds(self) -> Bounds {
 }
 
 pub fn Shape.bounds(self) -> Bounds {
+  claim every point: Point {
+    if @has(point.place()) { result.contains(point) }
+  }
+
   match self {
-    :circle(Circle { centre, radius }) => Bounds {
-      low: Point { x: centre.x - radius, y: centre.y - radius },
-      high: Point { x: centre.x + radius, y: centre.y + radius },
+    :circle(circle) => {
+      proof circle_stays_in_bounds(circle)
+      Circle { centre, radius } = circle
+      Bounds {
+        low: Point { x: centre.x - radius, y: centre.y - radius },
+        high: Point { x: centre.x + radius, y: centre.y + radius },
+      }
     }
-    :polygon(polygon) => polygon.bounds()
+    :polygon(polygon) => {
+      bounds = polygon.bounds()
+      prove every point: Point {
+        if not bounds.contains(point) { not polygon.has(point.place()) }
+      } by {
+        polygon_stays_in_bounds(polygon, bounds, point)
+      }
+
+      bounds
+    }
   }
 }
 
@@ -249,9 +266,21 @@ pub fn Bounds.centre(self) -> Point {
 
 // Nothing in the bounds is farther than this from their centre.
 pub fn Bounds.radius(self) -> Int {
+  claim result > 0
+  claim every point: Point {
+    if @contains(point) { point.place().gap_to(@centre()) <= result * result }
+  }
+
   centre = @centre()
   across = max(centre.x - @low.x, @high.x - centre.x)
   up = max(centre.y - @low.y, @high.y - centre.y)
+  prove every point: Point {
+    if @contains(point) { point.place().gap_to(centre) <= across * across + up * up }
+  } by {
+    square_grows(point.x - centre.x, across)
+    square_grows(point.y - centre.y, up)
+  }
+
   (across * across + up * up).isqrt() + 1
 }
 

@@ -104,7 +104,9 @@ pub fn Ground.bounds(self) -> Bounds {
 }
 
 pub fn Ground.places_in(self, shape: Shape) -> List<Point> {
-  claim every place in result { @has(place) }
+  claim every place: Point {
+    result.has(place) == (@has(place) and shape.has(place.place()))
+  }
 
   @places_where(shape.bounds(), place => shape.contains(place))
 }

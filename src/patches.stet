@@ -23,5 +23,14 @@ pub fn patches_of(places: [Point]) -> List<Patch> {
 
 // None of the patch's places is nearer to the shape than this, though all may be farther.
 pub fn Patch.least_distance(self, shape: Shape) -> Int {
-  max(shape.distance_from(@bounds.centre()) - @bounds.radius(), 0)
+  claim result >= 0 and every place in @places { shape.is_at_least(result, place) }
+
+  (centre, radius) = (@bounds.centre(), @bounds.radius())
+  least = shape.distance_from(centre) - radius
+  if least <= 0 { return 0 }
+  prove every place in @places { shape.is_at_least(least, place) } by {
+    geometry.moving_gains_little(shape, centre, place, least, radius)
+  }
+
+  least
 }

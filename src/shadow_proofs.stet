@@ -228,8 +228,8 @@ proof fn missing_frame_misses_outline(shadow: Shadow, target: Target) {
       every blend: Blend { side.side_of(target.outline.edge(corner).at(blend)) < 0 }
     } by {
       edge = target.outline.edge(corner)
-      geometry.bounds_keep_to_a_side(target.bounds, target.frame, side, edge.from)
-      geometry.bounds_keep_to_a_side(target.bounds, target.frame, side, edge.to)
+      geometry.bounds_keep_to_a_side(target.bounds, target.frame, side, edge.from, 0)
+      geometry.bounds_keep_to_a_side(target.bounds, target.frame, side, edge.to, 0)
       geometry.side_is_averaged(side, edge.from.place(), edge.to.place(), blend)
     }
   }

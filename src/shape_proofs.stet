@@ -71,10 +71,16 @@ pub proof fn segment_stays_in_bounds(bounds: Bounds, segment: Segment, blend: Bl
   claim bounds.has(segment.at(blend))
 }
 
-pub proof fn bounds_keep_to_a_side(bounds: Bounds, frame: Polygon, line: Segment, point: Point) {
+pub proof fn bounds_keep_to_a_side(
+  bounds: Bounds,
+  frame: Polygon,
+  line: Segment,
+  point: Point,
+  limit: Int,
+) {
   require bounds.is_outlined_by(frame) and bounds.contains(point)
-  require every corner in frame.corners { line.side_of(corner.place()) < 0 }
-  claim line.side_of(point.place()) < 0
+  require every corner in frame.corners { line.side_of(corner.place()) < limit }
+  claim line.side_of(point.place()) < limit
 
   (dx, dy) = (line.to.x - line.from.x, line.to.y - line.from.y)
   farthest = frame.corners[
@@ -155,4 +161,64 @@ proof fn upright_segment_has_its_bounds(segment: Segment, place: Place) {
 proof fn same_place_is_in_bounds(bounds: Bounds, place: Place, same: Place) {
   require bounds.has(place)
   claim if place.coincides_with(same) { bounds.has(same) }
+}
+
+proof fn square_grows(root: Int, limit: Int) {
+  require limit >= 0
+  claim (root * root <= limit * limit) == (-limit <= root <= limit)
+}
+
+proof fn circle_stays_in_bounds(circle: Circle) {
+  claim every point: Point {
+    if circle.has(point.place()) {
+      max((point.x - circle.centre.x).abs(), (point.y - circle.centre.y).abs()) <= circle.radius
+    }
+  } by {
+    square_grows(point.x - circle.centre.x, circle.radius)
+    square_grows(point.y - circle.centre.y, circle.radius)
+  }
+}
+
+proof fn polygon_stays_in_bounds(polygon: Polygon, bounds: Bounds, point: Point) {
+  require every corner in polygon.corners { bounds.contains(corner) }
+  require not bounds.contains(point)
+  claim not polygon.has(point.place())
+
+  outline_stays_in_bounds(polygon, bounds, point.place())
+  if point.y < bounds.low.y or point.y >= bounds.high.y {
+    nothing_winds_above_or_below(polygon, bounds, point, polygon.corners.size)
+  } else if polygon.has(point.place()) {
+    // A line down from the height of the bounds' top would get in without meeting the outline.
+    above = Point { x: point.x, y: bounds.high.y }
+    outline_stays_in_bounds(polygon, bounds, above.place())
+    nothing_winds_above_or_below(polygon, bounds, above, polygon.corners.size)
+    line_into_polygon_meets_outline(polygon, above, point.place())
+    prove every blend: Blend {
+      not polygon.outline_has(between(above.place(), point.place(), blend))
+    } by {
+      place = between(above.place(), point.place(), blend)
+      prove place.x == point.x * place.scale
+      outline_stays_in_bounds(polygon, bounds, place)
+    }
+  }
+}
+
+proof fn outline_stays_in_bounds(polygon: Polygon, bounds: Bounds, place: Place) {
+  require every corner in polygon.corners { bounds.contains(corner) }
+  claim if polygon.outline_has(place) { bounds.has(place) }
+
+  prove every corner in 0..polygon.corners.size {
+    every blend: Blend {
+      if polygon.edge(corner).at(blend).coincides_with(place) { bounds.has(place) }
+    }
+  } by {
+    segment_stays_in_bounds(bounds, polygon.edge(corner), blend)
+    same_place_is_in_bounds(bounds, polygon.edge(corner).at(blend), place)
+  }
+}
+
+proof fn nothing_winds_above_or_below(polygon: Polygon, bounds: Bounds, point: Point, count: Int) {
+  require every corner in polygon.corners { bounds.contains(corner) }
+  require point.y < bounds.low.y or point.y >= bounds.high.y
+  claim polygon.winding(point.place(), count) == 0
 }

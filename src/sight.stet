@@ -5,7 +5,7 @@
 // and nothing leaks through where two fences meet. walls.stet keeps the shadows few.
 import ./geometry { Blend, Bounds, Place, Point, Polygon, Segment, Shape, between, turn }
 
-part walls, shadow_proofs, sight_proofs, wall_proofs
+part walls, shadow_proofs, sight_proofs, wall_proofs, aside_proofs
 
 // Whether the straight line from the viewer to the goal meets the fence. Touching it counts, unless
 // the viewer is in line with that fence.
@@ -46,13 +46,32 @@ pub fn Target.new(shape: Shape, fences: [Segment]) -> Target {
 
 // The same target for viewers in these bounds, without the fences that lie well out of their way.
 pub fn Target.seen_from(self, viewers: Bounds) -> Target {
-  sides = sides_round(@frame.corners + viewers.outline().corners)
+  claim every viewer: Point {
+    if viewers.contains(viewer) {
+      hide_outline(result.fences(), viewer, result.outline)
+        == hide_outline(@fences(), viewer, @outline)
+    }
+  }
+
+  viewers_frame = viewers.outline()
+  sides = sides_round(@frame.corners + copy viewers_frame.corners)
   walls = @walls.filter(wall => not sides.any(side => is_right_of(wall.fence, side)))
-  Target { outline: @outline, bounds: @bounds, frame: @frame, walls }
+  narrowed = Target { outline: @outline, bounds: @bounds, frame: @frame, walls }
+  prove every viewer: Point {
+    if viewers.contains(viewer) {
+      hide_outline(narrowed.fences(), viewer, @outline) == hide_outline(@fences(), viewer, @outline)
+    }
+  } by {
+    fences_aside_hide_nothing(self, narrowed, sides, viewers, viewers_frame, viewer)
+  }
+
+  narrowed
 }
 
 // The lines through two of the points that have none of the points to their right.
 fn sides_round(points: [Point]) -> List<Segment> {
+  claim every side in result { has_none_to_right(side, points) }
+
   points
     .flat_map(from => points.map(to => Segment { from, to }))
     .filter(
@@ -61,6 +80,8 @@ fn sides_round(points: [Point]) -> List<Segment> {
 }
 
 fn is_right_of(fence: Segment, side: Segment) -> Bool {
+  claim result == lies_right_of(fence, side)
+
   turn(side.from, side.to, fence.from) < 0 and turn(side.from, side.to, fence.to) < 0
 }
 

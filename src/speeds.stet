@@ -103,8 +103,15 @@ pub fn Table.speed_at(self, distance: Int) -> Speed {
   if reached == 0 { 0 } else { @rows[reached - 1].speed }
 }
 
+// Whether the table gives less than its highest speed for this distance.
+pub spec fn Table.slows_at(self, distance: Int) -> Bool {
+  any row in @rows { @speed_at(distance) < row.speed }
+}
+
 // The least distance at which the table gives its highest speed.
 pub fn Table.full_speed_distance(self) -> Distance {
+  claim every distance: Distance { @slows_at(distance) == (distance < result) }
+
   highest = @rows[@rows.size - 1].speed
   if highest == 0 {
     0

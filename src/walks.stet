@@ -221,7 +221,10 @@ pub spec fn Walks.leads_to(self, place: Point, steps: Int) -> Bool {
   can_walk(@ground, @sources, @gait, place, steps)
 }
 
-proof fn counts_are_fewest(walks: Walks, place: Point, steps: Int) {
+// It's negative for a place that isn't reached.
+pub spec fn Walks.fewest(self, place: Point) -> Int { @counts.at(place) }
+
+pub proof fn counts_are_fewest(walks: Walks, place: Point, steps: Int) {
   decreases steps
   require steps <= walks.max_steps
   claim walks.leads_to(place, steps) == (0 <= walks.counts.at(place) <= steps)
@@ -237,7 +240,8 @@ proof fn counts_are_fewest(walks: Walks, place: Point, steps: Int) {
 
 pub fn Walks.steps_to(self, place: Point) -> Int? {
   proved require @ground.has(place)
-  claim if result is some(fewest) { 0 <= fewest <= @max_steps }
+  claim (result is none) == (@fewest(place) < 0)
+  claim if result is some(fewest) { 0 <= fewest <= @max_steps and fewest == @fewest(place) }
   claim every steps: Int {
     if steps <= @max_steps {
       @leads_to(place, steps) == (result is some(fewest) and fewest <= steps)
@@ -271,7 +275,7 @@ pub fn Walks.places(self) -> List<Point> {
 pub fn Walks.way_to(self, goal: Point) -> List<Point> {
   proved require @ground.has(goal)
   claim is_way(@ground, @sources, @gait, result, goal)
-  claim @steps_to(goal) == result.size - 1
+  claim result.size - 1 == @fewest(goal)
 
   count = @steps_to(goal) else panic("the goal is reached")
   var way = List.filled(count + 1, goal)
