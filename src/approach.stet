@@ -59,6 +59,7 @@ pub data Approach { place: Point, distance: Int, way: List<Point> }
 pub spec fn is_nearest(found: Approach?, ground: Ground, robot: Robot, speeds: Table) -> Bool {
   (if found is some(near) {
     is_too_near(ground, robot, speeds, near.place, near.distance)
+      and is_never_seen(ground, near.place, near.way.size - 1)
       and is_way(ground, ground.starts, :unseen_steps, near.way, near.place)
   })
     and every place: Point, distance: Int, steps: Int {
@@ -121,6 +122,7 @@ pub fn NeverSeen.nearest_approach(self, robot: Robot, speeds: Table) -> Approach
   }
 
   Rank { place, distance, .. } = try best
+  proof walks.counts_are_fewest(@walks, place, @walks.fewest(place))
   Approach { place, distance, way: @walks.way_to(place) }
 }
 

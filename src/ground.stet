@@ -64,6 +64,8 @@ pub proof fn steps_go_both_ways(ground: Ground, one: Point, other: Point) {
 pub data FloorTooLarge {}
 
 pub fn Ground.new(plan: Plan) -> Ground {
+  claim fails == (plan.floor.width > 200_000 or plan.floor.depth > 200_000)
+
   if max(plan.floor.width, plan.floor.depth) > max_floor_side { fail FloorTooLarge {} }
   (columns, rows) = (plan.floor.width / step_length + 1, plan.floor.depth / step_length + 1)
   Ground {

@@ -88,6 +88,23 @@ fn run(options: Options) -> u8 {
   // It never reports success with an older map left in place.
   claim if succeeds and options.out is not none { io.save_or_print returned _ }
 
+  // With --walk, the report on that plan and table is printed, and only by a run that succeeds.
+  claim before Report.new(checked_plan, checked_speeds) {
+    (last Plan.from_json returned read and identical(read, checked_plan))
+      and (last Table.from_csv returned rows and identical(rows, checked_speeds))
+  }
+
+  claim before Console.print(printed) { last Report.new returned made and printed == made.text() }
+  claim if fails { Console.print never called }
+  claim if succeeds and options.walk {
+    Console.print called
+      and (last Report.new returned made and (result == 4) == (made.outcome() == :failed))
+  }
+
+  // Without it, nothing is checked, printed or added to the map.
+  claim if not options.walk { Report.new never called and (fails or result == 0) }
+  claim before sheet.draw(_, _, _, ways) { options.walk or ways.is_empty() }
+
   plan = read_plan(options.plan.path())
   speeds = read_table(options.speeds.path())
   report: Report? = if options.walk { check_walks(plan, speeds) } else { none }

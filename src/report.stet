@@ -1,6 +1,6 @@
 // The check that --walk prints.
 import parallel
-import ./approach { Approach, NeverSeen }
+import ./approach { Approach, NeverSeen, is_nearest, is_never_seen, is_too_near }
 import ./geometry { Point }
 import ./ground { Ground }
 import ./hiding { HidingPlace, hiding_places }
@@ -20,6 +20,23 @@ pub type Report {
 }
 
 pub fn Report.new(plan: Plan, speeds: Table) -> Report {
+  claim if Ground(plan) returns ground {
+    succeeds and result.approaches.size == plan.robots.size and every at, robot in plan.robots {
+      is_nearest(result.approaches[at], ground, robot, speeds)
+    }
+  }
+
+  // The check fails exactly when unseen steps lead to a place that's too near a robot.
+  claim if Ground(plan) returns ground {
+    succeeds
+      and (result.outcome() == :failed) == any robot in plan.robots {
+        any place: Point, distance: Int, steps: Int {
+          is_never_seen(ground, place, steps)
+            and is_too_near(ground, robot, speeds, place, distance)
+        }
+      }
+  }
+
   ground = Ground(plan)
   never_seen = NeverSeen(ground)
   Report {
