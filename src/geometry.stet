@@ -2,7 +2,7 @@
 // falls on the wrong side of it by rounding.
 import math { tau }
 
-part places, tangles, runs, shape_proofs, winding_proofs, distance_proofs, tangle_proofs
+part places, tangles, runs, shape_proofs, winding_proofs, distance_proofs, tangle_proofs, run_proofs
 
 // A kilometre each way keeps the product of two areas well inside an i128.
 pub const max_coordinate = 1_000_000

@@ -61,10 +61,47 @@ pub proof fn steps_go_both_ways(ground: Ground, one: Point, other: Point) {
   claim ground.between(one, other) == ground.between(other, one)
 }
 
+spec fn is_on_floor(floor: Floor, point: Point) -> Bool {
+  is_aligned(point) and point.x <= floor.width and point.y <= floor.depth
+}
+
+spec fn is_start(plan: Plan, point: Point) -> Bool {
+  is_on_floor(plan.floor, point)
+    and (point.x == 0
+      or point.y == 0
+      or point.x + 50 > plan.floor.width
+      or point.y + 50 > plan.floor.depth)
+    and every fence in plan.fences { fence.is_at_least(50, point) }
+}
+
+spec fn kind_of_step(plan: Plan, step: Segment) -> Step {
+  if any fence in plan.fences { step.is_within(50, fence) } { return :impossible }
+  if any sensor in plan.sensors { sensor.touches(step) } { :seen } else { :unseen }
+}
+
 pub data FloorTooLarge {}
 
 pub fn Ground.new(plan: Plan) -> Ground {
   claim fails == (plan.floor.width > 200_000 or plan.floor.depth > 200_000)
+  claim if succeeds {
+    every point: Point {
+      result.has(point) == is_on_floor(plan.floor, point)
+        and result.starts.has(point) == is_start(plan, point)
+    }
+  }
+
+  // Each step is described from its lower end. It's the same step the other way.
+  claim if succeeds {
+    every from: Point, to: Point {
+      if result.has(from)
+          and result.has(to)
+          and are_adjacent(from, to)
+          and from.x <= to.x
+          and from.y <= to.y {
+        result.between(from, to) == kind_of_step(plan, Segment { from, to })
+      }
+    }
+  }
 
   if max(plan.floor.width, plan.floor.depth) > max_floor_side { fail FloorTooLarge {} }
   (columns, rows) = (plan.floor.width / step_length + 1, plan.floor.depth / step_length + 1)
@@ -153,14 +190,27 @@ fn lines_between(low: Int, high: Int, count: Int) -> (Int, Int) {
 }
 
 fn starts_of(plan: Plan, columns: Int, rows: Int) -> List<Point> {
-  claim every start in result { is_place(start, columns, rows) }
+  proved require columns == plan.floor.width / step_length + 1
+    and rows == plan.floor.depth / step_length + 1
+  claim every point: Point { result.has(point) == is_start(plan, point) }
 
   var starts = List<Point>()
   for column in 0..columns {
+    invariant every point: Point {
+      starts.has(point) == (is_start(plan, point) and point.x < column * step_length)
+    }
+
     for row in 0..rows {
+      invariant every point: Point {
+        starts.has(point)
+          == (is_start(plan, point)
+            and (point.x, point.y) < (column * step_length, row * step_length))
+      }
+
+      place = place_at(column, row)
       is_outermost = column == 0 or column == columns - 1 or row == 0 or row == rows - 1
-      if is_outermost and is_clear(plan.fences, place_at(column, row)) {
-        starts.push(place_at(column, row))
+      if is_outermost and plan.fences.all(fence => fence.keeps_away(fence_clearance, place)) {
+        starts.push(place)
       }
     }
   }
@@ -168,14 +218,12 @@ fn starts_of(plan: Plan, columns: Int, rows: Int) -> List<Point> {
   starts
 }
 
-fn is_clear(fences: [Segment], place: Point) -> Bool {
-  fences.all(fence => fence.squared_distance(place) >= fence_clearance * fence_clearance)
-}
-
-type Line = row(Int) | column(Int)
+// The number of a row or a column.
+type Index = Int where 0 <= it <= max_floor_side / step_length
+type Line = row(Index) | column(Index)
 
 // The run between two of the line's places.
-fn Line.run(self, first: Int, last: Int) -> Run {
+fn Line.run(self, first: Index, last: Index) -> Run {
   match self {
     :row(row) => Segment { from: place_at(first, row), to: place_at(last, row) }
     :column(column) => Segment { from: place_at(column, first), to: place_at(column, last) }
@@ -183,42 +231,99 @@ fn Line.run(self, first: Int, last: Int) -> Run {
 }
 
 // The steps along a row or a column.
-fn survey(plan: Plan, line: Line, count: Int) -> List<Step> {
+fn survey(plan: Plan, line: Line, count: Index) -> List<Step> {
   claim result.size == count
+  claim every at in 0..count { result[at] == kind_of_step(plan, line.run(at, at + 1)) }
 
   var steps = List.filled(count, Step.unseen)
-  for sensor in plan.sensors {
-    mark(edit steps, line, 0, count, :seen, run => sensor.overlap(run))
+  for done, sensor in plan.sensors {
+    invariant steps.size == count and every at in 0..count {
+      steps[at]
+        == if any earlier in 0..done { plan.sensors[earlier].touches(line.run(at, at + 1)) } {
+          Step.seen
+        } else {
+          Step.unseen
+        }
+    }
+
+    Feature.sensor(sensor).mark(edit steps, line, 0, count)
   }
 
-  for fence in plan.fences {
-    mark(edit steps, line, 0, count, :impossible, run => {
-      if run.comes_within(fence_clearance, fence) { :partly } else { :apart }
-    })
+  spec unfenced = steps
+  for done, fence in plan.fences {
+    invariant steps.size == count and every at in 0..count {
+      steps[at]
+        == if any earlier in 0..done { line.run(at, at + 1).is_within(50, plan.fences[earlier]) } {
+          Step.impossible
+        } else {
+          unfenced[at]
+        }
+    }
+
+    Feature.fence(fence).mark(edit steps, line, 0, count)
   }
 
   steps
 }
 
-// Marks each step between two of the line's places that overlaps something. Halving the run means
-// that only the steps at the thing's edge are tested one by one.
-fn mark(
-  edit steps: List<Step>,
-  line: Line,
-  first: Int,
-  last: Int,
-  marking: Step,
-  overlap_of: pure fn(Run) -> Overlap,
-) {
-  claim steps.size == old steps.size
+// Something in the plan that changes the steps which it overlaps.
+type Feature = sensor(read Shape) | fence(Segment)
 
-  match overlap_of(line.run(first, last)) {
+fn Feature.marking(self) -> Step {
+  match self {
+    :sensor(_) => :seen
+    :fence(_) => :impossible
+  }
+}
+
+spec fn Feature.affects(self, run: Segment) -> Bool {
+  match self {
+    :sensor(sensor) => sensor.touches(run)
+    :fence(fence) => run.is_within(fence_clearance, fence)
+  }
+}
+
+fn Feature.overlap(self, run: Run) -> Overlap {
+  claim (result != :apart) == @affects(run)
+  claim every part: Run {
+    if run.bounds().contains(part.from) and run.bounds().contains(part.to) and result != :partly {
+      @affects(part) == (result == :wholly)
+    }
+  } by {
+    geometry.part_of_run_is_on_it(run, part)
+  }
+
+  match self {
+    :sensor(sensor) => sensor.overlap(run)
+    :fence(fence) => if fence.comes_within(fence_clearance, run) { :partly } else { :apart }
+  }
+}
+
+// Marks each step that it affects between two of the line's places. Halving the run means that only
+// the steps at the feature's edge are tested one by one.
+fn Feature.mark(self, edit steps: List<Step>, line: Line, first: Index, last: Index) {
+  claim steps.size == old steps.size
+  claim every at in 0..steps.size {
+    steps[at]
+      == if first <= at < last and @affects(line.run(at, at + 1)) {
+        @marking()
+      } else {
+        (old steps)[at]
+      }
+  }
+
+  overlap = @overlap(line.run(first, last))
+  prove every at in first..last {
+    if overlap != :partly { @affects(line.run(at, at + 1)) == (overlap == :wholly) }
+  }
+
+  match overlap {
     :apart => {}
     :partly if last - first > 1 => {
       middle = (first + last) / 2
-      mark(edit steps, line, first, middle, marking, overlap_of)
-      mark(edit steps, line, middle, last, marking, overlap_of)
+      @mark(edit steps, line, first, middle)
+      @mark(edit steps, line, middle, last)
     }
-    :partly | :wholly => for at in first..last { steps[at] = marking }
+    :partly | :wholly => for at in first..last { steps[at] = @marking() }
   }
 }
