@@ -4,6 +4,9 @@
 1. **Should a fence along the floor's edge leave me nowhere to start?** Here it does. A point under
    50 mm from a fence is no place, and the next row in isn't an outermost one. So a floor that's
    fenced all round on its edge passes `--walk`, whatever is inside. A doorway there has starts.
+2. **Should a slanting walk behind a fence count at its true length?** Here it counts by its steps,
+   as the ticket says, which is up to 41% more. That errs toward `ok`, where the map errs toward a
+   lower speed.
 
 ## Rules that must always hold
 1. A table is rejected if any speed in it is higher than the speed at a greater distance.
@@ -19,7 +22,8 @@
 8. A sensor's line never hides a pixel of ground that's marked as having no sensor.
 9. If unseen steps lead from a start to a place that's too near a robot, the verdict is `FAIL`.
 10. Every place that's reported as too near is so, and I can get there never seen.
-11. Without `--walk`, no walk is checked, printed or drawn, and its limit on the floor doesn't apply.
+11. Without `--walk`, no walk is checked, printed or drawn, and its limit on the floor doesn't
+    apply.
 
 ## Other rules
 - Hatching goes by straight lines. So ground behind a free-standing panel is hatched if the panel
@@ -53,13 +57,15 @@
 - Contours aren't drawn in a reach or on hatched ground. One that's under 3 pixels beyond the last
   is left out, and the key lists at most 20 rows. The key says when either happens.
 - `--out` may not name an input.
-- If a side of the floor isn't a multiple of 50 mm, its outermost row or column is the last that fits.
+- If a side of the floor isn't a multiple of 50 mm, its outermost row or column is the last that
+  fits.
 - A place or a step exactly 50 mm from a fence is allowed, so a gap of 100 mm can let me through.
 - If the table gives its highest speed at 0 mm, as when all its speeds are zero, I'm too near only
   in a reach. Under a millimetre outside one, my distance is 0 mm, but I'm not in it.
 - Each robot is judged by itself: the fences may cut every line to one robot on ground that isn't
   hatched, because another is in view.
 - With `--walk` and no `--out`, a `--scale` that's too fine for the floor is ignored.
+- A missing `--out` is reported after any other mistake in the command line.
 - A rejected plan or table is reported ahead of a floor that's too large to walk.
 - The report is printed after the map is saved. The key has the magenta line only if a way is drawn,
   so with no `FAIL` the map is the same as without `--walk`.

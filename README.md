@@ -1,14 +1,16 @@
 # speedmap
 
 Draws a robot cell's floor as a PPM picture, shaded by the highest robot speed that's permitted if a
-person stood at each point.
+person stood at each point. With `--walk`, it checks whether you can walk up to a robot unseen.
 
     stet build
     tmp/main examples/cell.json examples/speeds.csv --out tmp/map.ppm
+    tmp/main examples/cell.json examples/speeds.csv --walk
 
 `--scale MM` sets the millimetres to a pixel. By default it's a round number that suits a screen.
 The exit code is 1 if the plan or the table is rejected, 2 for a wrong command line or a file that
-can't be read, and 3 if the map can't be saved. An older map is then left as it was.
+can't be read, and 3 if the map can't be saved. An older map is then left as it was. A failed
+`--walk` check exits with 4.
 
 ## The inputs
 The **plan** is JSON, in whole millimetres, with (0, 0) at the floor's bottom left. A robot's reach
@@ -48,7 +50,8 @@ The first line that fits a point decides how it's drawn. The picture has its own
 | in a robot's reach | zero | dark red |
 | behind a fence from every robot | none: it's inaccessible | hatched gray |
 | outside every sensor's coverage | zero | dotted red |
-| anywhere else | the table's, for the distance to the nearest reach | red for zero, then orange to green |
+| anywhere else | the table's, for the distance to the nearest reach | red for zero, then orange to
+green |
 
 Colors go by order, not by size, so they can't be compared between tables. The table's different
 speeds above zero are spread evenly from orange, for the lowest, to green, for the highest. If
@@ -58,7 +61,7 @@ Thin dark contours mark the table's distances, black lines are fences, and blue 
 of the sensors' coverage. A blue line is never drawn on dotted red, though the other lines are.
 
 Hatching means that fences cut every straight line to every reach. It doesn't mean that nobody can
-walk there.
+walk there, which is what `--walk` checks.
 
 Each pixel shows the point at its middle, so these can still be missed:
 - **A blind strip** up to 1 pixel wide, or a blind patch under 1.5 pixels across. A wider strip can
@@ -72,6 +75,50 @@ Each pixel shows the point at its middle, so these can still be missed:
 On a large floor that's hundreds of millimetres, so choose a finer `--scale` there. NOTES.md has the
 finer rules.
 
+## Walking up to a robot
+`--walk` prints a report, and makes `--out` optional. It refuses a floor over 200,000 mm either way,
+with exit code 2. A run that exits with 1, 2 or 3 prints no report.
+
+    robots[0]: ok
+    robots[1]: too near at (4000, 3000), 600 mm
+    hiding place: (5250, 3050) to (8950, 6150), 850 mm from robots[0]
+    FAIL
+
+- **Walking.** A *place* is a point of the floor whose x and y are multiples of 50 mm, and a *step*
+  goes to the next one along x or y. No part of either may be nearer than 50 mm to a fence. You can
+  walk on hatched ground and through reaches. A step is *seen* if any part of it touches a sensor's
+  coverage. You start anywhere in the outermost rows and columns, and are *never seen* there, or
+  wherever unseen steps lead from there.
+- **Too near.** Your distance from a robot is the straight one to its reach, rounded down. If fences
+  cut every straight line to it, it's 50 mm for each step of the shortest walk into it, seen or not,
+  and with no such walk you aren't near it. You're *too near* in the reach, or where the table gives
+  less than its highest speed. A robot is `ok` unless you can be too near it, never seen. Otherwise
+  its line has the place with the least distance. Ties go to the fewest unseen steps from a start,
+  then the lowest x, then the lowest y.
+- **Hiding places.** The places that you can only get to by being seen are grouped by the unseen
+  steps that join them. A group is a *hiding place* if one of its places has four possible, unseen
+  steps. Its line has its lowest x and y, its highest x and y, and its least straight distance to
+  any reach, fence or no fence. The nearest is listed first.
+- **The verdict** is `FAIL`, with exit code 4, if any robot isn't ok. Otherwise it's `WARN` if
+  there's a hiding place, or `PASS`, and the exit code is 0.
+
+With `--out`, the map is saved whatever the verdict. For each robot that isn't ok, it has a shortest
+never-seen way to the reported place, in magenta and ending in a ring. `--scale` affects only the
+map.
+
+**A slanting walk counts as longer than it is,** by up to 41% at 45 degrees, since steps go only
+along x and y. So behind a fence you may be nearer to a robot than the check says, and it may call
+that robot ok. The steps can also miss:
+- **A gap between fences.** One under 100 mm is always shut. One under 150 mm may be, depending on
+  where it falls among the places, and so may a slanting one up to about 170 mm.
+- **A blind strip** up to 50 mm wide, or about 70 mm if it slants. Beside a fence, add 50 mm.
+- **Ground between the places or close to a fence,** where you could stand nearer to a robot.
+- **A reach too small or thin to have a place in it.** No walk leads into it, so it's only near
+  where there's a clear line to it. The same goes for a reach that's off the floor.
+- **A hiding place** up to 150 mm across, or more if it slants or has a fence beside it.
+- **Any way in but on foot from the floor's edge,** such as over or under a fence. A fence along the
+  edge leaves nowhere to start there, so a floor that's fenced all round on its edge passes.
+
 ## What's proved and what's tested
 Proved, for all inputs:
 - **The table.** Its rows are accepted exactly when there's at least one, and no speed is higher
@@ -83,7 +130,7 @@ Proved, for all inputs:
 - **The plan.** Once its JSON is decoded, it's rejected exactly when a reach's outline crosses or
   touches itself, or has too few corners, and the first such reach is the one picked. Otherwise
   every robot, sensor and length of fence in it is kept unchanged, and none is added. The command
-  draws that plan and that table, and only succeeds if the save did.
+  draws that plan and that table, and with `--out` only gives a verdict or succeeds if the save did.
 - **Shapes.** A point is in a circle exactly when it's no more than the radius from the centre. It's
   in a polygon exactly when it's on the outline or the outline winds round it, and no straight line
   gets into a polygon without meeting the outline. src/places.stet has the definitions.
@@ -99,11 +146,23 @@ Proved, for all inputs:
   unless the line of a fence, a sensor or a reach is over it. A pixel that's marked as having no
   sensor keeps its pattern unless a fence's or a reach's line is over it, whatever the sensors'
   lines do. That proof takes the palette, the contours and which pixels a line covers as the code
-  gives them, and counts a fence's line as if it had round ends.
+  gives them, and counts a fence's line as if it had round ends. It leaves out the pixels under a
+  magenta way or its ring.
+- **Steps.** The places, the starts, and which steps are possible and which are seen are exactly as
+  described above. src/ground.stet has the definitions.
+- **Too near.** The verdict is `FAIL`, and the exit code 4, exactly when unseen steps lead from a
+  start to a place that's too near a robot. The place that's found for a robot is too near it at the
+  distance given, and wins by the rules for distance and ties. Its way is a shortest one of unseen
+  steps from a start. For a circle, whether fences cut every line goes by the polygon that stands in
+  for it. src/approach.stet has the definitions.
+- **The command** checks the plan and the table that it read, and prints no report if it's refused
+  or can't save. Without `--walk`, it checks nothing, prints no report and draws no way.
 
 Only tested:
 - Decoding the JSON and the CSV, and that each is read from the file that was named for it.
-- The exit codes, and the wording of a rejection, with the two edges that it names.
+- The other exit codes, and the wording of a rejection, with the two edges that it names.
+- Hiding places, and so the choice between `WARN` and `PASS`.
+- The report's wording, and that the map shows each way that was found, with its ring and its key.
 - That the polygon which stands in for a circle is inside it, and within 2 mm of it.
 - What the colors and patterns look like, where contours and lines fall, that every fence, sensor
   and reach gets its line, the key and the axes.
@@ -113,7 +172,9 @@ Only tested:
   round reach of 200,000 corners is checked for tangles in seconds.
 
 One test runs the command on generated cells of discs, boxes and straight fences, and compares the
-saved floor with a separate model, at every pixel but the soft edges of lines.
+saved floor with a separate model, at every pixel but the soft edges of lines. Another compares
+the whole report with a model that tries every step and every place, on generated cells with cages,
+gaps and beams.
 
 Overflow and indexes are checked at run time. The proofs are about runs that finish, so they don't
 rule out a crash.
@@ -123,3 +184,9 @@ At the default scale, a reach of 720 corners in a round guard of 360 lengths tak
 of 100 robots and 2,000 lengths of fence 11 s. A reach that touches such a guard all the way round
 is the slow case, at about a minute. The check for tangles is slow only where most of a reach's
 edges lie above one another: it adds 2 s for a comb of 20,000 corners, and 50 s for one of 100,000.
+
+`--walk` takes under a second for a hall 100 m each way with 100 robots, 100 sensors and 2,000
+lengths of fence, and about 1.5 s and 850 MB for a floor 200 m each way. Its slow case is a table
+whose highest speed starts very far off, with robots that are shut in, since every place within that
+distance has to be tried. At 20 m that hall takes 2 to 14 s. If the distance spans the whole hall it
+takes 20 s, or up to 2 minutes where round guards stand close round the reaches.
