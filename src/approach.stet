@@ -114,7 +114,6 @@ pub fn NeverSeen.nearest_approach(self, robot: Robot, speeds: Table) -> Approach
     }
   } by {
     walks.counts_are_fewest(@walks, place, steps)
-    walks.counts_are_fewest(@walks, place, Int.max_value())
   }
 
   prove every place: Point, distance: Int {
@@ -149,7 +148,6 @@ fn Search.best_in(self, patches: [Patch]) -> Rank? {
   nearest_first = List.filled_by(patches.size, at => at).sorted_by(at => least_distances[at])
   var best: Rank? = none
   for done, at in nearest_first {
-    invariant @is_real(best)
     invariant every earlier in 0..done {
       every place in patches[nearest_first[earlier]].places { @is_no_better(place, best) }
     }
@@ -181,6 +179,7 @@ fn Search.improve(self, best_so_far: Rank?, patch: Patch) -> Rank? {
   target = @robot.target.seen_from(patch.bounds)
   var best = best_so_far
   for at, place in patch.places {
+    // The best so far is truly too near, and no place that's been tried beats it.
     invariant @is_real(best) and is_as_good(best, best_so_far)
     invariant every done in 0..at { @is_no_better(patch.places[done], best) }
 

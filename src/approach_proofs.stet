@@ -93,7 +93,6 @@ proof fn walked_distance(search: Search, place: Point) {
     walks.counts_are_fewest(search.from_reach, place, steps)
   }
 
-  prove can_walk_into(search.never_seen.ground, search.robot.reach, place, 0) == (fewest == 0)
   if search.robot.reach.has(place.place()) { straight_distance(search, place, 0) }
 }
 

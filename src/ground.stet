@@ -160,14 +160,6 @@ pub fn Ground.places_where(self, bounds: Bounds, is_wanted: pure fn(Point) -> Bo
   (first_row, end_row) = lines_between(bounds.low.y, bounds.high.y, @rows)
   var places = List<Point>()
   for column in first_column..end_column {
-    invariant every place: Point {
-      places.has(place)
-        == (@has(place)
-          and bounds.contains(place)
-          and place.x < column * step_length
-          and is_wanted(place))
-    }
-
     for row in first_row..end_row {
       invariant every place: Point {
         places.has(place)
@@ -196,10 +188,6 @@ fn starts_of(plan: Plan, columns: Int, rows: Int) -> List<Point> {
 
   var starts = List<Point>()
   for column in 0..columns {
-    invariant every point: Point {
-      starts.has(point) == (is_start(plan, point) and point.x < column * step_length)
-    }
-
     for row in 0..rows {
       invariant every point: Point {
         starts.has(point)
@@ -313,9 +301,6 @@ fn Feature.mark(self, edit steps: List<Step>, line: Line, first: Index, last: In
   }
 
   overlap = @overlap(line.run(first, last))
-  prove every at in first..last {
-    if overlap != :partly { @affects(line.run(at, at + 1)) == (overlap == :wholly) }
-  }
 
   match overlap {
     :apart => {}

@@ -10,20 +10,19 @@ pub proof fn part_of_run_is_on_it(run: Run, part: Run) {
   } by {
     run_has_its_bounds(run, place)
     run_has_its_bounds(part, place)
+
+    // The same reason holds for each side of the bounds.
     mul_monotonic(run.bounds().low.x, part.bounds().low.x, place.scale)
     mul_monotonic(run.bounds().low.y, part.bounds().low.y, place.scale)
     mul_monotonic(part.bounds().high.x, run.bounds().high.x, place.scale)
     mul_monotonic(part.bounds().high.y, run.bounds().high.y, place.scale)
   }
-
-  ends_are_on_segment(part)
 }
 
 proof fn run_has_its_bounds(run: Run, place: Place) {
   claim run.has(place) == run.bounds().has(place)
 
   upright_segment_has_its_bounds(run, place)
-  prove Bounds.around(run) == run.bounds()
 }
 
 proof fn gap_says_how_near(segment: Segment, point: Point, distance: Int) {
@@ -33,7 +32,6 @@ proof fn gap_says_how_near(segment: Segment, point: Point, distance: Int) {
     edge_is_no_nearer(segment, point, distance)
   } else {
     nearest_place_is_near(segment, point, distance)
-    prove segment.has(segment.at(nearest_blend(segment, point)))
   }
 }
 
@@ -239,10 +237,8 @@ proof fn near_place_shows_a_near_end(
   claim meet_or_have_a_near_end(run, fence, distance)
 
   near = fence.at(blend)
-  prove fence.has(near)
   Bounds { low, high } = run.bounds()
   run_has_its_bounds(run, place)
-  prove is_abreast(run, place) and aside(run, place) == 0
   if past(run, low, near) < 0 {
     offset_is_short(run, distance, place, near, low, past(run, low, near))
     prove near.is_nearer_than(distance, low)
@@ -274,17 +270,11 @@ proof fn offset_is_short(
   prove apart == past(run, end, near) * place.scale - past(run, end, place) * near.scale
   prove norm(apart, aside(run, near) * place.scale)
     < distance * distance * near.scale * near.scale * place.scale * place.scale
-  prove (beyond * place.scale).abs() <= apart.abs()
   shorter_has_less_norm(
     beyond,
     aside(run, near),
     apart,
     aside(run, near) * place.scale,
-    place.scale,
-  )
-  divide_by_square(
-    norm(beyond, aside(run, near)),
-    distance * distance * near.scale * near.scale,
     place.scale,
   )
 }
@@ -296,7 +286,6 @@ proof fn abreast_place_shows_a_near_end(run: Run, fence: Segment, distance: Int,
   claim meet_or_have_a_near_end(run, fence, distance)
 
   (first, second) = (aside(run, fence.from.place()), aside(run, fence.to.place()))
-  prove aside(run, fence.at(blend)) == blend.first * first + blend.second * second
   closest = if straddle(first, second) {
     Blend { first: second.abs(), second: first.abs() }
   } else if first.abs() <= second.abs() {
@@ -306,7 +295,6 @@ proof fn abreast_place_shows_a_near_end(run: Run, fence: Segment, distance: Int,
   }
 
   place = fence.at(closest)
-  prove aside(run, place) == closest.first * first + closest.second * second
   prove if straddle(first, second) { aside(run, place) == 0 }
   if not straddle(first, second) { one_post_is_as_close(first, second, blend, distance) }
   prove aside(run, place).abs() < distance * place.scale
@@ -340,7 +328,6 @@ proof fn abreast_post_is_near(run: Run, distance: Int, post: Point) {
   foot = run.bounds().nearest_to(post).place()
   run_has_its_bounds(run, foot)
   square_grows(distance, aside(run, post.place()).abs())
-  prove run.has(foot) and foot.is_nearer_than(distance, post)
 }
 
 // Between two close places on either side of a run's end, the fence has one that's level with it.
@@ -368,8 +355,10 @@ proof fn fence_passes_end(
 
   prove past(run, end, level)
     == mix.first * past(run, end, first) + mix.second * past(run, end, second)
-  prove past(run, end, level) == 0
   prove aside(run, level) == mix.first * aside(run, first) + mix.second * aside(run, second)
+
+  // So that place is level with the end, and no farther aside than the two that it's between.
+  prove past(run, end, level) == 0
   prove aside(run, level).abs() < distance * level.scale
   prove fence.has(level)
   level_place_is_near(run, distance, end, level)
@@ -379,8 +368,6 @@ proof fn level_place_is_near(run: Run, distance: Int, end: Point, place: Place) 
   require end == run.from or end == run.to
   require past(run, end, place) == 0 and aside(run, place).abs() < distance * place.scale
   claim place.is_nearer_than(distance, end)
-
-  prove place.gap_to(end) == aside(run, place) * aside(run, place)
 
   square_grows(distance * place.scale, aside(run, place).abs())
 }

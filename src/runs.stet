@@ -71,8 +71,6 @@ pub fn Shape.overlap(self, run: Run) -> Overlap {
     }
     :polygon(polygon) => {
       for corner in 0..polygon.corners.size {
-        invariant every done in 0..corner { not meet(polygon.edge(done), run) }
-
         if polygon.edge(corner).meets(run) { return :partly }
       }
 

@@ -144,7 +144,6 @@ pub fn Walks.new(
 
   var frontier = copy sources, steps = 0
   while not frontier.is_empty() and steps < max_steps {
-    invariant 0 <= steps <= max_steps
     invariant is_sound(counts, ground, sources, gait, steps)
     invariant is_complete(counts, ground, gait, steps)
     invariant every place: Point { frontier.has(place) == (counts.at(place) == steps) }
@@ -170,12 +169,10 @@ fn advance(
 
   var reached = List<Point>()
   for at, place in frontier {
-    invariant is_advance(old counts, counts, ground, gait, frontier, count, reached)
     invariant every done in 0..at { has_no_new_step(counts, ground, gait, frontier[done]) }
 
     for turn, direction in Direction.all {
       invariant is_advance(old counts, counts, ground, gait, frontier, count, reached)
-      invariant every done in 0..at { has_no_new_step(counts, ground, gait, frontier[done]) }
       invariant every tried in Direction.all[..turn] {
         if can_step(ground, gait, place, neighbour(place, tried)) {
           counts.at(neighbour(place, tried)) != not_reached
