@@ -1,6 +1,5 @@
 // A slow, plain model of --walk, written from its ticket. It tries every step and every place, and
 // takes from the program only what the map has proved about single points.
-import arrays
 import ./fixtures { at }
 import ./geometry { Point, Shape, turn }
 import ./plan { Plan }
@@ -33,9 +32,10 @@ pub fn Model.new(plan: Plan) -> Model {
 }
 
 // A step is nearest to a post or to a circle's centre at one of its whole millimetres.
-fn millimetres(from: Point, to: Point) -> [Point; 51] {
-  arrays.filled_by(
-    along => at(from.x + along * (to.x - from.x) / 50, from.y + along * (to.y - from.y) / 50)
+fn millimetres(from: Point, to: Point) -> List<Point> {
+  List.filled_by(
+    51,
+    along => at(from.x + along * (to.x - from.x) / 50, from.y + along * (to.y - from.y) / 50),
   )
 }
 
