@@ -1,12 +1,11 @@
 # Notes
 
 ## Open questions about the spec
-1. **Should a fence along the floor's edge leave me nowhere to start?** Here it does. A point under
-   50 mm from a fence is no place, and the next row in isn't an outermost one. So a floor that's
-   fenced all round on its edge passes `--walk`, whatever is inside. A doorway there has starts.
-2. **Should a slanting walk behind a fence count at its true length?** Here it counts by its steps,
-   as the ticket says, which is up to 41% more. That errs toward `ok`, where the map errs toward a
-   lower speed.
+1. **Should a box round a `too near` line turn `FAIL` into `PASS`?** Here it doesn't. The ticket for
+   `accepted` has the verdict go by the findings that aren't accepted, but it doesn't name rule 9,
+   which says `FAIL`. So the line ends with ` (accepted)`, and the verdict is still `FAIL`, with
+   exit code 4. That line gives only the nearest place, so a box round it would also pass every
+   other unseen way to that robot, even a new one far outside the box.
 
 ## Rules that must always hold
 1. A table is rejected if any speed in it is higher than the speed at a greater distance.
@@ -24,6 +23,10 @@
 10. Every place that's reported as too near is so, and I can get there never seen.
 11. Without `--walk`, no walk is checked, printed or drawn, and its limit on the floor doesn't
     apply.
+12. A finding that no single box holds is never marked as accepted, and counts toward the verdict.
+13. No box removes a line from the report, or changes its numbers.
+14. A plan with no boxes gives the same report and map as one with no `accepted` field, and no box
+    changes the map.
 
 ## Other rules
 - Hatching goes by straight lines. So ground behind a free-standing panel is hatched if the panel
@@ -47,8 +50,10 @@
 - A fence's line ends square, within half a pixel of its last post. One that's shorter than a pixel
   shows as a tick or a dot. It's 5 pixels thick, even where that covers part of a gap beside it.
 - Shapes and fences may go past the floor's edge, which isn't a fence.
-- A plan needs all four of its fields and at least one robot, since with none all the floor would be
-  "fenced off". An unknown field is rejected. `fences` and `sensors` may be empty.
+- A plan needs all its fields but `accepted`, and at least one robot, since with none all the floor
+  would be "fenced off". An unknown field is rejected, and so is a null one. `fences`, `sensors` and
+  `accepted` may be empty.
+- A bad box is a mistake in the plan's form. If there are several, the first is named.
 - Everything in a plan lies within 1,000,000 mm of the origin on each axis, which keeps the
   arithmetic exact. A scale that would make the floor over 10,000 pixels across is refused.
 - A table's rows may be in any order or repeated, and other columns are ignored. It's rejected if it
@@ -59,6 +64,9 @@
 - `--out` may not name an input.
 - If a side of the floor isn't a multiple of 50 mm, its outermost row or column is the last that
   fits.
+- A fence along the floor's edge leaves no start there, since the next row in isn't an outermost
+  one. A doorway there has starts.
+- A slanting walk counts by its steps, not at its true length.
 - A place or a step exactly 50 mm from a fence is allowed, so a gap of 100 mm can let me through.
 - If the table gives its highest speed at 0 mm, as when all its speeds are zero, I'm too near only
   in a reach. Under a millimetre outside one, my distance is 0 mm, but I'm not in it.
@@ -70,3 +78,4 @@
 - The report is printed after the map is saved. The key has the magenta line only if a way is drawn,
   so with no `FAIL` the map is the same as without `--walk`.
 - A way and its ring are drawn over everything else, and a ring at the floor's edge is drawn whole.
+- The way to a place that's too near is drawn even if its line is accepted.
