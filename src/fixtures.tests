@@ -1,5 +1,5 @@
 // Short ways to write shapes, plans and tables in tests.
-import ./geometry { Circle, Point, Polygon, Segment, Shape }
+import ./geometry { Bounds, Circle, Point, Polygon, Segment, Shape }
 import ./plan { Floor, Plan }
 import ./speeds { Row, Table }
 
@@ -17,6 +17,10 @@ pub fn polygon(corners: [(Int, Int)]) -> Shape {
 
 pub fn rectangle(left: Int, bottom: Int, right: Int, top: Int) -> Shape {
   polygon([(left, bottom), (right, bottom), (right, top), (left, top)])
+}
+
+pub fn box(left: Int, bottom: Int, right: Int, top: Int) -> Bounds {
+  Bounds { low: at(left, bottom), high: at(right, top) }
 }
 
 pub fn segment(from_x: Int, from_y: Int, to_x: Int, to_y: Int) -> Segment {

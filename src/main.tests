@@ -269,15 +269,16 @@ test "hiding places are listed nearest first" with scenarios {
   ])
 }
 
+const beam_cell: List<Text> = [
+  `{"floor":{"width":8000,"depth":6000},`,
+  `"robots":[{"circle":{"centre":[2500,3000],"radius":1000}},`,
+  `{"polygon":[[4000,1200],[4800,1200],[4800,1800],[4000,1800]]}],`,
+  `"fences":[[[7000,2500],[7000,1000],[1000,1000],[1000,5000],[7000,5000],[7000,3500]]],`,
+  `"sensors":[{"polygon":[[7010,2400],[7030,2400],[7030,3600],[7010,3600]]}]}`,
+]
+
 test "a beam across the whole doorway leaves a hiding place in a reach" with scenarios {
-  plan = [
-    `{"floor":{"width":8000,"depth":6000},`,
-    `"robots":[{"circle":{"centre":[2500,3000],"radius":1000}},`,
-    `{"polygon":[[4000,1200],[4800,1200],[4800,1800],[4000,1800]]}],`,
-    `"fences":[[[7000,2500],[7000,1000],[1000,1000],[1000,5000],[7000,5000],[7000,3500]]],`,
-    `"sensors":[{"polygon":[[7010,2400],[7030,2400],[7030,3600],[7010,3600]]}]}`,
-  ]
-  expect_report(plan.join(""), two_rows, 0, [
+  expect_report(beam_cell.join(""), two_rows, 0, [
     "robots[0]: ok",
     "robots[1]: ok",
     "hiding place: (1050, 1050) to (7000, 4950), 0 mm from robots[0]",
@@ -363,5 +364,25 @@ test "--out is needed without --walk, and --scale affects only the map" with sce
     expect_refusal("plan table", 2, "--out is needed (see --help)")
     expect run_command("plan table --walk --scale 1")
       == CommandResult { exit_code: 4, stdout: "robots[0]: too near at (400, 500), 0 mm\nFAIL\n" }
+  })
+}
+
+// The plan, with these boxes as its last field.
+fn accepting(plan: [Text], boxes: [Str]) -> Text {
+  "{plan.join("").trim_suffix("}")},\"accepted\":[{boxes.join(",")}]}"
+}
+
+test "a bad box gets the plan rejected, with or without --walk" with scenarios {
+  command = each("plan table --out map", "plan table --walk")
+  upside_down = accepting(beam_cell, ["[[1000,1000],[7000,5000]]", "[[1000,5000],[7000,1000]]"])
+  with_walk_cell(upside_down, two_rows, () => {
+    expect_refusal(
+      command,
+      1,
+      `the plan is rejected: "accepted[1]": needs its lowest x and y first, then its highest`,
+    )
+
+    write_file("plan", accepting(beam_cell, ["[[1000,1000],[7000,1000],[7000,5000]]"]))
+    expect_refusal(command, 1, `the plan is rejected: "accepted[0]": needs exactly two points`)
   })
 }

@@ -1,6 +1,6 @@
 // The floor plan of a cell, and the JSON file that it's read from.
 import json { Json }
-import ./geometry { Circle, Coordinate, Length, Point, Polygon, Segment, Shape, Tangle }
+import ./geometry { Bounds, Circle, Coordinate, Length, Point, Polygon, Segment, Shape, Tangle }
 import ./sight { Target }
 
 // The floor reaches from (0, 0) to (width, depth).
@@ -15,6 +15,7 @@ pub type Plan {
   pub readonly robots: List<Robot>,
   pub readonly fences: List<Segment>,
   pub sensors: List<Shape>,
+  pub accepted: List<Bounds>,  // Boxes round the findings that have been dealt with.
 } where robots.size > 0
   // Each robot is looked for behind the plan's own fences.
   claim every robot in @robots { is_permutation(robot.target.fences(), @fences) }
@@ -31,6 +32,7 @@ pub fn Plan.new(
   reaches: [Shape],
   take fences: List<Segment>,
   take sensors: List<Shape>,
+  take accepted: List<Bounds> = [],
 ) -> Plan {
   require reaches.size > 0
   claim succeeds == every reach in reaches { not reach.is_tangled() }
@@ -38,6 +40,7 @@ pub fn Plan.new(
     result.floor == floor
       and result.fences == old fences
       and result.sensors == old sensors
+      and result.accepted == old accepted
       and result.robots.size == reaches.size
       and every at, robot in result.robots { robot.reach == reaches[at] }
   }
@@ -54,7 +57,7 @@ pub fn Plan.new(
   }
 
   robots = reaches.map(reach => Robot { reach, target: Target(reach, fences) })
-  Plan { floor, robots, fences, sensors }
+  Plan { floor, robots, fences, sensors, accepted }
 }
 
 // A misspelled or unknown name is refused, since skipping it could drop a robot from the map.
@@ -71,10 +74,17 @@ pub fn Plan.from_json(source: [u8]) -> Plan {
     file.robots.map(entry => entry.shape()),
     file.fences.flat_map(posts => segments_between(posts)),
     file.sensors.map(entry => entry.shape()),
+    file.accepted.map(box => Bounds { low: point_at(box[0]), high: point_at(box[1]) }),
   )
 }
 
-data PlanFile { floor: Floor, robots: Reaches, fences: List<Posts>, sensors: List<ShapeEntry> }
+data PlanFile {
+  floor: Floor,
+  robots: Reaches,
+  fences: List<Posts>,
+  sensors: List<ShapeEntry>,
+  accepted: List<BoxEntry> = [],
+}
 
 PlanFile is Json
 
@@ -83,6 +93,11 @@ type Reaches = List<ShapeEntry> where it.size > 0, "needs at least one robot"
 type Posts = List<Pair> where it.size >= 2, "needs at least two points"
 type Corners = List<Pair> where it.size >= 3, "needs at least three corners"
 type ShapeEntry = circle(CircleEntry) | polygon(Corners)
+type TwoPoints = List<Pair> where it.size == 2, "needs exactly two points"
+
+type BoxEntry = TwoPoints
+  where it[0].0 <= it[1].0 and it[0].1 <= it[1].1,
+    "needs its lowest x and y first, then its highest"
 
 data CircleEntry { centre: Pair, radius: Length }
   where max(centre.0.abs(), centre.1.abs()) + radius <= geometry.max_coordinate,
@@ -95,6 +110,10 @@ spec fn is_plan_of(plan: Plan, file: PlanFile) -> Bool {
     and (every at, robot in plan.robots { is_shape_of(robot.reach, file.robots[at]) })
     and plan.sensors.size == file.sensors.size
     and (every at, sensor in plan.sensors { is_shape_of(sensor, file.sensors[at]) })
+    and plan.accepted.size == file.accepted.size
+    and (every at, box in plan.accepted {
+      is_at(box.low, file.accepted[at][0]) and is_at(box.high, file.accepted[at][1])
+    })
     and (every posts in file.fences {
       every at in 1..posts.size {
         any fence in plan.fences { joins(fence, posts, at) }

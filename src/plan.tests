@@ -1,4 +1,4 @@
-import ./fixtures { circle, polygon, segment }
+import ./fixtures { box, circle, polygon, segment }
 
 const sample = """
   \{
@@ -61,11 +61,50 @@ test "a field that's missing, null or repeated is refused, since the map would l
     == `"robots": appears twice`
 }
 
+fn accepting(boxes: Str) -> Text { "\"accepted\": {boxes}, \"fences\"" }
+
+fn sample_with(boxes: Str) -> Text { sample.replace(`"fences"`, accepting(boxes)) }
+
+test "boxes may be left out, overlap, be flat or go past the floor's edge" {
+  expect Plan.from_json(sample).accepted == []
+  expect Plan.from_json(sample_with("[]")).accepted == []
+
+  boxes = "[[[1, 2], [3, 4]], [[1, 2], [1, 9]], [[5, 6], [5, 6]], [[-1000000, 7], [1000000, 7]]]"
+  expect Plan.from_json(sample_with(boxes)).accepted
+    == [box(1, 2, 3, 4), box(1, 2, 1, 9), box(5, 6, 5, 6), box(-1_000_000, 7, 1_000_000, 7)]
+}
+
+fn problem_with_boxes(boxes: Str) -> Text { problem_with(`"fences"`, accepting(boxes)) }
+
+test "a box that isn't exactly two points is refused, and named" {
+  box = each("[]", "[[1, 2]]", "[[1, 2], [3, 4], [5, 6]]", "[[3, 4], [1, 2], [5, 6]]")
+  expect problem_with_boxes("[[[1, 2], [3, 4]], {box}]")
+    == `"accepted[1]": needs exactly two points`
+}
+
+test "a box whose first x or y is higher than its second is refused, and the first is named" {
+  box = each("[[4, 2], [3, 4]]", "[[1, 5], [3, 4]]", "[[3, 4], [1, 2]]")
+  expect problem_with_boxes("[[[1, 2], [3, 4]], {box}, {box}, []]")
+    == `"accepted[1]": needs its lowest x and y first, then its highest`
+}
+
+test "a box's points are whole millimetres within the limit, and the list can't be null" {
+  expect problem_with_boxes("[[[1, 2], [3, 1000001]]]")
+    == `"accepted[0][1][1]": must be -1000000 to 1000000`
+  expect problem_with_boxes("[[[1.5, 2], [3, 4]]]") == `"accepted[0][0][0]": must be a whole number`
+  expect problem_with_boxes("[[[1, 2, 3], [3, 4]]]")
+    == `"accepted[0][0][2]": has the wrong number of items`
+  expect problem_with_boxes("[[1, 2], [3, 4]]") == `"accepted[0][0]": must be a list`
+  expect problem_with_boxes("null") == `"accepted": is null`
+}
+
 test "a damaged plan never causes a panic" (position: u16, new_byte: u8?) {
-  var source = copy sample.bytes
-  index = Int(position) % source.size
-  if new_byte is some(byte) { source[index] = byte } else { source.truncate(index) }
-  _ = Plan.from_json(source) catch _ { return }
+  for whole in [sample, sample_with("[[[1, 2], [3, 4]], [[5, 6], [5, 6]]]")] {
+    var source = copy whole.bytes
+    index = Int(position) % source.size
+    if new_byte is some(byte) { source[index] = byte } else { source.truncate(index) }
+    _ = Plan.from_json(source) catch _ { continue }
+  }
 }
 
 type Line = Int where 0 <= it <= 2
