@@ -233,33 +233,35 @@ test "a robot that's watched and one that's caged pass" with scenarios {
   expect_report(plan.join(""), two_rows, 0, ["robots[0]: ok", "robots[1]: ok", "PASS"])
 }
 
+const door_cell: List<Text> = [
+  `{"floor":{"width":10000,"depth":7000},`,
+  `"robots":[{"circle":{"centre":[3000,4200],"radius":1400}}],`,
+  `"fences":[[[6500,1000],[1000,1000],[1000,6200],[9000,6200],[9000,1000],[7700,1000]],`,
+  `[[5200,3000],[5200,5400]]],`,
+  `"sensors":[{"polygon":[[1000,1000],[3996,1000],[3996,6200],[1000,6200]]},`,
+  `{"polygon":[[4004,1000],[5200,1000],[5200,6200],[4004,6200]]},`,
+  `{"polygon":[[5200,0],[9000,0],[9000,3000],[5200,3000]]}]}`,
+]
+
 test "a hiding place behind a watched door is a warning" with scenarios {
-  plan = [
-    `{"floor":{"width":10000,"depth":7000},`,
-    `"robots":[{"circle":{"centre":[3000,4200],"radius":1400}}],`,
-    `"fences":[[[6500,1000],[1000,1000],[1000,6200],[9000,6200],[9000,1000],[7700,1000]],`,
-    `[[5200,3000],[5200,5400]]],`,
-    `"sensors":[{"polygon":[[1000,1000],[3996,1000],[3996,6200],[1000,6200]]},`,
-    `{"polygon":[[4004,1000],[5200,1000],[5200,6200],[4004,6200]]},`,
-    `{"polygon":[[5200,0],[9000,0],[9000,3000],[5200,3000]]}]}`,
-  ]
-  expect_report(plan.join(""), five_rows, 0, [
+  expect_report(door_cell.join(""), five_rows, 0, [
     "robots[0]: ok",
     "hiding place: (5250, 3050) to (8950, 6150), 850 mm from robots[0]",
     "WARN",
   ])
 }
 
+const example_cell: List<Text> = [
+  `{"floor":{"width":12000,"depth":8000},`,
+  `"robots":[{"circle":{"centre":[3600,5200],"radius":1300}},`,
+  `{"polygon":[[6600,5600],[7000,6300],[9400,6300],[9800,5600],[9400,4900],[8600,4900],[8600,4000],[7800,4000],[7800,4900],[7000,4900]]}],`,
+  `"fences":[[[4500,600],[1000,600],[1000,7200],[11000,7200],[11000,600],[8000,600]]],`,
+  `"sensors":[{"polygon":[[1000,7200],[6500,7200],[6500,0],[3600,0],[1000,2200]]},`,
+  `{"circle":{"centre":[8000,4200],"radius":3700}}]}`,
+]
+
 test "hiding places are listed nearest first" with scenarios {
-  plan = [
-    `{"floor":{"width":12000,"depth":8000},`,
-    `"robots":[{"circle":{"centre":[3600,5200],"radius":1300}},`,
-    `{"polygon":[[6600,5600],[7000,6300],[9400,6300],[9800,5600],[9400,4900],[8600,4900],[8600,4000],[7800,4000],[7800,4900],[7000,4900]]}],`,
-    `"fences":[[[4500,600],[1000,600],[1000,7200],[11000,7200],[11000,600],[8000,600]]],`,
-    `"sensors":[{"polygon":[[1000,7200],[6500,7200],[6500,0],[3600,0],[1000,2200]]},`,
-    `{"circle":{"centre":[8000,4200],"radius":3700}}]}`,
-  ]
-  expect_report(plan.join(""), five_rows, 0, [
+  expect_report(example_cell.join(""), five_rows, 0, [
     "robots[0]: ok",
     "robots[1]: ok",
     "hiding place: (10250, 6450) to (10950, 7150), 1202 mm from robots[1]",
@@ -385,4 +387,109 @@ test "a bad box gets the plan rejected, with or without --walk" with scenarios {
     write_file("plan", accepting(beam_cell, ["[[1000,1000],[7000,1000],[7000,5000]]"]))
     expect_refusal(command, 1, `the plan is rejected: "accepted[0]": needs exactly two points`)
   })
+}
+
+// Expects this report, and the map that the plan has without its boxes.
+fn expect_report_with(plan: [Text], boxes: [Str], rows: Str, exit_code: u8, lines: [Str]) {
+  expected = CommandResult { exit_code, stdout: "{lines.join("\n")}\n" }
+  with_walk_cell(accepting(plan, boxes), rows, () => {
+    expect run_command("plan table --walk") == expected
+    expect run_command("plan table --walk --out map --scale 200") == expected
+
+    write_file("bare", plan.join(""))
+    _ = run_command("bare table --walk --out bare_map --scale 200")
+    expect read_file_bytes("map") == read_file_bytes("bare_map")
+  })
+}
+
+test "with every hiding place accepted, the verdict is PASS" with scenarios {
+  boxes = ["[[1050,650],[2800,2150]]", "[[9000,600],[11000,2000]]", "[[10250,6450],[10950,7150]]"]
+  expect_report_with(example_cell, boxes, five_rows, 0, [
+    "robots[0]: ok",
+    "robots[1]: ok",
+    "hiding place: (10250, 6450) to (10950, 7150), 1202 mm from robots[1] (accepted)",
+    "hiding place: (1050, 650) to (2800, 2150), 2675 mm from robots[0] (accepted)",
+    "hiding place: (9050, 650) to (10950, 1950), 3114 mm from robots[1] (accepted)",
+    "PASS",
+  ])
+}
+
+test "one box may accept two findings, and the one that's left is a warning" with scenarios {
+  boxes = ["[[-500,-500],[12500,2150]]", "[[5000,5000],[5000,6000]]"]
+  expect_report_with(example_cell, boxes, five_rows, 0, [
+    "robots[0]: ok",
+    "robots[1]: ok",
+    "hiding place: (10250, 6450) to (10950, 7150), 1202 mm from robots[1]",
+    "hiding place: (1050, 650) to (2800, 2150), 2675 mm from robots[0] (accepted)",
+    "hiding place: (9050, 650) to (10950, 1950), 3114 mm from robots[1] (accepted)",
+    "WARN",
+  ])
+}
+
+test "a box that's a millimetre short accepts nothing, and two don't add up" with scenarios {
+  boxes = [
+    "[[10250,6450],[10950,7149]]",
+    "[[1000,600],[2000,2200]]",
+    "[[1900,600],[2900,2200]]",
+    "[[9051,650],[10950,1950]]",
+  ]
+  expect_report_with(example_cell, boxes, five_rows, 0, [
+    "robots[0]: ok",
+    "robots[1]: ok",
+    "hiding place: (10250, 6450) to (10950, 7150), 1202 mm from robots[1]",
+    "hiding place: (1050, 650) to (2800, 2150), 2675 mm from robots[0]",
+    "hiding place: (9050, 650) to (10950, 1950), 3114 mm from robots[1]",
+    "WARN",
+  ])
+}
+
+test "a finding in two boxes is marked once" with scenarios {
+  box = "[[1000,1000],[7000,5000]]"
+  expect_report_with(beam_cell, [box, box], two_rows, 0, [
+    "robots[0]: ok",
+    "robots[1]: ok",
+    "hiding place: (1050, 1050) to (7000, 4950), 0 mm from robots[0] (accepted)",
+    "PASS",
+  ])
+}
+
+test "an empty list of boxes changes nothing" with scenarios {
+  expect_report_with(door_cell, [], five_rows, 0, [
+    "robots[0]: ok",
+    "hiding place: (5250, 3050) to (8950, 6150), 850 mm from robots[0]",
+    "WARN",
+  ])
+}
+
+// The beam's cell, with a third robot outside it whose sensor doesn't see far enough.
+const wide_cell: List<Text> = [
+  `{"floor":{"width":13000,"depth":6000},`,
+  `"robots":[{"circle":{"centre":[2500,3000],"radius":1000}},`,
+  `{"polygon":[[4000,1200],[4800,1200],[4800,1800],[4000,1800]]},`,
+  `{"circle":{"centre":[11000,3000],"radius":400}}],`,
+  `"fences":[[[7000,2500],[7000,1000],[1000,1000],[1000,5000],[7000,5000],[7000,3500]]],`,
+  `"sensors":[{"polygon":[[7010,2400],[7030,2400],[7030,3600],[7010,3600]]},`,
+  `{"circle":{"centre":[11000,3000],"radius":1420}}]}`,
+]
+
+test "a robot that's too near outside every box fails" with scenarios {
+  expect_report_with(wide_cell, ["[[1000,1000],[7000,5000]]"], two_rows, 4, [
+    "robots[0]: ok",
+    "robots[1]: ok",
+    "robots[2]: too near at (12100, 2100), 1021 mm",
+    "hiding place: (1050, 1050) to (7000, 4950), 0 mm from robots[0] (accepted)",
+    "FAIL",
+  ])
+}
+
+// This is rule 9 in NOTES.md.
+test "a box round a place that's too near marks its line, but it still fails" with scenarios {
+  box = each("[[12100,2100],[12100,2100]]", "[[0,0],[13000,6000]]")
+  expect_report_with(wide_cell, ["[[1000,1000],[7000,5000]]", box], two_rows, 4, [
+    "robots[0]: ok",
+    "robots[1]: ok",
+    "robots[2]: too near at (12100, 2100), 1021 mm (accepted)",
+    "hiding place: (1050, 1050) to (7000, 4950), 0 mm from robots[0] (accepted)",
+    "FAIL",
+  ])
 }

@@ -1,7 +1,7 @@
 // The check that --walk prints.
 import parallel
 import ./approach { Approach, NeverSeen, is_nearest, is_never_seen, is_too_near }
-import ./geometry { Point }
+import ./geometry { Bounds, Point }
 import ./ground { Ground }
 import ./hiding { HidingPlace, hiding_places }
 import ./plan { Plan }
@@ -17,6 +17,7 @@ pub table Outcome | word: Str | exit_code: u8 {
 pub type Report {
   pub readonly approaches: List<Approach?>,
   pub readonly hiding_places: List<HidingPlace>,
+  pub readonly accepted: List<Bounds>,
 }
 
 pub fn Report.new(plan: Plan, speeds: Table) -> Report {
@@ -42,12 +43,20 @@ pub fn Report.new(plan: Plan, speeds: Table) -> Report {
   Report {
     approaches: parallel.map(plan.robots, robot => never_seen.nearest_approach(robot, speeds)),
     hiding_places: hiding_places(never_seen.walks, plan.robots),
+    accepted: plan.accepted,
   }
 }
 
+// Whether one box holds all the points that a finding's line gives.
+fn Report.accepts(self, points: [Point]) -> Bool {
+  @accepted.any(box => points.all(point => box.contains(point)))
+}
+
 pub fn Report.outcome(self) -> Outcome {
+  // No box lifts a failure. A robot's line gives only the nearest place, and there may be others.
   if @approaches.any(approach => approach is not none) { return :failed }
-  if @hiding_places.is_empty() { :passed } else { :warned }
+  are_all_accepted = @hiding_places.all(found => @accepts([found.bounds.low, found.bounds.high]))
+  if are_all_accepted { :passed } else { :warned }
 }
 
 // The way to each place that's reported as too near.
@@ -59,16 +68,22 @@ pub fn Report.text(self) -> Text {
   for robot, approach in @approaches {
     text.add(match approach {
       none => "robots[{robot}]: ok\n"
-      some(near) => "robots[{robot}]: too near at {pair(near.place)}, {near.distance} mm\n"
+      some(Approach { place, distance, .. }) =>
+        "robots[{robot}]: too near at {pair(place)}, {distance} mm{@mark([place])}\n"
     })
   }
 
   for HidingPlace { bounds, distance, robot } in @hiding_places {
     extent = "{pair(bounds.low)} to {pair(bounds.high)}"
-    text.add("hiding place: {extent}, {distance} mm from robots[{robot}]\n")
+    mark = @mark([bounds.low, bounds.high])
+    text.add("hiding place: {extent}, {distance} mm from robots[{robot}]{mark}\n")
   }
 
   text + @outcome().word
+}
+
+fn Report.mark(self, points: [Point]) -> Text {
+  if @accepts(points) { " (accepted)" } else { "" }
 }
 
 fn pair(point: Point) -> Text { "({point.x}, {point.y})" }
