@@ -1,5 +1,5 @@
 import random { Rng }
-import ./fixtures { at, circle, polygon, rectangle, segment, speed_table }
+import ./fixtures { at, box, circle, polygon, rectangle, segment, speed_table }
 import ./geometry { Segment, Shape }
 import ./plan { Floor }
 import ./walk_model { Model }
@@ -79,6 +79,29 @@ fn generated_plan(edit rng: Rng) -> Plan {
   Plan(floor, reaches, fences, sensors)
 }
 
+// Each finding gets a box that just fits it, or one that's a millimetre off on a side, or a box for
+// each of its halves.
+fn generated_boxes(edit rng: Rng, report: Report) -> List<Bounds> {
+  too_near = report.approaches.filter_map(near => near.map(found => Bounds.of([found.place])))
+  var boxes = List<Bounds>()
+  for Bounds { low, high } in too_near + report.hiding_places.map(found => found.bounds) {
+    if rng.below(5) == 0 {
+      middle = (low.x + high.x) / 2
+      boxes += [box(low.x, low.y, middle, high.y), box(middle, low.y, high.x, high.y)]
+      continue
+    }
+
+    off = List.filled_by(4, _ => [0, 0, 0, 0, 1, -1, 900][rng.below(7)])
+    boxes.push(Bounds.of([
+      at(low.x - off[0], low.y - off[1]),
+      at(high.x + off[2], high.y + off[3]),
+    ]))
+  }
+
+  rng.shuffle(edit boxes)
+  boxes
+}
+
 test "the report and the ways of generated cells match the model" (seed: u64) {
   set_time_limit(120s)
   var rng = random.new(seed)
@@ -94,4 +117,13 @@ fn expect_model_report(edit rng: Rng) {
   for approach in report.approaches {
     if approach is some(near) { expect model.is_shortest_unseen_way(near.way, near.place) }
   }
+
+  var boxed_plan = plan
+  boxed_plan.accepted = generated_boxes(edit rng, report)
+  boxed = Report(boxed_plan, speeds)
+  expect boxed.text() == Model(boxed_plan).report(speeds)
+
+  // Boxes change nothing but the marks and the verdict, which is the last line.
+  expect boxed.text().replace(" (accepted)", "").cut_last('\n').0 == report.text().cut_last('\n').0
+  expect boxed.ways() == report.ways()
 }

@@ -1,5 +1,5 @@
-// A slow, plain model of --walk, written from its ticket. It tries every step and every place, and
-// takes from the program only what the map has proved about single points.
+// A slow, plain model of --walk, written from its tickets. It tries every step and every place,
+// and takes from the program only what the map has proved about single points.
 import ./fixtures { at }
 import ./geometry { Point, Shape, turn }
 import ./plan { Plan }
@@ -105,13 +105,28 @@ pub fn Model.report(self, speeds: Table) -> Text {
     has_failed = has_failed or not too_near.is_empty()
     lines.push(match too_near.sorted().first() {
       none => "robots[{index}]: ok"
-      some((distance, _, x, y)) => "robots[{index}]: too near at ({x}, {y}), {distance} mm"
+      some((distance, _, x, y)) =>
+        @marked("robots[{index}]: too near at ({x}, {y}), {distance} mm", [x], [y])
     })
   }
 
   hiding = @hiding_lines(never_seen)
-  verdict = if has_failed { "FAIL" } else if hiding.is_empty() { "PASS" } else { "WARN" }
+  has_warned = hiding.any(line => not line.ends_with(" (accepted)"))
+
+  // By rule 9 in NOTES.md, a robot that's too near fails even if its line is accepted.
+  verdict = if has_failed { "FAIL" } else if has_warned { "WARN" } else { "PASS" }
   (lines + hiding + [verdict]).join("\n")
+}
+
+// `xs` and `ys` are the coordinates that the line gives.
+fn Model.marked(self, line: Str, xs: [Int], ys: [Int]) -> Text {
+  for box in @plan.accepted {
+    if xs.all(x => box.low.x <= x <= box.high.x) and ys.all(y => box.low.y <= y <= box.high.y) {
+      return "{line} (accepted)"
+    }
+  }
+
+  line
 }
 
 fn Model.hiding_lines(self, never_seen: Map<Point, Int>) -> List<Text> {
@@ -132,6 +147,8 @@ fn Model.hiding_lines(self, never_seen: Map<Point, Int>) -> List<Text> {
   }
 
   found.sorted().map(((distance, left, bottom, right, top, robot)) => {
-    "hiding place: ({left}, {bottom}) to ({right}, {top}), {distance} mm from robots[{robot}]"
+    extent = "({left}, {bottom}) to ({right}, {top})"
+    line = "hiding place: {extent}, {distance} mm from robots[{robot}]"
+    @marked(line, [left, right], [bottom, top])
   })
 }
