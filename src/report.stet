@@ -38,6 +38,8 @@ pub fn Report.new(plan: Plan, speeds: Table) -> Report {
       }
   }
 
+  claim if succeeds { result.accepted == plan.accepted }
+
   ground = Ground(plan)
   never_seen = NeverSeen(ground)
   Report {
@@ -47,12 +49,39 @@ pub fn Report.new(plan: Plan, speeds: Table) -> Report {
   }
 }
 
+// A box includes its edges.
+spec fn holds(box: Bounds, point: Point) -> Bool {
+  box.low.x <= point.x <= box.high.x and box.low.y <= point.y <= box.high.y
+}
+
 // Whether one box holds all the points that a finding's line gives.
 fn Report.accepts(self, points: [Point]) -> Bool {
+  claim result == any box in @accepted {
+    every point in points { holds(box, point) }
+  }
+
   @accepted.any(box => points.all(point => box.contains(point)))
 }
 
 pub fn Report.outcome(self) -> Outcome {
+  claim (result == :passed)
+    == ((every approach in @approaches { approach is none }) and every found in @hiding_places {
+      any box in @accepted {
+        holds(box, found.bounds.low) and holds(box, found.bounds.high)
+      }
+    })
+
+  // A pass leaves no part of a hiding place outside what's been accepted.
+  claim if result == :passed {
+    every found in @hiding_places {
+      every point: Point {
+        if holds(found.bounds, point) {
+          any box in @accepted { holds(box, point) }
+        }
+      }
+    }
+  }
+
   // No box lifts a failure. A robot's line gives only the nearest place, and there may be others.
   if @approaches.any(approach => approach is not none) { return :failed }
   are_all_accepted = @hiding_places.all(found => @accepts([found.bounds.low, found.bounds.high]))
