@@ -3,6 +3,7 @@
 #   layout=doors  each robot is in a cage of 20 panels, whose door a sensor watches
 #   layout=cages  the same, with the cages shut
 #   layout=yard   one fence goes round all the robots, far from most of them
+#   spare=N       each cage gets an accepted box, after this many boxes that hold nothing
 
 function point(x, y) { return sprintf("[%d,%d]", x, y) }
 
@@ -32,9 +33,15 @@ BEGIN {
     y = margin + pitch * (int(cell / 10) + 0.5)
     robots = joined(robots, circle(x, y, 1000))
     sensors = joined(sensors, circle(x - 2100, y - 2500, 1000))
+    boxes = joined(boxes, "[" point(x - 2500, y - 2500) "," point(x + 2500, y + 2500) "]")
     if (layout != "yard") fences = joined(fences, square(x - 2500, y - 2500, 5000, 5, layout == "doors" ? 800 : 0))
   }
 
   printf "{\"floor\":{\"width\":%d,\"depth\":%d},\n", side, side
+  if (spare) {
+    print "\"accepted\":["
+    for (box = 0; box < spare; box++) print "[" point(box, 0) "," point(box, side) "],"
+    print boxes "],"
+  }
   print "\"robots\":[" robots "],\n\"sensors\":[" sensors "],\n\"fences\":[" fences "]}"
 }

@@ -22,3 +22,9 @@ expect_report 100000 doors 999999 4 201 'robots[0]: too near at (3000, 1500), 30
 expect_report 100000 cages 20000 0 101 'robots[0]: ok'
 expect_report 100000 yard 40000 0 101 'robots[0]: ok'
 expect_report 200000 doors 1500 0 201 'robots[0]: ok'
+
+# On the largest floor, each cage's box is found among 100,000 others.
+awk -v side=200000 -v layout=doors -v spare=100000 -f "$here/hall.awk" > plan.json
+printf 'distance_mm,speed_mm_s\n500,250\n1500,1000\n' > speeds.csv
+(ulimit -t 60; "$PROGRAM" plan.json speeds.csv --walk) > report
+test "$(grep -c '^hiding place: .* (accepted)$' report) $(tail -n 1 report)" = '100 PASS'
