@@ -26,6 +26,8 @@ points, so repeat the first point to close it.
 }
 ```
 
+It may have a fifth field, `accepted`, for [findings that you've dealt with](#accepting-findings).
+
 The plan is rejected if a polygon reach's outline crosses or touches itself, and the message names
 the first such reach, as `robots[1]` for the second. A corner that repeats the one before it is
 disregarded, and so is a last corner that repeats the first. At least three must remain. Then
@@ -100,7 +102,7 @@ with exit code 2. A run that exits with 1, 2 or 3 prints no report.
   steps. Its line has its lowest x and y, its highest x and y, and its least straight distance to
   any reach, fence or no fence. The nearest is listed first.
 - **The verdict** is `FAIL`, with exit code 4, if any robot isn't ok. Otherwise it's `WARN` if
-  there's a hiding place, or `PASS`, and the exit code is 0.
+  there's a hiding place that isn't accepted, or `PASS`, and the exit code is 0.
 
 With `--out`, the map is saved whatever the verdict. For each robot that isn't ok, it has a shortest
 never-seen way to the reported place, in magenta and ending in a ring. `--scale` affects only the
@@ -119,6 +121,28 @@ that robot ok. The steps can also miss:
 - **Any way in but on foot from the floor's edge,** such as over or under a fence. A fence along the
   edge leaves nowhere to start there, so a floor that's fenced all round on its edge passes.
 
+## Accepting findings
+Once you've dealt with a finding on site, put a box round it in the plan, so that a new one stands
+out. A box is two points: its lowest x and y, then its highest.
+
+    "accepted": [[[1050, 650], [2800, 2150]], [[9000, 600], [11000, 2000]]]
+
+A *finding* is a line of the report that gives coordinates. It's *accepted* if one box holds every
+point that the line gives. A box includes its edges, and two boxes don't add up to one. The line
+keeps its place and its numbers, and is marked:
+
+    hiding place: (1050, 650) to (2800, 2150), 2675 mm from robots[0] (accepted)
+
+An accepted hiding place doesn't count toward the verdict. **A `too near` line is marked in the same
+way, but the verdict is still `FAIL`,** with exit code 4. That line gives only the nearest place,
+and there may be other unseen ways to that robot outside the box. NOTES.md has this as an open
+question.
+
+Keep boxes tight, since one also accepts any finding that turns up inside it later. They may
+overlap, be flat, hold nothing or go past the floor's edge, and the map doesn't show them. With or
+without `--walk`, the plan is rejected if a box isn't exactly two points, or if its first x or y is
+higher than its second. The message names the box, as `accepted[1]` for the second.
+
 ## What's proved and what's tested
 Proved, for all inputs:
 - **The table.** Its rows are accepted exactly when there's at least one, and no speed is higher
@@ -129,8 +153,9 @@ Proved, for all inputs:
   different speeds above zero once, from the lowest up. Turning a rank into a color is only tested.
 - **The plan.** Once its JSON is decoded, it's rejected exactly when a reach's outline crosses or
   touches itself, or has too few corners, and the first such reach is the one picked. Otherwise
-  every robot, sensor and length of fence in it is kept unchanged, and none is added. The command
-  draws that plan and that table, and with `--out` only gives a verdict or succeeds if the save did.
+  every robot, sensor, length of fence and box in it is kept unchanged, and none is added. The
+  command draws that plan and that table, and with `--out` only gives a verdict or succeeds if the
+  save did.
 - **Shapes.** A point is in a circle exactly when it's no more than the radius from the centre. It's
   in a polygon exactly when it's on the outline or the outline winds round it, and no straight line
   gets into a polygon without meeting the outline. src/places.stet has the definitions.
@@ -155,13 +180,18 @@ Proved, for all inputs:
   distance given, and wins by the rules for distance and ties. Its way is a shortest one of unseen
   steps from a start. For a circle, whether fences cut every line goes by the polygon that stands in
   for it. src/approach.stet has the definitions.
+- **Accepted findings.** No box changes whether the verdict is `FAIL`. Otherwise it's `PASS` exactly
+  when each hiding place that was found lies within a single one of the plan's boxes. Finding them,
+  and putting the mark on a line, are only tested.
 - **The command** checks the plan and the table that it read, and prints no report if it's refused
   or can't save. Without `--walk`, it checks nothing, prints no report and draws no way.
 
 Only tested:
 - Decoding the JSON and the CSV, and that each is read from the file that was named for it.
 - The other exit codes, and the wording of a rejection, with the two edges that it names.
-- Hiding places, and so the choice between `WARN` and `PASS`.
+- Finding the hiding places, which the choice between `WARN` and `PASS` rests on.
+- That a bad box is rejected and named, that just the accepted lines are marked, and that boxes
+  change no other part of those lines, their order or the map.
 - The report's wording, and that the map shows each way that was found, with its ring and its key.
 - That the polygon which stands in for a circle is inside it, and within 2 mm of it.
 - What the colors and patterns look like, where contours and lines fall, that every fence, sensor
@@ -174,7 +204,7 @@ Only tested:
 One test runs the command on generated cells of discs, boxes and straight fences, and compares the
 saved floor with a separate model, at every pixel but the soft edges of lines. Another compares
 the whole report with a model that tries every step and every place, on generated cells with cages,
-gaps and beams.
+gaps and beams, both without boxes and with boxes that fit or nearly fit the findings.
 
 Overflow and indexes are checked at run time. The proofs are about runs that finish, so they don't
 rule out a crash.
@@ -190,3 +220,6 @@ lengths of fence, and about 1.5 s and 850 MB for a floor 200 m each way. Its slo
 whose highest speed starts very far off, with robots that are shut in, since every place within that
 distance has to be tried. At 20 m that hall takes 2 to 14 s. If the distance spans the whole hall it
 takes 20 s, or up to 2 minutes where round guards stand close round the reaches.
+
+Each finding is tried against the boxes in turn. With 10,000 of each that adds 0.3 s, and with
+110,000 of each about 50 s.
