@@ -47,7 +47,8 @@ floor is 8000 by 6000, and the table is 250 mm/s from 500 mm and 1000 from 1500.
    - a 148 mm gap, from y = 3001 to 3149, in a cage with no sensors (one from 3000 to 3100 fails);
    - a blind strip from x = 4000 to 4050, which runs from the floor's edge through a reach;
    - a blind patch of 150 by 4000 mm, 100 mm from a reach;
-   - a reach 30 mm wide behind a short panel, where one 50 mm wide fails at 1050 mm.
+   - a reach 30 mm wide behind a short panel, on a floor 7000 deep, where one 50 mm wide fails at
+     1050 mm.
 6. **A table whose only row is at 0 mm** gives `PASS` if a sensor covers just the reach.
 7. **A large floor's map hides blind ground.** At the default scale for 100 m, a blind strip 400 mm
    wide along a fence has no red, and nor has one 80 mm wide in the open.
