@@ -144,58 +144,62 @@ without `--walk`, the plan is rejected if a box isn't exactly two points, or if 
 higher than its second. The message names the box, as `accepted[1]` for the second.
 
 ## What's proved and what's tested
-Proved, for all inputs:
-- **The table.** Its rows are accepted exactly when there's at least one, and no speed is higher
-  than another at the same or a greater distance. No row is lost or changed. The speed looked up for
-  a distance is the highest of the rows at or below it, or zero if there are none. It's never above
-  the speed looked up for a larger distance.
-- **The order of the speeds.** The ranks that colors are chosen by count each of the table's
-  different speeds above zero once, from the lowest up. Turning a rank into a color is only tested.
-- **The plan.** Once its JSON is decoded, it's rejected exactly when a reach's outline crosses or
-  touches itself, or has too few corners, and the first such reach is the one picked. Otherwise
-  every robot, sensor, length of fence and box in it is kept unchanged, and none is added. The
-  command draws that plan and that table, and with `--out` only gives a verdict or succeeds if the
-  save did.
+Proved of the inputs, once their JSON and CSV are decoded:
+- **The table** is accepted exactly when it has a row, and no speed is higher than another at the
+  same or a greater distance. No row is lost or changed.
+- **The speed for a distance** is the highest of the rows at or below it, or zero if there are none.
+  It's never above the speed for a larger distance.
+- **The plan** is rejected exactly when a reach's outline crosses or touches itself, or has too few
+  corners, and the first such reach is the one picked. Otherwise every robot, sensor, length of
+  fence and box in it is kept unchanged, and none is added.
+
+Proved of the map:
 - **Shapes.** A point is in a circle exactly when it's no more than the radius from the centre. It's
-  in a polygon exactly when it's on the outline or the outline winds round it, and no straight line
-  gets into a polygon without meeting the outline. src/places.stet has the definitions.
+  in a polygon exactly when it's on the outline or the outline winds round it. src/places.stet has
+  the definitions.
 - **Zero speed.** A point in a reach, or outside every sensor's coverage, gets zero speed.
-- **Fences.** A point is marked inaccessible, with zero speed, exactly when it's in no reach, and a
-  fence meets every straight line from it to every reach's outline. A fence that's in line with the
-  point doesn't count. So a point with a clear line to any part of a polygon reach is never marked.
-  For a circle, the proof is about the polygon that stands in for its outline.
-- **Distance.** A point that none of those rules stops gets the table's speed for its true distance
-  from the nearest place that a robot can reach, rounded down to a millimetre.
-- **Pixels.** The pixels cover the floor, and each stands for a point inside it. In the finished
-  picture, each has the color or pattern for that point's verdict, mixed with any contour there,
-  unless the line of a fence, a sensor or a reach is over it. A pixel that's marked as having no
-  sensor keeps its pattern unless a fence's or a reach's line is over it, whatever the sensors'
-  lines do. That proof takes the palette, the contours and which pixels a line covers as the code
-  gives them, and counts a fence's line as if it had round ends. It leaves out the pixels under a
-  magenta way or its ring.
+- **Fences.** A point is marked inaccessible, with zero speed, exactly when it's in no reach, and
+  fences cut every straight line from it to every reach. A fence that's in line with the point
+  doesn't count.
+- **Distance.** Any other point gets the table's speed for its true distance from the nearest reach,
+  rounded down to a millimetre.
+- **Pixels.** The pixels cover the floor, and each stands for a point inside it. Each is drawn by
+  the rules above for that point, unless a line, a contour or a magenta way or ring is over it. A
+  sensor's line never covers a pixel that's marked as having no sensor.
+- **The order of the speeds.** The table's different speeds above zero are ranked from the lowest
+  up, each once. Choosing a color for each rank is only tested.
+
+Proved of `--walk`, for its 50 mm steps, which [can miss a real way in](#walking-up-to-a-robot):
 - **Steps.** The places, the starts, and which steps are possible and which are seen are exactly as
   described above. src/ground.stet has the definitions.
-- **Too near.** The verdict is `FAIL`, and the exit code 4, exactly when unseen steps lead from a
-  start to a place that's too near a robot. The place that's found for a robot is too near it at the
-  distance given, and wins by the rules for distance and ties. Its way is a shortest one of unseen
-  steps from a start. For a circle, whether fences cut every line goes by the polygon that stands in
-  for it. src/approach.stet has the definitions.
-- **Accepted findings.** No box changes whether the verdict is `FAIL`. Otherwise it's `PASS` exactly
-  when each hiding place that was found lies within a single one of the plan's boxes. Finding them,
-  and putting the mark on a line, are only tested.
-- **The command** checks the plan and the table that it read, and prints no report if it's refused
-  or can't save. Without `--walk`, it checks nothing, prints no report and draws no way.
+- **Too near.** The check fails exactly when unseen steps lead from a start to a place that's too
+  near a robot. The place that it finds for a robot is too near at the distance found, and wins by
+  the rules for distance and ties. Its way is a shortest one of unseen steps from a start.
+  src/approach.stet has the definitions.
+- **Accepted findings.** No box changes whether the check fails. If it doesn't fail, it passes
+  exactly when each hiding place that was found lies within a single one of the plan's boxes.
+  Finding the hiding places is only tested, so a `PASS` doesn't prove that there are no others.
 
-Only tested:
+Proved of the command:
+- It draws the plan and the table that it read, and `--walk` checks those same two.
+- A run that prints a report exits with 4 exactly when the check fails.
+- A run that's refused, or can't save its map, prints no report and doesn't succeed.
+- Without `--walk`, it checks no walk, prints no report and draws no way.
+
+For a round reach, whether fences cut every line is proved of a polygon that stands in for the
+circle, both on the map and in `--walk`. That the polygon is inside the circle, and within 2 mm of
+it, is only tested.
+
+Also only tested:
 - Decoding the JSON and the CSV, and that each is read from the file that was named for it.
+- That a bad box is rejected and named.
 - The other exit codes, and the wording of a rejection, with the two edges that it names.
-- Finding the hiding places, which the choice between `WARN` and `PASS` rests on.
-- That a bad box is rejected and named, that just the accepted lines are marked, and that boxes
-  change no other part of those lines, their order or the map.
-- The report's wording, and that the map shows each way that was found, with its ring and its key.
-- That the polygon which stands in for a circle is inside it, and within 2 mm of it.
-- What the colors and patterns look like, where contours and lines fall, that every fence, sensor
-  and reach gets its line, the key and the axes.
+- That the printed report says what the check found: each line's robot and numbers, which lines end
+  with `(accepted)`, and the word `PASS`, `WARN` or `FAIL`.
+- That boxes change no other part of a line, the order of the lines or the map.
+- That the map shows each way that was found, with its ring and its key.
+- What the colors and patterns look like, which pixels the contours and lines cover, that every
+  fence, sensor and reach gets its line, the key and the axes.
 - That a gap in a fence shows, that fences which meet look joined, and that a short fence shows.
 - Writing the picture as a PPM, and that a failed save never leaves half a map.
 - That time grows roughly in step with the plan, for round guards and for halls of cages, and that a
