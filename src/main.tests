@@ -343,6 +343,53 @@ test "only --walk refuses a floor over 200,000 mm" with scenarios {
   })
 }
 
+// A floor of 8 m by 6 m with no sensors, which is fenced all round on its edge.
+fn fenced_floor(robots: [Str]) -> Text {
+  """
+    \{"floor":\{"width":8000,"depth":6000},"robots":[{robots.join(",")}],"sensors":[],
+    "fences":[[[0,0],[8000,0],[8000,6000],[0,6000],[0,0]]]}
+    """
+}
+
+const through_edge = `{"circle":{"centre":[1100,3000],"radius":1500}}`
+const touching_edge = `{"circle":{"centre":[1500,3000],"radius":1500}}`
+const off_floor = `{"circle":{"centre":[40000,3000],"radius":500}}`
+
+fn expect_off_floor(robot: Int) {
+  message = "--walk needs the floor to hold every reach, but robots[{robot}] goes beyond its edge"
+  expect_refusal("plan table --walk", 2, message)
+  expect_refusal("plan table --walk -o map", 2, message)
+}
+
+test "only --walk refuses a reach that leaves the floor, and it names the first" with scenarios {
+  with_walk_cell(fenced_floor([through_edge]), two_rows, () => {
+    expect_off_floor(0)
+
+    just_over = `{"polygon":[[5000,5000],[6000,5000],[5500,6001]]}`
+    write_file("plan", fenced_floor([touching_edge, just_over, off_floor]))
+    expect_off_floor(1)
+
+    write_file("plan", fenced_floor([through_edge, off_floor]))
+    expect run_command("plan table -o map --scale 200") == CommandResult {}
+    expect (read_file_bytes("map") else []).starts_with("P6\n")
+  })
+}
+
+test "a reach may touch the floor's edge" with scenarios {
+  plan = fenced_floor([touching_edge, `{"polygon":[[0,0],[8000,0],[8000,6000],[0,6000]]}`])
+  expect_report(plan, two_rows, 0, ["robots[0]: ok", "robots[1]: ok", "PASS"])
+}
+
+test "a reach off the floor comes after the floor's size, and before a FAIL" with scenarios {
+  with_tool(() => {
+    write_open_plan([small_disc, off_floor], bow_tie)
+    expect_off_floor(1)
+
+    write_file("plan", fenced_floor([through_edge]).replace("8000", "200001"))
+    expect_refusal("plan table --walk", 2, "--walk needs a floor of at most 200000 mm each way")
+  })
+}
+
 test "a run that's refused, or can't save its map, prints no report" with scenarios {
   with_tool(() => {
     write_file("bad", header)
