@@ -1,10 +1,10 @@
 // The check that --walk prints.
 import parallel
 import ./approach { Approach, NeverSeen, is_nearest, is_never_seen, is_too_near }
-import ./geometry { Bounds, Point }
+import ./geometry { Bounds, Place, Point, Shape }
 import ./ground { Ground }
 import ./hiding { HidingPlace, hiding_places }
-import ./plan { Plan }
+import ./plan { Floor, Plan }
 import ./speeds { Table }
 
 pub table Outcome | word: Str | exit_code: u8 {
@@ -20,7 +20,21 @@ pub type Report {
   pub readonly accepted: List<Bounds>,
 }
 
+// Whether every part of the reach is on the floor, which includes its edge.
+spec fn lies_on(floor: Floor, reach: Shape) -> Bool {
+  every place: Place {
+    if reach.has(place) {
+      0 <= place.x <= floor.width * place.scale and 0 <= place.y <= floor.depth * place.scale
+    }
+  }
+}
+
 pub fn Report.new(plan: Plan, speeds: Table) -> Report {
+  // The plan says nothing of the ground beyond the floor, so no verdict may depend on it.
+  claim if Ground(plan) succeeds {
+    succeeds == every robot in plan.robots { lies_on(plan.floor, robot.reach) }
+  }
+
   claim if Ground(plan) returns ground {
     succeeds and result.approaches.size == plan.robots.size and every at, robot in plan.robots {
       is_nearest(result.approaches[at], ground, robot, speeds)

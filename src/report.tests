@@ -127,3 +127,30 @@ fn expect_model_report(edit rng: Rng) {
   expect boxed.text().replace(" (accepted)", "").cut_last('\n').0 == report.text().cut_last('\n').0
   expect boxed.ways() == report.ways()
 }
+
+// How far a reach stops short of one of the floor's edges.
+type Margin = Int where -1 <= it <= 2
+
+test "a plan gets a verdict just when no reach goes beyond an edge" (
+  sides: [[Margin; 4]; 2],
+  is_round: Bool,
+) {
+  floor = Floor { width: 200, depth: 201 }
+  [left, bottom, right, top] = sides[0]
+  diamond = polygon([(left, 90), (90, bottom), (200 - right, 90), (90, 201 - top)])
+  [x, y, slack, _] = sides[1]
+  disc = circle(100 + x, 100 + y, 99 - slack)
+  reaches = if is_round { [disc, diamond] } else { [circle(9, 9, 9), diamond] }
+  is_off = reaches.any(reach => {
+    any along in -9..210 {
+      [at(-1, along), at(201, along), at(along, -1), at(along, 202)].any(out => reach.contains(out))
+    }
+  })
+
+  plan = Plan(floor, reaches, fences: [], sensors: [])
+  if is_off {
+    expect Report(plan, speed_table([(500, 250)])) fails
+  } else {
+    expect Report(plan, speed_table([(500, 250)])).outcome() == :failed
+  }
+}
