@@ -21,12 +21,14 @@
 8. A sensor's line never hides a pixel of ground that's marked as having no sensor.
 9. If unseen steps lead from a start to a place that's too near a robot, the verdict is `FAIL`.
 10. Every place that's reported as too near is so, and I can get there never seen.
-11. Without `--walk`, no walk is checked, printed or drawn, and its limit on the floor doesn't
-    apply.
+11. Without `--walk`, no walk is checked, printed or drawn, and its limits on the floor's size and
+    on reaches that leave the floor don't apply.
 12. A finding that no single box holds is never marked as accepted, and counts toward the verdict.
 13. No box removes a line from the report, or changes its numbers.
 14. A plan with no boxes gives the same report and map as one with no `accepted` field, and no box
     changes the map.
+15. `--walk` never gives a verdict on a plan whose reach leaves the floor, and refuses no other on
+    that ground.
 
 ## Other rules
 - Hatching goes by straight lines. So ground behind a free-standing panel is hatched if the panel
@@ -49,7 +51,8 @@
   use the true circle.
 - A fence's line ends square, within half a pixel of its last post. One that's shorter than a pixel
   shows as a tick or a dot. It's 5 pixels thick, even where that covers part of a gap beside it.
-- Shapes and fences may go past the floor's edge, which isn't a fence.
+- Sensors and fences may go past the floor's edge, which isn't a fence. So may a reach, but only
+  without `--walk`.
 - A plan needs all its fields but `accepted`, and at least one robot, since with none all the floor
   would be "fenced off". An unknown field is rejected, and so is a null one. `fences`, `sensors` and
   `accepted` may be empty.
@@ -74,7 +77,8 @@
   hatched, because another is in view.
 - With `--walk` and no `--out`, a `--scale` that's too fine for the floor is ignored.
 - A missing `--out` is reported after any other mistake in the command line.
-- A rejected plan or table is reported ahead of a floor that's too large to walk.
+- A rejected plan or table is reported ahead of a floor that's too large to walk. Next comes a reach
+  that leaves the floor, and then a bad `--scale` or `--out` for the map.
 - The report is printed after the map is saved. The key has the magenta line only if a way is drawn,
   so with no `FAIL` the map is the same as without `--walk`.
 - A way and its ring are drawn over everything else, and a ring at the floor's edge is drawn whole.

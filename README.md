@@ -79,7 +79,10 @@ finer rules.
 
 ## Walking up to a robot
 `--walk` prints a report, and makes `--out` optional. It refuses a floor over 200,000 mm either way,
-with exit code 2. A run that exits with 1, 2 or 3 prints no report.
+with exit code 2. It then refuses, in the same way, a plan in which any part of a reach lies beyond
+the floor's edge, fenced or not, since the plan says nothing of the ground out there. Touching the
+edge is allowed. The message names the first such reach, as `robots[1]` for the second. A run that
+exits with 1, 2 or 3 prints no report and saves no map.
 
     robots[0]: ok
     robots[1]: too near at (4000, 3000), 600 mm
@@ -116,7 +119,7 @@ that robot ok. The steps can also miss:
 - **A blind strip** up to 50 mm wide, or about 70 mm if it slants. Beside a fence, add 50 mm.
 - **Ground between the places or close to a fence,** where you could stand nearer to a robot.
 - **A reach too small or thin to have a place in it.** No walk leads into it, so it's only near
-  where there's a clear line to it. The same goes for a reach that's off the floor.
+  where there's a clear line to it.
 - **A hiding place** up to 150 mm across, or more if it slants or has a fence beside it.
 - **Any way in but on foot from the floor's edge,** such as over or under a fence. A fence along the
   edge leaves nowhere to start there, so a floor that's fenced all round on its edge passes.
@@ -170,6 +173,8 @@ Proved of the map:
   up, each once. Choosing a color for each rank is only tested.
 
 Proved of `--walk`, for its 50 mm steps, which [can miss a real way in](#walking-up-to-a-robot):
+- **Reaches.** On a floor that isn't too large, the check gives a verdict exactly when every part of
+  every reach is on the floor. Otherwise the first reach that isn't is the one picked.
 - **Steps.** The places, the starts, and which steps are possible and which are seen are exactly as
   described above. src/ground.stet has the definitions.
 - **Too near.** The check fails exactly when unseen steps lead from a start to a place that's too

@@ -245,13 +245,25 @@ pub fn Shape.bounds(self) -> Bounds {
     }
     :polygon(polygon) => {
       bounds = polygon.bounds()
-      prove every point: Point {
-        if not bounds.contains(point) { not polygon.has(point.place()) }
-      } by {
-        polygon_stays_in_bounds(polygon, bounds, point)
-      }
-
+      proof polygon_stays_in_bounds(polygon, bounds)
       bounds
+    }
+  }
+}
+
+// Whether every part of the shape is in the bounds, or on their edge.
+pub fn Shape.fits_in(self, bounds: Bounds) -> Bool {
+  claim result == @keeps_to(bounds)
+
+  match self {
+    :circle(circle) => {
+      proof circle_keeps_to_its_square(circle, bounds)
+      square = @bounds()
+      bounds.contains(square.low) and bounds.contains(square.high)
+    }
+    :polygon(polygon) => {
+      proof polygon_keeps_to_its_corners(polygon, bounds)
+      polygon.corners.all(corner => bounds.contains(corner))
     }
   }
 }

@@ -6,9 +6,9 @@ import system
 import ./canvas { Canvas }
 import ./geometry { Length }
 import ./grid { Grid }
-import ./ground { max_floor_side }
+import ./ground { FloorTooLarge, max_floor_side }
 import ./plan { Plan }
-import ./report { Report }
+import ./report { ReachOffFloor, Report }
 import ./sheet
 import ./speeds { Table }
 
@@ -63,11 +63,14 @@ fn refuse_to_overwrite(input: Path, out: Path) {
 }
 
 fn check_walks(plan: Plan, speeds: Table) -> Report {
-  Report(plan, speeds) catch _ {
-    fail Failure {
-      problem: :bad_usage,
-      message: "--walk needs a floor of at most {max_floor_side} mm each way",
+  Report(plan, speeds) catch e {
+    need = match e {
+      FloorTooLarge(_) => "a floor of at most {max_floor_side} mm each way"
+      ReachOffFloor(off) =>
+        "the floor to hold every reach, but robots[{off.robot}] goes beyond its edge"
     }
+
+    fail Failure { problem: :bad_usage, message: "--walk needs {need}" }
   }
 }
 

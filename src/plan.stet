@@ -6,6 +6,10 @@ import ./sight { Target }
 // The floor reaches from (0, 0) to (width, depth).
 pub data Floor { width: Length, depth: Length }
 
+pub fn Floor.bounds(self) -> Bounds {
+  Bounds { low: Point { x: 0, y: 0 }, high: Point { x: @width, y: @depth } }
+}
+
 pub type Robot { pub readonly reach: Shape, pub readonly target: Target }
   claim @target.outline == @reach.outline()
   claim not @reach.is_tangled()

@@ -29,32 +29,45 @@ spec fn lies_on(floor: Floor, reach: Shape) -> Bool {
   }
 }
 
+// `robot` counts from zero.
+pub data ReachOffFloor { robot: Int }
+
 pub fn Report.new(plan: Plan, speeds: Table) -> Report {
   // The plan says nothing of the ground beyond the floor, so no verdict may depend on it.
   claim if Ground(plan) succeeds {
     succeeds == every robot in plan.robots { lies_on(plan.floor, robot.reach) }
   }
 
-  claim if Ground(plan) returns ground {
-    succeeds and result.approaches.size == plan.robots.size and every at, robot in plan.robots {
+  // The reach that's named is the first such one, on a floor that isn't too large.
+  claim if fails ReachOffFloor { robot } {
+    Ground(plan) succeeds
+      and 0 <= robot < plan.robots.size
+      and not lies_on(plan.floor, plan.robots[robot].reach)
+      and every earlier in 0..robot { lies_on(plan.floor, plan.robots[earlier].reach) }
+  }
+
+  claim if succeeds and Ground(plan) returns ground {
+    result.approaches.size == plan.robots.size and every at, robot in plan.robots {
       is_nearest(result.approaches[at], ground, robot, speeds)
     }
   }
 
   // The check fails exactly when unseen steps lead to a place that's too near a robot.
-  claim if Ground(plan) returns ground {
-    succeeds
-      and (result.outcome() == :failed) == any robot in plan.robots {
-        any place: Point, distance: Int, steps: Int {
-          is_never_seen(ground, place, steps)
-            and is_too_near(ground, robot, speeds, place, distance)
-        }
+  claim if succeeds and Ground(plan) returns ground {
+    (result.outcome() == :failed) == any robot in plan.robots {
+      any place: Point, distance: Int, steps: Int {
+        is_never_seen(ground, place, steps) and is_too_near(ground, robot, speeds, place, distance)
       }
+    }
   }
 
   claim if succeeds { result.accepted == plan.accepted }
 
   ground = Ground(plan)
+  for at, robot in plan.robots {
+    if not robot.reach.fits_in(plan.floor.bounds()) { fail ReachOffFloor { robot: at } }
+  }
+
   never_seen = NeverSeen(ground)
   Report {
     approaches: parallel.map(plan.robots, robot => never_seen.nearest_approach(robot, speeds)),

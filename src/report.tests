@@ -24,13 +24,24 @@ fn shape_at(edit rng: Rng, corner: Point, size: Int) -> Shape {
   }
 }
 
+// A reach that the floor holds, with the point that it's drawn from. A narrow floor may hold none.
+fn reach_on(edit rng: Rng, floor: Floor) -> (Point, Shape)? {
+  for _ in 0..100 {
+    middle = point_on(edit rng, floor)
+    reach = shape_at(edit rng, middle, 250)
+    if reach.fits_in(floor.bounds()) { return (middle, reach) }
+  }
+
+  none
+}
+
 // Robots stand alone or in crooked cages. A cage is shut, or has a gap that a sensor may watch.
-fn generated_plan(edit rng: Rng) -> Plan {
+fn generated_plan(edit rng: Rng) -> Plan? {
   floor = Floor { width: 2 + length(edit rng, 3600), depth: 2 + length(edit rng, 2000) }
   var reaches = List<Shape>(), fences = List<Segment>(), sensors = List<Shape>()
   for _ in 0..=rng.below(3) {
-    middle = point_on(edit rng, floor)
-    reaches.push(shape_at(edit rng, middle, 250))
+    (middle, reach) = try reach_on(edit rng, floor)
+    reaches.push(reach)
     if rng.below(4) == 0 { continue }
 
     (left, right) = (middle.x - 100 - length(edit rng, 400), middle.x + 300 + length(edit rng, 600))
@@ -109,7 +120,7 @@ test "the report and the ways of generated cells match the model" (seed: u64) {
 }
 
 fn expect_model_report(edit rng: Rng) {
-  plan = generated_plan(edit rng)
+  plan = generated_plan(edit rng) else return expect_model_report(edit rng)
   far = [0, 1 + length(edit rng, 400), 1 + length(edit rng, 2000), 99_000][rng.below(4)]
   speeds = speed_table([(far, 250), (far + 100, 250)])
   (report, model) = (Report(plan, speeds), Model(plan))
@@ -141,15 +152,15 @@ test "a plan gets a verdict just when no reach goes beyond an edge" (
   [x, y, slack, _] = sides[1]
   disc = circle(100 + x, 100 + y, 99 - slack)
   reaches = if is_round { [disc, diamond] } else { [circle(9, 9, 9), diamond] }
-  is_off = reaches.any(reach => {
+  first_off = reaches.find_where(reach => {
     any along in -9..210 {
       [at(-1, along), at(201, along), at(along, -1), at(along, 202)].any(out => reach.contains(out))
     }
   })
 
   plan = Plan(floor, reaches, fences: [], sensors: [])
-  if is_off {
-    expect Report(plan, speed_table([(500, 250)])) fails
+  if first_off is some(robot) {
+    expect Report(plan, speed_table([(500, 250)])) fails ReachOffFloor(off) and off.robot == robot
   } else {
     expect Report(plan, speed_table([(500, 250)])).outcome() == :failed
   }

@@ -169,37 +169,72 @@ proof fn square_grows(root: Int, limit: Int) {
 }
 
 proof fn circle_stays_in_bounds(circle: Circle) {
-  claim every point: Point {
-    if circle.has(point.place()) {
-      max((point.x - circle.centre.x).abs(), (point.y - circle.centre.y).abs()) <= circle.radius
+  claim every place: Place {
+    if circle.has(place) {
+      (place.x - circle.centre.x * place.scale).abs() <= circle.radius * place.scale
+        and (place.y - circle.centre.y * place.scale).abs() <= circle.radius * place.scale
     }
   } by {
-    square_grows(point.x - circle.centre.x, circle.radius)
-    square_grows(point.y - circle.centre.y, circle.radius)
+    square_grows(place.x - circle.centre.x * place.scale, circle.radius * place.scale)
+    square_grows(place.y - circle.centre.y * place.scale, circle.radius * place.scale)
   }
 }
 
-proof fn polygon_stays_in_bounds(polygon: Polygon, bounds: Bounds, point: Point) {
-  require every corner in polygon.corners { bounds.contains(corner) }
-  require not bounds.contains(point)
-  claim not polygon.has(point.place())
+pub spec fn Shape.keeps_to(self, bounds: Bounds) -> Bool {
+  every place: Place {
+    if @has(place) { bounds.has(place) }
+  }
+}
 
-  outline_stays_in_bounds(polygon, bounds, point.place())
-  if point.y < bounds.low.y or point.y >= bounds.high.y {
-    nothing_winds_above_or_below(polygon, bounds, point, polygon.corners.size)
-  } else if polygon.has(point.place()) {
-    // A line down from the height of the bounds' top would get in without meeting the outline.
-    above = Point { x: point.x, y: bounds.high.y }
-    outline_stays_in_bounds(polygon, bounds, above.place())
-    nothing_winds_above_or_below(polygon, bounds, above, polygon.corners.size)
-    line_into_polygon_meets_outline(polygon, above, point.place())
-    prove every blend: Blend {
-      not polygon.outline_has(between(above.place(), point.place(), blend))
+spec fn square_keeps_to(circle: Circle, bounds: Bounds) -> Bool {
+  Circle { centre, radius } = circle
+  bounds.low.x + radius <= centre.x <= bounds.high.x - radius
+    and bounds.low.y + radius <= centre.y <= bounds.high.y - radius
+}
+
+proof fn circle_keeps_to_its_square(circle: Circle, bounds: Bounds) {
+  claim Shape.circle(circle).keeps_to(bounds) == square_keeps_to(circle, bounds)
+
+  (shape, x, y, radius) = (Shape.circle(circle), circle.centre.x, circle.centre.y, circle.radius)
+  if square_keeps_to(circle, bounds) {
+    circle_stays_in_bounds(circle)
+    prove every place: Place {
+      if shape.has(place) { bounds.has(place) }
     } by {
-      place = between(above.place(), point.place(), blend)
-      prove place.x == point.x * place.scale
-      outline_stays_in_bounds(polygon, bounds, place)
+      mul_monotonic(bounds.low.x + radius, x, place.scale)
+      mul_monotonic(x, bounds.high.x - radius, place.scale)
+      mul_monotonic(bounds.low.y + radius, y, place.scale)
+      mul_monotonic(y, bounds.high.y - radius, place.scale)
     }
+  } else {
+    // The circle touches each side of its square.
+    prove shape.has(Place { x: x - radius, y, scale: 1 })
+    prove shape.has(Place { x: x + radius, y, scale: 1 })
+    prove shape.has(Place { x, y: y - radius, scale: 1 })
+    prove shape.has(Place { x, y: y + radius, scale: 1 })
+  }
+}
+
+proof fn polygon_keeps_to_its_corners(polygon: Polygon, bounds: Bounds) {
+  claim Shape.polygon(polygon).keeps_to(bounds)
+    == every corner in polygon.corners { bounds.contains(corner) }
+
+  if every corner in polygon.corners { bounds.contains(corner) } {
+    polygon_stays_in_bounds(polygon, bounds)
+  } else {
+    prove every at, corner in polygon.corners { Shape.polygon(polygon).has(corner.place()) } by {
+      spanned_point_is_on_segment(polygon.edge(at), corner)
+    }
+  }
+}
+
+proof fn polygon_stays_in_bounds(polygon: Polygon, bounds: Bounds) {
+  require every corner in polygon.corners { bounds.contains(corner) }
+  claim every place: Place {
+    if not bounds.has(place) { not polygon.has(place) }
+  } by {
+    outline_stays_in_bounds(polygon, bounds, place)
+    passings_cancel_outside(polygon, bounds, place, polygon.corners.size)
   }
 }
 
@@ -217,8 +252,31 @@ proof fn outline_stays_in_bounds(polygon: Polygon, bounds: Bounds, place: Place)
   }
 }
 
-proof fn nothing_winds_above_or_below(polygon: Polygon, bounds: Bounds, point: Point, count: Int) {
+// Outside the bounds, edges pass a place's right only if it's to the left of them all. They then
+// pass whenever they go from below it to above it or back, which evens out round the outline.
+proof fn passings_cancel_outside(polygon: Polygon, bounds: Bounds, place: Place, count: Int) {
   require every corner in polygon.corners { bounds.contains(corner) }
-  require point.y < bounds.low.y or point.y >= bounds.high.y
-  claim polygon.winding(point.place(), count) == 0
+  require not bounds.has(place) and 1 <= count <= polygon.corners.size
+  claim polygon.winding(place, count)
+    == level_of(polygon.corners[count - 1], bounds, place)
+      - level_of(polygon.corners[polygon.corners.size - 1], bounds, place)
+
+  passing_outside(polygon.edge(count - 1), bounds, place)
+  if count > 1 { passings_cancel_outside(polygon, bounds, place, count - 1) }
+}
+
+spec fn level_of(corner: Point, bounds: Bounds, place: Place) -> Int {
+  if place.x < bounds.low.x * place.scale and place.y < corner.y * place.scale { 1 } else { 0 }
+}
+
+proof fn passing_outside(edge: Segment, bounds: Bounds, place: Place) {
+  require bounds.contains(edge.from) and bounds.contains(edge.to) and not bounds.has(place)
+  claim edge.passing(place) == level_of(edge.to, bounds, place) - level_of(edge.from, bounds, place)
+
+  (start, end) = (edge.from.y * place.scale - place.y, edge.to.y * place.scale - place.y)
+  (first, last) = (edge.from.x * place.scale - place.x, edge.to.x * place.scale - place.x)
+  prove bounds.has(Place { x: first + place.x, y: start + place.y, scale: place.scale })
+  prove bounds.has(Place { x: last + place.x, y: end + place.y, scale: place.scale })
+  prove edge.side_of(place) * place.scale == first * end - last * start
+  signs_agree(edge.side_of(place), place.scale, first, end, last, start)
 }
