@@ -500,6 +500,21 @@ test "a finding in two boxes is marked once" with scenarios {
   ])
 }
 
+test "a box stops accepting a hiding place once a robot is put in it" with scenarios {
+  third_robot = `,{"circle":{"centre":[10600,6800],"radius":300}}],"fences"`
+  plan: List<Text> = [example_cell.join("").replace(`],"fences"`, third_robot)]
+  boxes = ["[[10250,6450],[10950,7150]]", "[[1050,650],[2800,2150]]", "[[9050,650],[10950,1950]]"]
+  expect_report_with(plan, boxes, five_rows, 0, [
+    "robots[0]: ok",
+    "robots[1]: ok",
+    "robots[2]: ok",
+    "hiding place: (10250, 6450) to (10950, 7150), 0 mm from robots[2]",
+    "hiding place: (1050, 650) to (2800, 2150), 2675 mm from robots[0] (accepted)",
+    "hiding place: (9050, 650) to (10950, 1950), 3114 mm from robots[1] (accepted)",
+    "WARN",
+  ])
+}
+
 test "an empty list of boxes changes nothing" with scenarios {
   expect_report_with(door_cell, [], five_rows, 0, [
     "robots[0]: ok",
