@@ -432,7 +432,14 @@ test "a bad box gets the plan rejected, with or without --walk" with scenarios {
     )
 
     write_file("plan", accepting(beam_cell, ["[[1000,1000],[7000,1000],[7000,5000]]"]))
-    expect_refusal(command, 1, `the plan is rejected: "accepted[0]": needs exactly two points`)
+    expect_refusal(
+      command,
+      1,
+      `the plan is rejected: "accepted[0]": needs exactly two points, and then at most a distance`,
+    )
+
+    write_file("plan", accepting(beam_cell, ["[[0,0],[9,9],1202]", "[[0,0],[9,9],-1]"]))
+    expect_refusal(command, 1, `the plan is rejected: "accepted[1][2]": must be 0 to 1000000`)
   })
 }
 

@@ -14,12 +14,17 @@ pub type Robot { pub readonly reach: Shape, pub readonly target: Target }
   claim @target.outline == @reach.outline()
   claim not @reach.is_tangled()
 
+pub type BoxDistance = Int where 0 <= it <= 1_000_000  // in mm
+
+// A box round hiding places that have been dealt with, and the least distance that it accepts.
+pub data AcceptedBox { bounds: Bounds, distance: BoxDistance? = none }
+
 pub type Plan {
   pub floor: Floor,
   pub readonly robots: List<Robot>,
   pub readonly fences: List<Segment>,
   pub sensors: List<Shape>,
-  pub accepted: List<Bounds>,  // Boxes round the findings that have been dealt with.
+  pub accepted: List<AcceptedBox>,
 } where robots.size > 0
   // Each robot is looked for behind the plan's own fences.
   claim every robot in @robots { is_permutation(robot.target.fences(), @fences) }
@@ -36,7 +41,7 @@ pub fn Plan.new(
   reaches: [Shape],
   take fences: List<Segment>,
   take sensors: List<Shape>,
-  take accepted: List<Bounds> = [],
+  take accepted: List<AcceptedBox> = [],
 ) -> Plan {
   require reaches.size > 0
   claim succeeds == every reach in reaches { not reach.is_tangled() }
@@ -78,7 +83,7 @@ pub fn Plan.from_json(source: [u8]) -> Plan {
     file.robots.map(entry => entry.shape()),
     file.fences.flat_map(posts => segments_between(posts)),
     file.sensors.map(entry => entry.shape()),
-    file.accepted.map(box => Bounds { low: point_at(box[0]), high: point_at(box[1]) }),
+    file.accepted.map(entry => box_of(entry)),
   )
 }
 
@@ -97,10 +102,16 @@ type Reaches = List<ShapeEntry> where it.size > 0, "needs at least one robot"
 type Posts = List<Pair> where it.size >= 2, "needs at least two points"
 type Corners = List<Pair> where it.size >= 3, "needs at least three corners"
 type ShapeEntry = circle(CircleEntry) | polygon(Corners)
-type TwoPoints = List<Pair> where it.size == 2, "needs exactly two points"
+type BoxItem = point(Pair) | distance(BoxDistance)
 
-type BoxEntry = TwoPoints
-  where it[0].0 <= it[1].0 and it[0].1 <= it[1].1,
+BoxItem is Json { tag = :untagged }
+
+type BoxItems = List<BoxItem>
+  where it is [:point(_), :point(_)] | [:point(_), :point(_), :distance(_)],
+    "needs exactly two points, and then at most a distance"
+
+type BoxEntry = BoxItems
+  where it is [:point(low), :point(high), ..] and low.0 <= high.0 and low.1 <= high.1,
     "needs its lowest x and y first, then its highest"
 
 data CircleEntry { centre: Pair, radius: Length }
@@ -115,9 +126,7 @@ spec fn is_plan_of(plan: Plan, file: PlanFile) -> Bool {
     and plan.sensors.size == file.sensors.size
     and (every at, sensor in plan.sensors { is_shape_of(sensor, file.sensors[at]) })
     and plan.accepted.size == file.accepted.size
-    and (every at, box in plan.accepted {
-      is_at(box.low, file.accepted[at][0]) and is_at(box.high, file.accepted[at][1])
-    })
+    and (every at, box in plan.accepted { is_box_of(box, file.accepted[at]) })
     and (every posts in file.fences {
       every at in 1..posts.size {
         any fence in plan.fences { joins(fence, posts, at) }
@@ -141,6 +150,17 @@ spec fn is_shape_of(shape: Shape, entry: ShapeEntry) -> Bool {
   }
 }
 
+spec fn is_box_of(box: AcceptedBox, items: [BoxItem]) -> Bool {
+  items is [:point(low), :point(high), ..]
+    and is_at(box.bounds.low, low)
+    and is_at(box.bounds.high, high)
+    and if items is [_, _, :distance(written)] {
+      box.distance == written
+    } else {
+      box.distance is none
+    }
+}
+
 // Whether the fence runs to this post from the one before it.
 spec fn joins(fence: Segment, posts: [Pair], at: Int) -> Bool {
   1 <= at < posts.size and is_at(fence.from, posts[at - 1]) and is_at(fence.to, posts[at])
@@ -156,6 +176,16 @@ fn ShapeEntry.shape(self) -> Shape {
   match self {
     :circle(entry) => :circle(Circle { centre: point_at(entry.centre), radius: entry.radius })
     :polygon(corners) => :polygon(Polygon { corners: corners.map(point_at) })
+  }
+}
+
+fn box_of(entry: BoxEntry) -> AcceptedBox {
+  claim is_box_of(result, entry)
+
+  [:point(low), :point(high), ..] = entry else panic("a box starts with two points")
+  AcceptedBox {
+    bounds: Bounds { low: point_at(low), high: point_at(high) },
+    distance: if entry is [_, _, :distance(distance)] { distance } else { none },
   }
 }
 

@@ -70,16 +70,47 @@ test "boxes may be left out, overlap, be flat or go past the floor's edge" {
   expect Plan.from_json(sample_with("[]")).accepted == []
 
   boxes = "[[[1, 2], [3, 4]], [[1, 2], [1, 9]], [[5, 6], [5, 6]], [[-1000000, 7], [1000000, 7]]]"
-  expect Plan.from_json(sample_with(boxes)).accepted
+  expect Plan.from_json(sample_with(boxes)).accepted.map(accepted => accepted.bounds)
     == [box(1, 2, 3, 4), box(1, 2, 1, 9), box(5, 6, 5, 6), box(-1_000_000, 7, 1_000_000, 7)]
+}
+
+test "a box may end with a distance" {
+  boxes = "[[[1, 2], [3, 4], 0], [[1, 2], [3, 4]], [[5, 6], [7, 8], 1000000]]"
+  expect Plan.from_json(sample_with(boxes)).accepted == [
+    AcceptedBox { bounds: box(1, 2, 3, 4), distance: 0 },
+    AcceptedBox { bounds: box(1, 2, 3, 4), distance: none },
+    AcceptedBox { bounds: box(5, 6, 7, 8), distance: 1_000_000 },
+  ]
 }
 
 fn problem_with_boxes(boxes: Str) -> Text { problem_with(`"fences"`, accepting(boxes)) }
 
-test "a box that isn't exactly two points is refused, and named" {
-  box = each("[]", "[[1, 2]]", "[[1, 2], [3, 4], [5, 6]]", "[[3, 4], [1, 2], [5, 6]]")
+test "a box that isn't two points and at most a distance is refused, and named" {
+  box = each(
+    "[]",
+    "[[1, 2]]",
+    "[[1, 2], [3, 4], [5, 6]]",
+    "[[3, 4], [1, 2], [5, 6]]",
+    "[[1, 2], 5]",
+    "[[1, 2], 5, [3, 4]]",
+    "[[1, 2], [3, 4], 5, 6]",
+  )
   expect problem_with_boxes("[[[1, 2], [3, 4]], {box}]")
-    == `"accepted[1]": needs exactly two points`
+    == `"accepted[1]": needs exactly two points, and then at most a distance`
+}
+
+test "a box's distance is whole millimetres from 0 to 1,000,000" {
+  (third, problem) = each(
+    ("-1", "must be 0 to 1000000"),
+    ("1000001", "must be 0 to 1000000"),
+    ("1.5", "must be a whole number"),
+    ("null", "is null"),
+    (`"5"`, "must be a number or a list"),
+    ("true", "must be a number or a list"),
+    (`{}`, "must be a number or a list"),
+  )
+  expect problem_with_boxes("[[[1, 2], [3, 4]], [[1, 2], [3, 4], {third}]]")
+    == "\"accepted[1][2]\": {problem}"
 }
 
 test "a box whose first x or y is higher than its second is refused, and the first is named" {
@@ -94,12 +125,13 @@ test "a box's points are whole millimetres within the limit, and the list can't 
   expect problem_with_boxes("[[[1.5, 2], [3, 4]]]") == `"accepted[0][0][0]": must be a whole number`
   expect problem_with_boxes("[[[1, 2, 3], [3, 4]]]")
     == `"accepted[0][0][2]": has the wrong number of items`
-  expect problem_with_boxes("[[1, 2], [3, 4]]") == `"accepted[0][0]": must be a list`
+  expect problem_with_boxes("[[1, 2], [3, 4]]")
+    == `"accepted[0]": needs exactly two points, and then at most a distance`
   expect problem_with_boxes("null") == `"accepted": is null`
 }
 
 test "a damaged plan never causes a panic" (position: u16, new_byte: u8?) {
-  for whole in [sample, sample_with("[[[1, 2], [3, 4]], [[5, 6], [5, 6]]]")] {
+  for whole in [sample, sample_with("[[[1, 2], [3, 4]], [[5, 6], [5, 6], 7]]")] {
     var source = copy whole.bytes
     index = Int(position) % source.size
     if new_byte is some(byte) { source[index] = byte } else { source.truncate(index) }

@@ -4,7 +4,7 @@ import ./approach { Approach, NeverSeen, is_nearest, is_never_seen, is_too_near 
 import ./geometry { Bounds, Place, Point, Shape }
 import ./ground { Ground }
 import ./hiding { HidingPlace, hiding_places }
-import ./plan { Floor, Plan }
+import ./plan { AcceptedBox, Floor, Plan }
 import ./speeds { Table }
 
 pub table Outcome | word: Str | exit_code: u8 {
@@ -17,7 +17,7 @@ pub table Outcome | word: Str | exit_code: u8 {
 pub type Report {
   pub readonly approaches: List<Approach?>,
   pub readonly hiding_places: List<HidingPlace>,
-  pub readonly accepted: List<Bounds>,
+  pub readonly accepted: List<AcceptedBox>,
 }
 
 // Whether every part of the reach is on the floor, which includes its edge.
@@ -84,17 +84,17 @@ spec fn holds(box: Bounds, point: Point) -> Bool {
 // Whether one box holds all the points that a finding's line gives.
 fn Report.accepts(self, points: [Point]) -> Bool {
   claim result == any box in @accepted {
-    every point in points { holds(box, point) }
+    every point in points { holds(box.bounds, point) }
   }
 
-  @accepted.any(box => points.all(point => box.contains(point)))
+  @accepted.any(box => points.all(point => box.bounds.contains(point)))
 }
 
 pub fn Report.outcome(self) -> Outcome {
   claim (result == :passed)
     == ((every approach in @approaches { approach is none }) and every found in @hiding_places {
       any box in @accepted {
-        holds(box, found.bounds.low) and holds(box, found.bounds.high)
+        holds(box.bounds, found.bounds.low) and holds(box.bounds, found.bounds.high)
       }
     })
 
@@ -103,7 +103,7 @@ pub fn Report.outcome(self) -> Outcome {
     every found in @hiding_places {
       every point: Point {
         if holds(found.bounds, point) {
-          any box in @accepted { holds(box, point) }
+          any box in @accepted { holds(box.bounds, point) }
         }
       }
     }

@@ -130,7 +130,7 @@ fn expect_model_report(edit rng: Rng) {
   }
 
   var boxed_plan = plan
-  boxed_plan.accepted = generated_boxes(edit rng, report)
+  boxed_plan.accepted = generated_boxes(edit rng, report).map(bounds => AcceptedBox { bounds })
   boxed = Report(boxed_plan, speeds)
   expect boxed.text() == Model(boxed_plan).report(speeds)
 

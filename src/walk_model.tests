@@ -2,7 +2,7 @@
 // and takes from the program only what the map has proved about single points.
 import ./fixtures { at }
 import ./geometry { Point, Shape, turn }
-import ./plan { Plan }
+import ./plan { AcceptedBox, Plan }
 import ./speeds { Table }
 
 // `steps` has the possible steps from each place: where each leads, and whether it's seen.
@@ -120,7 +120,7 @@ pub fn Model.report(self, speeds: Table) -> Text {
 
 // `xs` and `ys` are the coordinates that the line gives.
 fn Model.marked(self, line: Str, xs: [Int], ys: [Int]) -> Text {
-  for box in @plan.accepted {
+  for AcceptedBox { bounds: box, .. } in @plan.accepted {
     if xs.all(x => box.low.x <= x <= box.high.x) and ys.all(y => box.low.y <= y <= box.high.y) {
       return "{line} (accepted)"
     }
