@@ -18,6 +18,7 @@ pub type Report {
   pub readonly approaches: List<Approach?>,
   pub readonly hiding_places: List<HidingPlace>,
   pub readonly accepted: List<AcceptedBox>,
+  pub readonly speeds: Table,
 }
 
 // Whether every part of the reach is on the floor, which includes its edge.
@@ -61,7 +62,9 @@ pub fn Report.new(plan: Plan, speeds: Table) -> Report {
     }
   }
 
-  claim if succeeds { result.accepted == plan.accepted }
+  claim if succeeds {
+    result.accepted == plan.accepted and identical(result.speeds, speeds)
+  }
 
   ground = Ground(plan)
   for at, robot in plan.robots {
@@ -73,12 +76,25 @@ pub fn Report.new(plan: Plan, speeds: Table) -> Report {
     approaches: parallel.map(plan.robots, robot => never_seen.nearest_approach(robot, speeds)),
     hiding_places: hiding_places(never_seen.walks, plan.robots),
     accepted: plan.accepted,
+    speeds,
   }
 }
 
 // A box includes its edges.
 spec fn holds(box: Bounds, point: Point) -> Bool {
   box.low.x <= point.x <= box.high.x and box.low.y <= point.y <= box.high.y
+}
+
+// Whether a single box holds the hiding place, and allows one that's so near a robot.
+spec fn Report.is_accepted(self, found: HidingPlace) -> Bool {
+  any box in @accepted {
+    holds(box.bounds, found.bounds.low)
+      and holds(box.bounds, found.bounds.high)
+      and match box.distance {
+        some(least) => found.distance >= least
+        none => found.distance != 0 and @speeds.speed_at(found.distance) != 0
+      }
+  }
 }
 
 // Whether one box holds all the points that a finding's line gives.
@@ -92,11 +108,22 @@ fn Report.accepts(self, points: [Point]) -> Bool {
 
 pub fn Report.outcome(self) -> Outcome {
   claim (result == :passed)
-    == ((every approach in @approaches { approach is none }) and every found in @hiding_places {
-      any box in @accepted {
-        holds(box.bounds, found.bounds.low) and holds(box.bounds, found.bounds.high)
-      }
-    })
+    == ((every approach in @approaches { approach is none })
+      and every found in @hiding_places { @is_accepted(found) })
+
+  // Nobody can hide at a reach, or where no row lets the robots move, and get a pass, unless a box
+  // round that place gives such a distance in figures.
+  claim if result == :passed {
+    every found in @hiding_places {
+      (found.distance != 0
+          and any row in @speeds.rows { row.distance <= found.distance and row.speed > 0 })
+        or any box in @accepted {
+          holds(box.bounds, found.bounds.low)
+            and box.distance is some(least)
+            and least <= found.distance
+        }
+    }
+  }
 
   // A pass leaves no part of a hiding place outside what's been accepted.
   claim if result == :passed {

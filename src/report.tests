@@ -90,23 +90,35 @@ fn generated_plan(edit rng: Rng) -> Plan? {
   Plan(floor, reaches, fences, sensors)
 }
 
-// Each finding gets a box that just fits it, or one that's a millimetre off on a side, or a box for
-// each of its halves.
-fn generated_boxes(edit rng: Rng, report: Report) -> List<Bounds> {
-  too_near = report.approaches.filter_map(near => near.map(found => Bounds.of([found.place])))
-  var boxes = List<Bounds>()
-  for Bounds { low, high } in too_near + report.hiding_places.map(found => found.bounds) {
+// No distance, or one that's the same as this, a millimetre off it, or zero.
+fn distance_near(edit rng: Rng, distance: Int) -> Int? {
+  if rng.below(3) == 0 { return none }
+  [distance, distance + 1, max(distance - 1, 0), 0][rng.below(4)]
+}
+
+// Each finding gets a box for each of its halves, or one or two that just fit it or are a
+// millimetre off on a side.
+fn generated_boxes(edit rng: Rng, report: Report) -> List<AcceptedBox> {
+  too_near = report.approaches.filter_map(
+    near => near.map(found => (Bounds.of([found.place]), found.distance))
+  )
+  hiding = report.hiding_places.map(found => (found.bounds, found.distance))
+  var boxes = List<AcceptedBox>()
+  for (Bounds { low, high }, distance) in too_near + hiding {
     if rng.below(5) == 0 {
       middle = (low.x + high.x) / 2
-      boxes += [box(low.x, low.y, middle, high.y), box(middle, low.y, high.x, high.y)]
+      for bounds in [box(low.x, low.y, middle, high.y), box(middle, low.y, high.x, high.y)] {
+        boxes.push(AcceptedBox { bounds, distance: distance_near(edit rng, distance) })
+      }
+
       continue
     }
 
-    off = List.filled_by(4, _ => [0, 0, 0, 0, 1, -1, 900][rng.below(7)])
-    boxes.push(Bounds.of([
-      at(low.x - off[0], low.y - off[1]),
-      at(high.x + off[2], high.y + off[3]),
-    ]))
+    for _ in 0..=rng.below(2) {
+      off = List.filled_by(4, _ => [0, 0, 0, 0, 1, -1, 900][rng.below(7)])
+      bounds = Bounds.of([at(low.x - off[0], low.y - off[1]), at(high.x + off[2], high.y + off[3])])
+      boxes.push(AcceptedBox { bounds, distance: distance_near(edit rng, distance) })
+    }
   }
 
   rng.shuffle(edit boxes)
@@ -130,7 +142,7 @@ fn expect_model_report(edit rng: Rng) {
   }
 
   var boxed_plan = plan
-  boxed_plan.accepted = generated_boxes(edit rng, report).map(bounds => AcceptedBox { bounds })
+  boxed_plan.accepted = generated_boxes(edit rng, report)
   boxed = Report(boxed_plan, speeds)
   expect boxed.text() == Model(boxed_plan).report(speeds)
 

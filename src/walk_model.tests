@@ -105,22 +105,21 @@ pub fn Model.report(self, speeds: Table) -> Text {
     has_failed = has_failed or not too_near.is_empty()
     lines.push(match too_near.sorted().first() {
       none => "robots[{index}]: ok"
-      some((distance, _, x, y)) =>
-        @marked("robots[{index}]: too near at ({x}, {y}), {distance} mm", [x], [y])
+      some((distance, _, x, y)) => "robots[{index}]: too near at ({x}, {y}), {distance} mm"
     })
   }
 
-  hiding = @hiding_lines(never_seen)
+  hiding = @hiding_lines(never_seen, speeds)
   has_warned = hiding.any(line => not line.ends_with(" (accepted)"))
-
-  // By rule 9 in NOTES.md, a robot that's too near fails even if its line is accepted.
   verdict = if has_failed { "FAIL" } else if has_warned { "WARN" } else { "PASS" }
   (lines + hiding + [verdict]).join("\n")
 }
 
-// `xs` and `ys` are the coordinates that the line gives.
-fn Model.marked(self, line: Str, xs: [Int], ys: [Int]) -> Text {
-  for AcceptedBox { bounds: box, .. } in @plan.accepted {
+// `xs`, `ys` and `distance` are the numbers that a hiding place's line gives.
+fn Model.marked(self, line: Str, xs: [Int], ys: [Int], distance: Int, speeds: Table) -> Text {
+  for AcceptedBox { bounds: box, distance: least } in @plan.accepted {
+    if least is none and (distance == 0 or speeds.speed_at(distance) == 0) { continue }
+    if least is some(given) and distance < given { continue }
     if xs.all(x => box.low.x <= x <= box.high.x) and ys.all(y => box.low.y <= y <= box.high.y) {
       return "{line} (accepted)"
     }
@@ -129,7 +128,7 @@ fn Model.marked(self, line: Str, xs: [Int], ys: [Int]) -> Text {
   line
 }
 
-fn Model.hiding_lines(self, never_seen: Map<Point, Int>) -> List<Text> {
+fn Model.hiding_lines(self, never_seen: Map<Point, Int>, speeds: Table) -> List<Text> {
   var grouped = Set.of(never_seen.keys()), found = List<(Int, Int, Int, Int, Int, Int)>()
   for first, _ in @spread(@starts, true) {
     if grouped.has(first) { continue }
@@ -149,6 +148,6 @@ fn Model.hiding_lines(self, never_seen: Map<Point, Int>) -> List<Text> {
   found.sorted().map(((distance, left, bottom, right, top, robot)) => {
     extent = "({left}, {bottom}) to ({right}, {top})"
     line = "hiding place: {extent}, {distance} mm from robots[{robot}]"
-    @marked(line, [left, right], [bottom, top])
+    @marked(line, [left, right], [bottom, top], distance, speeds)
   })
 }
