@@ -1,11 +1,7 @@
 # Notes
 
 ## Open questions about the spec
-1. **Should a box round a `too near` line turn `FAIL` into `PASS`?** Here it doesn't. The ticket for
-   `accepted` has the verdict go by the findings that aren't accepted, but it doesn't name rule 9,
-   which says `FAIL`. So the line ends with ` (accepted)`, and the verdict is still `FAIL`, with
-   exit code 4. That line gives only the nearest place, so a box round it would also pass every
-   other unseen way to that robot, even a new one far outside the box.
+None.
 
 ## Rules that must always hold
 1. A table is rejected if any speed in it is higher than the speed at a greater distance.
@@ -24,11 +20,13 @@
 11. Without `--walk`, no walk is checked, printed or drawn, and its limits on the floor's size and
     on reaches that leave the floor don't apply.
 12. A finding that no single box holds is never marked as accepted, and counts toward the verdict.
+    Nor is a `too near` line ever marked.
 13. No box removes a line from the report, or changes its numbers.
 14. A plan with no boxes gives the same report and map as one with no `accepted` field, and no box
     changes the map.
 15. `--walk` never gives a verdict on a plan whose reach leaves the floor, and refuses no other on
     that ground.
+16. A hiding place is never accepted nearer than its box allows.
 
 ## Other rules
 - Hatching goes by straight lines. So ground behind a free-standing panel is hatched if the panel
@@ -82,4 +80,5 @@
 - The report is printed after the map is saved. The key has the magenta line only if a way is drawn,
   so with no `FAIL` the map is the same as without `--walk`.
 - A way and its ring are drawn over everything else, and a ring at the floor's edge is drawn whole.
-- The way to a place that's too near is drawn even if its line is accepted.
+- A box's distance takes the place of the table's test, so one that ends with 0 accepts a hiding
+  place even in a reach. Where several boxes hold a hiding place, any one of them may accept it.

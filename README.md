@@ -125,26 +125,29 @@ that robot ok. The steps can also miss:
   edge leaves nowhere to start there, so a floor that's fenced all round on its edge passes.
 
 ## Accepting findings
-Once you've dealt with a finding on site, put a box round it in the plan, so that a new one stands
-out. A box is two points: its lowest x and y, then its highest.
+Once you've dealt with a hiding place on site, put a box round it in the plan, so that a new one
+stands out. A box is two points: its lowest x and y, then its highest. It may end with the least
+distance that it accepts, in whole millimetres from 0 to 1,000,000.
 
-    "accepted": [[[1050, 650], [2800, 2150]], [[9000, 600], [11000, 2000]]]
+    "accepted": [[[1050, 650], [2800, 2150], 2675], [[9000, 600], [11000, 2000]]]
 
-A *finding* is a line of the report that gives coordinates. It's *accepted* if one box holds every
-point that the line gives. A box includes its edges, and two boxes don't add up to one. The line
-keeps its place and its numbers, and is marked:
+A hiding place is *accepted* if a single box holds both points of its line, and the line's distance
+is at least that box's. A box includes its edges, and two boxes don't add up to one. The line keeps
+its place and its numbers, is marked, and doesn't count toward the verdict:
 
     hiding place: (1050, 650) to (2800, 2150), 2675 mm from robots[0] (accepted)
 
-An accepted hiding place doesn't count toward the verdict. **A `too near` line is marked in the same
-way, but the verdict is still `FAIL`,** with exit code 4. That line gives only the nearest place,
-and there may be other unseen ways to that robot outside the box. NOTES.md has this as an open
-question.
+A box with no distance accepts none at 0 mm, or at a distance for which the table gives zero speed.
+**Such a box notices nothing short of that:** if the table's first speed starts at 300 mm, a hiding
+place can go from 3000 mm to 300 mm and stay accepted. So give each box the distance on its line.
 
-Keep boxes tight, since one also accepts any finding that turns up inside it later. They may
-overlap, be flat, hold nothing or go past the floor's edge, and the map doesn't show them. With or
-without `--walk`, the plan is rejected if a box isn't exactly two points, or if its first x or y is
-higher than its second. The message names the box, as `accepted[1]` for the second.
+Boxes accept only hiding places. A `too near` line is never marked, and the verdict is still `FAIL`.
+
+Keep boxes tight, since one also accepts a hiding place that turns up inside it later, if it's far
+enough off. They may overlap, be flat, hold nothing or go past the floor's edge, and the map doesn't
+show them. With or without `--walk`, the plan is rejected if a box isn't two points and at most such
+a distance, or if its first x or y is higher than its second. The message names the box, as
+`accepted[1]` for the second.
 
 ## What's proved and what's tested
 Proved of the inputs, once their JSON and CSV are decoded:
@@ -182,8 +185,9 @@ Proved of `--walk`, for its 50 mm steps, which [can miss a real way in](#walking
   the rules for distance and ties. Its way is a shortest one of unseen steps from a start.
   src/approach.stet has the definitions.
 - **Accepted findings.** No box changes whether the check fails. If it doesn't fail, it passes
-  exactly when each hiding place that was found lies within a single one of the plan's boxes.
-  Finding the hiding places is only tested, so a `PASS` doesn't prove that there are no others.
+  exactly when each hiding place that was found lies within a single one of the plan's boxes, and is
+  no nearer than that box allows. Finding the hiding places and their distances is only tested,
+  so a `PASS` doesn't prove that there are no others.
 
 Proved of the command:
 - It draws the plan and the table that it read, and `--walk` checks those same two.

@@ -498,12 +498,40 @@ test "a box that's a millimetre short accepts nothing, and two don't add up" wit
 }
 
 test "a finding in two boxes is marked once" with scenarios {
-  box = "[[1000,1000],[7000,5000]]"
+  box = "[[1000,1000],[7000,5000],0]"
   expect_report_with(beam_cell, [box, box], two_rows, 0, [
     "robots[0]: ok",
     "robots[1]: ok",
     "hiding place: (1050, 1050) to (7000, 4950), 0 mm from robots[0] (accepted)",
     "PASS",
+  ])
+}
+
+test "a box with no distance accepts nothing at 0 mm, whatever the table" with scenarios {
+  box = "[[1000,1000],[7000,5000]]"
+  expect_report_with(beam_cell, [box, box], each(two_rows, "0,250\n"), 0, [
+    "robots[0]: ok",
+    "robots[1]: ok",
+    "hiding place: (1050, 1050) to (7000, 4950), 0 mm from robots[0]",
+    "WARN",
+  ])
+}
+
+test "one box has to allow the distance too, or with none the table has to" with scenarios {
+  boxes = [
+    "[[10250,6450],[10950,7150]]",
+    "[[1050,650],[2800,2150],2675]",
+    "[[9050,650],[10950,1950],3115]",
+    "[[9051,650],[10950,1950],0]",
+  ]
+  (first_rows, mark) = each(("1203,600", ""), ("0,0\n1203,600", ""), ("1202,600", " (accepted)"))
+  expect_report_with(example_cell, boxes, "{first_rows}\n1900,1000\n2800,1600\n", 0, [
+    "robots[0]: ok",
+    "robots[1]: ok",
+    "hiding place: (10250, 6450) to (10950, 7150), 1202 mm from robots[1]{mark}",
+    "hiding place: (1050, 650) to (2800, 2150), 2675 mm from robots[0] (accepted)",
+    "hiding place: (9050, 650) to (10950, 1950), 3114 mm from robots[1]",
+    "WARN",
   ])
 }
 
@@ -546,18 +574,18 @@ test "a robot that's too near outside every box fails" with scenarios {
     "robots[0]: ok",
     "robots[1]: ok",
     "robots[2]: too near at (12100, 2100), 1021 mm",
-    "hiding place: (1050, 1050) to (7000, 4950), 0 mm from robots[0] (accepted)",
+    "hiding place: (1050, 1050) to (7000, 4950), 0 mm from robots[0]",
     "FAIL",
   ])
 }
 
 // This is rule 9 in NOTES.md.
-test "a box round a place that's too near marks its line, but it still fails" with scenarios {
-  box = each("[[12100,2100],[12100,2100]]", "[[0,0],[13000,6000]]")
-  expect_report_with(wide_cell, ["[[1000,1000],[7000,5000]]", box], two_rows, 4, [
+test "a box round a place that's too near doesn't mark its line, and it fails" with scenarios {
+  box = each("[[12100,2100],[12100,2100]]", "[[0,0],[13000,6000]]", "[[0,0],[13000,6000],0]")
+  expect_report_with(wide_cell, ["[[1000,1000],[7000,5000],0]", box], two_rows, 4, [
     "robots[0]: ok",
     "robots[1]: ok",
-    "robots[2]: too near at (12100, 2100), 1021 mm (accepted)",
+    "robots[2]: too near at (12100, 2100), 1021 mm",
     "hiding place: (1050, 1050) to (7000, 4950), 0 mm from robots[0] (accepted)",
     "FAIL",
   ])

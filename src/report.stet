@@ -97,13 +97,15 @@ spec fn Report.is_accepted(self, found: HidingPlace) -> Bool {
   }
 }
 
-// Whether one box holds all the points that a finding's line gives.
-fn Report.accepts(self, points: [Point]) -> Bool {
-  claim result == any box in @accepted {
-    every point in points { holds(box.bounds, point) }
-  }
+fn Report.accepts(self, found: HidingPlace) -> Bool {
+  claim result == @is_accepted(found)
 
-  @accepted.any(box => points.all(point => box.bounds.contains(point)))
+  may_robots_move = found.distance != 0 and @speeds.speed_at(found.distance) > 0
+  @accepted.any(box => {
+    box.bounds.contains(found.bounds.low)
+      and box.bounds.contains(found.bounds.high)
+      and if box.distance is some(least) { least <= found.distance } else { may_robots_move }
+  })
 }
 
 pub fn Report.outcome(self) -> Outcome {
@@ -138,8 +140,7 @@ pub fn Report.outcome(self) -> Outcome {
 
   // No box lifts a failure. A robot's line gives only the nearest place, and there may be others.
   if @approaches.any(approach => approach is not none) { return :failed }
-  are_all_accepted = @hiding_places.all(found => @accepts([found.bounds.low, found.bounds.high]))
-  if are_all_accepted { :passed } else { :warned }
+  if @hiding_places.all(found => @accepts(found)) { :passed } else { :warned }
 }
 
 // The way to each place that's reported as too near.
@@ -152,21 +153,18 @@ pub fn Report.text(self) -> Text {
     text.add(match approach {
       none => "robots[{robot}]: ok\n"
       some(Approach { place, distance, .. }) =>
-        "robots[{robot}]: too near at {pair(place)}, {distance} mm{@mark([place])}\n"
+        "robots[{robot}]: too near at {pair(place)}, {distance} mm\n"
     })
   }
 
-  for HidingPlace { bounds, distance, robot } in @hiding_places {
+  for found in @hiding_places {
+    HidingPlace { bounds, distance, robot } = found
     extent = "{pair(bounds.low)} to {pair(bounds.high)}"
-    mark = @mark([bounds.low, bounds.high])
+    mark = if @accepts(found) { " (accepted)" } else { "" }
     text.add("hiding place: {extent}, {distance} mm from robots[{robot}]{mark}\n")
   }
 
   text + @outcome().word
-}
-
-fn Report.mark(self, points: [Point]) -> Text {
-  if @accepts(points) { " (accepted)" } else { "" }
 }
 
 fn pair(point: Point) -> Text { "({point.x}, {point.y})" }

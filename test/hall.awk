@@ -3,7 +3,7 @@
 #   layout=doors  each robot is in a cage of 20 panels, whose door a sensor watches
 #   layout=cages  the same, with the cages shut
 #   layout=yard   one fence goes round all the robots, far from most of them
-#   spare=N       each cage gets an accepted box, after this many boxes that hold nothing
+#   spare=N       each cage gets a box that accepts 0 mm, after this many boxes that hold nothing
 
 function point(x, y) { return sprintf("[%d,%d]", x, y) }
 
@@ -33,7 +33,7 @@ BEGIN {
     y = margin + pitch * (int(cell / 10) + 0.5)
     robots = joined(robots, circle(x, y, 1000))
     sensors = joined(sensors, circle(x - 2100, y - 2500, 1000))
-    boxes = joined(boxes, "[" point(x - 2500, y - 2500) "," point(x + 2500, y + 2500) "]")
+    boxes = joined(boxes, "[" point(x - 2500, y - 2500) "," point(x + 2500, y + 2500) ",0]")
     if (layout != "yard") fences = joined(fences, square(x - 2500, y - 2500, 5000, 5, layout == "doors" ? 800 : 0))
   }
 
