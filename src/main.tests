@@ -107,6 +107,17 @@ test "a rejected table or plan exits with 1, and saves nothing" with scenarios {
   })
 }
 
+test "a table with ditto marks is rejected, with the line of the first" with scenarios {
+  with_tool(() => {
+    write_file("bad", "distance_mm,speed_mm_s,note\n300,100,ISO 13855\n500,250,\"\n1500,1000,\"\n")
+    expect_refusal(
+      each("plan bad --walk", "plan bad -o map --scale 100"),
+      1,
+      "the table is rejected: line 3: a quote isn't closed on its line, and a cell can't run over more than one",
+    )
+  })
+}
+
 test "a wrong command line exits with 2, and a failed save with 3" with scenarios {
   with_tool(() => {
     expect_refusal("x table -o map", 2, `"x": no such file or folder`)
