@@ -56,3 +56,60 @@ test "the highest speed starts at the first row that has it, or at once if it's 
   expect speed_table([(0, 100), (900, 100)]).full_speed_distance() == 0
   expect speed_table([(300, 0), (900, 0)]).full_speed_distance() == 0
 }
+
+// What may stand in a column of notes. The last four open a quote that they don't close.
+table Note  | text: Str           | is_whole: Bool {
+  empty     | ""                  | true
+  plain     | `ISO 13855`         | true
+  quoted    | `"slow, ""creep"""` | true
+  one_quote | `""""`              | true
+  ditto     | `"`                 | false
+  opened    | `"see ""below""`    | false
+  two_lines | "\"one\ntwo\""      | false
+  old_break | "\"one\rtwo\""      | false
+}
+
+// A line of the file, with a note on each side of its numbers.
+data NotedLine { before: Note, after: Note, follows_blank: Bool, has_cr: Bool }
+
+test "each line of a table is one row, or else the first that isn't is named" (
+  header: NotedLine,
+  first: NotedLine,
+  rest: List<NotedLine>,
+  whole_count: u8,
+) {
+  lines = [header, first] + rest
+  var text = "", rows = List<Row>(), first_broken: Int? = none
+  for at, line in lines {
+    // Some lines are kept whole, so that the first broken one can come anywhere, or nowhere.
+    (before, after) = if at < Int(whole_count) % 8 {
+      (Note.all[Int(line.before) % 4], Note.all[Int(line.after) % 4])
+    } else {
+      (line.before, line.after)
+    }
+
+    // Two open quotes on one line would be a cell that stays within it.
+    last = if before.is_whole { after } else { Note.empty }
+    ending = if line.has_cr { "\r\n" } else { "\n" }
+    if line.follows_blank { text.add(ending) }
+    if first_broken is none and not (before.is_whole and last.is_whole) {
+      first_broken = text.count("\n") + 1
+    }
+
+    if at == 0 {
+      text.add(
+        "{before.text},distance_mm,speed_mm_s,{if last.is_whole { "note" } else { last.text }}{ending}"
+      )
+    } else {
+      text.add("{before.text},{100 * at},{at},{last.text}{ending}")
+      rows.push(Row { distance: 100 * at, speed: at })
+    }
+  }
+
+  speeds = Table.from_csv(text) catch e {
+    expect first_broken is some(line) and "{e}:".contains("line {line}:")
+    return
+  }
+
+  expect first_broken is none and speeds.rows == rows
+}
