@@ -59,6 +59,9 @@ None.
   arithmetic exact. A scale that would make the floor over 10,000 pixels across is refused.
 - A table's rows may be in any order or repeated, and other columns are ignored. It's rejected if it
   has no rows, a negative number, or two speeds for one distance.
+- A cell that runs over more than one line is reported ahead of the table's other mistakes, and so
+  is a quote that's never closed. A lone CR inside quotes counts as the end of a line. Blank lines
+  count toward a line's number.
 - With more than a few dozen different speeds, neighbouring ones look alike.
 - Contours aren't drawn in a reach or on hatched ground. One that's under 3 pixels beyond the last
   is left out, and the key lists at most 20 rows. The key says when either happens.

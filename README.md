@@ -38,6 +38,10 @@ The **table** is CSV, in whole numbers. A row's speed applies from its distance 
 row's, and the speed below the first is zero. The table is rejected if any speed is higher than the
 speed at a greater distance.
 
+**No cell may run over more than one line,** even in the header or in a note, since a pair of ditto
+marks (`"`) would otherwise swallow the rows between them. Such a table is rejected, and the message
+gives the line where the first such cell starts. Quotes within one line work as usual in CSV.
+
 ```csv
 distance_mm,speed_mm_s
 500,250
@@ -152,7 +156,8 @@ a distance, or if its first x or y is higher than its second. The message names 
 ## What's proved and what's tested
 Proved of the inputs, once their JSON and CSV are decoded:
 - **The table** is accepted exactly when it has a row, and no speed is higher than another at the
-  same or a greater distance. No row is lost or changed.
+  same or a greater distance, unless a cell was found to run over more than one line. Finding such a
+  cell is only tested. No row is lost or changed.
 - **The speed for a distance** is the highest of the rows at or below it, or zero if there are none.
   It's never above the speed for a larger distance.
 - **The plan** is rejected exactly when a reach's outline crosses or touches itself, or has too few

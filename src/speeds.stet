@@ -12,7 +12,11 @@ Row is csv.Csv {
   speed as "speed_mm_s"
 }
 
-pub type Rejection = empty | faster_when_nearer(near: Row, far: Row) | two_speeds(Row, Row)
+pub type Rejection =
+  | empty
+  | faster_when_nearer(near: Row, far: Row)
+  | two_speeds(Row, Row)
+  | open_quote(line: Int)
 
 pub Rejection is Shown {
   fn text(self) -> Text {
@@ -21,6 +25,8 @@ pub Rejection is Shown {
       :faster_when_nearer(near, far) => "{near.speed} mm/s at {near.distance} mm is higher than {far.speed} mm/s at {far.distance} mm"
       :two_speeds(first, second) =>
         "{first.distance} mm has two speeds, {first.speed} and {second.speed} mm/s"
+      :open_quote(line) =>
+        "line {line}: a quote isn't closed on its line, and a cell can't run over more than one"
     }
   }
 }
@@ -79,11 +85,24 @@ pub fn Table.from_csv(text: Str) -> Table {
   }
 
   claim if csv.decode<Row>(text, ',', csv.RecordOptions { trim_cells: true }) returns rows {
-    succeeds == (rows.size > 0 and is_consistent(rows))
+    succeeds == (first_open_quote(text) is none and rows.size > 0 and is_consistent(rows))
       and if succeeds { is_permutation(result.rows, rows) }
   }
 
+  if first_open_quote(text) is some(line) { fail Rejection.open_quote(line) }
   Table.new(csv.decode<Row>(text, ',', csv.RecordOptions { trim_cells: true }))
+}
+
+// The number of the first line that ends inside a quoted cell. CSV would take the lines after it
+// as more of that cell, and their rows would be lost. A lone CR can look like a line's end too.
+fn first_open_quote(text: Str) -> Int? {
+  at = try text.lines().find_where(line => line.has('"') and ends_in_quote(line.cut('\r').0))
+  at + 1
+}
+
+fn ends_in_quote(line: Str) -> Bool {
+  _ = csv.rows(line, ',') catch e { return e.kind is :unclosed_quote }
+  false
 }
 
 pub fn Table.speed_at(self, distance: Int) -> Speed {

@@ -31,6 +31,12 @@ test "columns are found by name, and others are ignored" {
   expect speeds.rows == [Row { distance: 500, speed: 250 }]
 }
 
+test "quotes within one line are read as CSV has them" {
+  rows = [`"distance_mm",speed_mm_s,note`, `"500",250,"slow, ""creep"""`, `1500,1000,""""`]
+  expect Table.from_csv(rows.join("\n")).rows == read("500,250\n1500,1000").rows
+  expect read(`500,2"50`) fails csv.ParseError { line: 2, kind: :bare_quote }
+}
+
 test "a comma in a number isn't taken for the end of a cell" { expect read("1,000,250\n") fails }
 
 type Small = Int where 0 <= it <= 6
