@@ -1,0 +1,20 @@
+#!/bin/sh
+# A hall has to be mapped at the default scale within 30 s on four cores. It counts processor time,
+# so that other work on the machine matters little.
+set -eu
+
+here=$(dirname "$0")
+cp "$here/../examples/speeds.csv" .
+
+# Takes an awk script and its settings, and draws the plan that it makes.
+draw() {
+  script=$1
+  shift
+  awk $(printf -- '-v %s ' "$@") -f "$here/$script" > plan.json
+  (ulimit -t 120; "$PROGRAM" plan.json speeds.csv --out map.ppm) ||
+    { echo "$*: not drawn in time" >&2; return 1; }
+}
+
+code=0
+draw cells.awk reach=360 || code=1
+exit $code
