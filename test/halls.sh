@@ -16,5 +16,9 @@ draw() {
 }
 
 code=0
+
+# Outlines that are far from a pixel mustn't slow it, whether they're reaches or sensors.
 draw cells.awk reach=360 || code=1
+draw cells.awk sensor=1440 || code=1
+draw cells.awk side=100000 reach=360 sensor=360 gap=0 || code=1
 exit $code
