@@ -13,7 +13,7 @@ fn Pixel.of(packed: u32, is_reserved: Bool) -> Pixel {
   Pixel { red, green, blue, is_reserved }
 }
 
-fn Paint.pixel(self) -> Pixel { Pixel.of(@color.opaque().to_packed(), @is_reserved) }
+pub fn Paint.pixel(self) -> Pixel { Pixel.of(@color.opaque().to_packed(), @is_reserved) }
 
 fn Pixel.mix(self, color: Rgb, share: F32) -> Pixel {
   claim result.is_reserved == @is_reserved

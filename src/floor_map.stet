@@ -1,13 +1,13 @@
 // Draws the floor, shaded by the verdict at each pixel, with the plan's outlines over it.
 import shading { Rgb, Vec2, vec2 }
-import ./canvas { Canvas, Paint, Pen }
+import ./canvas { Canvas, Paint, Pen, Pixel }
 import ./contours { Contours }
 import ./fence_ends { Posts }
 import ./geometry { Polygon, Segment, Shape }
 import ./grid { Grid }
 import ./palette
 import ./plan { Plan }
-import ./safety { Verdict }
+import ./safety { Verdict, is_verdict }
 import ./speeds { Table }
 
 // The color that says this verdict. Only ground that's shaded by distance has contours.
@@ -18,6 +18,26 @@ spec fn color_for(verdict: Verdict, speeds: Table, contours: Contours, pixel: Ve
     :unseen(separation) => palette.unseen(pixel).mix(palette.contour, contours.coverage(separation))
     :seen(separation, speed) =>
       palette.speed_color(speed, speeds).mix(palette.contour, contours.coverage(separation))
+  }
+}
+
+// Whether the pixel has the color of the verdict that the rules give for its point.
+pub spec fn shows_verdict(
+  pixel: Pixel,
+  plan: Plan,
+  speeds: Table,
+  grid: Grid,
+  contours: Contours,
+  column: Int,
+  row: Int,
+) -> Bool {
+  opaque
+
+  claim if result { pixel.is_reserved == is_blind(plan, grid, column, row) }
+
+  0 <= column < grid.columns and 0 <= row < grid.rows and any verdict: Verdict {
+    is_verdict(plan, speeds, grid.point_at(column, row), verdict)
+      and pixel == paint_for(verdict, speeds, contours, column, row).pixel()
   }
 }
 
@@ -53,9 +73,16 @@ pub fn draw(plan: Plan, speeds: Table, grid: Grid) -> Canvas {
   claim result.width == grid.columns and result.height == grid.rows
   claim every row in 0..grid.rows {
     every column in 0..grid.columns {
-      if shade_at(plan, speeds, grid, Contours(speeds, grid.scale), column, row) returns paint {
-        is_on_a_line(plan, grid, column, row) or result.has_paint(column, row, paint)
-      }
+      is_on_a_line(plan, grid, column, row)
+        or shows_verdict(
+          result.at(column, row),
+          plan,
+          speeds,
+          grid,
+          Contours(speeds, grid.scale),
+          column,
+          row,
+        )
     }
   }
 
@@ -86,8 +113,8 @@ pub fn draw(plan: Plan, speeds: Table, grid: Grid) -> Canvas {
   map
 }
 
-// A sensor's line is kept off blind ground only by the pixel's being reserved, which shade_at
-// claims.
+// A sensor's line is kept off blind ground only by the pixel's being reserved, which
+// shows_verdict says.
 spec fn differs_only_on_lines(map: Canvas, shaded: Canvas, plan: Plan, grid: Grid) -> Bool {
   map.width == grid.columns and map.height == grid.rows and every row in 0..grid.rows {
     every column in 0..grid.columns {
@@ -128,9 +155,15 @@ fn shade(plan: Plan, speeds: Table, grid: Grid) -> Canvas {
   claim result.width == grid.columns and result.height == grid.rows
   claim every row in 0..grid.rows {
     every column in 0..grid.columns {
-      if shade_at(plan, speeds, grid, Contours(speeds, grid.scale), column, row) returns paint {
-        result.has_paint(column, row, paint)
-      }
+      shows_verdict(
+        result.at(column, row),
+        plan,
+        speeds,
+        grid,
+        Contours(speeds, grid.scale),
+        column,
+        row,
+      )
     }
   }
 
@@ -142,7 +175,7 @@ fn shade(plan: Plan, speeds: Table, grid: Grid) -> Canvas {
   )
 }
 
-pub fn shade_at(
+fn shade_at(
   plan: Plan,
   speeds: Table,
   grid: Grid,
@@ -151,18 +184,19 @@ pub fn shade_at(
   row: Int,
 ) -> Paint {
   require 0 <= column < grid.columns and 0 <= row < grid.rows
-  claim result.is_reserved == is_blind(plan, grid, column, row)
-  claim identical(
-    result.color,
-    color_for(
-      safety.judge(plan, speeds, grid.point_at(column, row)),
-      speeds,
-      contours,
-      vec2(F32(column) + 0.5, F32(row) + 0.5),
-    ),
-  )
+  claim shows_verdict(result.pixel(), plan, speeds, grid, contours, column, row)
 
   verdict = safety.judge(plan, speeds, grid.point_at(column, row))
+  paint_for(verdict, speeds, contours, column, row)
+}
+
+fn paint_for(verdict: Verdict, speeds: Table, contours: Contours, column: Int, row: Int) -> Paint {
+  claim result.is_reserved == (verdict is :unseen(_))
+  claim identical(
+    result.color,
+    color_for(verdict, speeds, contours, vec2(F32(column) + 0.5, F32(row) + 0.5)),
+  )
+
   ground = ground_color(verdict, speeds, vec2(F32(column) + 0.5, F32(row) + 0.5))
   color = match verdict {
     :in_reach | :fenced_off => ground

@@ -37,20 +37,32 @@ pub spec fn is_unseen(plan: Plan, point: Point) -> Bool {
 
 // Whether this is the distance to the nearest place that any robot can reach, rounded down.
 spec fn is_separation(plan: Plan, point: Point, distance: Int) -> Bool {
+  opaque
+
   (every robot in plan.robots { robot.reach.is_at_least(distance, point) })
     and (any robot in plan.robots { robot.reach.is_at(distance, point) })
 }
 
-pub fn judge(plan: Plan, speeds: Table, point: Point) -> Verdict {
-  claim (result is :in_reach) == is_in_reach(plan, point)
-  claim (result is :fenced_off) == (not is_in_reach(plan, point) and is_behind_fences(plan, point))
-  claim (result is :unseen(_)) == is_unseen(plan, point)
-  claim if result is :unseen(distance) { is_separation(plan, point, distance) }
-  claim if result is :seen(distance, _) {
-    is_covered(plan, point)
+// Whether the rules give this verdict for the point.
+pub spec fn is_verdict(plan: Plan, speeds: Table, point: Point, verdict: Verdict) -> Bool {
+  opaque
+
+  claim if result { (verdict is :unseen(_)) == is_unseen(plan, point) }
+
+  match verdict {
+    :in_reach => is_in_reach(plan, point)
+    :fenced_off => not is_in_reach(plan, point) and is_behind_fences(plan, point)
+    :unseen(distance) => is_unseen(plan, point) and is_separation(plan, point, distance)
+    :seen(distance, speed) => not is_in_reach(plan, point)
+      and not is_behind_fences(plan, point)
+      and is_covered(plan, point)
       and is_separation(plan, point, distance)
-      and result.speed() == speeds.speed_at(distance)
+      and speed == speeds.speed_at(distance)
   }
+}
+
+pub fn judge(plan: Plan, speeds: Table, point: Point) -> Verdict {
+  claim is_verdict(plan, speeds, point, result)
 
   // Nothing moves while a person is within its reach, where no sensor sees, or on fenced-off
   // ground.
@@ -69,6 +81,7 @@ pub fn judge(plan: Plan, speeds: Table, point: Point) -> Verdict {
 
   if plan.robots.any(robot => robot.reach.contains(point)) { return :in_reach }
   if plan.robots.all(robot => robot.target.is_hidden(point)) { return :fenced_off }
+  prove not is_behind_fences(plan, point)
   distance = separation(plan, point)
   if not plan.sensors.any(sensor => sensor.contains(point)) { return :unseen(distance) }
   :seen(distance, speeds.speed_at(distance))
@@ -85,7 +98,7 @@ pub proof fn no_clear_line_is_fenced_off(
 ) {
   require plan.robots.has(robot) and robot.reach is :polygon(_) and robot.reach.has(goal)
   require not is_cut_off(plan.fences, point, goal)
-  claim judge(plan, speeds, point) is not :fenced_off
+  claim not is_verdict(plan, speeds, point, :fenced_off)
 
   if robot.reach is :polygon(polygon) and not polygon.has(point.place()) {
     sight.outline_hides_inside(plan.fences, point, polygon)

@@ -27,22 +27,21 @@ pub fn draw(plan: Plan, speeds: Table, grid: Grid, ways: [List<Point>] = []) -> 
   claim map_left + grid.columns <= result.width and map_top + grid.rows <= result.height
   claim every row in 0..grid.rows {
     every column in 0..grid.columns {
-      if floor_map.shade_at(
-        plan,
-        speeds,
-        grid,
-        Contours(speeds, grid.scale),
-        column,
-        row,
-      ) returns paint {
-        floor_map.is_on_a_line(plan, grid, column, row)
-          or way_lines.is_on_a_stroke(
-            way_lines.strokes_of(ways, grid, origin),
-            map_left + column,
-            map_top + row,
-          )
-          or result.has_paint(map_left + column, map_top + row, paint)
-      }
+      floor_map.is_on_a_line(plan, grid, column, row)
+        or way_lines.is_on_a_stroke(
+          way_lines.strokes_of(ways, grid, origin),
+          map_left + column,
+          map_top + row,
+        )
+        or floor_map.shows_verdict(
+          result.at(map_left + column, map_top + row),
+          plan,
+          speeds,
+          grid,
+          Contours(speeds, grid.scale),
+          column,
+          row,
+        )
     }
   }
 
