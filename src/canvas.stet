@@ -63,6 +63,13 @@ pub fn Canvas.paste(edit self, other: Canvas, left: Int, top: Int) {
     every column in 0..other.width { @at(left + column, top + row) == other.at(column, row) }
   }
 
+  claim every row in 0..@height {
+    every column in 0..@width {
+      (left <= column < left + other.width and top <= row < top + other.height)
+        or @at(column, row) == (old self).at(column, row)
+    }
+  }
+
   for row in 0..other.height {
     for column in 0..other.width {
       @pixels[(top + row) * @width + left + column] = other.pixels[row * other.width + column]

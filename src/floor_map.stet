@@ -1,4 +1,5 @@
 // Draws the floor, shaded by the verdict at each pixel, with the plan's outlines over it.
+import parallel
 import shading { Rgb, Vec2, vec2 }
 import ./canvas { Canvas, Paint, Pen, Pixel }
 import ./contours { Contours }
@@ -151,6 +152,9 @@ fn draw_segment(edit map: Canvas, grid: Grid, segment: Segment, pen: Pen) {
   map.stroke(grid.place_of(segment.from), grid.place_of(segment.to), pen)
 }
 
+// The floor is shaded in squares of this many pixels each way. It only affects speed.
+const tile_side = 32
+
 fn shade(plan: Plan, speeds: Table, grid: Grid) -> Canvas {
   claim result.width == grid.columns and result.height == grid.rows
   claim every row in 0..grid.rows {
@@ -168,10 +172,68 @@ fn shade(plan: Plan, speeds: Table, grid: Grid) -> Canvas {
   }
 
   contours = Contours(speeds, grid.scale)
+  var map = Canvas(grid.columns, grid.rows, palette.paper)
+
+  // Tiles are made a band at a time, so that the whole map isn't held twice.
+  for band in 0..grid.rows.ceil_div(tile_side) {
+    invariant is_shaded_before(map, plan, speeds, grid, contours, 0, band * tile_side)
+
+    top = band * tile_side
+    tiles = parallel.filled_by(
+      grid.columns.ceil_div(tile_side),
+      at => shade_tile(plan, speeds, grid, contours, at * tile_side, top),
+    )
+    for at, tile in tiles {
+      invariant is_shaded_before(map, plan, speeds, grid, contours, at * tile_side, top)
+
+      map.paste(tile, at * tile_side, top)
+    }
+  }
+
+  map
+}
+
+// Whether all is shaded that comes before the tile with this top left.
+spec fn is_shaded_before(
+  map: Canvas,
+  plan: Plan,
+  speeds: Table,
+  grid: Grid,
+  contours: Contours,
+  left: Int,
+  top: Int,
+) -> Bool {
+  map.width == grid.columns and map.height == grid.rows and every row in 0..grid.rows {
+    every column in 0..grid.columns {
+      if row < top or (row < top + tile_side and column < left) {
+        shows_verdict(map.at(column, row), plan, speeds, grid, contours, column, row)
+      }
+    }
+  }
+}
+
+fn shade_tile(
+  plan: Plan,
+  speeds: Table,
+  grid: Grid,
+  contours: Contours,
+  left: Int,
+  top: Int,
+) -> Canvas {
+  require 0 <= left < grid.columns and 0 <= top < grid.rows
+  claim result.width == min(tile_side, grid.columns - left)
+  claim result.height == min(tile_side, grid.rows - top)
+  claim every row in top..top + result.height {
+    every column in left..left + result.width {
+      shows_verdict(result.at(column - left, row - top), plan, speeds, grid, contours, column, row)
+    }
+  }
+
+  (width, height) = (min(tile_side, grid.columns - left), min(tile_side, grid.rows - top))
   Canvas.painted(
-    grid.columns,
-    grid.rows,
-    (column, row) => shade_at(plan, speeds, grid, contours, column, row),
+    width,
+    height,
+    (across, down) => shade_at(plan, speeds, grid, contours, left + across, top + down),
   )
 }
 
