@@ -230,26 +230,18 @@ fn shade_tile(
   }
 
   (width, height) = (min(tile_side, grid.columns - left), min(tile_side, grid.rows - top))
-  Canvas.painted(
-    width,
-    height,
-    (across, down) => shade_at(plan, speeds, grid, contours, left + across, top + down),
-  )
-}
+  points = List.filled_by(width * height, at => grid.point_at(left + at % width, top + at / width))
+  verdicts = safety.judge_all(plan, speeds, points)
+  Canvas.painted(width, height, (across, down) => {
+    (column, row, at) = (left + across, top + down, down * width + across)
+    paint = paint_for(verdicts[at], speeds, contours, column, row)
+    prove shows_verdict(paint.pixel(), plan, speeds, grid, contours, column, row) by {
+      prove points[at] == grid.point_at(column, row)
+      prove is_verdict(plan, speeds, grid.point_at(column, row), verdicts[at])
+    }
 
-fn shade_at(
-  plan: Plan,
-  speeds: Table,
-  grid: Grid,
-  contours: Contours,
-  column: Int,
-  row: Int,
-) -> Paint {
-  require 0 <= column < grid.columns and 0 <= row < grid.rows
-  claim shows_verdict(result.pixel(), plan, speeds, grid, contours, column, row)
-
-  verdict = safety.judge(plan, speeds, grid.point_at(column, row))
-  paint_for(verdict, speeds, contours, column, row)
+    paint
+  })
 }
 
 fn paint_for(verdict: Verdict, speeds: Table, contours: Contours, column: Int, row: Int) -> Paint {

@@ -12,5 +12,6 @@ test "patches have each place once, and none is nearer than its patch's least di
     == places.sorted_by(place => (place.x, place.y))
   for patch in patches {
     expect patch.places.all(place => patch.least_distance(shape) <= shape.distance_from(place))
+    expect patch.places.all(place => shape.distance_from(place) < patch.range_of(shape))
   }
 }

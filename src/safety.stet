@@ -1,8 +1,12 @@
 // Decides how fast the robots may move while a person stands at a point.
-import ./geometry { Place, Point }
+import parallel
+import ./geometry { Place, Point, Shape }
+import ./patches { Patch }
 import ./plan { Plan, Robot }
 import ./sight { hide_outline, is_cut_off }
 import ./speeds { Speed, Table }
+
+part nearby
 
 // `separation` is the distance in mm to the nearest reach.
 pub type Verdict =
@@ -23,6 +27,8 @@ spec fn is_in_reach(plan: Plan, point: Point) -> Bool {
 }
 
 spec fn is_behind_fences(plan: Plan, point: Point) -> Bool {
+  opaque
+
   every robot in plan.robots { hide_outline(plan.fences, point, robot.target.outline) }
 }
 
@@ -61,29 +67,40 @@ pub spec fn is_verdict(plan: Plan, speeds: Table, point: Point, verdict: Verdict
   }
 }
 
-pub fn judge(plan: Plan, speeds: Table, point: Point) -> Verdict {
-  claim is_verdict(plan, speeds, point, result)
+// It's quickest if the points lie close together.
+pub fn judge_all(plan: Plan, speeds: Table, take points: List<Point>) -> List<Verdict> {
+  require points.size > 0
+  claim result.size == (old points).size
+  claim every at, point in old points { is_verdict(plan, speeds, point, result[at]) }
+
+  patch = Patch(points)
+  nearby = Nearby(plan, patch)
+  parallel.map(patch.places, point => judge(nearby, speeds, point))
+}
+
+fn judge(nearby: Nearby, speeds: Table, point: Point) -> Verdict {
+  proved require nearby.patch.places.has(point)
+  claim is_verdict(nearby.plan, speeds, point, result)
 
   // Nothing moves while a person is within its reach, where no sensor sees, or on fenced-off
   // ground.
-  claim if is_in_reach(plan, point)
-      or not is_covered(plan, point)
-      or is_behind_fences(plan, point) {
+  claim if is_in_reach(nearby.plan, point)
+      or not is_covered(nearby.plan, point)
+      or is_behind_fences(nearby.plan, point) {
     result.speed() == 0
   }
 
   // If any robot can come within a row's distance, the speed is no more than that row's.
-  claim every robot in plan.robots {
+  claim every robot in nearby.plan.robots {
     every row in speeds.rows {
       if not robot.reach.is_at_least(row.distance + 1, point) { result.speed() <= row.speed }
     }
   }
 
-  if plan.robots.any(robot => robot.reach.contains(point)) { return :in_reach }
-  if plan.robots.all(robot => robot.target.is_hidden(point)) { return :fenced_off }
-  prove not is_behind_fences(plan, point)
-  distance = separation(plan, point)
-  if not plan.sensors.any(sensor => sensor.contains(point)) { return :unseen(distance) }
+  if nearby.is_in_reach(point) { return :in_reach }
+  if nearby.is_behind_fences(point) { return :fenced_off }
+  distance = nearby.separation(point)
+  if not nearby.is_covered(point) { return :unseen(distance) }
   :seen(distance, speeds.speed_at(distance))
 }
 
@@ -103,22 +120,4 @@ pub proof fn no_clear_line_is_fenced_off(
   if robot.reach is :polygon(polygon) and not polygon.has(point.place()) {
     sight.outline_hides_inside(plan.fences, point, polygon)
   }
-}
-
-// A robot counts even if it's behind a fence, which can only lower the speed.
-fn separation(plan: Plan, point: Point) -> Int {
-  claim is_separation(plan, point, result)
-  claim every robot in plan.robots {
-    every less in 0..result { robot.reach.is_at_least(less + 1, point) }
-  }
-
-  distances = plan.robots.map(robot => robot.reach.distance_from(point))
-  least = distances.min() else panic("a plan has a robot")
-  prove every at, robot in plan.robots {
-    every less in 0..=least { robot.reach.is_at_least(less, point) }
-  } by {
-    geometry.less_is_at_least_too(robot.reach, point, less, distances[at])
-  }
-
-  least
 }

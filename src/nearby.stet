@@ -1,0 +1,129 @@
+// Finds once, for a patch of the floor, which parts of the plan matter there. Each of the patch's
+// places then looks at just those.
+part of safety
+
+type Nearby {
+  plan: read Plan,
+  patch: read Patch,
+  range: Int,  // Every place is nearer than this to some reach.
+  reaches: List<Shape>,
+  sensors: List<Shape>,
+}
+  claim @range > 0
+  claim every place in @patch.places {
+    any robot in @plan.robots { not robot.reach.is_at_least(@range, place) }
+  }
+  // Nothing is added. A reach is only left out if it's out of range, and a sensor if it's apart.
+  claim every reach in @reaches {
+    any robot in @plan.robots { robot.reach == reach }
+  }
+  claim every robot in @plan.robots {
+    @reaches.has(robot.reach) or keeps_away(robot.reach, @range, @patch)
+  }
+  claim every sensor in @sensors { @plan.sensors.has(sensor) }
+  claim every sensor in @plan.sensors { @sensors.has(sensor) or keeps_away(sensor, 1, @patch) }
+
+spec fn keeps_away(shape: Shape, range: Int, patch: Patch) -> Bool {
+  opaque
+
+  every place in patch.places { shape.is_at_least(range, place) }
+}
+
+proof fn kept_away_is_outside(shape: Shape, range: Int, patch: Patch, point: Point) {
+  require range > 0 and patch.places.has(point)
+  claim if keeps_away(shape, range, patch) { not shape.has(point.place()) }
+
+  prove point.place().is_nearer_than(range, point)
+}
+
+fn Nearby.new(plan: Plan, patch: Patch) -> Nearby {
+  claim identical(result.plan, plan) and identical(result.patch, patch)
+
+  reaches = plan.robots.map(robot => robot.reach)
+  range = reaches.map(reach => patch.range_of(reach)).min() else panic("a plan has a robot")
+  near = shapes_within(range, patch, reaches)
+  prove every at, robot in plan.robots {
+    near.has(robot.reach) or keeps_away(robot.reach, range, patch)
+  } by {
+    prove reaches[at] == robot.reach
+  }
+
+  Nearby { plan, patch, range, reaches: near, sensors: shapes_within(1, patch, plan.sensors) }
+}
+
+fn shapes_within(range: Int, patch: Patch, shapes: [Shape]) -> List<Shape> {
+  proved require range > 0
+  claim every shape in result { shapes.has(shape) }
+  claim every shape in shapes { result.has(shape) or keeps_away(shape, range, patch) }
+
+  prove every shape in shapes {
+    every place in patch.places {
+      if patch.least_distance(shape) >= range { shape.is_at_least(range, place) }
+    }
+  } by {
+    geometry.less_is_at_least_too(shape, place, range, patch.least_distance(shape))
+  }
+
+  shapes.filter(shape => patch.least_distance(shape) < range)
+}
+
+fn Nearby.is_in_reach(self, point: Point) -> Bool {
+  proved require @patch.places.has(point)
+  claim result == is_in_reach(@plan, point)
+
+  prove every robot in @plan.robots {
+    if robot.reach.has(point.place()) { @reaches.has(robot.reach) }
+  } by {
+    kept_away_is_outside(robot.reach, @range, @patch, point)
+  }
+
+  @reaches.any(reach => reach.contains(point))
+}
+
+fn Nearby.is_covered(self, point: Point) -> Bool {
+  proved require @patch.places.has(point)
+  claim result == is_covered(@plan, point)
+
+  prove every sensor in @plan.sensors {
+    if sensor.has(point.place()) { @sensors.has(sensor) }
+  } by {
+    kept_away_is_outside(sensor, 1, @patch, point)
+  }
+
+  @sensors.any(sensor => sensor.contains(point))
+}
+
+fn Nearby.is_behind_fences(self, point: Point) -> Bool {
+  claim result == is_behind_fences(@plan, point)
+
+  @plan.robots.all(robot => robot.target.is_hidden(point))
+}
+
+// A robot counts even if it's behind a fence, which can only lower the speed.
+fn Nearby.separation(self, point: Point) -> Int {
+  proved require @patch.places.has(point)
+  claim is_separation(@plan, point, result)
+  claim every robot in @plan.robots {
+    every less in 0..result { robot.reach.is_at_least(less + 1, point) }
+  }
+
+  distances = @reaches.map(reach => reach.distance_from(point))
+  least = distances.min() else panic("the nearest reach is within range")
+  prove every at, reach in @reaches {
+    every less in 0..=least { reach.is_at_least(less, point) }
+  } by {
+    geometry.less_is_at_least_too(reach, point, less, distances[at])
+  }
+
+  // The reaches that were left out are farther off.
+  prove least < @range
+  prove every robot in @plan.robots {
+    every less in 0..=least { robot.reach.is_at_least(less, point) }
+  } by {
+    if not @reaches.has(robot.reach) {
+      geometry.less_is_at_least_too(robot.reach, point, less, @range)
+    }
+  }
+
+  least
+}
