@@ -1,6 +1,7 @@
 #!/bin/sh
 # A hall has to be mapped at the default scale within 30 s on four cores. It counts processor time,
-# so that other work on the machine matters little.
+# so that other work on the machine matters little. The limit is for the optimized build, which
+# `stet test --thorough --scripts` makes.
 set -eu
 
 here=$(dirname "$0")
@@ -21,4 +22,6 @@ code=0
 draw cells.awk reach=360 || code=1
 draw cells.awk sensor=1440 || code=1
 draw cells.awk side=100000 reach=360 sensor=360 gap=0 || code=1
+
+draw cells.awk gap=20 || code=1
 exit $code
