@@ -23,5 +23,8 @@ draw cells.awk reach=360 || code=1
 draw cells.awk sensor=1440 || code=1
 draw cells.awk side=100000 reach=360 sensor=360 gap=0 || code=1
 
+# Nor must fences that are out of its way, when a robot's nearest fences don't hide it by themselves.
 draw cells.awk gap=20 || code=1
+draw cells.awk gap=2 || code=1
+draw hall.awk side=75000 layout=yard || code=1
 exit $code
