@@ -8,6 +8,7 @@ type Nearby {
   range: Int,  // Every place is nearer than this to some reach.
   reaches: List<Shape>,
   sensors: List<Shape>,
+  behind_fences: Set<Point>,
 }
   claim @range > 0
   claim every place in @patch.places {
@@ -22,6 +23,7 @@ type Nearby {
   }
   claim every sensor in @sensors { @plan.sensors.has(sensor) }
   claim every sensor in @plan.sensors { @sensors.has(sensor) or keeps_away(sensor, 1, @patch) }
+  claim every place in @patch.places { @behind_fences.has(place) == is_behind_fences(@plan, place) }
 
 spec fn keeps_away(shape: Shape, range: Int, patch: Patch) -> Bool {
   opaque
@@ -48,7 +50,14 @@ fn Nearby.new(plan: Plan, patch: Patch) -> Nearby {
     prove reaches[at] == robot.reach
   }
 
-  Nearby { plan, patch, range, reaches: near, sensors: shapes_within(1, patch, plan.sensors) }
+  Nearby {
+    plan,
+    patch,
+    range,
+    reaches: near,
+    sensors: shapes_within(1, patch, plan.sensors),
+    behind_fences: Set.of(places_behind_fences(plan, patch)),
+  }
 }
 
 fn shapes_within(range: Int, patch: Patch, shapes: [Shape]) -> List<Shape> {
@@ -65,6 +74,39 @@ fn shapes_within(range: Int, patch: Patch, shapes: [Shape]) -> List<Shape> {
   }
 
   shapes.filter(shape => patch.least_distance(shape) < range)
+}
+
+// The nearest robots are the likeliest to be in view, so the others are often not looked for.
+fn places_behind_fences(plan: Plan, patch: Patch) -> List<Point> {
+  claim every place in patch.places { result.has(place) == is_behind_fences(plan, place) }
+
+  distances = plan.robots.map(robot => patch.least_distance(robot.reach))
+  nearest_first = List.filled_by(plan.robots.size, at => at).sorted_by(at => distances[at])
+  var hidden = patch.places
+  for done, at in nearest_first {
+    invariant every place in patch.places {
+      hidden.has(place) == every earlier in 0..done {
+        is_hidden_from(plan, plan.robots[nearest_first[earlier]], place)
+      }
+    }
+
+    if hidden.is_empty() { break }
+    hidden = hidden_from(plan, plan.robots[at], hidden)
+  }
+
+  hidden
+}
+
+// Those of the places from which fences cut every line to the robot.
+fn hidden_from(plan: Plan, robot: Robot, places: [Point]) -> List<Point> {
+  require places.size > 0
+  proved require plan.robots.has(robot)
+  claim every place: Point {
+    result.has(place) == (places.has(place) and is_hidden_from(plan, robot, place))
+  }
+
+  target = robot.target.seen_from(Bounds.of(places))
+  places.filter(place => target.is_hidden(place))
 }
 
 fn Nearby.is_in_reach(self, point: Point) -> Bool {
@@ -91,12 +133,6 @@ fn Nearby.is_covered(self, point: Point) -> Bool {
   }
 
   @sensors.any(sensor => sensor.contains(point))
-}
-
-fn Nearby.is_behind_fences(self, point: Point) -> Bool {
-  claim result == is_behind_fences(@plan, point)
-
-  @plan.robots.all(robot => robot.target.is_hidden(point))
 }
 
 // A robot counts even if it's behind a fence, which can only lower the speed.

@@ -1,6 +1,6 @@
 // Decides how fast the robots may move while a person stands at a point.
 import parallel
-import ./geometry { Place, Point, Shape }
+import ./geometry { Bounds, Place, Point, Shape }
 import ./patches { Patch }
 import ./plan { Plan, Robot }
 import ./sight { hide_outline, is_cut_off }
@@ -26,10 +26,16 @@ spec fn is_in_reach(plan: Plan, point: Point) -> Bool {
   any robot in plan.robots { robot.reach.has(point.place()) }
 }
 
+spec fn is_hidden_from(plan: Plan, robot: Robot, point: Point) -> Bool {
+  opaque
+
+  hide_outline(plan.fences, point, robot.target.outline)
+}
+
 spec fn is_behind_fences(plan: Plan, point: Point) -> Bool {
   opaque
 
-  every robot in plan.robots { hide_outline(plan.fences, point, robot.target.outline) }
+  every robot in plan.robots { is_hidden_from(plan, robot, point) }
 }
 
 spec fn is_covered(plan: Plan, point: Point) -> Bool {
@@ -98,7 +104,7 @@ fn judge(nearby: Nearby, speeds: Table, point: Point) -> Verdict {
   }
 
   if nearby.is_in_reach(point) { return :in_reach }
-  if nearby.is_behind_fences(point) { return :fenced_off }
+  if nearby.behind_fences.has(point) { return :fenced_off }
   distance = nearby.separation(point)
   if not nearby.is_covered(point) { return :unseen(distance) }
   :seen(distance, speeds.speed_at(distance))
