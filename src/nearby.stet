@@ -8,7 +8,8 @@ type Nearby {
   range: Int,  // Every place is nearer than this to some reach.
   reaches: List<Shape>,
   sensors: List<Shape>,
-  behind_fences: Set<Point>,
+  in_reach: Set<Point>,
+  fenced_off: Set<Point>,
 }
   claim @range > 0
   claim every place in @patch.places {
@@ -23,7 +24,10 @@ type Nearby {
   }
   claim every sensor in @sensors { @plan.sensors.has(sensor) }
   claim every sensor in @plan.sensors { @sensors.has(sensor) or keeps_away(sensor, 1, @patch) }
-  claim every place in @patch.places { @behind_fences.has(place) == is_behind_fences(@plan, place) }
+  claim every place in @patch.places { @in_reach.has(place) == is_in_reach(@plan, place) }
+  claim every place in @patch.places {
+    @in_reach.has(place) or @fenced_off.has(place) == is_behind_fences(@plan, place)
+  }
 
 spec fn keeps_away(shape: Shape, range: Int, patch: Patch) -> Bool {
   opaque
@@ -50,13 +54,17 @@ fn Nearby.new(plan: Plan, patch: Patch) -> Nearby {
     prove reaches[at] == robot.reach
   }
 
+  // A place in a reach needs no look past the fences, which is slowest from there.
+  in_reach = Set.of(places_in(reaches, patch))
+  outside = patch.places.filter(place => not in_reach.has(place))
   Nearby {
     plan,
     patch,
     range,
     reaches: near,
     sensors: shapes_within(1, patch, plan.sensors),
-    behind_fences: Set.of(places_behind_fences(plan, patch)),
+    in_reach,
+    fenced_off: Set.of(places_behind_fences(plan, patch, outside)),
   }
 }
 
@@ -76,15 +84,33 @@ fn shapes_within(range: Int, patch: Patch, shapes: [Shape]) -> List<Shape> {
   shapes.filter(shape => patch.least_distance(shape) < range)
 }
 
-// The nearest robots are the likeliest to be in view, so the others are often not looked for.
-fn places_behind_fences(plan: Plan, patch: Patch) -> List<Point> {
-  claim every place in patch.places { result.has(place) == is_behind_fences(plan, place) }
+fn places_in(shapes: [Shape], patch: Patch) -> List<Point> {
+  claim every place in patch.places {
+    result.has(place) == any shape in shapes { shape.has(place.place()) }
+  }
+
+  touching = shapes_within(1, patch, shapes)
+  prove every place in patch.places {
+    every shape in shapes {
+      if shape.has(place.place()) { touching.has(shape) }
+    }
+  } by {
+    kept_away_is_outside(shape, 1, patch, place)
+  }
+
+  patch.places.filter(place => touching.any(shape => shape.contains(place)))
+}
+
+// The robots nearest to the patch are the likeliest to be in view, so the others are often not
+// looked for.
+fn places_behind_fences(plan: Plan, patch: Patch, take places: List<Point>) -> List<Point> {
+  claim every place in old places { result.has(place) == is_behind_fences(plan, place) }
 
   distances = plan.robots.map(robot => patch.least_distance(robot.reach))
   nearest_first = List.filled_by(plan.robots.size, at => at).sorted_by(at => distances[at])
-  var hidden = patch.places
+  var hidden = places
   for done, at in nearest_first {
-    invariant every place in patch.places {
+    invariant every place in old places {
       hidden.has(place) == every earlier in 0..done {
         is_hidden_from(plan, plan.robots[nearest_first[earlier]], place)
       }
@@ -107,19 +133,6 @@ fn hidden_from(plan: Plan, robot: Robot, places: [Point]) -> List<Point> {
 
   target = robot.target.seen_from(Bounds.of(places))
   places.filter(place => target.is_hidden(place))
-}
-
-fn Nearby.is_in_reach(self, point: Point) -> Bool {
-  proved require @patch.places.has(point)
-  claim result == is_in_reach(@plan, point)
-
-  prove every robot in @plan.robots {
-    if robot.reach.has(point.place()) { @reaches.has(robot.reach) }
-  } by {
-    kept_away_is_outside(robot.reach, @range, @patch, point)
-  }
-
-  @reaches.any(reach => reach.contains(point))
 }
 
 fn Nearby.is_covered(self, point: Point) -> Bool {

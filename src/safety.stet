@@ -103,8 +103,8 @@ fn judge(nearby: Nearby, speeds: Table, point: Point) -> Verdict {
     }
   }
 
-  if nearby.is_in_reach(point) { return :in_reach }
-  if nearby.behind_fences.has(point) { return :fenced_off }
+  if nearby.in_reach.has(point) { return :in_reach }
+  if nearby.fenced_off.has(point) { return :fenced_off }
   distance = nearby.separation(point)
   if not nearby.is_covered(point) { return :unseen(distance) }
   :seen(distance, speeds.speed_at(distance))
