@@ -38,8 +38,6 @@ spec fn keeps_away(shape: Shape, range: Int, patch: Patch) -> Bool {
 proof fn kept_away_is_outside(shape: Shape, range: Int, patch: Patch, point: Point) {
   require range > 0 and patch.places.has(point)
   claim if keeps_away(shape, range, patch) { not shape.has(point.place()) }
-
-  prove point.place().is_nearer_than(range, point)
 }
 
 fn Nearby.new(plan: Plan, patch: Patch) -> Nearby {
@@ -47,12 +45,6 @@ fn Nearby.new(plan: Plan, patch: Patch) -> Nearby {
 
   reaches = plan.robots.map(robot => robot.reach)
   range = reaches.map(reach => patch.range_of(reach)).min() else panic("a plan has a robot")
-  near = shapes_within(range, patch, reaches)
-  prove every at, robot in plan.robots {
-    near.has(robot.reach) or keeps_away(robot.reach, range, patch)
-  } by {
-    prove reaches[at] == robot.reach
-  }
 
   // A place in a reach needs no look past the fences, which is slowest from there.
   in_reach = Set.of(places_in(reaches, patch))
@@ -61,7 +53,7 @@ fn Nearby.new(plan: Plan, patch: Patch) -> Nearby {
     plan,
     patch,
     range,
-    reaches: near,
+    reaches: shapes_within(range, patch, reaches),
     sensors: shapes_within(1, patch, plan.sensors),
     in_reach,
     fenced_off: Set.of(places_behind_fences(plan, patch, outside)),

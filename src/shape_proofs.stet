@@ -198,14 +198,6 @@ proof fn circle_keeps_to_its_square(circle: Circle, bounds: Bounds) {
   (shape, x, y, radius) = (Shape.circle(circle), circle.centre.x, circle.centre.y, circle.radius)
   if square_keeps_to(circle, bounds) {
     circle_stays_in_bounds(circle)
-    prove every place: Place {
-      if shape.has(place) { bounds.has(place) }
-    } by {
-      mul_monotonic(bounds.low.x + radius, x, place.scale)
-      mul_monotonic(x, bounds.high.x - radius, place.scale)
-      mul_monotonic(bounds.low.y + radius, y, place.scale)
-      mul_monotonic(y, bounds.high.y - radius, place.scale)
-    }
   } else {
     // The circle touches each side of its square.
     prove shape.has(Place { x: x - radius, y, scale: 1 })
@@ -275,8 +267,8 @@ proof fn passing_outside(edge: Segment, bounds: Bounds, place: Place) {
 
   (start, end) = (edge.from.y * place.scale - place.y, edge.to.y * place.scale - place.y)
   (first, last) = (edge.from.x * place.scale - place.x, edge.to.x * place.scale - place.x)
-  prove bounds.has(Place { x: first + place.x, y: start + place.y, scale: place.scale })
-  prove bounds.has(Place { x: last + place.x, y: end + place.y, scale: place.scale })
+
+  // Measured from the place, the ends say which side of the edge it's on.
   prove edge.side_of(place) * place.scale == first * end - last * start
   signs_agree(edge.side_of(place), place.scale, first, end, last, start)
 }
