@@ -8,9 +8,9 @@ person stood at each point. With `--walk`, it checks whether you can walk up to 
     tmp/main examples/cell.json examples/speeds.csv --walk
 
 `--scale MM` sets the millimetres to a pixel. By default it's a round number that suits a screen.
-The exit code is 1 if the plan or the table is rejected, 2 for a wrong command line or a file that
-can't be read, and 3 if the map can't be saved. An older map is then left as it was. A failed
-`--walk` check exits with 4.
+The exit code is 1 if the plan or the table is rejected, 2 for a wrong command line, a file that
+can't be read or a plan that `--walk` refuses, and 3 if the map can't be saved. An older map is then
+left as it was. A failed `--walk` check exits with 4.
 
 ## The inputs
 The **plan** is JSON, in whole millimetres, with (0, 0) at the floor's bottom left. A robot's reach
@@ -191,8 +191,8 @@ Proved of `--walk`, for its 50 mm steps, which [can miss a real way in](#walking
   src/approach.stet has the definitions.
 - **Accepted findings.** No box changes whether the check fails. If it doesn't fail, it passes
   exactly when each hiding place that was found lies within a single one of the plan's boxes, and is
-  no nearer than that box allows. Finding the hiding places and their distances is only tested,
-  so a `PASS` doesn't prove that there are no others.
+  no nearer than that box allows. Finding the hiding places and their distances is only tested, so a
+  `PASS` doesn't prove that there are no others.
 
 Proved of the command:
 - It draws the plan and the table that it read, and `--walk` checks those same two.
@@ -206,7 +206,7 @@ it, is only tested.
 
 Also only tested:
 - Decoding the JSON and the CSV, and that each is read from the file that was named for it.
-- That a bad box is rejected and named.
+- That a bad box is rejected and named, and so is a table's line that ends inside a quoted cell.
 - The other exit codes, and the wording of a rejection, with the two edges that it names.
 - That the printed report says what the check found: each line's robot and numbers, which lines end
   with `(accepted)`, and the word `PASS`, `WARN` or `FAIL`.
@@ -218,20 +218,34 @@ Also only tested:
 - Writing the picture as a PPM, and that a failed save never leaves half a map.
 - That time grows roughly in step with the plan, for round guards and for halls of cages, and that a
   round reach of 200,000 corners is checked for tangles in seconds.
+- That halls with fine outlines, with gaps in their cages or with one long fence are mapped in the
+  processor time of 30 s on four cores.
 
 One test runs the command on generated cells of discs, boxes and straight fences, and compares the
 saved floor with a separate model, at every pixel but the soft edges of lines. Another compares
 the whole report with a model that tries every step and every place, on generated cells with cages,
-gaps and beams, both without boxes and with boxes that fit or nearly fit the findings.
+gaps and beams, both without boxes and with boxes whose points and distances fit or nearly fit the
+findings.
 
 Overflow and indexes are checked at run time. The proofs are about runs that finish, so they don't
 rule out a crash.
 
 On four cores, the example takes 0.2 s, and a map of 10,000 pixels each way about 11 s and 800 MB.
-At the default scale, a reach of 720 corners in a round guard of 360 lengths takes 4 s, and a hall
-of 100 robots and 2,000 lengths of fence 11 s. A reach that touches such a guard all the way round
-is the slow case, at about a minute. The check for tangles is slow only where most of a reach's
-edges lie above one another: it adds 2 s for a comb of 20,000 corners, and 50 s for one of 100,000.
+At the default scale, a reach of 720 corners in a round guard of 360 lengths takes 4 s. A reach that
+touches such a guard all the way round is the slow case, at one to three minutes. The check for
+tangles is slow only where most of a reach's edges lie above one another: it adds 2 s for a comb of
+20,000 corners, and 50 s for one of 100,000.
+
+A hall of 100 robots is slowest to map where much of its floor is hatched. These are the halls in
+REVIEWS.md, on four cores at the default scale. Each fenced one has 2,000 lengths of fence.
+
+| The hall | Each way | Time |
+|-|-|-|
+| Reaches of 360 corners, and no fences | 75 m | 4 s |
+| Cages with 20 mm between their panels | 75 m | 3 s |
+| One fence round all the robots | 75 m | 11 s |
+| Shut cages | 75 m | 16 s |
+| Shut cages, with 360 corners to each reach and sensor | 100 m | 13 s |
 
 `--walk` takes under a second for a hall 100 m each way with 100 robots, 100 sensors and 2,000
 lengths of fence, and about 1.5 s and 850 MB for a floor 200 m each way. Its slow case is a table
