@@ -166,7 +166,7 @@ Proved of the inputs, once their JSON and CSV are decoded:
 
 Proved of the map:
 - **Shapes.** A point is in a circle exactly when it's no more than the radius from the centre. It's
-  in a polygon exactly when it's on the outline or the outline winds round it. src/places.stet has
+  in a polygon exactly when it's on the outline or the outline winds round it. src/spots.stet has
   the definitions.
 - **Zero speed.** A point in a reach, or outside every sensor's coverage, gets zero speed.
 - **Fences.** A point is marked inaccessible, with zero speed, exactly when it's in no reach, and

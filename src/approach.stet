@@ -14,7 +14,7 @@ spec fn can_walk_into(ground: Ground, reach: Shape, place: Point, steps: Int) ->
   decreases steps
 
   if steps < 0 { return false }
-  (ground.has(place) and reach.has(place.place()))
+  (ground.has(place) and reach.has(place.spot()))
     or (steps > 0 and any next: Point {
       can_step(ground, :any_steps, place, next) and can_walk_into(ground, reach, next, steps - 1)
     })
@@ -26,7 +26,7 @@ spec fn is_distance(ground: Ground, robot: Robot, place: Point, distance: Int) -
 
   claim if result { distance >= 0 }
 
-  if robot.reach.has(place.place())
+  if robot.reach.has(place.spot())
       or not hide_outline(robot.target.fences(), place, robot.target.outline) {
     return robot.reach.is_at(distance, place)
   }
@@ -44,7 +44,7 @@ pub spec fn is_too_near(
   distance: Int,
 ) -> Bool {
   is_distance(ground, robot, place, distance)
-    and (robot.reach.has(place.place()) or speeds.slows_at(distance))
+    and (robot.reach.has(place.spot()) or speeds.slows_at(distance))
 }
 
 // Whether this many unseen steps, or fewer, lead from a start to the place.
@@ -131,7 +131,7 @@ type Search { robot: read Robot, too_near_below: Int, from_reach: Walks, never_s
   claim @too_near_below >= 0 and @from_reach.max_steps == @too_near_below / step_length
   claim every place: Point {
     @from_reach.sources.has(place)
-      == (@from_reach.ground.has(place) and @robot.reach.has(place.place()))
+      == (@from_reach.ground.has(place) and @robot.reach.has(place.spot()))
   }
 
 fn Search.best_in(self, patches: [Patch]) -> Rank? {

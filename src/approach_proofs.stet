@@ -3,7 +3,7 @@ part of approach
 
 spec fn Search.is_too_near(self, place: Point, distance: Int) -> Bool {
   is_distance(@never_seen.ground, @robot, place, distance)
-    and (@robot.reach.has(place.place()) or distance < @too_near_below)
+    and (@robot.reach.has(place.spot()) or distance < @too_near_below)
 }
 
 // Whether the rank, if there is one, is that of a place that's too near and never seen.
@@ -49,7 +49,7 @@ proof fn walks_go_both_ways(search: Search, place: Point, steps: Int) {
 // Where the reach is in view, the straight distance is the only one.
 proof fn straight_distance(search: Search, place: Point, straight: Int) {
   require search.robot.reach.is_at(straight, place)
-  require search.robot.reach.has(place.place())
+  require search.robot.reach.has(place.spot())
     or not hide_outline(search.robot.target.fences(), place, search.robot.target.outline)
   claim is_distance(search.never_seen.ground, search.robot, place, straight)
   claim every distance: Int {
@@ -64,8 +64,8 @@ proof fn straight_distance(search: Search, place: Point, straight: Int) {
 // In the reach and where it's hidden, the count of steps gives the distance, if that's too near.
 proof fn walked_distance(search: Search, place: Point) {
   require search.never_seen.ground.has(place)
-  claim (search.from_reach.fewest(place) == 0) == search.robot.reach.has(place.place())
-  claim if search.robot.reach.has(place.place())
+  claim (search.from_reach.fewest(place) == 0) == search.robot.reach.has(place.spot())
+  claim if search.robot.reach.has(place.spot())
       or hide_outline(search.robot.target.fences(), place, search.robot.target.outline) {
     (if search.from_reach.fewest(place) >= 0 {
       is_distance(
@@ -93,7 +93,7 @@ proof fn walked_distance(search: Search, place: Point) {
     walks.counts_are_fewest(search.from_reach, place, steps)
   }
 
-  if search.robot.reach.has(place.place()) { straight_distance(search, place, 0) }
+  if search.robot.reach.has(place.spot()) { straight_distance(search, place, 0) }
 }
 
 proof fn walk_is_no_shorter(ground: Ground, reach: Shape, place: Point, steps: Int, straight: Int) {

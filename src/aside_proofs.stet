@@ -2,11 +2,11 @@
 part of sight
 
 spec fn has_none_to_right(side: Segment, points: [Point]) -> Bool {
-  every point in points { side.side_of(point.place()) >= 0 }
+  every point in points { side.side_of(point.spot()) >= 0 }
 }
 
 spec fn lies_right_of(fence: Segment, side: Segment) -> Bool {
-  side.side_of(fence.from.place()) < 0 and side.side_of(fence.to.place()) < 0
+  side.side_of(fence.from.spot()) < 0 and side.side_of(fence.to.spot()) < 0
 }
 
 proof fn fences_aside_hide_nothing(
@@ -45,7 +45,7 @@ proof fn fences_aside_hide_nothing(
       bounds_keep_left(viewers, frame, side, viewer)
       bounds_keep_left(target.bounds, target.frame, side, edge.from)
       bounds_keep_left(target.bounds, target.frame, side, edge.to)
-      geometry.side_is_averaged(side, edge.from.place(), edge.to.place(), blend)
+      geometry.side_is_averaged(side, edge.from.spot(), edge.to.spot(), blend)
       fence_aside_cuts_nothing(wall.fence, side, viewer, edge.at(blend))
     }
   }
@@ -54,26 +54,26 @@ proof fn fences_aside_hide_nothing(
 proof fn bounds_keep_left(bounds: Bounds, frame: Polygon, side: Segment, point: Point) {
   require bounds.is_outlined_by(frame) and bounds.contains(point)
   require has_none_to_right(side, frame.corners)
-  claim side.side_of(point.place()) >= 0
+  claim side.side_of(point.spot()) >= 0
 
   geometry.bounds_keep_to_a_side(bounds, frame, Segment { from: side.to, to: side.from }, point, 1)
 }
 
-proof fn fence_aside_cuts_nothing(fence: Segment, side: Segment, viewer: Point, goal: Place) {
+proof fn fence_aside_cuts_nothing(fence: Segment, side: Segment, viewer: Point, goal: Spot) {
   require lies_right_of(fence, side)
-  require side.side_of(viewer.place()) >= 0 and side.side_of(goal) >= 0
+  require side.side_of(viewer.spot()) >= 0 and side.side_of(goal) >= 0
   claim not cuts(fence, viewer, goal)
 
   prove every along_line: Blend, along_fence: Blend {
-    not fence.at(along_fence).coincides_with(between(viewer.place(), goal, along_line))
+    not fence.at(along_fence).coincides_with(between(viewer.spot(), goal, along_line))
   } by {
-    geometry.side_is_averaged(side, viewer.place(), goal, along_line)
-    geometry.side_is_averaged(side, fence.from.place(), fence.to.place(), along_fence)
-    if fence.at(along_fence).coincides_with(between(viewer.place(), goal, along_line)) {
-      geometry.same_place_has_same_side(
+    geometry.side_is_averaged(side, viewer.spot(), goal, along_line)
+    geometry.side_is_averaged(side, fence.from.spot(), fence.to.spot(), along_fence)
+    if fence.at(along_fence).coincides_with(between(viewer.spot(), goal, along_line)) {
+      geometry.same_spot_has_same_side(
         side,
         fence.at(along_fence),
-        between(viewer.place(), goal, along_line),
+        between(viewer.spot(), goal, along_line),
       )
     }
   }

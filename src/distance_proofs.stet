@@ -9,21 +9,21 @@ pub proof fn less_is_at_least_too(shape: Shape, point: Point, less: Int, more: I
 proof fn circle_is_at(circle: Circle, point: Point, distance: Int) {
   require distance >= 0
   require (circle.radius + distance) * (circle.radius + distance)
-    <= point.place().gap_to(circle.centre)
-  require point.place().gap_to(circle.centre)
+    <= point.spot().gap_to(circle.centre)
+  require point.spot().gap_to(circle.centre)
     < (circle.radius + distance + 1) * (circle.radius + distance + 1)
   claim Shape.circle(circle).is_at(distance, point)
 
-  prove every place: Place {
-    if circle.has(place) { not place.is_nearer_than(distance, point) }
+  prove every spot: Spot {
+    if circle.has(spot) { not spot.is_nearer_than(distance, point) }
   } by {
-    circle_is_no_nearer(circle, point, distance, place)
+    circle_is_no_nearer(circle, point, distance, spot)
   }
 
-  // This place is on the line from the centre to the point.
+  // This spot is on the line from the centre to the point.
   (radius, more) = (circle.radius, distance + 1)
-  near = between(circle.centre.place(), point.place(), Blend { first: more, second: radius })
-  gap = point.place().gap_to(circle.centre)
+  near = between(circle.centre.spot(), point.spot(), Blend { first: more, second: radius })
+  gap = point.spot().gap_to(circle.centre)
   prove near.gap_to(circle.centre) == gap * (radius * radius)
   prove near.gap_to(point) == gap * (more * more)
   mul_monotonic(gap + 1, near.scale * near.scale, radius * radius)
@@ -32,23 +32,23 @@ proof fn circle_is_at(circle: Circle, point: Point, distance: Int) {
   prove Shape.circle(circle).has(near) and near.is_nearer_than(more, point)
 }
 
-proof fn circle_is_no_nearer(circle: Circle, point: Point, distance: Int, place: Place) {
-  require distance >= 0 and circle.has(place)
+proof fn circle_is_no_nearer(circle: Circle, point: Point, distance: Int, spot: Spot) {
+  require distance >= 0 and circle.has(spot)
   require (circle.radius + distance) * (circle.radius + distance)
-    <= point.place().gap_to(circle.centre)
-  claim not place.is_nearer_than(distance, point)
+    <= point.spot().gap_to(circle.centre)
+  claim not spot.is_nearer_than(distance, point)
 
-  scale = place.scale
+  scale = spot.scale
   mul_monotonic(
     (circle.radius + distance) * (circle.radius + distance),
-    point.place().gap_to(circle.centre),
+    point.spot().gap_to(circle.centre),
     scale * scale,
   )
   triangle_inequality(
-    place.x - circle.centre.x * scale,
-    place.y - circle.centre.y * scale,
-    point.x * scale - place.x,
-    point.y * scale - place.y,
+    spot.x - circle.centre.x * scale,
+    spot.y - circle.centre.y * scale,
+    point.x * scale - spot.x,
+    point.y * scale - spot.y,
     circle.radius * scale,
     distance * scale,
   )
@@ -69,7 +69,7 @@ proof fn triangle_inequality(x: Int, y: Int, dx: Int, dy: Int, first: Int, secon
 }
 
 proof fn polygon_is_at(polygon: Polygon, point: Point, distance: Int) {
-  require distance >= 0 and not polygon.has(point.place())
+  require distance >= 0 and not polygon.has(point.spot())
   require every corner in 0..polygon.corners.size {
     distance * distance <= squared_gap(polygon.edge(corner), point)
   }
@@ -81,23 +81,23 @@ proof fn polygon_is_at(polygon: Polygon, point: Point, distance: Int) {
   claim Shape.polygon(polygon).is_at(distance, point)
 
   prove every corner in 0..polygon.corners.size {
-    every place: Place {
-      if polygon.edge(corner).has(place) { not place.is_nearer_than(distance, point) }
+    every spot: Spot {
+      if polygon.edge(corner).has(spot) { not spot.is_nearer_than(distance, point) }
     }
   } by {
     edge_is_no_nearer(polygon.edge(corner), point, distance)
   }
 
-  prove every place: Place {
-    if polygon.has(place) { not place.is_nearer_than(distance, point) }
+  prove every spot: Spot {
+    if polygon.has(spot) { not spot.is_nearer_than(distance, point) }
   } by {
-    line_into_polygon_meets_outline(polygon, point, place)
+    line_into_polygon_meets_outline(polygon, point, spot)
     prove every blend: Blend {
-      if place.is_nearer_than(distance, point) {
-        between(point.place(), place, blend).is_nearer_than(distance, point)
+      if spot.is_nearer_than(distance, point) {
+        between(point.spot(), spot, blend).is_nearer_than(distance, point)
       }
     } by {
-      place_on_the_way_is_nearer(point, place, blend, distance)
+      spot_on_the_way_is_nearer(point, spot, blend, distance)
     }
   }
 
@@ -108,18 +108,18 @@ proof fn polygon_is_at(polygon: Polygon, point: Point, distance: Int) {
   } by {
     edge = polygon.edge(corner)
     near = edge.at(nearest_blend(edge, point))
-    nearest_place_is_near(edge, point, distance + 1)
+    nearest_spot_is_near(edge, point, distance + 1)
     prove near.coincides_with(near)
   }
 }
 
-proof fn place_on_the_way_is_nearer(point: Point, goal: Place, blend: Blend, distance: Int) {
+proof fn spot_on_the_way_is_nearer(point: Point, goal: Spot, blend: Blend, distance: Int) {
   require goal.is_nearer_than(distance, point)
-  claim between(point.place(), goal, blend).is_nearer_than(distance, point)
+  claim between(point.spot(), goal, blend).is_nearer_than(distance, point)
 
-  place = between(point.place(), goal, blend)
+  spot = between(point.spot(), goal, blend)
   (part, squared) = (blend.second * goal.scale, distance * distance)
-  prove place.gap_to(point) == goal.gap_to(point) * (blend.second * blend.second)
+  prove spot.gap_to(point) == goal.gap_to(point) * (blend.second * blend.second)
   prove squared > 0
   if blend.second > 0 {
     mul_monotonic(
@@ -127,7 +127,7 @@ proof fn place_on_the_way_is_nearer(point: Point, goal: Place, blend: Blend, dis
       squared * goal.scale * goal.scale,
       blend.second * blend.second,
     )
-    prove part * part <= place.scale * place.scale
+    prove part * part <= spot.scale * spot.scale
   }
 }
 
@@ -139,7 +139,7 @@ spec fn nearest_blend(segment: Segment, point: Point) -> Blend {
   Blend { first: norm(dx, dy) - along, second: along }
 }
 
-proof fn nearest_place_is_near(segment: Segment, point: Point, distance: Int) {
+proof fn nearest_spot_is_near(segment: Segment, point: Point, distance: Int) {
   require squared_gap(segment, point) < distance * distance
   claim segment.at(nearest_blend(segment, point)).is_nearer_than(distance, point)
 
@@ -165,36 +165,36 @@ proof fn quotient_is_nearly_whole(dividend: Int, divisor: Int, limit: Int) {
 
 proof fn edge_is_no_nearer(edge: Segment, point: Point, distance: Int) {
   require distance * distance <= squared_gap(edge, point)
-  claim every place: Place {
-    if edge.has(place) { not place.is_nearer_than(distance, point) }
+  claim every spot: Spot {
+    if edge.has(spot) { not spot.is_nearer_than(distance, point) }
   }
 
   prove every blend: Blend { not edge.at(blend).is_nearer_than(distance, point) } by {
     (part, whole) = (blend.second, blend.first + blend.second)
-    no_place_on_a_segment_is_nearer(edge, point, part, whole)
+    no_spot_on_a_segment_is_nearer(edge, point, part, whole)
     less_is_clear_too(point, edge, part, whole, distance * distance, squared_gap(edge, point))
   }
 
-  prove every place: Place {
-    if edge.has(place) { not place.is_nearer_than(distance, point) }
+  prove every spot: Spot {
+    if edge.has(spot) { not spot.is_nearer_than(distance, point) }
   } by {
     prove every blend: Blend {
-      if edge.at(blend).coincides_with(place) { not place.is_nearer_than(distance, point) }
+      if edge.at(blend).coincides_with(spot) { not spot.is_nearer_than(distance, point) }
     } by {
-      same_place_is_no_nearer(edge.at(blend), place, point, distance)
+      same_spot_is_no_nearer(edge.at(blend), spot, point, distance)
     }
   }
 }
 
-proof fn same_place_is_no_nearer(place: Place, same: Place, point: Point, distance: Int) {
-  require place.coincides_with(same) and not place.is_nearer_than(distance, point)
+proof fn same_spot_is_no_nearer(spot: Spot, same: Spot, point: Point, distance: Int) {
+  require spot.coincides_with(same) and not spot.is_nearer_than(distance, point)
   claim not same.is_nearer_than(distance, point)
 
   divide_through(
     distance * distance,
     same.scale * same.scale,
-    place.scale * place.scale,
-    place.gap_to(point),
+    spot.scale * spot.scale,
+    spot.gap_to(point),
     same.gap_to(point),
   )
 }
@@ -211,7 +211,7 @@ proof fn less_is_clear_too(
   claim is_clear_of(point, segment, part, whole, less)
 }
 
-// Whether the point is at least the square root of `squared` from the place that's `part / whole`
+// Whether the point is at least the square root of `squared` from the spot that's `part / whole`
 // of the way along the segment. Both sides are multiplied by `whole` squared, to keep them exact.
 spec fn is_clear_of(point: Point, segment: Segment, part: Int, whole: Int, squared: Int) -> Bool {
   across = whole * (point.x - segment.from.x) - part * (segment.to.x - segment.from.x)
@@ -219,7 +219,7 @@ spec fn is_clear_of(point: Point, segment: Segment, part: Int, whole: Int, squar
   squared * whole * whole <= across * across + up * up
 }
 
-proof fn no_place_on_a_segment_is_nearer(segment: Segment, point: Point, part: Int, whole: Int) {
+proof fn no_spot_on_a_segment_is_nearer(segment: Segment, point: Point, part: Int, whole: Int) {
   require 0 <= part <= whole
   claim is_clear_of(point, segment, part, whole, squared_gap(segment, point))
 
@@ -244,7 +244,7 @@ proof fn nearest_is_the_end(x: Int, y: Int, dx: Int, dy: Int, part: Int, whole: 
   prove norm(part * dx, part * dy) >= 0
 }
 
-// No place on the line along (dx, dy) is nearer to (x, y) than the foot of the perpendicular.
+// No spot on the line along (dx, dy) is nearer to (x, y) than the foot of the perpendicular.
 proof fn nearest_is_square_on(
   x: Int,
   y: Int,
@@ -291,19 +291,19 @@ pub proof fn distance_is_unique(shape: Shape, point: Point, one: Int, other: Int
 // A move of at most `moved` gets at most that much nearer to a shape.
 pub proof fn moving_gains_little(shape: Shape, from: Point, to: Point, left: Int, moved: Int) {
   require left >= 0 and moved > 0 and shape.is_at_least(left + moved, from)
-  require to.place().gap_to(from) <= moved * moved
+  require to.spot().gap_to(from) <= moved * moved
   claim shape.is_at_least(left, to)
 
-  prove every place: Place {
-    if shape.has(place) { not place.is_nearer_than(left, to) }
+  prove every spot: Spot {
+    if shape.has(spot) { not spot.is_nearer_than(left, to) }
   } by {
-    scale = place.scale
-    mul_monotonic(to.place().gap_to(from), moved * moved, scale * scale)
+    scale = spot.scale
+    mul_monotonic(to.spot().gap_to(from), moved * moved, scale * scale)
     triangle_inequality(
       (to.x - from.x) * scale,
       (to.y - from.y) * scale,
-      place.x - to.x * scale,
-      place.y - to.y * scale,
+      spot.x - to.x * scale,
+      spot.y - to.y * scale,
       moved * scale,
       left * scale,
     )

@@ -2,7 +2,7 @@
 // falls on the wrong side of it by rounding.
 import math { tau }
 
-part places, tangles, runs, shape_proofs, winding_proofs, distance_proofs, tangle_proofs, run_proofs
+part spots, tangles, runs, shape_proofs, winding_proofs, distance_proofs, tangle_proofs, run_proofs
 
 // A kilometre each way keeps the product of two areas well inside an i128.
 pub const max_coordinate = 1_000_000
@@ -25,7 +25,7 @@ pub type Shape = circle(Circle) | polygon(Polygon)
 // Twice the area of the triangle. It's positive if `point` is to the left of the line from `from`
 // through `to`, and zero if it's on that line.
 pub fn turn(from: Point, to: Point, point: Point) -> Int {
-  claim result == Segment { from, to }.side_of(point.place())
+  claim result == Segment { from, to }.side_of(point.spot())
 
   (to.x - from.x) * (point.y - from.y) - (to.y - from.y) * (point.x - from.x)
 }
@@ -69,11 +69,11 @@ spec fn squared_gap(segment: Segment, point: Point) -> Int {
 }
 
 fn Segment.contains(self, point: Point) -> Bool {
-  claim result == @has(point.place())
+  claim result == @has(point.spot())
 
-  prove if @spans(point) { @has(point.place()) } by { spanned_point_is_on_segment(self, point) }
+  prove if @spans(point) { @has(point.spot()) } by { spanned_point_is_on_segment(self, point) }
   prove every blend: Blend {
-    if @at(blend).coincides_with(point.place()) { @spans(point) }
+    if @at(blend).coincides_with(point.spot()) { @spans(point) }
   } by {
     point_on_segment_is_spanned(self, point, blend)
   }
@@ -95,13 +95,13 @@ pub fn Polygon.edge(self, corner: Int) -> Segment {
 
 // Counts how often the outline winds round the point, so ground that it loops over twice is inside.
 fn Polygon.contains(self, point: Point) -> Bool {
-  claim result == @has(point.place())
+  claim result == @has(point.spot())
 
   var winding = 0
   for corner in 0..@corners.size {
     // The count follows the definition, edge by edge.
-    invariant winding == @winding(point.place(), corner)
-    invariant every done in 0..corner { not @edge(done).has(point.place()) }
+    invariant winding == @winding(point.spot(), corner)
+    invariant every done in 0..corner { not @edge(done).has(point.spot()) }
 
     edge = @edge(corner)
     if edge.contains(point) { return true }
@@ -136,7 +136,7 @@ fn Polygon.distance_to_outline(self, point: Point) -> Int {
 }
 
 pub fn Shape.contains(self, point: Point) -> Bool {
-  claim result == @has(point.place())
+  claim result == @has(point.spot())
 
   match self {
     :circle(circle) => point.squared_distance(circle.centre) <= circle.radius * circle.radius
@@ -231,7 +231,7 @@ pub fn Polygon.bounds(self) -> Bounds {
 
 pub fn Shape.bounds(self) -> Bounds {
   claim every point: Point {
-    if @has(point.place()) { result.contains(point) }
+    if @has(point.spot()) { result.contains(point) }
   }
 
   match self {
@@ -280,14 +280,14 @@ pub fn Bounds.centre(self) -> Point {
 pub fn Bounds.radius(self) -> Int {
   claim result > 0
   claim every point: Point {
-    if @contains(point) { point.place().gap_to(@centre()) <= result * result }
+    if @contains(point) { point.spot().gap_to(@centre()) <= result * result }
   }
 
   centre = @centre()
   across = max(centre.x - @low.x, @high.x - centre.x)
   up = max(centre.y - @low.y, @high.y - centre.y)
   prove every point: Point {
-    if @contains(point) { point.place().gap_to(centre) <= across * across + up * up }
+    if @contains(point) { point.spot().gap_to(centre) <= across * across + up * up }
   } by {
     square_grows(point.x - centre.x, across)
     square_grows(point.y - centre.y, up)

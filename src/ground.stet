@@ -144,7 +144,7 @@ pub fn Ground.bounds(self) -> Bounds {
 
 pub fn Ground.places_in(self, shape: Shape) -> List<Point> {
   claim every place: Point {
-    result.has(place) == (@has(place) and shape.has(place.place()))
+    result.has(place) == (@has(place) and shape.has(place.spot()))
   }
 
   @places_where(shape.bounds(), place => shape.contains(place))

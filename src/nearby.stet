@@ -37,7 +37,7 @@ spec fn keeps_away(shape: Shape, range: Int, patch: Patch) -> Bool {
 
 proof fn kept_away_is_outside(shape: Shape, range: Int, patch: Patch, point: Point) {
   require range > 0 and patch.places.has(point)
-  claim if keeps_away(shape, range, patch) { not shape.has(point.place()) }
+  claim if keeps_away(shape, range, patch) { not shape.has(point.spot()) }
 }
 
 fn Nearby.new(plan: Plan, patch: Patch) -> Nearby {
@@ -78,13 +78,13 @@ fn shapes_within(range: Int, patch: Patch, shapes: [Shape]) -> List<Shape> {
 
 fn places_in(shapes: [Shape], patch: Patch) -> List<Point> {
   claim every place in patch.places {
-    result.has(place) == any shape in shapes { shape.has(place.place()) }
+    result.has(place) == any shape in shapes { shape.has(place.spot()) }
   }
 
   touching = shapes_within(1, patch, shapes)
   prove every place in patch.places {
     every shape in shapes {
-      if shape.has(place.place()) { touching.has(shape) }
+      if shape.has(place.spot()) { touching.has(shape) }
     }
   } by {
     kept_away_is_outside(shape, 1, patch, place)
@@ -132,7 +132,7 @@ fn Nearby.is_covered(self, point: Point) -> Bool {
   claim result == is_covered(@plan, point)
 
   prove every sensor in @plan.sensors {
-    if sensor.has(point.place()) { @sensors.has(sensor) }
+    if sensor.has(point.spot()) { @sensors.has(sensor) }
   } by {
     kept_away_is_outside(sensor, 1, @patch, point)
   }

@@ -140,28 +140,28 @@ test "a damaged plan never causes a panic" (position: u16, new_byte: u8?) {
 }
 
 type Line = Int where 0 <= it <= 2
-type Spot = (Line, Line)
+type TinyPoint = (Line, Line)
 
 // On this grid, two edges can only cross at a whole number of these steps along each.
 const steps = 120
 
-// Walks round the outline, and says whether it comes to any place twice, or goes nowhere.
-fn model_is_tangled(corners: [Spot]) -> Bool {
+// Walks round the outline, and says whether it comes to any spot twice, or goes nowhere.
+fn model_is_tangled(corners: [TinyPoint]) -> Bool {
   var visited = Set<(Int, Int)>()
   for index, a in corners {
     b = corners[(index + 1) % corners.size]
     if a == b { continue }
     for step in 0..steps {
-      place = (a.0 * steps + (b.0 - a.0) * step, a.1 * steps + (b.1 - a.1) * step)
-      if visited.has(place) { return true }
-      visited.add(place)
+      spot = (a.0 * steps + (b.0 - a.0) * step, a.1 * steps + (b.1 - a.1) * step)
+      if visited.has(spot) { return true }
+      visited.add(spot)
     }
   }
 
   visited.is_empty()
 }
 
-fn expect_model_answer(corners: [Spot]) {
+fn expect_model_answer(corners: [TinyPoint]) {
   reach = corners.map(((x, y)) => "[{x}, {y}]").join(", ")
   answer = problem_with(`"circle": {"centre": [300, -20], "radius": 100}`, "\"polygon\": [{reach}]")
   if model_is_tangled(corners) {
@@ -171,16 +171,18 @@ fn expect_model_answer(corners: [Spot]) {
   }
 }
 
-test "a reach is rejected just when a walk round it comes to a place twice" (corners: [Spot; 7]) {
+test "a reach is rejected just when a walk round it comes to a spot twice" (
+  corners: [TinyPoint; 7],
+) {
   for count in 3..=7 { expect_model_answer(corners[..count]) }
 }
 
 test "that holds for each outline of four corners, from a corner or a side of the grid" {
-  spots: List<Spot> = List.filled_by(9, at => (at / 3, at % 3))
-  for a in spots[..2] {
-    for b in spots {
-      for c in spots {
-        for d in spots { expect_model_answer([a, b, c, d]) }
+  points: List<TinyPoint> = List.filled_by(9, at => (at / 3, at % 3))
+  for a in points[..2] {
+    for b in points {
+      for c in points {
+        for d in points { expect_model_answer([a, b, c, d]) }
       }
     }
   }

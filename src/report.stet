@@ -1,7 +1,7 @@
 // The check that --walk prints.
 import parallel
 import ./approach { Approach, NeverSeen, is_nearest, is_never_seen, is_too_near }
-import ./geometry { Bounds, Place, Point, Shape }
+import ./geometry { Bounds, Point, Shape, Spot }
 import ./ground { Ground }
 import ./hiding { HidingPlace, hiding_places }
 import ./plan { AcceptedBox, Floor, Plan }
@@ -23,9 +23,9 @@ pub type Report {
 
 // Whether every part of the reach is on the floor, which includes its edge.
 spec fn lies_on(floor: Floor, reach: Shape) -> Bool {
-  every place: Place {
-    if reach.has(place) {
-      0 <= place.x <= floor.width * place.scale and 0 <= place.y <= floor.depth * place.scale
+  every spot: Spot {
+    if reach.has(spot) {
+      0 <= spot.x <= floor.width * spot.scale and 0 <= spot.y <= floor.depth * spot.scale
     }
   }
 }

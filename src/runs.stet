@@ -10,10 +10,10 @@ pub type Overlap = apart | partly | wholly
 pub spec fn Segment.is_within(self, distance: Int, other: Segment) -> Bool {
   opaque
 
-  any place: Place, blend: Blend { @has(place) and place.is_within(distance, other.at(blend)) }
+  any spot: Spot, blend: Blend { @has(spot) and spot.is_within(distance, other.at(blend)) }
 }
 
-spec fn Place.is_within(self, distance: Int, other: Place) -> Bool {
+spec fn Spot.is_within(self, distance: Int, other: Spot) -> Bool {
   scale = @scale * other.scale
   norm(@x * other.scale - other.x * @scale, @y * other.scale - other.y * @scale)
     < distance * distance * scale * scale
@@ -23,7 +23,7 @@ spec fn Place.is_within(self, distance: Int, other: Place) -> Bool {
 pub spec fn Shape.touches(self, segment: Segment) -> Bool {
   opaque
 
-  any place: Place { segment.has(place) and @has(place) }
+  any spot: Spot { segment.has(spot) and @has(spot) }
 }
 
 pub fn Segment.comes_within(self, distance: Length, run: Run) -> Bool {
@@ -41,8 +41,8 @@ pub fn Segment.comes_within(self, distance: Length, run: Run) -> Bool {
 
 // Whether no part of the segment is nearer to the point than this.
 pub spec fn Segment.is_at_least(self, distance: Int, point: Point) -> Bool {
-  every place: Place {
-    if @has(place) { not place.is_nearer_than(distance, point) }
+  every spot: Spot {
+    if @has(spot) { not spot.is_nearer_than(distance, point) }
   }
 }
 
@@ -57,7 +57,7 @@ pub fn Shape.overlap(self, run: Run) -> Overlap {
   claim (result != :apart) == @touches(run)
   claim if result == :wholly {
     every point: Point {
-      if run.has(point.place()) { @has(point.place()) }
+      if run.has(point.spot()) { @has(point.spot()) }
     }
   }
 

@@ -1,6 +1,6 @@
 // Decides how fast the robots may move while a person stands at a point.
 import parallel
-import ./geometry { Bounds, Place, Point, Shape }
+import ./geometry { Bounds, Point, Shape, Spot }
 import ./patches { Patch }
 import ./plan { Plan, Robot }
 import ./sight { hide_outline, is_cut_off }
@@ -23,7 +23,7 @@ pub fn Verdict.speed(self) -> Speed {
 }
 
 spec fn is_in_reach(plan: Plan, point: Point) -> Bool {
-  any robot in plan.robots { robot.reach.has(point.place()) }
+  any robot in plan.robots { robot.reach.has(point.spot()) }
 }
 
 spec fn is_hidden_from(plan: Plan, robot: Robot, point: Point) -> Bool {
@@ -39,7 +39,7 @@ spec fn is_behind_fences(plan: Plan, point: Point) -> Bool {
 }
 
 spec fn is_covered(plan: Plan, point: Point) -> Bool {
-  any sensor in plan.sensors { sensor.has(point.place()) }
+  any sensor in plan.sensors { sensor.has(point.spot()) }
 }
 
 // Whether the point is to be marked as "0 mm/s with no sensor".
@@ -47,7 +47,7 @@ pub spec fn is_unseen(plan: Plan, point: Point) -> Bool {
   not is_in_reach(plan, point) and not is_behind_fences(plan, point) and not is_covered(plan, point)
 }
 
-// Whether this is the distance to the nearest place that any robot can reach, rounded down.
+// Whether this is the distance to the nearest spot that any robot can reach, rounded down.
 spec fn is_separation(plan: Plan, point: Point, distance: Int) -> Bool {
   opaque
 
@@ -110,20 +110,20 @@ fn judge(nearby: Nearby, speeds: Table, point: Point) -> Verdict {
   :seen(distance, speeds.speed_at(distance))
 }
 
-// Ground is never called inaccessible if a clear line leads from it to any place in a polygon
+// Ground is never called inaccessible if a clear line leads from it to any spot in a polygon
 // reach.
 pub proof fn no_clear_line_is_fenced_off(
   plan: Plan,
   speeds: Table,
   point: Point,
   robot: Robot,
-  goal: Place,
+  goal: Spot,
 ) {
   require plan.robots.has(robot) and robot.reach is :polygon(_) and robot.reach.has(goal)
   require not is_cut_off(plan.fences, point, goal)
   claim not is_verdict(plan, speeds, point, :fenced_off)
 
-  if robot.reach is :polygon(polygon) and not polygon.has(point.place()) {
+  if robot.reach is :polygon(polygon) and not polygon.has(point.spot()) {
     sight.outline_hides_inside(plan.fences, point, polygon)
   }
 }

@@ -42,8 +42,8 @@ test "a reach that sticks out past the fence is still a danger there" {
 }
 
 // A disc or a small triangle, somewhere on a grid of 10 mm.
-fn shape_at(spot: GridPoint, size: u8) -> Shape {
-  (x, y, side) = (10 * spot.0, 10 * spot.1, 1 + Int(size) % 25)
+fn shape_at(anchor: GridPoint, size: u8) -> Shape {
+  (x, y, side) = (10 * anchor.0, 10 * anchor.1, 1 + Int(size) % 25)
   if size % 2 == 0 { circle(x, y, side) } else { polygon([(x, y), (x + side, y), (x, y + side)]) }
 }
 
@@ -65,9 +65,9 @@ test "a point gets the whole plan's verdict, whatever others it's judged with" (
 ) {
   plan = Plan(
     Floor { width: 100, depth: 100 },
-    robots[..].map(((spot, size)) => shape_at(spot, size)),
+    robots[..].map(((anchor, size)) => shape_at(anchor, size)),
     fences.map(((a, b)) => segment(15 * a.0, 15 * a.1, 15 * b.0, 15 * b.1)),
-    sensors.map(((spot, size)) => shape_at(spot, size)),
+    sensors.map(((anchor, size)) => shape_at(anchor, size)),
   )
   speeds = speed_table([(5, 100), (30, 200)])
   step = 1 + Int(spacing) % 12

@@ -5,27 +5,27 @@ part of geometry
 spec fn Segment.spans(self, point: Point) -> Bool {
   min(@from.x, @to.x) <= point.x <= max(@from.x, @to.x)
     and min(@from.y, @to.y) <= point.y <= max(@from.y, @to.y)
-    and @side_of(point.place()) == 0
+    and @side_of(point.spot()) == 0
 }
 
 proof fn spanned_point_is_on_segment(segment: Segment, point: Point) {
   require segment.spans(point)
-  claim segment.has(point.place())
+  claim segment.has(point.spot())
 
   (from, to) = (segment.from, segment.to)
   if from.x != to.x {
     prove segment.at(Blend { first: (to.x - point.x).abs(), second: (point.x - from.x).abs() })
-      .coincides_with(point.place())
+      .coincides_with(point.spot())
   } else if from.y != to.y {
     prove segment.at(Blend { first: (to.y - point.y).abs(), second: (point.y - from.y).abs() })
-      .coincides_with(point.place())
+      .coincides_with(point.spot())
   } else {
-    prove segment.at(Blend { first: 1, second: 0 }).coincides_with(point.place())
+    prove segment.at(Blend { first: 1, second: 0 }).coincides_with(point.spot())
   }
 }
 
 proof fn point_on_segment_is_spanned(segment: Segment, point: Point, blend: Blend) {
-  require segment.at(blend).coincides_with(point.place())
+  require segment.at(blend).coincides_with(point.spot())
   claim segment.spans(point)
 
   average_is_between(segment.from.x, segment.to.x, point.x, blend)
@@ -37,33 +37,33 @@ proof fn average_is_between(first: Int, second: Int, average: Int, blend: Blend)
   claim min(first, second) <= average <= max(first, second)
 }
 
-pub proof fn side_is_averaged(line: Segment, first: Place, second: Place, blend: Blend) {
+pub proof fn side_is_averaged(line: Segment, first: Spot, second: Spot, blend: Blend) {
   claim line.side_of(between(first, second, blend))
     == blend.first * line.side_of(first) + blend.second * line.side_of(second)
 }
 
-pub proof fn same_place_has_same_side(line: Segment, place: Place, same: Place) {
-  require place.coincides_with(same)
-  claim (line.side_of(place) < 0) == (line.side_of(same) < 0)
+pub proof fn same_spot_has_same_side(line: Segment, spot: Spot, same: Spot) {
+  require spot.coincides_with(same)
+  claim (line.side_of(spot) < 0) == (line.side_of(same) < 0)
 
-  prove line.side_of(place) * same.scale == line.side_of(same) * place.scale
+  prove line.side_of(spot) * same.scale == line.side_of(same) * spot.scale
 }
 
-pub proof fn segment_keeps_to_a_side(line: Segment, segment: Segment, place: Place) {
-  require line.side_of(segment.from.place()) >= 0 and line.side_of(segment.to.place()) >= 0
-  claim if segment.has(place) { line.side_of(place) >= 0 }
+pub proof fn segment_keeps_to_a_side(line: Segment, segment: Segment, spot: Spot) {
+  require line.side_of(segment.from.spot()) >= 0 and line.side_of(segment.to.spot()) >= 0
+  claim if segment.has(spot) { line.side_of(spot) >= 0 }
 
   prove every blend: Blend {
-    if segment.at(blend).coincides_with(place) { line.side_of(place) >= 0 }
+    if segment.at(blend).coincides_with(spot) { line.side_of(spot) >= 0 }
   } by {
-    side_is_averaged(line, segment.from.place(), segment.to.place(), blend)
-    same_place_has_same_side(line, segment.at(blend), place)
+    side_is_averaged(line, segment.from.spot(), segment.to.spot(), blend)
+    same_spot_has_same_side(line, segment.at(blend), spot)
   }
 }
 
-pub spec fn Bounds.has(self, place: Place) -> Bool {
-  @low.x * place.scale <= place.x <= @high.x * place.scale
-    and @low.y * place.scale <= place.y <= @high.y * place.scale
+pub spec fn Bounds.has(self, spot: Spot) -> Bool {
+  @low.x * spot.scale <= spot.x <= @high.x * spot.scale
+    and @low.y * spot.scale <= spot.y <= @high.y * spot.scale
 }
 
 pub proof fn segment_stays_in_bounds(bounds: Bounds, segment: Segment, blend: Blend) {
@@ -79,8 +79,8 @@ pub proof fn bounds_keep_to_a_side(
   limit: Int,
 ) {
   require bounds.is_outlined_by(frame) and bounds.contains(point)
-  require every corner in frame.corners { line.side_of(corner.place()) < limit }
-  claim line.side_of(point.place()) < limit
+  require every corner in frame.corners { line.side_of(corner.spot()) < limit }
+  claim line.side_of(point.spot()) < limit
 
   (dx, dy) = (line.to.x - line.from.x, line.to.y - line.from.y)
   farthest = frame.corners[
@@ -95,23 +95,23 @@ pub proof fn bounds_keep_to_a_side(
   prove dx * (farthest.y - point.y) >= 0 and dy * (point.x - farthest.x) >= 0
 }
 
-// An upright rectangle has just the places that are within its extent each way.
-pub proof fn rectangle_has_its_bounds(bounds: Bounds, frame: Polygon, place: Place) {
+// An upright rectangle has just the spots that are within its extent each way.
+pub proof fn rectangle_has_its_bounds(bounds: Bounds, frame: Polygon, spot: Spot) {
   require bounds.is_outlined_by(frame)
-  claim frame.has(place) == bounds.has(place)
+  claim frame.has(spot) == bounds.has(spot)
 
   prove every corner in 0..4 {
-    frame.edge(corner).has(place) == Bounds.around(frame.edge(corner)).has(place)
+    frame.edge(corner).has(spot) == Bounds.around(frame.edge(corner)).has(spot)
   } by {
-    upright_segment_has_its_bounds(frame.edge(corner), place)
+    upright_segment_has_its_bounds(frame.edge(corner), spot)
   }
 
-  // Only the upright edges add to the winding, and they cancel unless the place is between them.
+  // Only the upright edges add to the winding, and they cancel unless the spot is between them.
   (left, right) = (frame.edge(0), frame.edge(2))
-  upright_segment_passes(left, place)
-  upright_segment_passes(right, place)
-  mul_monotonic(bounds.low.x, bounds.high.x, place.scale)
-  mul_monotonic(bounds.low.y, bounds.high.y, place.scale)
+  upright_segment_passes(left, spot)
+  upright_segment_passes(right, spot)
+  mul_monotonic(bounds.low.x, bounds.high.x, spot.scale)
+  mul_monotonic(bounds.low.y, bounds.high.y, spot.scale)
 }
 
 spec fn Bounds.around(segment: Segment) -> Bounds {
@@ -122,45 +122,45 @@ spec fn Bounds.around(segment: Segment) -> Bounds {
   }
 }
 
-proof fn upright_segment_passes(segment: Segment, place: Place) {
+proof fn upright_segment_passes(segment: Segment, spot: Spot) {
   require segment.from.x == segment.to.x
   claim if segment.from.y < segment.to.y {
-    (segment.side_of(place) > 0) == (place.x < segment.from.x * place.scale)
+    (segment.side_of(spot) > 0) == (spot.x < segment.from.x * spot.scale)
   }
 
   claim if segment.from.y > segment.to.y {
-    (segment.side_of(place) < 0) == (place.x < segment.from.x * place.scale)
+    (segment.side_of(spot) < 0) == (spot.x < segment.from.x * spot.scale)
   }
 }
 
-proof fn upright_segment_has_its_bounds(segment: Segment, place: Place) {
+proof fn upright_segment_has_its_bounds(segment: Segment, spot: Spot) {
   require segment.from.x == segment.to.x or segment.from.y == segment.to.y
-  claim segment.has(place) == Bounds.around(segment).has(place)
+  claim segment.has(spot) == Bounds.around(segment).has(spot)
 
   (from, to, bounds) = (segment.from, segment.to, Bounds.around(segment))
-  if not bounds.has(place) {
-    prove every blend: Blend { not segment.at(blend).coincides_with(place) } by {
+  if not bounds.has(spot) {
+    prove every blend: Blend { not segment.at(blend).coincides_with(spot) } by {
       segment_stays_in_bounds(bounds, segment, blend)
-      same_place_is_in_bounds(bounds, segment.at(blend), place)
+      same_spot_is_in_bounds(bounds, segment.at(blend), spot)
     }
   } else if from.x != to.x {
     prove segment.at(Blend {
-      first: (to.x * place.scale - place.x).abs(),
-      second: (place.x - from.x * place.scale).abs(),
-    }).coincides_with(place)
+      first: (to.x * spot.scale - spot.x).abs(),
+      second: (spot.x - from.x * spot.scale).abs(),
+    }).coincides_with(spot)
   } else if from.y != to.y {
     prove segment.at(Blend {
-      first: (to.y * place.scale - place.y).abs(),
-      second: (place.y - from.y * place.scale).abs(),
-    }).coincides_with(place)
+      first: (to.y * spot.scale - spot.y).abs(),
+      second: (spot.y - from.y * spot.scale).abs(),
+    }).coincides_with(spot)
   } else {
-    prove segment.at(Blend { first: 1, second: 0 }).coincides_with(place)
+    prove segment.at(Blend { first: 1, second: 0 }).coincides_with(spot)
   }
 }
 
-proof fn same_place_is_in_bounds(bounds: Bounds, place: Place, same: Place) {
-  require bounds.has(place)
-  claim if place.coincides_with(same) { bounds.has(same) }
+proof fn same_spot_is_in_bounds(bounds: Bounds, spot: Spot, same: Spot) {
+  require bounds.has(spot)
+  claim if spot.coincides_with(same) { bounds.has(same) }
 }
 
 proof fn square_grows(root: Int, limit: Int) {
@@ -169,20 +169,20 @@ proof fn square_grows(root: Int, limit: Int) {
 }
 
 proof fn circle_stays_in_bounds(circle: Circle) {
-  claim every place: Place {
-    if circle.has(place) {
-      (place.x - circle.centre.x * place.scale).abs() <= circle.radius * place.scale
-        and (place.y - circle.centre.y * place.scale).abs() <= circle.radius * place.scale
+  claim every spot: Spot {
+    if circle.has(spot) {
+      (spot.x - circle.centre.x * spot.scale).abs() <= circle.radius * spot.scale
+        and (spot.y - circle.centre.y * spot.scale).abs() <= circle.radius * spot.scale
     }
   } by {
-    square_grows(place.x - circle.centre.x * place.scale, circle.radius * place.scale)
-    square_grows(place.y - circle.centre.y * place.scale, circle.radius * place.scale)
+    square_grows(spot.x - circle.centre.x * spot.scale, circle.radius * spot.scale)
+    square_grows(spot.y - circle.centre.y * spot.scale, circle.radius * spot.scale)
   }
 }
 
 pub spec fn Shape.keeps_to(self, bounds: Bounds) -> Bool {
-  every place: Place {
-    if @has(place) { bounds.has(place) }
+  every spot: Spot {
+    if @has(spot) { bounds.has(spot) }
   }
 }
 
@@ -200,10 +200,10 @@ proof fn circle_keeps_to_its_square(circle: Circle, bounds: Bounds) {
     circle_stays_in_bounds(circle)
   } else {
     // The circle touches each side of its square.
-    prove shape.has(Place { x: x - radius, y, scale: 1 })
-    prove shape.has(Place { x: x + radius, y, scale: 1 })
-    prove shape.has(Place { x, y: y - radius, scale: 1 })
-    prove shape.has(Place { x, y: y + radius, scale: 1 })
+    prove shape.has(Spot { x: x - radius, y, scale: 1 })
+    prove shape.has(Spot { x: x + radius, y, scale: 1 })
+    prove shape.has(Spot { x, y: y - radius, scale: 1 })
+    prove shape.has(Spot { x, y: y + radius, scale: 1 })
   }
 }
 
@@ -214,7 +214,7 @@ proof fn polygon_keeps_to_its_corners(polygon: Polygon, bounds: Bounds) {
   if every corner in polygon.corners { bounds.contains(corner) } {
     polygon_stays_in_bounds(polygon, bounds)
   } else {
-    prove every at, corner in polygon.corners { Shape.polygon(polygon).has(corner.place()) } by {
+    prove every at, corner in polygon.corners { Shape.polygon(polygon).has(corner.spot()) } by {
       spanned_point_is_on_segment(polygon.edge(at), corner)
     }
   }
@@ -222,53 +222,53 @@ proof fn polygon_keeps_to_its_corners(polygon: Polygon, bounds: Bounds) {
 
 proof fn polygon_stays_in_bounds(polygon: Polygon, bounds: Bounds) {
   require every corner in polygon.corners { bounds.contains(corner) }
-  claim every place: Place {
-    if not bounds.has(place) { not polygon.has(place) }
+  claim every spot: Spot {
+    if not bounds.has(spot) { not polygon.has(spot) }
   } by {
-    outline_stays_in_bounds(polygon, bounds, place)
-    passings_cancel_outside(polygon, bounds, place, polygon.corners.size)
+    outline_stays_in_bounds(polygon, bounds, spot)
+    passings_cancel_outside(polygon, bounds, spot, polygon.corners.size)
   }
 }
 
-proof fn outline_stays_in_bounds(polygon: Polygon, bounds: Bounds, place: Place) {
+proof fn outline_stays_in_bounds(polygon: Polygon, bounds: Bounds, spot: Spot) {
   require every corner in polygon.corners { bounds.contains(corner) }
-  claim if polygon.outline_has(place) { bounds.has(place) }
+  claim if polygon.outline_has(spot) { bounds.has(spot) }
 
   prove every corner in 0..polygon.corners.size {
     every blend: Blend {
-      if polygon.edge(corner).at(blend).coincides_with(place) { bounds.has(place) }
+      if polygon.edge(corner).at(blend).coincides_with(spot) { bounds.has(spot) }
     }
   } by {
     segment_stays_in_bounds(bounds, polygon.edge(corner), blend)
-    same_place_is_in_bounds(bounds, polygon.edge(corner).at(blend), place)
+    same_spot_is_in_bounds(bounds, polygon.edge(corner).at(blend), spot)
   }
 }
 
-// Outside the bounds, edges pass a place's right only if it's to the left of them all. They then
+// Outside the bounds, edges pass a spot's right only if it's to the left of them all. They then
 // pass whenever they go from below it to above it or back, which evens out round the outline.
-proof fn passings_cancel_outside(polygon: Polygon, bounds: Bounds, place: Place, count: Int) {
+proof fn passings_cancel_outside(polygon: Polygon, bounds: Bounds, spot: Spot, count: Int) {
   require every corner in polygon.corners { bounds.contains(corner) }
-  require not bounds.has(place) and 1 <= count <= polygon.corners.size
-  claim polygon.winding(place, count)
-    == level_of(polygon.corners[count - 1], bounds, place)
-      - level_of(polygon.corners[polygon.corners.size - 1], bounds, place)
+  require not bounds.has(spot) and 1 <= count <= polygon.corners.size
+  claim polygon.winding(spot, count)
+    == level_of(polygon.corners[count - 1], bounds, spot)
+      - level_of(polygon.corners[polygon.corners.size - 1], bounds, spot)
 
-  passing_outside(polygon.edge(count - 1), bounds, place)
-  if count > 1 { passings_cancel_outside(polygon, bounds, place, count - 1) }
+  passing_outside(polygon.edge(count - 1), bounds, spot)
+  if count > 1 { passings_cancel_outside(polygon, bounds, spot, count - 1) }
 }
 
-spec fn level_of(corner: Point, bounds: Bounds, place: Place) -> Int {
-  if place.x < bounds.low.x * place.scale and place.y < corner.y * place.scale { 1 } else { 0 }
+spec fn level_of(corner: Point, bounds: Bounds, spot: Spot) -> Int {
+  if spot.x < bounds.low.x * spot.scale and spot.y < corner.y * spot.scale { 1 } else { 0 }
 }
 
-proof fn passing_outside(edge: Segment, bounds: Bounds, place: Place) {
-  require bounds.contains(edge.from) and bounds.contains(edge.to) and not bounds.has(place)
-  claim edge.passing(place) == level_of(edge.to, bounds, place) - level_of(edge.from, bounds, place)
+proof fn passing_outside(edge: Segment, bounds: Bounds, spot: Spot) {
+  require bounds.contains(edge.from) and bounds.contains(edge.to) and not bounds.has(spot)
+  claim edge.passing(spot) == level_of(edge.to, bounds, spot) - level_of(edge.from, bounds, spot)
 
-  (start, end) = (edge.from.y * place.scale - place.y, edge.to.y * place.scale - place.y)
-  (first, last) = (edge.from.x * place.scale - place.x, edge.to.x * place.scale - place.x)
+  (start, end) = (edge.from.y * spot.scale - spot.y, edge.to.y * spot.scale - spot.y)
+  (first, last) = (edge.from.x * spot.scale - spot.x, edge.to.x * spot.scale - spot.x)
 
-  // Measured from the place, the ends say which side of the edge it's on.
-  prove edge.side_of(place) * place.scale == first * end - last * start
-  signs_agree(edge.side_of(place), place.scale, first, end, last, start)
+  // Measured from the spot, the ends say which side of the edge it's on.
+  prove edge.side_of(spot) * spot.scale == first * end - last * start
+  signs_agree(edge.side_of(spot), spot.scale, first, end, last, start)
 }

@@ -3,20 +3,20 @@
 // Seen from the point, each fence casts a shadow. The shape is hidden if the shadows together cover
 // every edge of its outline. That's worked out in exact fractions, so no gap is too narrow to find,
 // and nothing leaks through where two fences meet. walls.stet keeps the shadows few.
-import ./geometry { Blend, Bounds, Place, Point, Polygon, Segment, Shape, between, turn }
+import ./geometry { Blend, Bounds, Point, Polygon, Segment, Shape, Spot, between, turn }
 
 part walls, shadow_proofs, sight_proofs, wall_proofs, aside_proofs
 
 // Whether the straight line from the viewer to the goal meets the fence. Touching it counts, unless
 // the viewer is in line with that fence.
-pub spec fn cuts(fence: Segment, viewer: Point, goal: Place) -> Bool {
+pub spec fn cuts(fence: Segment, viewer: Point, goal: Spot) -> Bool {
   opaque
 
-  fence.side_of(viewer.place()) != 0
-    and any blend: Blend { fence.has(between(viewer.place(), goal, blend)) }
+  fence.side_of(viewer.spot()) != 0
+    and any blend: Blend { fence.has(between(viewer.spot(), goal, blend)) }
 }
 
-pub spec fn is_cut_off(fences: [Segment], viewer: Point, goal: Place) -> Bool {
+pub spec fn is_cut_off(fences: [Segment], viewer: Point, goal: Spot) -> Bool {
   any fence in fences { cuts(fence, viewer, goal) }
 }
 
@@ -93,13 +93,12 @@ const nearby_walls = 32
 pub fn Target.is_hidden(self, viewer: Point) -> Bool {
   claim result == hide_outline(@fences(), viewer, @outline)
 
-  proof outline_has_its_places(@outline)
+  proof outline_has_its_spots(@outline)
   var shadows = List<Shadow>(), next_look = nearby_walls
   for index, wall in @walls {
-    invariant every place: Place {
-      if is_along(@outline, place) {
-        is_shaded(shadows, place)
-          == any done in 0..index { cuts(@walls[done].fence, viewer, place) }
+    invariant every spot: Spot {
+      if is_along(@outline, spot) {
+        is_shaded(shadows, spot) == any done in 0..index { cuts(@walls[done].fence, viewer, spot) }
       }
     }
 
@@ -109,10 +108,10 @@ pub fn Target.is_hidden(self, viewer: Point) -> Bool {
       next_look *= 2
     }
 
-    prove every place: Place {
-      if is_along(@outline, place) { wall.is_true_of(place) }
+    prove every spot: Spot {
+      if is_along(@outline, spot) { wall.is_true_of(spot) }
     } by {
-      wall_is_true_of_outline(wall, @outline, place)
+      wall_is_true_of_outline(wall, @outline, spot)
     }
 
     if wall.shadow(viewer) is some(shadow) { @add_shadow(edit shadows, shadow, viewer) }
@@ -125,9 +124,9 @@ pub fn Target.is_hidden(self, viewer: Point) -> Bool {
 fn Target.add_shadow(self, edit shadows: List<Shadow>, shadow: Shadow, viewer: Point) {
   proved require shadow.falls_from(viewer) and every other in shadows { other.falls_from(viewer) }
   claim every other in shadows { other.falls_from(viewer) }
-  claim every place: Place {
-    if is_along(@outline, place) {
-      is_shaded(shadows, place) == (is_shaded(old shadows, place) or shadow.has(place))
+  claim every spot: Spot {
+    if is_along(@outline, spot) {
+      is_shaded(shadows, spot) == (is_shaded(old shadows, spot) or shadow.has(spot))
     }
   }
 
@@ -162,14 +161,14 @@ data Shadow { sides: [Segment; 3] }
 
 // A fence that's seen edge on casts no shadow.
 fn Shadow.of(fence: Segment, viewer: Point) -> Shadow? {
-  claim every goal: Place {
+  claim every goal: Spot {
     cuts(fence, viewer, goal) == (result is some(shadow) and shadow.has(goal))
   }
 
   claim if result is some(shadow) { shadow.falls_from(viewer) }
 
   area = turn(viewer, fence.from, fence.to)
-  prove every goal: Place {
+  prove every goal: Spot {
     if area != 0 {
       cuts(fence, viewer, goal) == shadow_of(fence, viewer).has(goal)
     }
@@ -197,7 +196,7 @@ fn Shadow.misses(self, polygon: Polygon) -> Bool {
   @sides.any(side => polygon.corners.all(corner => turn(side.from, side.to, corner) < 0))
 }
 
-// How far along an edge a place is.
+// How far along an edge a spot is.
 data Fraction { part: Int, whole: Int } where 0 <= part <= whole and whole > 0
 
 const edge_start = Fraction { part: 0, whole: 1 }
@@ -281,7 +280,7 @@ fn leave_no_gap(spans: [Span]) -> Bool {
     if covered.is_before(span.end) { covered = span.end }
   }
 
-  // If the spans stop short, a place beyond them is in view.
+  // If the spans stop short, a spot beyond them is in view.
   prove if precedes(covered.blend(), edge_end.blend()) {
     not is_spanned(spans, midway(covered.blend(), edge_end.blend()))
   }

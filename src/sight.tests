@@ -50,7 +50,7 @@ test "the largest coordinates don't overflow" {
 }
 
 type Line = Int where -3 <= it <= 3
-type Spot = (Line, Line)
+type TinyPoint = (Line, Line)
 
 // On this grid, a stretch of an edge that can be seen is more than 1/72² of it, so steps of this
 // size can't skip one.
@@ -60,10 +60,14 @@ fn side_of(a: (Int, Int), b: (Int, Int), c: (Int, Int)) -> Int {
   ((b.0 - a.0) * (c.1 - a.1) - (b.1 - a.1) * (c.0 - a.0)).sign()
 }
 
-fn magnified(spot: Spot) -> (Int, Int) { (spot.0 * steps, spot.1 * steps) }
+fn magnified(point: TinyPoint) -> (Int, Int) { (point.0 * steps, point.1 * steps) }
 
 // Walks round the outline, and tries the line from the viewer to each step against every fence.
-fn model_is_hidden(viewer: Spot, corners: [Spot], fences: [(Spot, Spot)]) -> Bool {
+fn model_is_hidden(
+  viewer: TinyPoint,
+  corners: [TinyPoint],
+  fences: [(TinyPoint, TinyPoint)],
+) -> Bool {
   eye = magnified(viewer)
   for index, a in corners {
     b = corners[(index + 1) % corners.size]
@@ -84,8 +88,8 @@ fn model_is_hidden(viewer: Spot, corners: [Spot], fences: [(Spot, Spot)]) -> Boo
 }
 
 test "matches a walk round the outline" (
-  corners: [Spot; 4],
-  some_fences: [(Spot, Spot); 6],
+  corners: [TinyPoint; 4],
+  some_fences: [(TinyPoint, TinyPoint); 6],
   count: u8,
 ) {
   ends = some_fences[..Int(count) % 6 + 1]
@@ -107,14 +111,14 @@ fn lengths_between(posts: [(Int, Int)]) -> List<Segment> {
 }
 
 test "a fence through several posts matches a walk round the outline" (
-  corners: [Spot; 3],
-  posts: [Spot; 7],
+  corners: [TinyPoint; 3],
+  posts: [TinyPoint; 7],
 ) {
   ends = List.filled_by(6, at => (posts[at], posts[at + 1]))
   fences = lengths_between(posts[..].map(((x, y)) => (x, y)))
 
   // A small shape is more often wholly to one side of a fence, so that wedges are joined.
-  small: List<Spot> = corners[..].map(((x, y)) => (x / 2, y / 2))
+  small: List<TinyPoint> = corners[..].map(((x, y)) => (x / 2, y / 2))
   shape = polygon(small.map(((x, y)) => (x, y)))
   for x in -3..=3 {
     for y in -3..=3 {
@@ -160,9 +164,9 @@ test "a far fence hides a shape, however many nearer ones don't" {
 }
 
 test "leaving out the fences that are out of some viewers' way changes nothing for them" (
-  corners: [Spot; 3],
-  posts: [Spot; 9],
-  viewers: [Spot; 2],
+  corners: [TinyPoint; 3],
+  posts: [TinyPoint; 9],
+  viewers: [TinyPoint; 2],
 ) {
   shape = polygon(corners[..].map(((x, y)) => (x / 2, y / 2)))
   target = Target(shape, lengths_between(posts[..].map(((x, y)) => (x, y))))

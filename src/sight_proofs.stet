@@ -1,12 +1,12 @@
-// Lemmas about shadows, and about the order of places along an edge.
+// Lemmas about shadows, and about the order of spots along an edge.
 part of sight
 
-spec fn Shadow.has(self, place: Place) -> Bool {
-  @sides[0].side_of(place) >= 0 and @sides[1].side_of(place) >= 0 and @sides[2].side_of(place) >= 0
+spec fn Shadow.has(self, spot: Spot) -> Bool {
+  @sides[0].side_of(spot) >= 0 and @sides[1].side_of(spot) >= 0 and @sides[2].side_of(spot) >= 0
 }
 
-spec fn is_shaded(shadows: [Shadow], place: Place) -> Bool {
-  any shadow in shadows { shadow.has(place) }
+spec fn is_shaded(shadows: [Shadow], spot: Spot) -> Bool {
+  any shadow in shadows { shadow.has(spot) }
 }
 
 spec fn shade_outline(shadows: [Shadow], polygon: Polygon) -> Bool {
@@ -15,7 +15,7 @@ spec fn shade_outline(shadows: [Shadow], polygon: Polygon) -> Bool {
   }
 }
 
-// Whether the first blend's place comes before the second's, along an edge.
+// Whether the first blend's spot comes before the second's, along an edge.
 spec fn precedes(first: Blend, second: Blend) -> Bool {
   opaque
 
@@ -58,9 +58,9 @@ spec fn midway(a: Blend, b: Blend) -> Blend {
 proof fn side_changes_once(side: Segment, edge: Segment) {
   claim every blend: Blend {
     (side.side_of(edge.at(blend)) < 0)
-      == is_right_of_crossing(side.side_of(edge.from.place()), side.side_of(edge.to.place()), blend)
+      == is_right_of_crossing(side.side_of(edge.from.spot()), side.side_of(edge.to.spot()), blend)
   } by {
-    geometry.side_is_averaged(side, edge.from.place(), edge.to.place(), blend)
+    geometry.side_is_averaged(side, edge.from.spot(), edge.to.spot(), blend)
   }
 }
 

@@ -19,37 +19,37 @@ proof fn edges_far_apart_do_not_clash(polygon: Polygon, one: Int, other: Int) {
   require polygon.edge(one).right() < polygon.edge(other).left()
   claim not clash_either_way(polygon.corners, one, other)
 
-  prove every place: Place {
-    not (polygon.edge(one).has(place) and polygon.edge(other).has(place))
+  prove every spot: Spot {
+    not (polygon.edge(one).has(spot) and polygon.edge(other).has(spot))
   } by {
-    place_on_segment_is_spanned(polygon.edge(one), place)
-    place_on_segment_is_spanned(polygon.edge(other), place)
+    spot_on_segment_is_spanned(polygon.edge(one), spot)
+    spot_on_segment_is_spanned(polygon.edge(other), spot)
   }
 }
 
-proof fn place_on_segment_is_spanned(segment: Segment, place: Place) {
-  claim if segment.has(place) { segment.bounds().has(place) and segment.side_of(place) == 0 }
+proof fn spot_on_segment_is_spanned(segment: Segment, spot: Spot) {
+  claim if segment.has(spot) { segment.bounds().has(spot) and segment.side_of(spot) == 0 }
 
   prove every blend: Blend {
-    if segment.at(blend).coincides_with(place) {
-      segment.bounds().has(place) and segment.side_of(place) == 0
+    if segment.at(blend).coincides_with(spot) {
+      segment.bounds().has(spot) and segment.side_of(spot) == 0
     }
   } by {
     segment_stays_in_bounds(segment.bounds(), segment, blend)
-    same_place_is_in_bounds(segment.bounds(), segment.at(blend), place)
+    same_spot_is_in_bounds(segment.bounds(), segment.at(blend), spot)
     prove segment.side_of(segment.at(blend)) == 0
-    prove segment.side_of(place) * segment.at(blend).scale
-      == segment.side_of(segment.at(blend)) * place.scale
+    prove segment.side_of(spot) * segment.at(blend).scale
+      == segment.side_of(segment.at(blend)) * spot.scale
   }
 }
 
 spec fn cross_or_touch(first: Segment, second: Segment) -> Bool {
-  (are_opposite(first.side_of(second.from.place()), first.side_of(second.to.place()))
-      and are_opposite(second.side_of(first.from.place()), second.side_of(first.to.place())))
-    or first.has(second.from.place())
-    or first.has(second.to.place())
-    or second.has(first.from.place())
-    or second.has(first.to.place())
+  (are_opposite(first.side_of(second.from.spot()), first.side_of(second.to.spot()))
+      and are_opposite(second.side_of(first.from.spot()), second.side_of(first.to.spot())))
+    or first.has(second.from.spot())
+    or first.has(second.to.spot())
+    or second.has(first.from.spot())
+    or second.has(first.to.spot())
 }
 
 proof fn segments_cross_or_touch(first: Segment, second: Segment) {
@@ -57,40 +57,40 @@ proof fn segments_cross_or_touch(first: Segment, second: Segment) {
 
   ends_are_on_segment(first)
   ends_are_on_segment(second)
-  prove every place: Place {
-    if first.has(place) and second.has(place) { cross_or_touch(first, second) }
+  prove every spot: Spot {
+    if first.has(spot) and second.has(spot) { cross_or_touch(first, second) }
   } by {
-    shared_place_is_crossing_or_touch(first, second, place)
+    shared_spot_is_crossing_or_touch(first, second, spot)
   }
 
-  if first.crosses(second.from, second.to.place()) {
-    crossing_is_on_edge(first, second.from, second.to.place())
+  if first.crosses(second.from, second.to.spot()) {
+    crossing_is_on_edge(first, second.from, second.to.spot())
     prove every blend: Blend {
-      second.has(between(second.from.place(), second.to.place(), blend))
+      second.has(between(second.from.spot(), second.to.spot(), blend))
     }
   }
 }
 
 proof fn ends_are_on_segment(segment: Segment) {
-  claim segment.has(segment.from.place()) and segment.has(segment.to.place())
+  claim segment.has(segment.from.spot()) and segment.has(segment.to.spot())
 
   // The same reason holds for each end.
   spanned_point_is_on_segment(segment, segment.from)
   spanned_point_is_on_segment(segment, segment.to)
 }
 
-proof fn shared_place_is_crossing_or_touch(first: Segment, second: Segment, place: Place) {
-  require first.has(place) and second.has(place)
+proof fn shared_spot_is_crossing_or_touch(first: Segment, second: Segment, spot: Spot) {
+  require first.has(spot) and second.has(spot)
   claim cross_or_touch(first, second)
 
-  place_on_segment_is_spanned(first, place)
-  place_on_segment_is_spanned(second, place)
-  line_is_crossed_touched_or_followed(first, second, place)
-  line_is_crossed_touched_or_followed(second, first, place)
-  (a, b) = (first.side_of(second.from.place()), first.side_of(second.to.place()))
-  (c, d) = (second.side_of(first.from.place()), second.side_of(first.to.place()))
+  spot_on_segment_is_spanned(first, spot)
+  spot_on_segment_is_spanned(second, spot)
+  line_is_crossed_touched_or_followed(first, second, spot)
+  line_is_crossed_touched_or_followed(second, first, spot)
+  (a, b) = (first.side_of(second.from.spot()), first.side_of(second.to.spot()))
+  (c, d) = (second.side_of(first.from.spot()), second.side_of(first.to.spot()))
   prove a - b == d - c
-  if a == 0 and b == 0 and c == 0 and d == 0 { overlap_has_an_end(first, second, place) }
+  if a == 0 and b == 0 and c == 0 and d == 0 { overlap_has_an_end(first, second, spot) }
 
   // Any of the four ends may be the one that touches.
   if first.spans(second.from) { spanned_point_is_on_segment(first, second.from) }
@@ -99,29 +99,29 @@ proof fn shared_place_is_crossing_or_touch(first: Segment, second: Segment, plac
   if second.spans(first.to) { spanned_point_is_on_segment(second, first.to) }
 }
 
-// A segment that comes to a line has an end on each side of it, ends at that place, or runs along
+// A segment that comes to a line has an end on each side of it, ends at that spot, or runs along
 // it.
-proof fn line_is_crossed_touched_or_followed(line: Segment, segment: Segment, place: Place) {
-  require segment.has(place) and line.side_of(place) == 0
-  claim are_opposite(line.side_of(segment.from.place()), line.side_of(segment.to.place()))
-    or (line.side_of(segment.from.place()) == 0 and line.side_of(segment.to.place()) == 0)
-    or (line.side_of(segment.from.place()) == 0 and place.coincides_with(segment.from.place()))
-    or (line.side_of(segment.to.place()) == 0 and place.coincides_with(segment.to.place()))
+proof fn line_is_crossed_touched_or_followed(line: Segment, segment: Segment, spot: Spot) {
+  require segment.has(spot) and line.side_of(spot) == 0
+  claim are_opposite(line.side_of(segment.from.spot()), line.side_of(segment.to.spot()))
+    or (line.side_of(segment.from.spot()) == 0 and line.side_of(segment.to.spot()) == 0)
+    or (line.side_of(segment.from.spot()) == 0 and spot.coincides_with(segment.from.spot()))
+    or (line.side_of(segment.to.spot()) == 0 and spot.coincides_with(segment.to.spot()))
 
-  (a, b) = (line.side_of(segment.from.place()), line.side_of(segment.to.place()))
+  (a, b) = (line.side_of(segment.from.spot()), line.side_of(segment.to.spot()))
   prove every blend: Blend {
-    if segment.at(blend).coincides_with(place) {
+    if segment.at(blend).coincides_with(spot) {
       are_opposite(a, b)
         or (a == 0 and b == 0)
-        or (a == 0 and place.coincides_with(segment.from.place()))
-        or (b == 0 and place.coincides_with(segment.to.place()))
+        or (a == 0 and spot.coincides_with(segment.from.spot()))
+        or (b == 0 and spot.coincides_with(segment.to.spot()))
     }
   } by {
-    side_is_averaged(line, segment.from.place(), segment.to.place(), blend)
-    prove line.side_of(place) * segment.at(blend).scale
-      == line.side_of(segment.at(blend)) * place.scale
+    side_is_averaged(line, segment.from.spot(), segment.to.spot(), blend)
+    prove line.side_of(spot) * segment.at(blend).scale
+      == line.side_of(segment.at(blend)) * spot.scale
     weights_cancel(a, b, blend)
-    lone_weight_is_an_end(segment, place, blend)
+    lone_weight_is_an_end(segment, spot, blend)
   }
 }
 
@@ -133,17 +133,17 @@ proof fn weights_cancel(a: Int, b: Int, blend: Blend) {
     or (b == 0 and blend.first == 0)
 }
 
-proof fn lone_weight_is_an_end(segment: Segment, place: Place, blend: Blend) {
-  require segment.at(blend).coincides_with(place)
-  claim if blend.second == 0 { place.coincides_with(segment.from.place()) }
-  claim if blend.first == 0 { place.coincides_with(segment.to.place()) }
+proof fn lone_weight_is_an_end(segment: Segment, spot: Spot, blend: Blend) {
+  require segment.at(blend).coincides_with(spot)
+  claim if blend.second == 0 { spot.coincides_with(segment.from.spot()) }
+  claim if blend.first == 0 { spot.coincides_with(segment.to.spot()) }
 }
 
 // Of two segments that overlap on one line, one has an end of the other.
-proof fn overlap_has_an_end(first: Segment, second: Segment, place: Place) {
-  require first.bounds().has(place) and second.bounds().has(place)
-  require first.side_of(second.from.place()) == 0 and first.side_of(second.to.place()) == 0
-  require second.side_of(first.from.place()) == 0 and second.side_of(first.to.place()) == 0
+proof fn overlap_has_an_end(first: Segment, second: Segment, spot: Spot) {
+  require first.bounds().has(spot) and second.bounds().has(spot)
+  require first.side_of(second.from.spot()) == 0 and first.side_of(second.to.spot()) == 0
+  require second.side_of(first.from.spot()) == 0 and second.side_of(first.to.spot()) == 0
   claim first.spans(second.from)
     or first.spans(second.to)
     or second.spans(first.from)
@@ -163,7 +163,7 @@ proof fn overlap_has_an_end(first: Segment, second: Segment, place: Place) {
 
 // A point on a segment's line is within its extent one way just when it is the other way.
 proof fn one_extent_settles_both(segment: Segment, point: Point) {
-  require segment.side_of(point.place()) == 0
+  require segment.side_of(point.spot()) == 0
   claim if segment.from.x != segment.to.x
       and segment.bounds().low.x <= point.x <= segment.bounds().high.x {
     segment.spans(point)
@@ -178,29 +178,29 @@ proof fn one_extent_settles_both(segment: Segment, point: Point) {
 proof fn neighbours_overlap_at_an_end(first: Segment, second: Segment) {
   require first.to == second.from and first.from != first.to and second.from != second.to
   claim meet_apart_from(first, second, first.to)
-    == (second.has(first.from.place()) or first.has(second.to.place()))
+    == (second.has(first.from.spot()) or first.has(second.to.spot()))
 
   ends_are_on_segment(first)
-  prove every place: Place {
-    if first.has(place) and second.has(place) and not place.coincides_with(first.to.place()) {
-      second.has(first.from.place()) or first.has(second.to.place())
+  prove every spot: Spot {
+    if first.has(spot) and second.has(spot) and not spot.coincides_with(first.to.spot()) {
+      second.has(first.from.spot()) or first.has(second.to.spot())
     }
   } by {
-    overlap_runs_to_an_end(first, second, place)
+    overlap_runs_to_an_end(first, second, spot)
   }
 }
 
-proof fn overlap_runs_to_an_end(first: Segment, second: Segment, place: Place) {
-  require first.to == second.from and first.has(place) and second.has(place)
-  require not place.coincides_with(first.to.place())
-  claim second.has(first.from.place()) or first.has(second.to.place())
+proof fn overlap_runs_to_an_end(first: Segment, second: Segment, spot: Spot) {
+  require first.to == second.from and first.has(spot) and second.has(spot)
+  require not spot.coincides_with(first.to.spot())
+  claim second.has(first.from.spot()) or first.has(second.to.spot())
 
-  place_on_segment_is_spanned(first, place)
-  place_on_segment_is_spanned(second, place)
-  line_is_crossed_touched_or_followed(first, second, place)
+  spot_on_segment_is_spanned(first, spot)
+  spot_on_segment_is_spanned(second, spot)
+  line_is_crossed_touched_or_followed(first, second, spot)
 
   // Both leave the corner along one line, so the shorter one ends on the longer.
-  prove first.side_of(second.to.place()) == 0 and second.side_of(first.from.place()) == 0
+  prove first.side_of(second.to.spot()) == 0 and second.side_of(first.from.spot()) == 0
   one_extent_settles_both(first, second.to)
   one_extent_settles_both(second, first.from)
   if first.spans(second.to) { spanned_point_is_on_segment(first, second.to) }

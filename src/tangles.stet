@@ -18,7 +18,7 @@ spec fn is_tangled_loop(corners: [Point]) -> Bool {
   }
 }
 
-// Neighbouring edges may share only their common corner, and other edges may share no place.
+// Neighbouring edges may share only their common corner, and other edges may share no spot.
 spec fn edges_clash(corners: [Point], earlier: Int, later: Int) -> Bool {
   if not 0 <= earlier < later < corners.size { return false }
   first = Segment { from: corners[(earlier - 1).floor_mod(corners.size)], to: corners[earlier] }
@@ -29,12 +29,12 @@ spec fn edges_clash(corners: [Point], earlier: Int, later: Int) -> Bool {
 }
 
 spec fn meet(first: Segment, second: Segment) -> Bool {
-  any place: Place { first.has(place) and second.has(place) }
+  any spot: Spot { first.has(spot) and second.has(spot) }
 }
 
 spec fn meet_apart_from(first: Segment, second: Segment, corner: Point) -> Bool {
-  any place: Place {
-    first.has(place) and second.has(place) and not place.coincides_with(corner.place())
+  any spot: Spot {
+    first.has(spot) and second.has(spot) and not spot.coincides_with(corner.spot())
   }
 }
 
@@ -132,7 +132,7 @@ fn Segment.meets(self, other: Segment) -> Bool {
 
 // Whether the other segment has an end strictly on each side of this one's line.
 fn Segment.parts_ends_of(self, other: Segment) -> Bool {
-  claim result == are_opposite(@side_of(other.from.place()), @side_of(other.to.place()))
+  claim result == are_opposite(@side_of(other.from.spot()), @side_of(other.to.spot()))
 
   turn(@from, @to, other.from).sign() * turn(@from, @to, other.to).sign() < 0
 }

@@ -1,36 +1,36 @@
 // Proves that wedges fall on a target's outline just where the fences' own shadows do.
 part of sight
 
-spec fn is_along(outline: Polygon, place: Place) -> Bool {
+spec fn is_along(outline: Polygon, spot: Spot) -> Bool {
   opaque
 
   any corner in 0..outline.corners.size {
-    any blend: Blend { outline.edge(corner).at(blend) == place }
+    any blend: Blend { outline.edge(corner).at(blend) == spot }
   }
 }
 
-proof fn outline_has_its_places(outline: Polygon) {
+proof fn outline_has_its_spots(outline: Polygon) {
   claim every corner in 0..outline.corners.size {
     every blend: Blend { is_along(outline, outline.edge(corner).at(blend)) }
   }
 
-  claim every place: Place {
-    if is_along(outline, place) {
+  claim every spot: Spot {
+    if is_along(outline, spot) {
       any corner in 0..outline.corners.size {
-        any blend: Blend { outline.edge(corner).at(blend) == place }
+        any blend: Blend { outline.edge(corner).at(blend) == spot }
       }
     }
   }
 }
 
-// Whether the place is on the side of the fence's line where the wall says that its target is.
-spec fn Wall.is_true_of(self, place: Place) -> Bool {
-  @least.sign() <= @fence.side_of(place).sign() <= @most.sign()
+// Whether the spot is on the side of the fence's line where the wall says that its target is.
+spec fn Wall.is_true_of(self, spot: Spot) -> Bool {
+  @least.sign() <= @fence.side_of(spot).sign() <= @most.sign()
 }
 
-proof fn wall_is_true_of_outline(wall: Wall, outline: Polygon, place: Place) {
-  require wall.is_measured_for(outline) and is_along(outline, place)
-  claim wall.is_true_of(place)
+proof fn wall_is_true_of_outline(wall: Wall, outline: Polygon, spot: Spot) {
+  require wall.is_measured_for(outline) and is_along(outline, spot)
+  claim wall.is_true_of(spot)
 
   prove every corner in 0..outline.corners.size {
     every blend: Blend { wall.is_true_of(outline.edge(corner).at(blend)) }
@@ -40,39 +40,39 @@ proof fn wall_is_true_of_outline(wall: Wall, outline: Polygon, place: Place) {
 }
 
 proof fn wall_is_true_of_edge(wall: Wall, edge: Segment, blend: Blend) {
-  require wall.is_true_of(edge.from.place()) and wall.is_true_of(edge.to.place())
+  require wall.is_true_of(edge.from.spot()) and wall.is_true_of(edge.to.spot())
   claim wall.is_true_of(edge.at(blend))
 
-  geometry.side_is_averaged(wall.fence, edge.from.place(), edge.to.place(), blend)
+  geometry.side_is_averaged(wall.fence, edge.from.spot(), edge.to.spot(), blend)
 }
 
 // Whether the goal is between the fence's posts as the viewer sees them, and on or past its line.
-spec fn is_beyond(fence: Segment, viewer: Point, goal: Place) -> Bool {
-  if fence.side_of(viewer.place()) > 0 {
+spec fn is_beyond(fence: Segment, viewer: Point, goal: Spot) -> Bool {
+  if fence.side_of(viewer.spot()) > 0 {
     wedge(viewer, fence.from, fence.to).has(goal) and fence.side_of(goal) <= 0
   } else {
     wedge(viewer, fence.to, fence.from).has(goal) and fence.side_of(goal) >= 0
   }
 }
 
-proof fn cut_is_beyond(fence: Segment, viewer: Point, goal: Place) {
-  require fence.side_of(viewer.place()) != 0
+proof fn cut_is_beyond(fence: Segment, viewer: Point, goal: Spot) {
+  require fence.side_of(viewer.spot()) != 0
   claim cuts(fence, viewer, goal) == is_beyond(fence, viewer, goal)
 
   shadow_is_behind_fence(shadow_of(fence, viewer), fence, viewer, goal)
 }
 
-proof fn wedges_add_up(viewer: Point, right: Point, middle: Point, left: Point, place: Place) {
+proof fn wedges_add_up(viewer: Point, right: Point, middle: Point, left: Point, spot: Spot) {
   require turn(viewer, right, middle) > 0 and turn(viewer, middle, left) > 0
   require turn(viewer, right, left) > 0
-  claim wedge(viewer, right, left).has(place)
-    == (wedge(viewer, right, middle).has(place) or wedge(viewer, middle, left).has(place))
+  claim wedge(viewer, right, left).has(spot)
+    == (wedge(viewer, right, middle).has(spot) or wedge(viewer, middle, left).has(spot))
 
-  past_right = Segment { from: viewer, to: right }.side_of(place)
-  past_middle = Segment { from: viewer, to: middle }.side_of(place)
-  past_left = Segment { from: viewer, to: left }.side_of(place)
-  prove Segment { from: middle, to: viewer }.side_of(place) == -past_middle
-  prove Segment { from: left, to: viewer }.side_of(place) == -past_left
+  past_right = Segment { from: viewer, to: right }.side_of(spot)
+  past_middle = Segment { from: viewer, to: middle }.side_of(spot)
+  past_left = Segment { from: viewer, to: left }.side_of(spot)
+  prove Segment { from: middle, to: viewer }.side_of(spot) == -past_middle
+  prove Segment { from: left, to: viewer }.side_of(spot) == -past_left
   prove turn(viewer, right, left) * past_middle
     == turn(viewer, middle, left) * past_right + turn(viewer, right, middle) * past_left
 }

@@ -5,7 +5,7 @@ part of sight
 data Wall { fence: Segment, least: Int, most: Int }
 
 spec fn Wall.is_measured_for(self, outline: Polygon) -> Bool {
-  every corner in outline.corners { @least <= @fence.side_of(corner.place()) <= @most }
+  every corner in outline.corners { @least <= @fence.side_of(corner.spot()) <= @most }
 }
 
 fn Wall.new(fence: Segment, outline: Polygon) -> Wall {
@@ -24,7 +24,7 @@ fn Wall.new(fence: Segment, outline: Polygon) -> Wall {
 // A shadow that falls on the target's outline just where the fence's does. If all of the target is
 // beyond the fence's line, only the direction matters, and it's a wedge.
 fn Wall.shadow(self, viewer: Point) -> Shadow? {
-  claim every goal: Place {
+  claim every goal: Spot {
     if @is_true_of(goal) {
       cuts(@fence, viewer, goal) == (result is some(shadow) and shadow.has(goal))
     }
@@ -32,8 +32,8 @@ fn Wall.shadow(self, viewer: Point) -> Shadow? {
 
   claim if result is some(shadow) { shadow.falls_from(viewer) }
 
-  prove every goal: Place {
-    if @fence.side_of(viewer.place()) != 0 {
+  prove every goal: Spot {
+    if @fence.side_of(viewer.spot()) != 0 {
       cuts(@fence, viewer, goal) == is_beyond(@fence, viewer, goal)
     }
   } by {
@@ -60,7 +60,7 @@ fn wedge(viewer: Point, right: Point, left: Point) -> Shadow {
 fn Shadow.joined(self, next: Shadow, viewer: Point) -> Shadow? {
   claim if result is some(both) {
     both.falls_from(viewer)
-      and every place: Place { both.has(place) == (@has(place) or next.has(place)) }
+      and every spot: Spot { both.has(spot) == (@has(spot) or next.has(spot)) }
   }
 
   (right, middle, left) = (next.sides[1].to, @sides[1].to, @sides[0].from)
@@ -69,10 +69,10 @@ fn Shadow.joined(self, next: Shadow, viewer: Point) -> Shadow? {
 
   // A wedge has to be less than half a turn.
   if turn(viewer, right, left) <= 0 { return none }
-  prove every place: Place {
-    wedge(viewer, right, left).has(place) == (@has(place) or next.has(place))
+  prove every spot: Spot {
+    wedge(viewer, right, left).has(spot) == (@has(spot) or next.has(spot))
   } by {
-    wedges_add_up(viewer, right, middle, left, place)
+    wedges_add_up(viewer, right, middle, left, spot)
   }
 
   wedge(viewer, right, left)
