@@ -78,11 +78,11 @@ pub type NeverSeen { pub readonly walks: Walks, patches: List<Patch> }
     and @walks.gait == :unseen_steps
     and @walks.max_steps == Int.max_value()
   claim every patch in @patches {
-    every place in patch.places { @walks.ground.has(place) }
+    every place in patch.points { @walks.ground.has(place) }
   }
   claim every place: Point {
     if @walks.leads_to(place, Int.max_value()) {
-      any patch in @patches { patch.places.has(place) }
+      any patch in @patches { patch.points.has(place) }
     }
   }
 
@@ -136,12 +136,12 @@ type Search { robot: read Robot, too_near_below: Int, from_reach: Walks, never_s
 
 fn Search.best_in(self, patches: [Patch]) -> Rank? {
   proved require every patch in patches {
-    every place in patch.places { @never_seen.ground.has(place) }
+    every place in patch.points { @never_seen.ground.has(place) }
   }
 
   claim @is_real(result)
   claim every patch in patches {
-    every place in patch.places { @is_no_better(place, result) }
+    every place in patch.points { @is_no_better(place, result) }
   }
 
   least_distances = patches.map(patch => patch.least_distance(@robot.reach))
@@ -149,13 +149,13 @@ fn Search.best_in(self, patches: [Patch]) -> Rank? {
   var best: Rank? = none
   for done, at in nearest_first {
     invariant every earlier in 0..done {
-      every place in patches[nearest_first[earlier]].places { @is_no_better(place, best) }
+      every place in patches[nearest_first[earlier]].points { @is_no_better(place, best) }
     }
 
     // A walk is never shorter than the straight line, so no later patch can do better.
     if least_distances[at] > (best?.distance else @too_near_below) {
       prove every later in done..nearest_first.size {
-        every place in patches[nearest_first[later]].places { @is_no_better(place, best) }
+        every place in patches[nearest_first[later]].points { @is_no_better(place, best) }
       } by {
         far_place_is_no_better(self, place, least_distances[nearest_first[later]], best)
       }
@@ -172,16 +172,16 @@ fn Search.best_in(self, patches: [Patch]) -> Rank? {
 // The best of the patch's places, or the best so far if that's better.
 fn Search.improve(self, best_so_far: Rank?, patch: Patch) -> Rank? {
   proved require @is_real(best_so_far)
-    and every place in patch.places { @never_seen.ground.has(place) }
+    and every place in patch.points { @never_seen.ground.has(place) }
   claim @is_real(result) and is_as_good(result, best_so_far)
-  claim every place in patch.places { @is_no_better(place, result) }
+  claim every place in patch.points { @is_no_better(place, result) }
 
   target = @robot.target.seen_from(patch.bounds)
   var best = best_so_far
-  for at, place in patch.places {
+  for at, place in patch.points {
     // The best so far is truly too near, and no place that's been tried beats it.
     invariant @is_real(best) and is_as_good(best, best_so_far)
-    invariant every done in 0..at { @is_no_better(patch.places[done], best) }
+    invariant every done in 0..at { @is_no_better(patch.points[done], best) }
 
     if best is some(other) {
       straight = @robot.reach.distance_from(place)

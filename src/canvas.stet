@@ -82,7 +82,7 @@ pub data Pen { color: Rgb, width: F32, spares_reserved: Bool = false }
 
 pub fn Pen.spares(self, pixel: Pixel) -> Bool { @spares_reserved and pixel.is_reserved }
 
-// How much of a pixel is covered by this pen's line between two places, from 0 to 1.
+// How much of a pixel is covered by this pen's line between two positions, from 0 to 1.
 pub fn Pen.coverage(self, from: Vec2, to: Vec2, column: Int, row: Int) -> F32 {
   (radius, path) = (@width / 2, to - from)
   offset = vec2(F32(column) + 0.5, F32(row) + 0.5) - from

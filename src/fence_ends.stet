@@ -9,7 +9,7 @@ import ./grid { Grid }
 // How far past a post the ink goes, in pixels. It keeps rounding from leaving a seam there.
 const overhang: F32 = 0.5
 
-// Every place is this near to some pixel's middle. A gap of 3 pixels between two such dots still
+// Every position is this near to some pixel's middle. A gap of 3 pixels between two such dots still
 // has 1.5 clear, which is wide enough for a way through at any angle.
 const dot_radius: F32 = 0.75
 
@@ -40,7 +40,7 @@ data End { post: Vec2, outward: Vec2, onward: Vec2 }
 
 fn Posts.end_at(self, post: Point, outward: Vec2) -> End {
   onward = @leaving[post].first_where(way => way.dot(outward) > folded_back) else outward
-  End { post: @grid.place_of(post), outward, onward }
+  End { post: @grid.position_of(post), outward, onward }
 }
 
 fn End.keeps(self, pixel: Vec2) -> Bool {
@@ -52,7 +52,7 @@ fn End.keeps(self, pixel: Vec2) -> Bool {
 pub type Trim { ends: [End; 2]?, dot: Vec2? }
 
 pub fn Posts.trim_for(self, fence: Segment) -> Trim {
-  (from, to) = (@grid.place_of(fence.from), @grid.place_of(fence.to))
+  (from, to) = (@grid.position_of(fence.from), @grid.position_of(fence.to))
   Trim {
     ends: direction_of(fence).map(ahead => [@end_at(fence.from, -ahead), @end_at(fence.to, ahead)]),
     dot: if (to - from).length() < 1 { from } else { none },

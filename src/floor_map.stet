@@ -67,7 +67,7 @@ spec fn is_on_outline(outline: Polygon, pen: Pen, grid: Grid, column: Int, row: 
 }
 
 spec fn is_on_segment(segment: Segment, pen: Pen, grid: Grid, column: Int, row: Int) -> Bool {
-  pen.coverage(grid.place_of(segment.from), grid.place_of(segment.to), column, row) > 0
+  pen.coverage(grid.position_of(segment.from), grid.position_of(segment.to), column, row) > 0
 }
 
 pub fn draw(plan: Plan, speeds: Table, grid: Grid) -> Canvas {
@@ -100,7 +100,7 @@ pub fn draw(plan: Plan, speeds: Table, grid: Grid) -> Canvas {
     invariant differs_only_on_lines(map, shaded, plan, grid)
 
     trim = posts.trim_for(fence)
-    (from, to) = (grid.place_of(fence.from), grid.place_of(fence.to))
+    (from, to) = (grid.position_of(fence.from), grid.position_of(fence.to))
     map.stroke_where(from, to, palette.fence_pen, pixel => trim.keeps(pixel))
   }
 
@@ -149,7 +149,7 @@ fn draw_segment(edit map: Canvas, grid: Grid, segment: Segment, pen: Pen) {
     }
   }
 
-  map.stroke(grid.place_of(segment.from), grid.place_of(segment.to), pen)
+  map.stroke(grid.position_of(segment.from), grid.position_of(segment.to), pen)
 }
 
 // The floor is shaded in squares of this many pixels each way. It only affects speed.

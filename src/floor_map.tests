@@ -149,7 +149,7 @@ fn Course.post(self, strides: Int) -> Point {
 fn Course.stride(self) -> F64 { F64(@across * @across + @up * @up).sqrt() }
 
 // How far a pixel's middle is along the course, and how far to its left, in pixels.
-fn Course.place_of(self, column: Int, row: Int) -> (F64, F64) {
+fn Course.offset_of(self, column: Int, row: Int) -> (F64, F64) {
   (x, y) = (100 * column + 50 - @post(0).x, 2950 - 100 * row - @post(0).y)
   unit = 100 * @stride()
   (F64(x * @across + y * @up) / unit, F64(y * @across - x * @up) / unit)
@@ -160,12 +160,12 @@ const all_pixels = List.filled_by(900, index => (index % 30, index / 30))
 // Whether bare pixels lead, side by side, through the first three pixels' length of the course.
 fn shows_way_through(map: Canvas, course: Course) -> Bool {
   var open = Set.of(all_pixels.filter(((column, row)) => {
-    0 < course.place_of(column, row).0 < 3 and map.hex_at(column, row) == bare_floor
+    0 < course.offset_of(column, row).0 < 3 and map.hex_at(column, row) == bare_floor
   }))
 
-  var reached = open.filter(((column, row)) => course.place_of(column, row).1 < -4).keys()
+  var reached = open.filter(((column, row)) => course.offset_of(column, row).1 < -4).keys()
   while reached.pop() is some((column, row)) {
-    if course.place_of(column, row).1 > 4 { return true }
+    if course.offset_of(column, row).1 > 4 { return true }
     for next in [(column + 1, row), (column - 1, row), (column, row + 1), (column, row - 1)] {
       if open.has(next) {
         _ = open.swap_remove(next)
@@ -214,14 +214,14 @@ test "fences that meet are inked right up to the post, and round it unless they 
   cosine =
     F64(first.across * second.across + first.up * second.up) / first.stride() / second.stride()
   for (column, row) in all_pixels {
-    places = [first.place_of(column, row), second.place_of(column, row)]
-    from_post = places[0].0.hypot(places[0].1)
-    is_beside = places.any(((along, left)) => along >= 0 and left.abs() <= 1.9)
+    offsets = [first.offset_of(column, row), second.offset_of(column, row)]
+    from_post = offsets[0].0.hypot(offsets[0].1)
+    is_beside = offsets.any(((along, left)) => along >= 0 and left.abs() <= 1.9)
     if is_beside or (from_post <= 1.9 and cosine < 0.85) {
       expect map.hex_at(column, row) == fence_ink
     }
 
-    if from_post > 3.1 and places.all(((along, left)) => along < 0 or left.abs() > 3.1) {
+    if from_post > 3.1 and offsets.all(((along, left)) => along < 0 or left.abs() > 3.1) {
       expect map.hex_at(column, row) == bare_floor
     }
   }

@@ -62,7 +62,7 @@ pub fn Grid.point_at(self, column: Int, row: Int) -> Point {
 }
 
 // Where a point falls in the picture, in pixels from its top left.
-pub fn Grid.place_of(self, point: Point) -> Vec2 {
+pub fn Grid.position_of(self, point: Point) -> Vec2 {
   vec2(F32(point.x) / F32(@scale), F32(@rows) - F32(point.y) / F32(@scale))
 }
 

@@ -10,7 +10,7 @@ test "the origin is at the bottom left, and a pixel that overhangs stands for it
   expect (grid.columns, grid.rows) == (3, 2)
   expect grid.point_at(0, 1) == Point { x: 50, y: 50 }
   expect grid.point_at(2, 0) == Point { x: 210, y: 120 }
-  expect grid.place_of(Point { x: 50, y: 50 }) == vec2(0.5, 1.5)
+  expect grid.position_of(Point { x: 50, y: 50 }) == vec2(0.5, 1.5)
 }
 
 test "a scale is refused only if the map would be too large" {

@@ -1,4 +1,5 @@
-// The places on the floor, and the steps between them: which are possible, and which are seen.
+// The places on the floor, and the steps between them: which are possible, and which are seen. A
+// place is a point of the floor whose x and y are multiples of 50 mm.
 import parallel
 import ./geometry { Bounds, Overlap, Point, Run, Segment, Shape }
 import ./plan { Floor, Plan }
@@ -17,7 +18,7 @@ pub table Direction | across: Int | up: Int {
   north             | 0           | 1
 }
 
-// A place is a Point. One that's too near a fence is kept too, but has no possible step.
+// A place that's too near a fence is kept too, but has no possible step.
 pub type Ground {
   pub readonly columns: Int,
   pub readonly rows: Int,

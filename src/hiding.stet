@@ -57,7 +57,7 @@ fn HidingPlace.of(group: [Point], robots: [Robot]) -> HidingPlace {
   var best = (robots[0].reach.distance_from(group[0]), 0)
   for (least_distance, robot, at) in pairings.sorted() {
     if (least_distance, robot) >= best { break }
-    for place in patches[at].places {
+    for place in patches[at].points {
       found = (robots[robot].reach.distance_from(place), robot)
       if found < best { best = found }
     }

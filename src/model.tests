@@ -6,18 +6,18 @@
 import shading { Rgb, srgb, vec2 }
 import ./palette
 
-// A cell is laid out in steps, so that its parts often touch or line up.
-const step = 500.0
+// A cell is laid out on marks this many mm apart, so that its parts often touch or line up.
+const mark_spacing = 500.0
 pub const scale = 100
 pub const columns = 90
 pub const rows = 60
 
-type Place = Int where -1 <= it <= 19
+type Mark = Int where -1 <= it <= 19
 type Extent = Int where 1 <= it <= 6
 
 // A disc has a centre and a radius, and a box has a bottom left corner, a width and a depth.
-pub type Area = disc(Place, Place, Extent) | box(Place, Place, Extent, Extent)
-pub type Wall = at_x(Place) | at_y(Place)
+pub type Area = disc(Mark, Mark, Extent) | box(Mark, Mark, Extent, Extent)
+pub type Wall = at_x(Mark) | at_y(Mark)
 
 // How much faster a row of the table is than the one before it, in mm/s.
 pub table Rise | size: Int {
@@ -35,7 +35,7 @@ pub data Cell {
   rises: [Rise; 3],
 } where 1 <= robots.size <= 3 and walls.size <= 4 and sensors.size <= 4
 
-fn mm(steps: Int) -> F64 { F64(steps) * step }
+fn mm(marks: Int) -> F64 { F64(marks) * mark_spacing }
 
 fn Area.json(self) -> Text {
   match self {
@@ -108,8 +108,8 @@ fn length(x: F64, y: F64) -> F64 { (x * x + y * y).sqrt() }
 
 fn Wall.distance(self, x: F64, y: F64) -> F64 {
   match self {
-    :at_x(place) => (x - mm(place)).abs()
-    :at_y(place) => (y - mm(place)).abs()
+    :at_x(mark) => (x - mm(mark)).abs()
+    :at_y(mark) => (y - mm(mark)).abs()
   }
 }
 
@@ -119,10 +119,10 @@ fn Cell.room_at(self, x: F64, y: F64) -> Room {
   var room = Room { left: -1e9, right: 1e9, bottom: -1e9, top: 1e9 }
   for wall in @walls {
     match wall {
-      :at_x(place) if mm(place) < x => room.left = max(room.left, mm(place))
-      :at_x(place) => room.right = min(room.right, mm(place))
-      :at_y(place) if mm(place) < y => room.bottom = max(room.bottom, mm(place))
-      :at_y(place) => room.top = min(room.top, mm(place))
+      :at_x(mark) if mm(mark) < x => room.left = max(room.left, mm(mark))
+      :at_x(mark) => room.right = min(room.right, mm(mark))
+      :at_y(mark) if mm(mark) < y => room.bottom = max(room.bottom, mm(mark))
+      :at_y(mark) => room.top = min(room.top, mm(mark))
     }
   }
 

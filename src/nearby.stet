@@ -1,19 +1,19 @@
 // Finds once, for a patch of the floor, which parts of the plan matter there. Each of the patch's
-// places then looks at just those.
+// points then looks at just those.
 part of safety
 
 type Nearby {
   plan: read Plan,
   patch: read Patch,
-  range: Int,  // Every place is nearer than this to some reach.
+  range: Int,  // Every point is nearer than this to some reach.
   reaches: List<Shape>,
   sensors: List<Shape>,
   in_reach: Set<Point>,
   fenced_off: Set<Point>,
 }
   claim @range > 0
-  claim every place in @patch.places {
-    any robot in @plan.robots { not robot.reach.is_at_least(@range, place) }
+  claim every point in @patch.points {
+    any robot in @plan.robots { not robot.reach.is_at_least(@range, point) }
   }
   // Nothing is added. A reach is only left out if it's out of range, and a sensor if it's apart.
   claim every reach in @reaches {
@@ -24,19 +24,19 @@ type Nearby {
   }
   claim every sensor in @sensors { @plan.sensors.has(sensor) }
   claim every sensor in @plan.sensors { @sensors.has(sensor) or keeps_away(sensor, 1, @patch) }
-  claim every place in @patch.places { @in_reach.has(place) == is_in_reach(@plan, place) }
-  claim every place in @patch.places {
-    @in_reach.has(place) or @fenced_off.has(place) == is_behind_fences(@plan, place)
+  claim every point in @patch.points { @in_reach.has(point) == is_in_reach(@plan, point) }
+  claim every point in @patch.points {
+    @in_reach.has(point) or @fenced_off.has(point) == is_behind_fences(@plan, point)
   }
 
 spec fn keeps_away(shape: Shape, range: Int, patch: Patch) -> Bool {
   opaque
 
-  every place in patch.places { shape.is_at_least(range, place) }
+  every point in patch.points { shape.is_at_least(range, point) }
 }
 
 proof fn kept_away_is_outside(shape: Shape, range: Int, patch: Patch, point: Point) {
-  require range > 0 and patch.places.has(point)
+  require range > 0 and patch.points.has(point)
   claim if keeps_away(shape, range, patch) { not shape.has(point.spot()) }
 }
 
@@ -46,9 +46,9 @@ fn Nearby.new(plan: Plan, patch: Patch) -> Nearby {
   reaches = plan.robots.map(robot => robot.reach)
   range = reaches.map(reach => patch.range_of(reach)).min() else panic("a plan has a robot")
 
-  // A place in a reach needs no look past the fences, which is slowest from there.
-  in_reach = Set.of(places_in(reaches, patch))
-  outside = patch.places.filter(place => not in_reach.has(place))
+  // A point in a reach needs no look past the fences, which is slowest from there.
+  in_reach = Set.of(points_in(reaches, patch))
+  outside = patch.points.filter(point => not in_reach.has(point))
   Nearby {
     plan,
     patch,
@@ -56,7 +56,7 @@ fn Nearby.new(plan: Plan, patch: Patch) -> Nearby {
     reaches: shapes_within(range, patch, reaches),
     sensors: shapes_within(1, patch, plan.sensors),
     in_reach,
-    fenced_off: Set.of(places_behind_fences(plan, patch, outside)),
+    fenced_off: Set.of(points_behind_fences(plan, patch, outside)),
   }
 }
 
@@ -66,45 +66,45 @@ fn shapes_within(range: Int, patch: Patch, shapes: [Shape]) -> List<Shape> {
   claim every shape in shapes { result.has(shape) or keeps_away(shape, range, patch) }
 
   prove every shape in shapes {
-    every place in patch.places {
-      if patch.least_distance(shape) >= range { shape.is_at_least(range, place) }
+    every point in patch.points {
+      if patch.least_distance(shape) >= range { shape.is_at_least(range, point) }
     }
   } by {
-    geometry.less_is_at_least_too(shape, place, range, patch.least_distance(shape))
+    geometry.less_is_at_least_too(shape, point, range, patch.least_distance(shape))
   }
 
   shapes.filter(shape => patch.least_distance(shape) < range)
 }
 
-fn places_in(shapes: [Shape], patch: Patch) -> List<Point> {
-  claim every place in patch.places {
-    result.has(place) == any shape in shapes { shape.has(place.spot()) }
+fn points_in(shapes: [Shape], patch: Patch) -> List<Point> {
+  claim every point in patch.points {
+    result.has(point) == any shape in shapes { shape.has(point.spot()) }
   }
 
   touching = shapes_within(1, patch, shapes)
-  prove every place in patch.places {
+  prove every point in patch.points {
     every shape in shapes {
-      if shape.has(place.spot()) { touching.has(shape) }
+      if shape.has(point.spot()) { touching.has(shape) }
     }
   } by {
-    kept_away_is_outside(shape, 1, patch, place)
+    kept_away_is_outside(shape, 1, patch, point)
   }
 
-  patch.places.filter(place => touching.any(shape => shape.contains(place)))
+  patch.points.filter(point => touching.any(shape => shape.contains(point)))
 }
 
 // The robots nearest to the patch are the likeliest to be in view, so the others are often not
 // looked for.
-fn places_behind_fences(plan: Plan, patch: Patch, take places: List<Point>) -> List<Point> {
-  claim every place in old places { result.has(place) == is_behind_fences(plan, place) }
+fn points_behind_fences(plan: Plan, patch: Patch, take points: List<Point>) -> List<Point> {
+  claim every point in old points { result.has(point) == is_behind_fences(plan, point) }
 
   distances = plan.robots.map(robot => patch.least_distance(robot.reach))
   nearest_first = List.filled_by(plan.robots.size, at => at).sorted_by(at => distances[at])
-  var hidden = places
+  var hidden = points
   for done, at in nearest_first {
-    invariant every place in old places {
-      hidden.has(place) == every earlier in 0..done {
-        is_hidden_from(plan, plan.robots[nearest_first[earlier]], place)
+    invariant every point in old points {
+      hidden.has(point) == every earlier in 0..done {
+        is_hidden_from(plan, plan.robots[nearest_first[earlier]], point)
       }
     }
 
@@ -115,20 +115,20 @@ fn places_behind_fences(plan: Plan, patch: Patch, take places: List<Point>) -> L
   hidden
 }
 
-// Those of the places from which fences cut every line to the robot.
-fn hidden_from(plan: Plan, robot: Robot, places: [Point]) -> List<Point> {
-  require places.size > 0
+// Those of the points from which fences cut every line to the robot.
+fn hidden_from(plan: Plan, robot: Robot, points: [Point]) -> List<Point> {
+  require points.size > 0
   proved require plan.robots.has(robot)
-  claim every place: Point {
-    result.has(place) == (places.has(place) and is_hidden_from(plan, robot, place))
+  claim every point: Point {
+    result.has(point) == (points.has(point) and is_hidden_from(plan, robot, point))
   }
 
-  target = robot.target.seen_from(Bounds.of(places))
-  places.filter(place => target.is_hidden(place))
+  target = robot.target.seen_from(Bounds.of(points))
+  points.filter(point => target.is_hidden(point))
 }
 
 fn Nearby.is_covered(self, point: Point) -> Bool {
-  proved require @patch.places.has(point)
+  proved require @patch.points.has(point)
   claim result == is_covered(@plan, point)
 
   prove every sensor in @plan.sensors {
@@ -142,7 +142,7 @@ fn Nearby.is_covered(self, point: Point) -> Bool {
 
 // A robot counts even if it's behind a fence, which can only lower the speed.
 fn Nearby.separation(self, point: Point) -> Int {
-  proved require @patch.places.has(point)
+  proved require @patch.points.has(point)
   claim is_separation(@plan, point, result)
   claim every robot in @plan.robots {
     every less in 0..result { robot.reach.is_at_least(less + 1, point) }

@@ -2,16 +2,16 @@ import ./fixtures { at }
 
 type Near = Int where 0 <= it <= 4000
 
-test "patches have each place once, and none is nearer than its patch's least distance" (
+test "patches have each point once, and none is nearer than its patch's least distance" (
   pairs: List<(Near, Near)>,
   shape: Shape,
 ) {
-  places = pairs.map(((x, y)) => at(x, y))
-  patches = patches_of(places)
-  expect patches.flat_map(patch => patch.places).sorted_by(place => (place.x, place.y))
-    == places.sorted_by(place => (place.x, place.y))
+  points = pairs.map(((x, y)) => at(x, y))
+  patches = patches_of(points)
+  expect patches.flat_map(patch => patch.points).sorted_by(point => (point.x, point.y))
+    == points.sorted_by(point => (point.x, point.y))
   for patch in patches {
-    expect patch.places.all(place => patch.least_distance(shape) <= shape.distance_from(place))
-    expect patch.places.all(place => shape.distance_from(place) < patch.range_of(shape))
+    expect patch.points.all(point => patch.least_distance(shape) <= shape.distance_from(point))
+    expect patch.points.all(point => shape.distance_from(point) < patch.range_of(shape))
   }
 }

@@ -38,7 +38,7 @@ fn problem_with(good: Str, bad: Str) -> Text {
   "accepted"
 }
 
-test "a mistake is refused, with its place" {
+test "a mistake is refused, with its path in the file" {
   expect problem_with(`{"circle": {"centre": [300, -20], "radius": 100}}`, "")
     == `"robots": needs at least one robot`
   expect problem_with("[8, 8], ", "") == `"fences[1]": needs at least two points`

@@ -81,11 +81,11 @@ pub fn judge_all(plan: Plan, speeds: Table, take points: List<Point>) -> List<Ve
 
   patch = Patch(points)
   nearby = Nearby(plan, patch)
-  parallel.map(patch.places, point => judge(nearby, speeds, point))
+  parallel.map(patch.points, point => judge(nearby, speeds, point))
 }
 
 fn judge(nearby: Nearby, speeds: Table, point: Point) -> Verdict {
-  proved require nearby.patch.places.has(point)
+  proved require nearby.patch.points.has(point)
   claim is_verdict(nearby.plan, speeds, point, result)
 
   // Nothing moves while a person is within its reach, where no sensor sees, or on fenced-off

@@ -72,14 +72,14 @@ fn draw_frame(edit sheet: Canvas, grid: Grid) {
 fn draw_axes(edit sheet: Canvas, grid: Grid) {
   spacing = round_number_from(least_tick_spacing * grid.scale)
   for x in 0..=grid.floor.width by spacing {
-    tick = origin + grid.place_of(Point { x, y: 0 }) + vec2(0, 1)
+    tick = origin + grid.position_of(Point { x, y: 0 }) + vec2(0, 1)
     sheet.stroke(tick, tick + vec2(0, F32(tick_length)), axis_pen)
     left = map_left + x / grid.scale - lettering.width_of("{x}") / 2
     lettering.write(edit sheet, "{x}", left, map_top + grid.rows + 2 * tick_length, palette.ink)
   }
 
   for y in 0..=grid.floor.depth by spacing {
-    tick = origin + grid.place_of(Point { x: 0, y }) - vec2(1, 0)
+    tick = origin + grid.position_of(Point { x: 0, y }) - vec2(1, 0)
     sheet.stroke(tick, tick - vec2(F32(tick_length), 0), axis_pen)
     left = map_left - 2 * tick_length - lettering.width_of("{y}")
     top = map_top + grid.rows - y / grid.scale - digit_height / 2

@@ -14,7 +14,7 @@ test "the sheet holds the whole map, with nothing drawn over it" {
   }
 }
 
-// Whether the sheet has the picture's pixels, with its top left at this place.
+// Whether the sheet has the picture's pixels, with its top left at this position.
 fn shows(sheet: Canvas, picture: Canvas, left: Int, top: Int) -> Bool {
   every row in 0..picture.height {
     every column in 0..picture.width {

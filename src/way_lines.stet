@@ -17,7 +17,7 @@ pub fn strokes_of(ways: [List<Point>], grid: Grid, origin: Vec2) -> List<Stroke>
 
   var strokes = List<Stroke>()
   for way in ways {
-    line = way.map(place => origin + grid.place_of(place))
+    line = way.map(place => origin + grid.position_of(place))
     end = line.last() else panic("a way has a place")
     strokes.append(through(line) + through(ring_round(end)))
   }
