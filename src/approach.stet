@@ -176,7 +176,7 @@ fn Search.improve(self, best_so_far: Rank?, patch: Patch) -> Rank? {
   claim @is_real(result) and is_as_good(result, best_so_far)
   claim every place in patch.points { @is_no_better(place, result) }
 
-  target = @robot.target.seen_from(patch.bounds)
+  target = @robot.target.narrowed_for(patch.bounds)
   var best = best_so_far
   for at, place in patch.points {
     // The best so far is truly too near, and no place that's been tried beats it.
@@ -190,7 +190,7 @@ fn Search.improve(self, best_so_far: Rank?, patch: Patch) -> Rank? {
     }
 
     distance = @distance_if_too_near(place, target) else continue
-    steps = @never_seen.steps_to(place) else panic("a patch has only places that are reached")
+    steps = @never_seen.steps_to(place) else panic("a patch has only places that are visited")
     rank = Rank { place, distance, steps }
     if best is not some(other) or rank.key() < other.key() { best = rank }
   }

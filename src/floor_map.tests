@@ -163,13 +163,13 @@ fn shows_way_through(map: Canvas, course: Course) -> Bool {
     0 < course.offset_of(column, row).0 < 3 and map.hex_at(column, row) == bare_floor
   }))
 
-  var reached = open.filter(((column, row)) => course.offset_of(column, row).1 < -4).keys()
-  while reached.pop() is some((column, row)) {
+  var waiting = open.filter(((column, row)) => course.offset_of(column, row).1 < -4).keys()
+  while waiting.pop() is some((column, row)) {
     if course.offset_of(column, row).1 > 4 { return true }
     for next in [(column + 1, row), (column - 1, row), (column, row + 1), (column, row - 1)] {
       if open.has(next) {
         _ = open.swap_remove(next)
-        reached.push(next)
+        waiting.push(next)
       }
     }
   }

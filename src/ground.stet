@@ -198,7 +198,7 @@ fn starts_of(plan: Plan, columns: Int, rows: Int) -> List<Point> {
 
       place = place_at(column, row)
       is_outermost = column == 0 or column == columns - 1 or row == 0 or row == rows - 1
-      if is_outermost and plan.fences.all(fence => fence.keeps_away(fence_clearance, place)) {
+      if is_outermost and plan.fences.all(fence => fence.leaves_clearance(fence_clearance, place)) {
         starts.push(place)
       }
     }

@@ -16,7 +16,7 @@ pub fn hiding_places(never_seen: Walks, robots: [Robot]) -> List<HidingPlace> {
   var is_grouped = List.filled(ground.columns, List.filled(ground.rows, false))
   var groups = List<List<Point>>()
   for place in Walks(ground, ground.starts, :any_steps).places() {
-    if never_seen.reaches(place) or is_grouped[place.x / step_length][place.y / step_length] {
+    if never_seen.visits(place) or is_grouped[place.x / step_length][place.y / step_length] {
       continue
     }
 

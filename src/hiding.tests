@@ -31,7 +31,7 @@ test "a hiding place needs a place with four possible, unseen steps" {
   expect found([dot], [segment(440, 450, 440, 450)], [beams_round(300, 400, 400, 500)]) == []
 }
 
-test "ground that I can reach unseen, or can't reach at all, is no hiding place" {
+test "ground that I can get to unseen, or can't get to at all, is no hiding place" {
   expect found([dot], [], []) == []
   pen = [segment(300, 300, 3000, 300), segment(3000, 300, 900, 1800), segment(900, 1800, 300, 300)]
   expect found([dot], pen, [rectangle(0, 0, 4000, 200)]) == []

@@ -20,24 +20,24 @@ type Nearby {
     any robot in @plan.robots { robot.reach == reach }
   }
   claim every robot in @plan.robots {
-    @reaches.has(robot.reach) or keeps_away(robot.reach, @range, @patch)
+    @reaches.has(robot.reach) or is_out_of_range(robot.reach, @range, @patch)
   }
   claim every sensor in @sensors { @plan.sensors.has(sensor) }
-  claim every sensor in @plan.sensors { @sensors.has(sensor) or keeps_away(sensor, 1, @patch) }
+  claim every sensor in @plan.sensors { @sensors.has(sensor) or is_out_of_range(sensor, 1, @patch) }
   claim every point in @patch.points { @in_reach.has(point) == is_in_reach(@plan, point) }
   claim every point in @patch.points {
     @in_reach.has(point) or @fenced_off.has(point) == is_behind_fences(@plan, point)
   }
 
-spec fn keeps_away(shape: Shape, range: Int, patch: Patch) -> Bool {
+spec fn is_out_of_range(shape: Shape, range: Int, patch: Patch) -> Bool {
   opaque
 
   every point in patch.points { shape.is_at_least(range, point) }
 }
 
-proof fn kept_away_is_outside(shape: Shape, range: Int, patch: Patch, point: Point) {
+proof fn out_of_range_is_outside(shape: Shape, range: Int, patch: Patch, point: Point) {
   require range > 0 and patch.points.has(point)
-  claim if keeps_away(shape, range, patch) { not shape.has(point.spot()) }
+  claim if is_out_of_range(shape, range, patch) { not shape.has(point.spot()) }
 }
 
 fn Nearby.new(plan: Plan, patch: Patch) -> Nearby {
@@ -63,7 +63,7 @@ fn Nearby.new(plan: Plan, patch: Patch) -> Nearby {
 fn shapes_within(range: Int, patch: Patch, shapes: [Shape]) -> List<Shape> {
   proved require range > 0
   claim every shape in result { shapes.has(shape) }
-  claim every shape in shapes { result.has(shape) or keeps_away(shape, range, patch) }
+  claim every shape in shapes { result.has(shape) or is_out_of_range(shape, range, patch) }
 
   prove every shape in shapes {
     every point in patch.points {
@@ -87,7 +87,7 @@ fn points_in(shapes: [Shape], patch: Patch) -> List<Point> {
       if shape.has(point.spot()) { touching.has(shape) }
     }
   } by {
-    kept_away_is_outside(shape, 1, patch, point)
+    out_of_range_is_outside(shape, 1, patch, point)
   }
 
   patch.points.filter(point => touching.any(shape => shape.contains(point)))
@@ -123,7 +123,7 @@ fn hidden_from(plan: Plan, robot: Robot, points: [Point]) -> List<Point> {
     result.has(point) == (points.has(point) and is_hidden_from(plan, robot, point))
   }
 
-  target = robot.target.seen_from(Bounds.of(points))
+  target = robot.target.narrowed_for(Bounds.of(points))
   points.filter(point => target.is_hidden(point))
 }
 
@@ -134,7 +134,7 @@ fn Nearby.is_covered(self, point: Point) -> Bool {
   prove every sensor in @plan.sensors {
     if sensor.has(point.spot()) { @sensors.has(sensor) }
   } by {
-    kept_away_is_outside(sensor, 1, @patch, point)
+    out_of_range_is_outside(sensor, 1, @patch, point)
   }
 
   @sensors.any(sensor => sensor.contains(point))

@@ -3,7 +3,7 @@ import json { Json }
 import ./geometry { Bounds, Circle, Coordinate, Length, Point, Polygon, Segment, Shape, Tangle }
 import ./sight { Target }
 
-// The floor reaches from (0, 0) to (width, depth).
+// The floor extends from (0, 0) to (width, depth).
 pub data Floor { width: Length, depth: Length }
 
 pub fn Floor.bounds(self) -> Bounds {

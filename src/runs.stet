@@ -46,7 +46,7 @@ pub spec fn Segment.is_at_least(self, distance: Int, point: Point) -> Bool {
   }
 }
 
-pub fn Segment.keeps_away(self, distance: Length, point: Point) -> Bool {
+pub fn Segment.leaves_clearance(self, distance: Length, point: Point) -> Bool {
   claim result == @is_at_least(distance, point)
 
   proof gap_says_how_near(self, point, distance)

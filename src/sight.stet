@@ -1,8 +1,8 @@
 // Decides whether fences stand between a point and the whole of a shape.
 //
-// Seen from the point, each fence casts a shadow. The shape is hidden if the shadows together cover
-// every edge of its outline. That's worked out in exact fractions, so no gap is too narrow to find,
-// and nothing leaks through where two fences meet. walls.stet keeps the shadows few.
+// Viewed from the point, each fence casts a shadow. The shape is hidden if the shadows together
+// cover every edge of its outline. That's worked out in exact fractions, so no gap is too narrow to
+// find, and nothing leaks through where two fences meet. walls.stet keeps the shadows few.
 import ./geometry { Blend, Bounds, Point, Polygon, Segment, Shape, Spot, between, turn }
 
 part walls, shadow_proofs, sight_proofs, wall_proofs, aside_proofs
@@ -40,12 +40,12 @@ pub fn Target.new(shape: Shape, fences: [Segment]) -> Target {
 
   outline = shape.outline()
   bounds = outline.bounds()
-  walls = in_runs(fences, bounds.centre()).map(fence => Wall(fence, outline))
+  walls = in_chains(fences, bounds.centre()).map(fence => Wall(fence, outline))
   Target { outline, bounds, frame: bounds.outline(), walls }
 }
 
 // The same target for viewers in these bounds, without the fences that lie well out of their way.
-pub fn Target.seen_from(self, viewers: Bounds) -> Target {
+pub fn Target.narrowed_for(self, viewers: Bounds) -> Target {
   claim every viewer: Point {
     if viewers.contains(viewer) {
       hide_outline(result.fences(), viewer, result.outline)
@@ -159,7 +159,7 @@ fn Target.is_shaded_by(self, shadows: [Shadow], viewer: Point) -> Bool {
 // The ground behind a fence, which is all that's on or to the left of three lines.
 data Shadow { sides: [Segment; 3] }
 
-// A fence that's seen edge on casts no shadow.
+// A fence that's viewed edge on casts no shadow.
 fn Shadow.of(fence: Segment, viewer: Point) -> Shadow? {
   claim every goal: Spot {
     cuts(fence, viewer, goal) == (result is some(shadow) and shadow.has(goal))

@@ -52,7 +52,7 @@ test "the largest coordinates don't overflow" {
 type Line = Int where -3 <= it <= 3
 type TinyPoint = (Line, Line)
 
-// On this grid, a stretch of an edge that can be seen is more than 1/72² of it, so steps of this
+// On this grid, a stretch of an edge that's in view is more than 1/72² of it, so steps of this
 // size can't skip one.
 const steps = 5200
 
@@ -145,7 +145,7 @@ test "a guard that's tighter than a shape's bounds hides it, except through a mi
   expect not hides(open, circle(0, 0, 100), 300, 0)
 }
 
-test "fences are put in runs round the centre, with the nearest run first" {
+test "fences are put in chains round the centre, with the nearest chain first" {
   near = [
     segment(-5, 5, -5, 0),
     segment(-5, -5, -5, 0),
@@ -154,7 +154,7 @@ test "fences are put in runs round the centre, with the nearest run first" {
   ]
   far = [segment(9, -9, 9, 2), segment(9, 2, 9, 9)]
   shuffled = [far[1], near[2], near[0], far[0], near[3], near[1]]
-  expect in_runs(shuffled, at(0, 0)) == copy near[..] + far
+  expect in_chains(shuffled, at(0, 0)) == copy near[..] + far
 }
 
 test "a far fence hides a shape, however many nearer ones don't" {
@@ -171,7 +171,7 @@ test "leaving out the fences that are out of some viewers' way changes nothing f
   shape = polygon(corners[..].map(((x, y)) => (x / 2, y / 2)))
   target = Target(shape, lengths_between(posts[..].map(((x, y)) => (x, y))))
   bounds = Bounds.of(viewers[..].map(((x, y)) => at(x, y)))
-  narrowed = target.seen_from(bounds)
+  narrowed = target.narrowed_for(bounds)
   for x in bounds.low.x..=bounds.high.x {
     for y in bounds.low.y..=bounds.high.y {
       expect narrowed.is_hidden(at(x, y)) == target.is_hidden(at(x, y))

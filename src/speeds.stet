@@ -118,8 +118,8 @@ pub fn Table.speed_at(self, distance: Int) -> Speed {
     if distance <= row.distance { result <= row.speed }
   }
 
-  reached = @rows.partition_point(row => row.distance <= distance)
-  if reached == 0 { 0 } else { @rows[reached - 1].speed }
+  rows_passed = @rows.partition_point(row => row.distance <= distance)
+  if rows_passed == 0 { 0 } else { @rows[rows_passed - 1].speed }
 }
 
 // Whether the table gives less than its highest speed for this distance.

@@ -52,8 +52,8 @@ test "a table matches a search of its rows" (cells: List<(Small, Small)>) {
 
   expect not is_bad
   for distance in 0..8 {
-    reached = rows.filter(row => row.distance <= distance)
-    expect speeds.speed_at(distance) == (reached.max_by(row => row.distance)?.speed else 0)
+    passed = rows.filter(row => row.distance <= distance)
+    expect speeds.speed_at(distance) == (passed.max_by(row => row.distance)?.speed else 0)
   }
 }
 

@@ -49,7 +49,7 @@ pub spec fn is_way(
     and every at in 1..way.size { can_step(ground, gait, way[at - 1], way[at]) }
 }
 
-const not_reached = -1
+const unvisited = -1
 
 // The fewest steps to each place, by column and then by row.
 type Counts { columns: List<List<i32>> }
@@ -57,15 +57,15 @@ type Counts { columns: List<List<i32>> }
 spec fn Counts.at(self, place: Point) -> Int {
   opaque
 
-  if not is_aligned(place) { return not_reached }
-  column = @columns.get(place.x / step_length) else return not_reached
-  column.get(place.y / step_length) else not_reached
+  if not is_aligned(place) { return unvisited }
+  column = @columns.get(place.x / step_length) else return unvisited
+  column.get(place.y / step_length) else unvisited
 }
 
 fn Counts.new(ground: Ground) -> Counts {
-  claim every place: Point { result.at(place) == not_reached }
+  claim every place: Point { result.at(place) == unvisited }
 
-  Counts { columns: List.filled(ground.columns, List.filled(ground.rows, i32(not_reached))) }
+  Counts { columns: List.filled(ground.columns, List.filled(ground.rows, i32(unvisited))) }
 }
 
 fn Counts.get(self, place: Point) -> Int {
@@ -96,9 +96,9 @@ pub type Walks {
 
 // Just the sources have a count of zero, and each higher count is a step from one that's one less.
 spec fn is_sound(counts: Counts, ground: Ground, sources: [Point], gait: Gait, most: Int) -> Bool {
-  (every place: Point { not_reached <= counts.at(place) <= most })
+  (every place: Point { unvisited <= counts.at(place) <= most })
     and (every place: Point {
-      if counts.at(place) != not_reached { ground.has(place) }
+      if counts.at(place) != unvisited { ground.has(place) }
     })
     and (every place: Point { (counts.at(place) == 0) == sources.has(place) })
     and every place: Point {
@@ -136,7 +136,7 @@ pub fn Walks.new(
   var counts = Counts(ground)
   for at, source in sources {
     invariant every place: Point {
-      counts.at(place) == if sources[..at].has(place) { 0 } else { not_reached }
+      counts.at(place) == if sources[..at].has(place) { 0 } else { unvisited }
     }
 
     counts.set(source, 0)
@@ -167,27 +167,27 @@ fn advance(
   claim is_advance(old counts, counts, ground, gait, frontier, count, result)
   claim every from in frontier { has_no_new_step(counts, ground, gait, from) }
 
-  var reached = List<Point>()
+  var visited = List<Point>()
   for at, place in frontier {
     invariant every done in 0..at { has_no_new_step(counts, ground, gait, frontier[done]) }
 
     for turn, direction in Direction.all {
-      invariant is_advance(old counts, counts, ground, gait, frontier, count, reached)
+      invariant is_advance(old counts, counts, ground, gait, frontier, count, visited)
       invariant every tried in Direction.all[..turn] {
         if can_step(ground, gait, place, neighbour(place, tried)) {
-          counts.at(neighbour(place, tried)) != not_reached
+          counts.at(neighbour(place, tried)) != unvisited
         }
       }
 
       next = neighbour(place, direction)
-      if gait.takes(ground.step(place, direction)) and counts.get(next) == not_reached {
+      if gait.takes(ground.step(place, direction)) and counts.get(next) == unvisited {
         counts.set(next, count)
-        reached.push(next)
+        visited.push(next)
       }
     }
   }
 
-  reached
+  visited
 }
 
 spec fn is_advance(
@@ -197,20 +197,19 @@ spec fn is_advance(
   gait: Gait,
   frontier: [Point],
   count: Int,
-  reached: [Point],
+  visited: [Point],
 ) -> Bool {
   (every place: Point {
-    after.at(place) == if reached.has(place) { count } else { before.at(place) }
+    after.at(place) == if visited.has(place) { count } else { before.at(place) }
   })
-    and every place in reached {
-      before.at(place) == not_reached
-        and any from in frontier { can_step(ground, gait, from, place) }
+    and every place in visited {
+      before.at(place) == unvisited and any from in frontier { can_step(ground, gait, from, place) }
     }
 }
 
 spec fn has_no_new_step(counts: Counts, ground: Ground, gait: Gait, from: Point) -> Bool {
   every to: Point {
-    if can_step(ground, gait, from, to) { counts.at(to) != not_reached }
+    if can_step(ground, gait, from, to) { counts.at(to) != unvisited }
   }
 }
 
@@ -218,7 +217,7 @@ pub spec fn Walks.leads_to(self, place: Point, steps: Int) -> Bool {
   can_walk(@ground, @sources, @gait, place, steps)
 }
 
-// It's negative for a place that isn't reached.
+// It's negative for a place that isn't visited.
 pub spec fn Walks.fewest(self, place: Point) -> Int { @counts.at(place) }
 
 pub proof fn counts_are_fewest(walks: Walks, place: Point, steps: Int) {
@@ -248,16 +247,16 @@ pub fn Walks.steps_to(self, place: Point) -> Int? {
   }
 
   count = @counts.get(place)
-  if count == not_reached { none } else { count }
+  if count == unvisited { none } else { count }
 }
 
-pub fn Walks.reaches(self, place: Point) -> Bool {
+pub fn Walks.visits(self, place: Point) -> Bool {
   proved require @ground.has(place)
 
   @steps_to(place) is not none
 }
 
-// Every place that's reached.
+// Every place that's visited.
 pub fn Walks.places(self) -> List<Point> {
   claim every place: Point { result.has(place) == @leads_to(place, @max_steps) } by {
     counts_are_fewest(self, place, @max_steps)
@@ -265,7 +264,7 @@ pub fn Walks.places(self) -> List<Point> {
 
   claim every place in result { @ground.has(place) }
 
-  @ground.places_where(@ground.bounds(), place => @counts.get(place) != not_reached)
+  @ground.places_where(@ground.bounds(), place => @counts.get(place) != unvisited)
 }
 
 // The places of a shortest walk from a source to the goal, with both of those.
@@ -274,7 +273,7 @@ pub fn Walks.way_to(self, goal: Point) -> List<Point> {
   claim is_way(@ground, @sources, @gait, result, goal)
   claim result.size - 1 == @fewest(goal)
 
-  count = @steps_to(goal) else panic("the goal is reached")
+  count = @steps_to(goal) else panic("the goal is visited")
   var way = List.filled(count + 1, goal)
   for steps in reverse 0..count {
     invariant way.size == count + 1 and way[count] == goal and @counts.at(way[steps]) == steps
@@ -284,7 +283,7 @@ pub fn Walks.way_to(self, goal: Point) -> List<Point> {
     back = Direction.all.first_where(direction => {
       @gait.takes(@ground.step(place, direction))
         and @counts.get(neighbour(place, direction)) == steps
-    }) else panic("each place is reached from one that's a step nearer")
+    }) else panic("each place is visited from one that's a step nearer")
 
     way[steps] = neighbour(place, back)
     proof ground.steps_go_both_ways(@ground, place, way[steps])

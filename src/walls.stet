@@ -47,8 +47,8 @@ fn Wall.shadow(self, viewer: Point) -> Shadow? {
   Shadow.of(@fence, viewer)
 }
 
-// All the ground that the viewer sees between two posts, near or far. It has only two sides, so one
-// is given twice.
+// All the ground between the viewer's lines through two posts, near or far. It has only two sides,
+// so one is given twice.
 fn wedge(viewer: Point, right: Point, left: Point) -> Shadow {
   claim result.falls_from(viewer)
 
@@ -78,12 +78,12 @@ fn Shadow.joined(self, next: Shadow, viewer: Point) -> Shadow? {
   wedge(viewer, right, left)
 }
 
-// Puts the fences in runs that go post to post, anticlockwise round the centre, with the nearest
-// run first. The order only affects speed.
-fn in_runs(fences: [Segment], centre: Point) -> List<Segment> {
+// Puts the fences in chains that go post to post, anticlockwise round the centre, with the nearest
+// chain first. The order only affects speed.
+fn in_chains(fences: [Segment], centre: Point) -> List<Segment> {
   claim is_permutation(result, fences)
 
-  ranks = ranks_in_runs(fences.map(fence => anticlockwise(fence, centre)), centre)
+  ranks = ranks_in_chains(fences.map(fence => anticlockwise(fence, centre)), centre)
   fences.sorted_by(fence => ranks[anticlockwise(fence, centre)])
 }
 
@@ -95,11 +95,11 @@ fn anticlockwise(fence: Segment, centre: Point) -> Segment {
   }
 }
 
-// Gives each fence the number of its run, and a number that rises along that run.
-fn ranks_in_runs(fences: [Segment], centre: Point) -> Map<Segment, (Int, Int)> {
+// Gives each fence the number of its chain, and a number that rises along that chain.
+fn ranks_in_chains(fences: [Segment], centre: Point) -> Map<Segment, (Int, Int)> {
   nearest_first = fences.sorted_by(fence => fence.squared_distance(centre))
 
-  // Where a fence forks, a run takes the nearer way.
+  // Where a fence forks, a chain takes the nearer way.
   var starting_at = Map<Point, Segment>(), ending_at = Map<Point, Segment>()
   for fence in reverse nearest_first {
     starting_at[fence.from] = fence
@@ -107,15 +107,15 @@ fn ranks_in_runs(fences: [Segment], centre: Point) -> Map<Segment, (Int, Int)> {
   }
 
   var ranks = Map<Segment, (Int, Int)>()
-  for run, nearest in nearest_first {
+  for chain, nearest in nearest_first {
     var ahead: Segment? = nearest, behind: Segment? = ending_at.get(nearest.from)
     while ahead is some(fence) and not ranks.has(fence) {
-      ranks[fence] = (run, ranks.size)
+      ranks[fence] = (chain, ranks.size)
       ahead = starting_at.get(fence.to)
     }
 
     while behind is some(fence) and not ranks.has(fence) {
-      ranks[fence] = (run, -ranks.size)
+      ranks[fence] = (chain, -ranks.size)
       behind = ending_at.get(fence.from)
     }
   }
