@@ -2,21 +2,17 @@
 import server/scenarios {
   CommandResult, check_all_or_nothing, read_file, read_file_bytes, run_command, write_file,
 }
+import ./fixtures { circle, polygon, rectangle }
+import ./geometry { Shape }
 import ./model { Cell }
+import ./sketches {
+  Sketch, bare_cell, beam_cell, bow_tie, door_cell, edge_fenced_cell, example_cell, five_rows,
+  header, one_row, open_cell, two_rows, wide_cell,
+}
 
-const small_plan = concat([
-  `{"floor": {"width": 20000, "depth": 2000}, "fences": [], "sensors": [],`,
-  `"robots": [{"circle": {"centre": [500, 500], "radius": 100}}]}`,
-]).into_text() else panic("that's ASCII")
-
-const header = "distance_mm,speed_mm_s\n"
-
-fn with_tool(scene: fn()) {
-  files: [(Str, [u8])] = [
-    ("plan", small_plan),
-    ("table", "{header}500,250\n"),
-    ("map", "an older map"),
-  ]
+// Runs the scene on a machine that has the files "plan" and "table", and an older "map".
+fn with_tool(plan: Text, speeds: Str, scene: fn()) {
+  files: [(Str, [u8])] = [("plan", plan), ("table", speeds), ("map", "an older map")]
   scenarios.run(main, autostart: false, files: files, scene)
 }
 
@@ -27,7 +23,7 @@ fn expect_refusal(command: Str, exit_code: u8, message: Str) {
 }
 
 test "a map is saved" with scenarios {
-  with_tool(() => {
+  with_tool(bare_cell.json(), one_row, () => {
     expect run_command("plan table --out map --scale 100") == CommandResult {}
     expect (read_file_bytes("map") else []).starts_with("P6\n")
   })
@@ -35,9 +31,7 @@ test "a map is saved" with scenarios {
 
 // Draws the cell from its two files, and compares the saved picture's floor with the model.
 fn expect_model_map(cell: Cell) {
-  with_tool(() => {
-    write_file("plan", cell.plan_file())
-    write_file("table", cell.table_file())
+  with_tool(cell.plan_file(), cell.table_file(), () => {
     expect run_command("plan table --out map --scale {model.scale}") == CommandResult {}
 
     file = read_file_bytes("map") else []
@@ -84,7 +78,7 @@ test "the saved picture of any simple cell matches the model" (cell: Cell) with 
 }
 
 test "a rejected table or plan exits with 1, and saves nothing" with scenarios {
-  with_tool(() => {
+  with_tool(bare_cell.json(), one_row, () => {
     write_file("bad", "{header}500,300\n1000,250\n")
     expect_refusal(
       "plan bad -o map",
@@ -98,7 +92,11 @@ test "a rejected table or plan exits with 1, and saves nothing" with scenarios {
     write_file("bad", [u8(0xff)])
     expect_refusal("plan bad -o map", 1, "the table is rejected: it isn't UTF-8")
 
-    write_file("bad", small_plan.replace("100}", "0}"))
+    // No sketch can have a radius of 0.
+    write_file(
+      "bad",
+      `{"floor": {"width": 20000, "depth": 2000}, "fences": [], "sensors": [], "robots": [{"circle": {"centre": [500, 500], "radius": 0}}]}`,
+    )
     expect_refusal(
       "bad table -o map",
       1,
@@ -108,7 +106,7 @@ test "a rejected table or plan exits with 1, and saves nothing" with scenarios {
 }
 
 test "a table with ditto marks is rejected, with the line of the first" with scenarios {
-  with_tool(() => {
+  with_tool(bare_cell.json(), one_row, () => {
     write_file("bad", "distance_mm,speed_mm_s,note\n300,100,ISO 13855\n500,250,\"\n1500,1000,\"\n")
     expect_refusal(
       each("plan bad --walk", "plan bad -o map --scale 100"),
@@ -119,7 +117,7 @@ test "a table with ditto marks is rejected, with the line of the first" with sce
 }
 
 test "a wrong command line exits with 2, and a failed save with 3" with scenarios {
-  with_tool(() => {
+  with_tool(bare_cell.json(), one_row, () => {
     expect_refusal("x table -o map", 2, `"x": no such file or folder`)
     expect_refusal("plan x -o map", 2, `"x": no such file or folder`)
     expect_refusal("plan table -o map --scale 1", 2, "--scale must be at least 2 for this floor")
@@ -134,145 +132,117 @@ test "a wrong command line exits with 2, and a failed save with 3" with scenario
 }
 
 test "whatever fails, the file holds the old map or the whole new one" with scenarios {
-  with_tool(() => check_all_or_nothing("plan table -o map --scale 1000"))
+  with_tool(bare_cell.json(), one_row, () => check_all_or_nothing("plan table -o map --scale 1000"))
 }
 
-const small_disc = `{"circle":{"centre":[5200,3400],"radius":400}}`
-const whole_floor = `{"polygon":[[0,0],[6000,0],[6000,4000],[0,4000]]}`
-const bow_tie = `{"polygon":[[1000,1000],[3000,1000],[1000,3000],[3000,3000]]}`
-
-// Writes a plan of 6 m by 4 m, with no fence.
-fn write_open_plan(robots: [Str], sensor: Str) {
-  write_file(
-    "plan",
-    """
-      \{"floor": \{"width": 6000, "depth": 4000}, "robots": [{robots.join(",")}], "fences": [],
-      "sensors": [{sensor}]}
-      """,
-  )
-}
-
-fn expect_rejected_reach(robots: [Str], message: Str) {
-  write_open_plan(robots, whole_floor)
+fn expect_rejected_reach(robots: [Shape], message: Str) {
+  write_file("plan", Sketch { ..open_cell, robots }.json())
   expect_refusal("plan table -o map --scale 100", 1, "the plan is rejected: {message}")
 }
 
 test "a reach that crosses or touches itself is rejected, and the first is named" with scenarios {
-  with_tool(() => {
-    tangled = "its outline crosses or touches itself:"
+  disc = circle(5200, 3400, 400)
+  triangle = polygon([(4000, 500), (5000, 500), (4500, 1500)])
+  flat = polygon([(1000, 1000), (2000, 1000), (3000, 1000)])
+  pinched =
+    polygon([(1000, 1000), (3000, 1000), (2000, 2000), (1000, 3000), (3000, 3000), (2000, 2000)])
+  outer = [(1000, 1000), (3000, 1000), (3000, 3000), (1000, 3000), (1000, 1000)]
+  inner = [(1500, 1500), (1500, 2500), (2500, 2500), (2500, 1500), (1500, 1500)]
+  ring = polygon(copy outer[..] + inner)
+  two_corners = polygon([(1000, 1000), (2000, 1000), (2000, 1000), (1000, 1000)])
+
+  tangled = "its outline crosses or touches itself:"
+  with_tool(open_cell.json(), one_row, () => {
     expect_rejected_reach(
-      [small_disc, bow_tie, bow_tie],
+      [disc, bow_tie, bow_tie],
       "\"robots[1]\": {tangled} the edge from (3000, 3000) to (1000, 1000) meets the edge from (3000, 1000) to (1000, 3000)",
     )
-
-    pinched =
-      `{"polygon":[[1000,1000],[3000,1000],[2000,2000],[1000,3000],[3000,3000],[2000,2000]]}`
     expect_rejected_reach(
       [pinched],
       "\"robots[0]\": {tangled} the edge from (2000, 2000) to (1000, 1000) meets the edge from (2000, 2000) to (1000, 3000)",
     )
-
-    triangle = `{"polygon":[[4000,500],[5000,500],[4500,1500]]}`
-    flat = `{"polygon":[[1000,1000],[2000,1000],[3000,1000]]}`
     expect_rejected_reach(
-      [small_disc, triangle, flat],
+      [disc, triangle, flat],
       "\"robots[2]\": {tangled} the edge from (3000, 1000) to (1000, 1000) meets the edge from (1000, 1000) to (2000, 1000)",
     )
-
-    outer = "[1000,1000],[3000,1000],[3000,3000],[1000,3000],[1000,1000]"
-    inner = "[1500,1500],[1500,2500],[2500,2500],[2500,1500],[1500,1500]"
     expect_rejected_reach(
-      ["\{\"polygon\":[{outer},{inner}]}"],
+      [ring],
       "\"robots[0]\": {tangled} the edge from (1500, 1500) to (1000, 1000) meets the edge from (1000, 3000) to (1000, 1000)",
     )
-
     expect_rejected_reach(
-      [`{"polygon":[[1000,1000],[2000,1000],[2000,1000],[1000,1000]]}`, bow_tie],
+      [two_corners, bow_tie],
       `"robots[0]": its outline needs at least three corners, not counting repeats`,
     )
   })
 }
 
 test "repeated corners, overlapping reaches and a tangled sensor are accepted" with scenarios {
-  with_tool(() => {
-    repeats = "[1000,1000],[2000,1000],[3000,1000],[3000,2000],[3000,2000],[2000,2000],[2000,3000],[1000,3000],[1000,1000]"
-    overlapping = `{"polygon":[[2500,1500],[2500,3500],[4000,2500]]}`
-    write_open_plan(["\{\"polygon\":[{repeats}]}", overlapping], whole_floor)
-    expect run_command("plan table -o map --scale 100") == CommandResult {}
-
-    write_open_plan([small_disc], bow_tie)
+  repeats = polygon([
+    (1000, 1000),
+    (2000, 1000),
+    (3000, 1000),
+    (3000, 2000),
+    (3000, 2000),
+    (2000, 2000),
+    (2000, 3000),
+    (1000, 3000),
+    (1000, 1000),
+  ])
+  overlapping = polygon([(2500, 1500), (2500, 3500), (4000, 2500)])
+  cell = each(
+    Sketch { ..open_cell, robots: [repeats, overlapping] },
+    Sketch { ..open_cell, sensors: [bow_tie] },
+  )
+  with_tool(cell.json(), one_row, () => {
     expect run_command("plan table -o map --scale 100") == CommandResult {}
   })
 }
 
-const two_rows = "500,250\n1500,1000\n"
-const five_rows = "300,100\n700,250\n1200,600\n1900,1000\n2800,1600\n"
-
-fn with_walk_cell(plan: Str, rows: Str, scene: fn()) {
-  files: [(Str, [u8])] = [
-    ("plan", plan),
-    ("table", "distance_mm,speed_mm_s\n{rows}"),
-    ("map", "an older map"),
-  ]
-  scenarios.run(main, autostart: false, files: files, scene)
-}
-
-// The report is the same with a map as without, and the map is saved whatever the verdict.
-fn expect_report(plan: Str, rows: Str, exit_code: u8, lines: [Str]) {
+// Expects --walk to print these lines, with a map or without, and to save the map whatever the
+// verdict.
+fn expect_report(cell: Sketch, speeds: Str, exit_code: u8, lines: [Str]) {
   expected = CommandResult { exit_code, stdout: "{lines.join("\n")}\n" }
-  with_walk_cell(plan, rows, () => {
+  with_tool(cell.json(), speeds, () => {
     expect run_command("plan table --walk") == expected
     expect run_command("plan table --walk --out map --scale 200") == expected
-    expect run_command("plan table --out plain --scale 200") == CommandResult {}
-
-    // Only a way, which only a failed check has, makes it differ from the map without --walk.
     map = read_file_bytes("map") else []
     expect map.starts_with("P6\n")
+
+    // Only a way, which only a failed check has, makes it differ from the map without --walk.
+    expect run_command("plan table --out plain --scale 200") == CommandResult {}
     expect (map == (read_file_bytes("plain") else [])) == (exit_code == 0)
     expect map.contains([u8(0xff), 0, 0xff, 0xff, 0, 0xff]) == (exit_code == 4)
+
+    // No box changes the map.
+    if cell.accepted is not none {
+      write_file("unboxed", Sketch { ..cell, accepted: none }.json())
+      _ = run_command("unboxed table --walk --out unboxed_map --scale 200")
+      expect read_file_bytes("unboxed_map") == map
+    }
   })
 }
 
 test "a robot that's watched and one that's caged pass" with scenarios {
-  plan = [
-    `{"floor":{"width":12000,"depth":8000},`,
-    `"robots":[{"circle":{"centre":[4000,4000],"radius":1000}},`,
-    `{"polygon":[[9200,3200],[10800,3200],[10800,4800],[9200,4800]]}],`,
-    `"fences":[[[9000,3000],[11000,3000],[11000,5000],[9000,5000],[9000,3000]]],`,
-    `"sensors":[{"circle":{"centre":[4000,4000],"radius":2500}}]}`,
-  ]
-  expect_report(plan.join(""), two_rows, 0, ["robots[0]: ok", "robots[1]: ok", "PASS"])
+  cell = Sketch {
+    floor: (12000, 8000),
+    robots: [circle(4000, 4000, 1000), rectangle(9200, 3200, 10800, 4800)],
+    fences: [[(9000, 3000), (11000, 3000), (11000, 5000), (9000, 5000), (9000, 3000)]],
+    sensors: [circle(4000, 4000, 2500)],
+  }
+
+  expect_report(cell, two_rows, 0, ["robots[0]: ok", "robots[1]: ok", "PASS"])
 }
 
-const door_cell: List<Text> = [
-  `{"floor":{"width":10000,"depth":7000},`,
-  `"robots":[{"circle":{"centre":[3000,4200],"radius":1400}}],`,
-  `"fences":[[[6500,1000],[1000,1000],[1000,6200],[9000,6200],[9000,1000],[7700,1000]],`,
-  `[[5200,3000],[5200,5400]]],`,
-  `"sensors":[{"polygon":[[1000,1000],[3996,1000],[3996,6200],[1000,6200]]},`,
-  `{"polygon":[[4004,1000],[5200,1000],[5200,6200],[4004,6200]]},`,
-  `{"polygon":[[5200,0],[9000,0],[9000,3000],[5200,3000]]}]}`,
-]
-
 test "a hiding place behind a watched door is a warning" with scenarios {
-  expect_report(door_cell.join(""), five_rows, 0, [
+  expect_report(door_cell, five_rows, 0, [
     "robots[0]: ok",
     "hiding place: (5250, 3050) to (8950, 6150), 850 mm from robots[0]",
     "WARN",
   ])
 }
 
-const example_cell: List<Text> = [
-  `{"floor":{"width":12000,"depth":8000},`,
-  `"robots":[{"circle":{"centre":[3600,5200],"radius":1300}},`,
-  `{"polygon":[[6600,5600],[7000,6300],[9400,6300],[9800,5600],[9400,4900],[8600,4900],[8600,4000],[7800,4000],[7800,4900],[7000,4900]]}],`,
-  `"fences":[[[4500,600],[1000,600],[1000,7200],[11000,7200],[11000,600],[8000,600]]],`,
-  `"sensors":[{"polygon":[[1000,7200],[6500,7200],[6500,0],[3600,0],[1000,2200]]},`,
-  `{"circle":{"centre":[8000,4200],"radius":3700}}]}`,
-]
-
 test "hiding places are listed nearest first" with scenarios {
-  expect_report(example_cell.join(""), five_rows, 0, [
+  expect_report(example_cell, five_rows, 0, [
     "robots[0]: ok",
     "robots[1]: ok",
     "hiding place: (10250, 6450) to (10950, 7150), 1202 mm from robots[1]",
@@ -282,16 +252,8 @@ test "hiding places are listed nearest first" with scenarios {
   ])
 }
 
-const beam_cell: List<Text> = [
-  `{"floor":{"width":8000,"depth":6000},`,
-  `"robots":[{"circle":{"centre":[2500,3000],"radius":1000}},`,
-  `{"polygon":[[4000,1200],[4800,1200],[4800,1800],[4000,1800]]}],`,
-  `"fences":[[[7000,2500],[7000,1000],[1000,1000],[1000,5000],[7000,5000],[7000,3500]]],`,
-  `"sensors":[{"polygon":[[7010,2400],[7030,2400],[7030,3600],[7010,3600]]}]}`,
-]
-
 test "a beam across the whole doorway leaves a hiding place in a reach" with scenarios {
-  expect_report(beam_cell.join(""), two_rows, 0, [
+  expect_report(beam_cell, two_rows, 0, [
     "robots[0]: ok",
     "robots[1]: ok",
     "hiding place: (1050, 1050) to (7000, 4950), 0 mm from robots[0]",
@@ -300,40 +262,41 @@ test "a beam across the whole doorway leaves a hiding place in a reach" with sce
 }
 
 test "a beam that stops short of a post fails" with scenarios {
-  plan = [
-    `{"floor":{"width":8000,"depth":6000},`,
-    `"robots":[{"circle":{"centre":[2500,3000],"radius":1000}}],`,
-    `"fences":[[[7000,2500],[7000,1000],[1000,1000],[1000,5000],[7000,5000],[7000,3500]]],`,
-    `"sensors":[{"polygon":[[7010,2400],[7030,2400],[7030,3400],[7010,3400]]}]}`,
-  ]
-  expect_report(plan.join(""), two_rows, 4, ["robots[0]: too near at (3350, 3450), 0 mm", "FAIL"])
+  cell = Sketch {
+    ..beam_cell,
+    robots: [circle(2500, 3000, 1000)],
+    sensors: [rectangle(7010, 2400, 7030, 3400)],
+  }
+
+  expect_report(cell, two_rows, 4, ["robots[0]: too near at (3350, 3450), 0 mm", "FAIL"])
 }
 
 test "following a fence on hatched ground to its door fails" with scenarios {
-  plan = [
-    `{"floor":{"width":8000,"depth":6000},`,
-    `"robots":[{"polygon":[[3500,3600],[4500,3600],[4500,4600],[3500,4600]]}],`,
-    `"fences":[[[3500,3000],[2000,3000],[2000,5500],[6000,5500],[6000,3000],[4500,3000]]],`,
-    `"sensors":[{"polygon":[[2000,3000],[6000,3000],[6000,5500],[2000,5500]]},`,
-    `{"polygon":[[3300,3000],[4700,3000],[7700,1200],[300,1200]]}]}`,
-  ]
-  expect_report(plan.join(""), two_rows, 4, [
-    "robots[0]: too near at (3200, 2950), 1000 mm",
-    "FAIL",
-  ])
+  cell = Sketch {
+    floor: (8000, 6000),
+    robots: [rectangle(3500, 3600, 4500, 4600)],
+    fences: [[(3500, 3000), (2000, 3000), (2000, 5500), (6000, 5500), (6000, 3000), (4500, 3000)]],
+    sensors: [
+      rectangle(2000, 3000, 6000, 5500),
+      polygon([(3300, 3000), (4700, 3000), (7700, 1200), (300, 1200)]),
+    ],
+  }
+
+  expect_report(cell, two_rows, 4, ["robots[0]: too near at (3200, 2950), 1000 mm", "FAIL"])
 }
 
 test "a gap of 100 mm lets me in, one of 99 doesn't, and a covered start counts" with scenarios {
-  plan = [
-    `{"floor":{"width":12000,"depth":6000},`,
-    `"robots":[{"circle":{"centre":[2000,4500],"radius":500}},`,
-    `{"circle":{"centre":[6000,4500],"radius":500}},`,
-    `{"circle":{"centre":[11000,3000],"radius":400}}],`,
-    `"fences":[[[1950,2000],[500,2000],[500,5500],[3500,5500],[3500,2000],[2049,2000]],`,
-    `[[5950,2000],[4500,2000],[4500,5500],[7500,5500],[7500,2000],[6050,2000]]],`,
-    `"sensors":[{"circle":{"centre":[11000,3000],"radius":2500}}]}`,
-  ]
-  expect_report(plan.join(""), two_rows, 4, [
+  cell = Sketch {
+    floor: (12000, 6000),
+    robots: [circle(2000, 4500, 500), circle(6000, 4500, 500), circle(11000, 3000, 400)],
+    fences: [
+      [(1950, 2000), (500, 2000), (500, 5500), (3500, 5500), (3500, 2000), (2049, 2000)],
+      [(5950, 2000), (4500, 2000), (4500, 5500), (7500, 5500), (7500, 2000), (6050, 2000)],
+    ],
+    sensors: [circle(11000, 3000, 2500)],
+  }
+
+  expect_report(cell, two_rows, 4, [
     "robots[0]: ok",
     "robots[1]: too near at (6000, 4000), 0 mm",
     "robots[2]: too near at (12000, 3000), 600 mm",
@@ -342,11 +305,8 @@ test "a gap of 100 mm lets me in, one of 99 doesn't, and a covered start counts"
 }
 
 test "only --walk refuses a floor over 200,000 mm" with scenarios {
-  plan = [
-    `{"floor":{"width":6000,"depth":200001},"fences":[],"sensors":[],`,
-    `"robots":[{"circle":{"centre":[2500,3000],"radius":1000}}]}`,
-  ]
-  with_walk_cell(plan.join(""), two_rows, () => {
+  cell = Sketch { floor: (6000, 200_001), robots: [circle(2500, 3000, 1000)] }
+  with_tool(cell.json(), two_rows, () => {
     message = "--walk needs a floor of at most 200000 mm each way"
     expect_refusal("plan table --walk", 2, message)
     expect_refusal("plan table --walk -o map", 2, message)
@@ -354,17 +314,9 @@ test "only --walk refuses a floor over 200,000 mm" with scenarios {
   })
 }
 
-// A floor of 8 m by 6 m with no sensors, which is fenced all round on its edge.
-fn fenced_floor(robots: [Str]) -> Text {
-  """
-    \{"floor":\{"width":8000,"depth":6000},"robots":[{robots.join(",")}],"sensors":[],
-    "fences":[[[0,0],[8000,0],[8000,6000],[0,6000],[0,0]]]}
-    """
-}
-
-const through_edge = `{"circle":{"centre":[1100,3000],"radius":1500}}`
-const touching_edge = `{"circle":{"centre":[1500,3000],"radius":1500}}`
-const off_floor = `{"circle":{"centre":[40000,3000],"radius":500}}`
+const through_edge = circle(1100, 3000, 1500)
+const touching_edge = circle(1500, 3000, 1500)
+const off_floor = circle(40000, 3000, 500)
 
 fn expect_off_floor(robot: Int) {
   message = "--walk needs the floor to hold every reach, but robots[{robot}] goes beyond its edge"
@@ -373,36 +325,45 @@ fn expect_off_floor(robot: Int) {
 }
 
 test "only --walk refuses a reach that leaves the floor, and it names the first" with scenarios {
-  with_walk_cell(fenced_floor([through_edge]), two_rows, () => {
+  with_tool(Sketch { ..edge_fenced_cell, robots: [through_edge] }.json(), two_rows, () => {
     expect_off_floor(0)
 
-    just_over = `{"polygon":[[5000,5000],[6000,5000],[5500,6001]]}`
-    write_file("plan", fenced_floor([touching_edge, just_over, off_floor]))
+    just_over = polygon([(5000, 5000), (6000, 5000), (5500, 6001)])
+    write_file(
+      "plan",
+      Sketch { ..edge_fenced_cell, robots: [touching_edge, just_over, off_floor] }.json(),
+    )
     expect_off_floor(1)
 
-    write_file("plan", fenced_floor([through_edge, off_floor]))
+    write_file("plan", Sketch { ..edge_fenced_cell, robots: [through_edge, off_floor] }.json())
     expect run_command("plan table -o map --scale 200") == CommandResult {}
     expect (read_file_bytes("map") else []).starts_with("P6\n")
   })
 }
 
 test "a reach may touch the floor's edge" with scenarios {
-  plan = fenced_floor([touching_edge, `{"polygon":[[0,0],[8000,0],[8000,6000],[0,6000]]}`])
-  expect_report(plan, two_rows, 0, ["robots[0]: ok", "robots[1]: ok", "PASS"])
+  cell = Sketch { ..edge_fenced_cell, robots: [touching_edge, rectangle(0, 0, 8000, 6000)] }
+  expect_report(cell, two_rows, 0, ["robots[0]: ok", "robots[1]: ok", "PASS"])
 }
 
 test "a reach off the floor comes after the floor's size, and before a FAIL" with scenarios {
-  with_tool(() => {
-    write_open_plan([small_disc, off_floor], bow_tie)
+  unguarded = Sketch { ..open_cell, robots: open_cell.robots + [off_floor], sensors: [bow_tie] }
+  too_wide = Sketch {
+    floor: (200_001, 6000),
+    robots: [through_edge],
+    fences: [[(0, 0), (200_001, 0), (200_001, 6000), (0, 6000), (0, 0)]],
+  }
+
+  with_tool(unguarded.json(), one_row, () => {
     expect_off_floor(1)
 
-    write_file("plan", fenced_floor([through_edge]).replace("8000", "200001"))
+    write_file("plan", too_wide.json())
     expect_refusal("plan table --walk", 2, "--walk needs a floor of at most 200000 mm each way")
   })
 }
 
 test "a run that's refused, or can't save its map, prints no report" with scenarios {
-  with_tool(() => {
+  with_tool(bare_cell.json(), one_row, () => {
     write_file("bad", header)
     expect_refusal("plan bad --walk", 1, "the table is rejected: it has no rows")
     expect_refusal("plan table --walk -o table", 2, "--out names an input")
@@ -420,56 +381,41 @@ test "a run that's refused, or can't save its map, prints no report" with scenar
 }
 
 test "--out is needed without --walk, and --scale affects only the map" with scenarios {
-  with_tool(() => {
+  with_tool(bare_cell.json(), one_row, () => {
     expect_refusal("plan table", 2, "--out is needed (see --help)")
     expect run_command("plan table --walk --scale 1")
       == CommandResult { exit_code: 4, stdout: "robots[0]: too near at (400, 500), 0 mm\nFAIL\n" }
   })
 }
 
-// The plan, with these boxes as its last field.
-fn accepting(plan: [Text], boxes: [Str]) -> Text {
-  "{plan.join("").trim_suffix("}")},\"accepted\":[{boxes.join(",")}]}"
-}
-
 test "a bad box gets the plan rejected, with or without --walk" with scenarios {
   command = each("plan table --out map", "plan table --walk")
-  upside_down = accepting(beam_cell, ["[[1000,1000],[7000,5000]]", "[[1000,5000],[7000,1000]]"])
-  with_walk_cell(upside_down, two_rows, () => {
-    expect_refusal(
-      command,
-      1,
-      `the plan is rejected: "accepted[1]": needs its lowest x and y first, then its highest`,
-    )
+  upside_down = Sketch {
+    ..beam_cell,
+    accepted: ["[[1000,1000],[7000,5000]]", "[[1000,5000],[7000,1000]]"],
+  }
 
-    write_file("plan", accepting(beam_cell, ["[[1000,1000],[7000,1000],[7000,5000]]"]))
-    expect_refusal(
-      command,
-      1,
-      `the plan is rejected: "accepted[0]": needs exactly two points, and then at most a distance`,
-    )
-
-    write_file("plan", accepting(beam_cell, ["[[0,0],[9,9],1202]", "[[0,0],[9,9],-1]"]))
-    expect_refusal(command, 1, `the plan is rejected: "accepted[1][2]": must be 0 to 1000000`)
-  })
-}
-
-// Expects this report, and the map that the plan has without its boxes.
-fn expect_report_with(plan: [Text], boxes: [Str], rows: Str, exit_code: u8, lines: [Str]) {
-  expected = CommandResult { exit_code, stdout: "{lines.join("\n")}\n" }
-  with_walk_cell(accepting(plan, boxes), rows, () => {
-    expect run_command("plan table --walk") == expected
-    expect run_command("plan table --walk --out map --scale 200") == expected
-
-    write_file("bare", plan.join(""))
-    _ = run_command("bare table --walk --out bare_map --scale 200")
-    expect read_file_bytes("map") == read_file_bytes("bare_map")
+  three_points = Sketch { ..beam_cell, accepted: ["[[1000,1000],[7000,1000],[7000,5000]]"] }
+  negative = Sketch { ..beam_cell, accepted: ["[[0,0],[9,9],1202]", "[[0,0],[9,9],-1]"] }
+  (cell, problem) = each(
+    (upside_down, `"accepted[1]": needs its lowest x and y first, then its highest`),
+    (three_points, `"accepted[0]": needs exactly two points, and then at most a distance`),
+    (negative, `"accepted[1][2]": must be 0 to 1000000`),
+  )
+  with_tool(cell.json(), two_rows, () => {
+    expect_refusal(command, 1, "the plan is rejected: {problem}")
   })
 }
 
 test "with every hiding place accepted, the verdict is PASS" with scenarios {
-  boxes = ["[[1050,650],[2800,2150]]", "[[9000,600],[11000,2000]]", "[[10250,6450],[10950,7150]]"]
-  expect_report_with(example_cell, boxes, five_rows, 0, [
+  cell = Sketch {
+    ..example_cell,
+    accepted: [
+      "[[1050,650],[2800,2150]]", "[[9000,600],[11000,2000]]", "[[10250,6450],[10950,7150]]",
+    ],
+  }
+
+  expect_report(cell, five_rows, 0, [
     "robots[0]: ok",
     "robots[1]: ok",
     "hiding place: (10250, 6450) to (10950, 7150), 1202 mm from robots[1] (accepted)",
@@ -480,8 +426,12 @@ test "with every hiding place accepted, the verdict is PASS" with scenarios {
 }
 
 test "one box may accept two findings, and the one that's left is a warning" with scenarios {
-  boxes = ["[[-500,-500],[12500,2150]]", "[[5000,5000],[5000,6000]]"]
-  expect_report_with(example_cell, boxes, five_rows, 0, [
+  cell = Sketch {
+    ..example_cell,
+    accepted: ["[[-500,-500],[12500,2150]]", "[[5000,5000],[5000,6000]]"],
+  }
+
+  expect_report(cell, five_rows, 0, [
     "robots[0]: ok",
     "robots[1]: ok",
     "hiding place: (10250, 6450) to (10950, 7150), 1202 mm from robots[1]",
@@ -492,13 +442,15 @@ test "one box may accept two findings, and the one that's left is a warning" wit
 }
 
 test "a box that's a millimetre short accepts nothing, and two don't add up" with scenarios {
-  boxes = [
-    "[[10250,6450],[10950,7149]]",
-    "[[1000,600],[2000,2200]]",
-    "[[1900,600],[2900,2200]]",
-    "[[9051,650],[10950,1950]]",
-  ]
-  expect_report_with(example_cell, boxes, five_rows, 0, [
+  cell = Sketch {
+    ..example_cell,
+    accepted: [
+      "[[10250,6450],[10950,7149]]", "[[1000,600],[2000,2200]]", "[[1900,600],[2900,2200]]",
+      "[[9051,650],[10950,1950]]",
+    ],
+  }
+
+  expect_report(cell, five_rows, 0, [
     "robots[0]: ok",
     "robots[1]: ok",
     "hiding place: (10250, 6450) to (10950, 7150), 1202 mm from robots[1]",
@@ -510,7 +462,7 @@ test "a box that's a millimetre short accepts nothing, and two don't add up" wit
 
 test "a finding in two boxes is marked once" with scenarios {
   box = "[[1000,1000],[7000,5000],0]"
-  expect_report_with(beam_cell, [box, box], two_rows, 0, [
+  expect_report(Sketch { ..beam_cell, accepted: [box, box] }, two_rows, 0, [
     "robots[0]: ok",
     "robots[1]: ok",
     "hiding place: (1050, 1050) to (7000, 4950), 0 mm from robots[0] (accepted)",
@@ -520,7 +472,8 @@ test "a finding in two boxes is marked once" with scenarios {
 
 test "a box with no distance accepts nothing at 0 mm, whatever the table" with scenarios {
   box = "[[1000,1000],[7000,5000]]"
-  expect_report_with(beam_cell, [box, box], each(two_rows, "0,250\n"), 0, [
+  cell = Sketch { ..beam_cell, accepted: [box, box] }
+  expect_report(cell, each(two_rows, "{header}0,250\n"), 0, [
     "robots[0]: ok",
     "robots[1]: ok",
     "hiding place: (1050, 1050) to (7000, 4950), 0 mm from robots[0]",
@@ -529,14 +482,17 @@ test "a box with no distance accepts nothing at 0 mm, whatever the table" with s
 }
 
 test "one box has to allow the distance too, or with none the table has to" with scenarios {
-  boxes = [
-    "[[10250,6450],[10950,7150]]",
-    "[[1050,650],[2800,2150],2675]",
-    "[[9050,650],[10950,1950],3115]",
-    "[[9051,650],[10950,1950],0]",
-  ]
+  cell = Sketch {
+    ..example_cell,
+    accepted: [
+      "[[10250,6450],[10950,7150]]", "[[1050,650],[2800,2150],2675]",
+      "[[9050,650],[10950,1950],3115]", "[[9051,650],[10950,1950],0]",
+    ],
+  }
+
   (first_rows, mark) = each(("1203,600", ""), ("0,0\n1203,600", ""), ("1202,600", " (accepted)"))
-  expect_report_with(example_cell, boxes, "{first_rows}\n1900,1000\n2800,1600\n", 0, [
+  speeds = "{header}{first_rows}\n1900,1000\n2800,1600\n"
+  expect_report(cell, speeds, 0, [
     "robots[0]: ok",
     "robots[1]: ok",
     "hiding place: (10250, 6450) to (10950, 7150), 1202 mm from robots[1]{mark}",
@@ -547,10 +503,15 @@ test "one box has to allow the distance too, or with none the table has to" with
 }
 
 test "a box stops accepting a hiding place once a robot is put in it" with scenarios {
-  third_robot = `,{"circle":{"centre":[10600,6800],"radius":300}}],"fences"`
-  plan: List<Text> = [example_cell.join("").replace(`],"fences"`, third_robot)]
-  boxes = ["[[10250,6450],[10950,7150]]", "[[1050,650],[2800,2150]]", "[[9050,650],[10950,1950]]"]
-  expect_report_with(plan, boxes, five_rows, 0, [
+  cell = Sketch {
+    ..example_cell,
+    robots: example_cell.robots + [circle(10600, 6800, 300)],
+    accepted: [
+      "[[10250,6450],[10950,7150]]", "[[1050,650],[2800,2150]]", "[[9050,650],[10950,1950]]",
+    ],
+  }
+
+  expect_report(cell, five_rows, 0, [
     "robots[0]: ok",
     "robots[1]: ok",
     "robots[2]: ok",
@@ -562,26 +523,15 @@ test "a box stops accepting a hiding place once a robot is put in it" with scena
 }
 
 test "an empty list of boxes changes nothing" with scenarios {
-  expect_report_with(door_cell, [], five_rows, 0, [
+  expect_report(Sketch { ..door_cell, accepted: [] }, five_rows, 0, [
     "robots[0]: ok",
     "hiding place: (5250, 3050) to (8950, 6150), 850 mm from robots[0]",
     "WARN",
   ])
 }
 
-// The beam's cell, with a third robot outside it whose sensor doesn't see far enough.
-const wide_cell: List<Text> = [
-  `{"floor":{"width":13000,"depth":6000},`,
-  `"robots":[{"circle":{"centre":[2500,3000],"radius":1000}},`,
-  `{"polygon":[[4000,1200],[4800,1200],[4800,1800],[4000,1800]]},`,
-  `{"circle":{"centre":[11000,3000],"radius":400}}],`,
-  `"fences":[[[7000,2500],[7000,1000],[1000,1000],[1000,5000],[7000,5000],[7000,3500]]],`,
-  `"sensors":[{"polygon":[[7010,2400],[7030,2400],[7030,3600],[7010,3600]]},`,
-  `{"circle":{"centre":[11000,3000],"radius":1420}}]}`,
-]
-
 test "a robot that's too near outside every box fails" with scenarios {
-  expect_report_with(wide_cell, ["[[1000,1000],[7000,5000]]"], two_rows, 4, [
+  expect_report(Sketch { ..wide_cell, accepted: ["[[1000,1000],[7000,5000]]"] }, two_rows, 4, [
     "robots[0]: ok",
     "robots[1]: ok",
     "robots[2]: too near at (12100, 2100), 1021 mm",
@@ -590,10 +540,11 @@ test "a robot that's too near outside every box fails" with scenarios {
   ])
 }
 
-// This is rule 9 in NOTES.md.
+// A robot's line gives only the nearest place, so a box round that can't vouch for the others.
 test "a box round a place that's too near doesn't mark its line, and it fails" with scenarios {
   box = each("[[12100,2100],[12100,2100]]", "[[0,0],[13000,6000]]", "[[0,0],[13000,6000],0]")
-  expect_report_with(wide_cell, ["[[1000,1000],[7000,5000],0]", box], two_rows, 4, [
+  cell = Sketch { ..wide_cell, accepted: ["[[1000,1000],[7000,5000],0]", box] }
+  expect_report(cell, two_rows, 4, [
     "robots[0]: ok",
     "robots[1]: ok",
     "robots[2]: too near at (12100, 2100), 1021 mm",
