@@ -1,4 +1,5 @@
-// Short ways to write shapes, plans and tables in tests.
+// Short ways to write shapes, plans and tables in tests, and to compare pictures.
+import ./canvas { Canvas }
 import ./geometry { Bounds, Circle, Point, Polygon, Segment, Shape }
 import ./plan { Floor, Plan }
 import ./speeds { Row, Table }
@@ -9,11 +10,11 @@ pub type GridPoint = (GridLine, GridLine)
 
 pub fn at(x: Int, y: Int) -> Point { Point { x, y } }
 
+pub fn points_at(pairs: [(Int, Int)]) -> List<Point> { pairs.map(((x, y)) => at(x, y)) }
+
 pub fn circle(x: Int, y: Int, radius: Int) -> Shape { :circle(Circle { centre: at(x, y), radius }) }
 
-pub fn polygon(corners: [(Int, Int)]) -> Shape {
-  :polygon(Polygon { corners: corners.map(((x, y)) => at(x, y)) })
-}
+pub fn polygon(corners: [(Int, Int)]) -> Shape { :polygon(Polygon { corners: points_at(corners) }) }
 
 pub fn rectangle(left: Int, bottom: Int, right: Int, top: Int) -> Shape {
   polygon([(left, bottom), (right, bottom), (right, top), (left, top)])
@@ -25,6 +26,10 @@ pub fn box(left: Int, bottom: Int, right: Int, top: Int) -> Bounds {
 
 pub fn segment(from_x: Int, from_y: Int, to_x: Int, to_y: Int) -> Segment {
   Segment { from: at(from_x, from_y), to: at(to_x, to_y) }
+}
+
+pub fn fence_through(posts: [Point]) -> List<Segment> {
+  List.filled_by(posts.size - 1, index => Segment { from: posts[index], to: posts[index + 1] })
 }
 
 pub fn speed_table(rows: [(Int, Int)]) -> Table {
@@ -44,4 +49,13 @@ pub fn small_cell(reaches: [Shape]) -> Plan {
 // A floor to walk on, with a small robot at its bottom left.
 pub fn yard(width: Int, depth: Int, fences: [Segment], sensors: [Shape]) -> Plan {
   Plan(Floor { width, depth }, [circle(0, 0, 1)], fences, sensors)
+}
+
+// Whether the canvas has the picture's pixels, with its top left at this column and row.
+pub fn shows(canvas: Canvas, picture: Canvas, left: Int, top: Int) -> Bool {
+  every row in 0..picture.height {
+    every column in 0..picture.width {
+      canvas.hex_at(left + column, top + row) == picture.hex_at(column, row)
+    }
+  }
 }

@@ -1,4 +1,4 @@
-import ./fixtures { at, circle, rectangle, segment, small_cell, speed_table }
+import ./fixtures { at, circle, fence_through, rectangle, segment, small_cell, speed_table }
 import ./geometry { Point }
 import ./plan { Floor }
 
@@ -123,10 +123,7 @@ test "a gap of four pixels in a fence has no ink in it" {
 // Draws fences through these posts, on 30 pixels each way of 100 mm. All the floor is in reach, so
 // that any other color is a fence's ink.
 fn map_of_fences(lines: [List<Point>]) -> Canvas {
-  fences = lines.flat_map(posts => {
-    List.filled_by(posts.size - 1, index => Segment { from: posts[index], to: posts[index + 1] })
-  })
-
+  fences = lines.flat_map(posts => fence_through(posts))
   floor = Floor { width: 3000, depth: 3000 }
   plan = Plan(floor, [rectangle(-900, -900, 3900, 3900)], fences, sensors: [])
   draw(plan, speed_table([(0, 100)]), Grid(floor, 100))

@@ -1,5 +1,5 @@
 import shading { srgb }
-import ./fixtures { speed_table }
+import ./fixtures { shows, speed_table }
 import ./model { hex_of }
 
 fn labels(rows: [(Int, Int)]) -> List<Text> {
@@ -29,15 +29,6 @@ test "the swatches have the map's colors" {
   key = draw(speed_table([(300, 100), (1000, 900)]), 10)
   expect [1, 2, 3, 4].map(line => key.hex_at(5, line * line_height + 5))
     == [0xb4_f0_b0, 0xe8_6f_2d, 0xbe_2a_2e, 0x7d_12_1e]
-}
-
-// Whether the key has these pixels at the start of one of its lines.
-fn shows(key: Canvas, line: Int, expected: Canvas) -> Bool {
-  every row in 0..expected.height {
-    every column in 0..expected.width {
-      key.hex_at(column, line * line_height + row) == expected.hex_at(column, row)
-    }
-  }
 }
 
 // A swatch, with its label beside it.
@@ -77,16 +68,13 @@ test "each label is beside the color, pattern or line that it names" {
   ]
   expect key.height == expected.size * line_height
   line = each(0..expected.size)
-  expect shows(key, line, expected[line])
+  expect shows(key, expected[line], 0, line * line_height)
 }
 
 test "the key says when some breakpoints have no contour at this scale" {
   key = draw(speed_table([(300, 100), (1000, 900)]), 234)
-  expect shows(
-    key,
-    10,
-    line_of("some table breakpoints", pixel => stripe(pixel, palette.contour, 1)),
-  )
+  expected = line_of("some table breakpoints", pixel => stripe(pixel, palette.contour, 1))
+  expect shows(key, expected, 0, 10 * line_height)
 }
 
 test "any table has a key" (distance: speeds.Distance, speed: speeds.Speed, scale: Length) {
@@ -123,9 +111,6 @@ test "the swatches go by the order of the speeds, whatever their sizes" (
 test "the key ends with a magenta line if the map has a way" {
   key = draw(speed_table([(300, 100), (1000, 900)]), 10, has_way: true)
   expect key.height == 12 * line_height
-  expect shows(
-    key,
-    11,
-    line_of("unseen way to a robot", pixel => stripe(pixel, srgb(0xff_00_ff), 1.5)),
-  )
+  expected = line_of("unseen way to a robot", pixel => stripe(pixel, srgb(0xff_00_ff), 1.5))
+  expect shows(key, expected, 0, 11 * line_height)
 }

@@ -1,5 +1,5 @@
 import random { Rng }
-import ./fixtures { at, box, circle, polygon, rectangle, segment, speed_table }
+import ./fixtures { at, box, circle, fence_through, polygon, rectangle, segment, speed_table }
 import ./geometry { Segment, Shape }
 import ./plan { Floor }
 import ./walk_model { Model }
@@ -54,9 +54,7 @@ fn generated_plan(edit rng: Rng) -> Plan? {
       at(left, top + 70 * rng.below(2)),
       at(left, bottom),
     ]
-    for post in 1..posts.size {
-      fences.push(Segment { from: posts[post - 1], to: posts[post] })
-    }
+    fences.append(fence_through(posts))
 
     // A screen inside the gap hides the robot, so that its distance is that of a walk.
     if rng.below(2) == 0 {

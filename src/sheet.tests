@@ -1,4 +1,4 @@
-import ./fixtures { at, circle, small_cell, speed_table }
+import ./fixtures { at, circle, shows, small_cell, speed_table }
 import ./plan { Floor }
 
 test "the sheet holds the whole map, with nothing drawn over it" {
@@ -10,15 +10,6 @@ test "the sheet holds the whole map, with nothing drawn over it" {
   for row in 0..map.height {
     for column in 0..map.width {
       expect sheet.hex_at(map_left + column, map_top + row) == map.hex_at(column, row)
-    }
-  }
-}
-
-// Whether the sheet has the picture's pixels, with its top left at this position.
-fn shows(sheet: Canvas, picture: Canvas, left: Int, top: Int) -> Bool {
-  every row in 0..picture.height {
-    every column in 0..picture.width {
-      sheet.hex_at(left + column, top + row) == picture.hex_at(column, row)
     }
   }
 }

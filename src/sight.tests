@@ -1,4 +1,4 @@
-import ./fixtures { at, circle, polygon, rectangle, segment }
+import ./fixtures { at, circle, fence_through, points_at, polygon, rectangle, segment }
 
 fn hides(fences: [Segment], shape: Shape, x: Int, y: Int) -> Bool {
   Target(shape, fences).is_hidden(at(x, y))
@@ -103,19 +103,12 @@ test "matches a walk round the outline" (
   }
 }
 
-fn lengths_between(posts: [(Int, Int)]) -> List<Segment> {
-  List.filled_by(
-    posts.size - 1,
-    at => segment(posts[at].0, posts[at].1, posts[at + 1].0, posts[at + 1].1),
-  )
-}
-
 test "a fence through several posts matches a walk round the outline" (
   corners: [TinyPoint; 3],
   posts: [TinyPoint; 7],
 ) {
   ends = List.filled_by(6, at => (posts[at], posts[at + 1]))
-  fences = lengths_between(posts[..].map(((x, y)) => (x, y)))
+  fences = fence_through(posts[..].map(((x, y)) => at(x, y)))
 
   // A small shape is more often wholly to one side of a fence, so that wedges are joined.
   small: List<TinyPoint> = corners[..].map(((x, y)) => (x / 2, y / 2))
@@ -139,7 +132,7 @@ test "a guard that's tighter than a shape's bounds hides it, except through a mi
     (45, -110),
     (110, -45),
   ]
-  open = lengths_between(posts)
+  open = fence_through(points_at(posts))
   expect hides(open + [segment(110, -45, 110, 45)], circle(0, 0, 100), each(-300, 120, 300), 0)
   expect hides(open, circle(0, 0, 100), each(-300, 90), 90)
   expect not hides(open, circle(0, 0, 100), 300, 0)
@@ -158,7 +151,7 @@ test "fences are put in chains round the centre, with the nearest chain first" {
 }
 
 test "a far fence hides a shape, however many nearer ones don't" {
-  behind = lengths_between(List.filled_by(each(32, 33, 34, 200), at => (-200, at)))
+  behind = fence_through(List.filled_by(each(32, 33, 34, 200), y => at(-200, y)))
   expect not hides(behind, circle(0, 0, 100), 9000, 0)
   expect hides(behind + [segment(8000, -500, 8000, 500)], circle(0, 0, 100), 9000, 0)
 }
@@ -169,7 +162,7 @@ test "leaving out the fences that are out of some viewers' way changes nothing f
   viewers: [TinyPoint; 2],
 ) {
   shape = polygon(corners[..].map(((x, y)) => (x / 2, y / 2)))
-  target = Target(shape, lengths_between(posts[..].map(((x, y)) => (x, y))))
+  target = Target(shape, fence_through(posts[..].map(((x, y)) => at(x, y))))
   bounds = Bounds.of(viewers[..].map(((x, y)) => at(x, y)))
   narrowed = target.narrowed_for(bounds)
   for x in bounds.low.x..=bounds.high.x {
