@@ -3,7 +3,7 @@
 import server/scenarios {
   CommandResult, check_all_or_nothing, read_file, read_file_bytes, run_command, write_file,
 }
-import ./sketches { Sketch, bare_cell, header, one_row }
+import ./sketches { Sketch, bare_cell, header, one_row, two_rows, watched_cell }
 
 // Runs the scene on a machine that has the files "plan" and "table", and an older "map".
 pub fn with_tool(plan: Text, speeds: Str, scene: fn()) {
@@ -90,5 +90,19 @@ test "a run that's refused, or can't save its map, prints no report" with scenar
       3,
       `the map isn't saved: "x/map": no such file or folder`,
     )
+  })
+}
+
+test "a failed check whose map isn't saved leaves the inputs as they were" with scenarios {
+  with_tool(watched_cell.json(), two_rows, () => {
+    expect_refusal("plan table --walk --out table", 2, "--out names an input")
+    expect_refusal(
+      "plan table --walk --out missing/map.ppm --scale 50",
+      3,
+      `the map isn't saved: "missing/map.ppm": no such file or folder`,
+    )
+    expect read_file("plan") == watched_cell.json()
+    expect read_file("table") == two_rows
+    expect read_file_bytes("missing/map.ppm") is none
   })
 }

@@ -1,6 +1,6 @@
 // Which hiding places the boxes in a plan accept.
 import server/scenarios
-import ./fixtures { circle }
+import ./fixtures { circle, polygon }
 import ./main { expect_report }
 import ./sketches {
   Sketch, beam_cell, door_cell, example_cell, five_rows, header, two_rows, wide_cell,
@@ -54,6 +54,24 @@ test "a finding in two boxes is marked once" with scenarios {
     "robots[0]: ok",
     "robots[1]: ok",
     "hiding place: (1050, 1050) to (7000, 4950), 0 mm from robots[0] (accepted)",
+    "PASS",
+  ])
+}
+
+test "any one of the boxes that hold a hiding place may accept it" with scenarios {
+  // The sensor's outline goes round the floor, and then the other way round a hole.
+  outer: List<(Int, Int)> = [(0, 0), (8000, 0), (8000, 6000), (0, 6000), (0, 0)]
+  hole = [(5000, 2000), (5000, 3000), (6000, 3000), (6000, 2000), (5000, 2000)]
+  cell = Sketch {
+    floor: (8000, 6000),
+    robots: [circle(3000, 2500, 500)],
+    sensors: [polygon(outer + hole)],
+    accepted: ["[[5000,2000],[6000,3000],1551]", "[[4000,1000],[7000,4000],1550]"],
+  }
+
+  expect_report(cell, two_rows, 0, [
+    "robots[0]: ok",
+    "hiding place: (5050, 2050) to (5950, 2950), 1550 mm from robots[0] (accepted)",
     "PASS",
   ])
 }

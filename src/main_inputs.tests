@@ -2,8 +2,10 @@
 import server/scenarios { CommandResult, run_command, write_file }
 import ./fixtures { circle, polygon }
 import ./geometry { Shape }
-import ./main { expect_refusal, with_tool }
-import ./sketches { Sketch, bare_cell, beam_cell, bow_tie, header, one_row, open_cell, two_rows }
+import ./main { expect_refusal, expect_report, with_tool }
+import ./sketches {
+  Sketch, bare_cell, beam_cell, bow_tie, header, one_row, open_cell, two_rows, watched_cell,
+}
 
 test "a rejected table or plan exits with 1, and saves nothing" with scenarios {
   with_tool(bare_cell.json(), one_row, () => {
@@ -42,6 +44,11 @@ test "a table with ditto marks is rejected, with the line of the first" with sce
       "the table is rejected: line 3: a quote isn't closed on its line, and a cell can't run over more than one",
     )
   })
+}
+
+test "a table may have other columns, and blank, unsorted or repeated rows" with scenarios {
+  speeds = "speed_mm_s,note,distance_mm\r\n1000,far,1500\r\n\r\n250,near,500\r\n1000,again,1500\r\n"
+  expect_report(watched_cell, speeds, 4, ["robots[0]: too near at (3950, 1500), 1000 mm", "FAIL"])
 }
 
 fn expect_rejected_reach(robots: [Shape], message: Str) {

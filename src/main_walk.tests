@@ -1,8 +1,10 @@
 // What --walk reports of a plan that has no boxes.
-import server/scenarios
+import server/scenarios { CommandResult, run_command }
 import ./fixtures { circle, polygon, rectangle }
-import ./main { expect_report }
-import ./sketches { Sketch, beam_cell, door_cell, example_cell, five_rows, two_rows }
+import ./main { expect_report, with_tool }
+import ./sketches {
+  Sketch, beam_cell, door_cell, example_cell, five_rows, header, two_rows, watched_cell,
+}
 
 test "a robot that's watched and one that's caged pass" with scenarios {
   cell = Sketch {
@@ -56,6 +58,35 @@ test "a gap of 100 mm lets me in, one of 99 doesn't, and a covered start counts"
     "robots[2]: too near at (12000, 3000), 600 mm",
     "FAIL",
   ])
+}
+
+test "a fence on the floor's edge leaves starts in its doorway" with scenarios {
+  cell = Sketch {
+    floor: (8000, 6000),
+    robots: [circle(2000, 1500, 1500)],
+    fences: [[(3000, 0), (0, 0), (0, 6000), (8000, 6000), (8000, 0), (4000, 0)]],
+    sensors: [rectangle(0, 0, 8000, 6000)],
+  }
+
+  expect_report(cell, two_rows, 4, ["robots[0]: too near at (3050, 0), 330 mm", "FAIL"])
+}
+
+test "the starts are in the last column that fits, however fine --scale is" with scenarios {
+  cell = Sketch {
+    floor: (12049, 4030),
+    robots: [circle(11000, 2000, 400)],
+    sensors: [rectangle(0, 0, 12049, 4030)],
+  }
+
+  with_tool(cell.json(), two_rows, () => {
+    stdout = "robots[0]: too near at (12000, 2000), 600 mm\nFAIL\n"
+    expect run_command("plan table --walk --scale 1") == CommandResult { exit_code: 4, stdout }
+  })
+}
+
+test "if the highest speed starts at 0 mm, a sensor need only cover the reach" with scenarios {
+  cell = Sketch { ..watched_cell, sensors: watched_cell.robots }
+  expect_report(cell, "{header}0,250\n", 0, ["robots[0]: ok", "PASS"])
 }
 
 test "a hiding place behind a watched door is a warning" with scenarios {

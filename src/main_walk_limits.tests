@@ -2,7 +2,7 @@
 import server/scenarios { CommandResult, read_file_bytes, run_command, write_file }
 import ./fixtures { circle, polygon, rectangle }
 import ./main { expect_refusal, expect_report, with_tool }
-import ./sketches { Sketch, bow_tie, edge_fenced_cell, one_row, open_cell, two_rows }
+import ./sketches { Sketch, bow_tie, edge_fenced_cell, header, one_row, open_cell, two_rows }
 
 test "only --walk refuses a floor over 200,000 mm" with scenarios {
   cell = Sketch { floor: (6000, 200_001), robots: [circle(2500, 3000, 1000)] }
@@ -11,6 +11,14 @@ test "only --walk refuses a floor over 200,000 mm" with scenarios {
     expect_refusal("plan table --walk", 2, message)
     expect_refusal("plan table --walk -o map", 2, message)
     expect run_command("plan table -o map --scale 5000") == CommandResult {}
+  })
+}
+
+test "a rejected table is reported ahead of the floor's size" with scenarios {
+  cell = Sketch { floor: (200_001, 6000), robots: [circle(4000, 3000, 500)] }
+  with_tool(cell.json(), "{header}500,250\n500,300\n", () => {
+    message = "the table is rejected: 500 mm has two speeds, 250 and 300 mm/s"
+    expect_refusal("plan table --walk", 1, message)
   })
 }
 

@@ -54,6 +54,13 @@ pub const open_cell = Sketch {
   sensors: [rectangle(0, 0, 6000, 4000)],
 }
 
+// A robot whose sensor sees a metre beyond its reach.
+pub const watched_cell = Sketch {
+  floor: (8000, 6000),
+  robots: [circle(4000, 3000, 500)],
+  sensors: [circle(4000, 3000, 1500)],
+}
+
 // A floor with no sensors, which is fenced all round on its edge.
 pub const edge_fenced_cell = Sketch {
   floor: (8000, 6000),
