@@ -1,19 +1,10 @@
 #!/bin/sh
-# Plans with many lengths of fence have to be drawn quickly. It counts processor time, so that other
-# work on the machine matters little.
+# Plans with many lengths of fence have to be drawn quickly.
 set -eu
+. "$(dirname "$0")/helpers.sh"
 
-here=$(dirname "$0")
-cp "$here/../examples/speeds.csv" .
-
-# Draws the plan that fenced.awk makes from these settings, and stops after 20 s of processor time.
-draw() {
-  scale=$1
-  shift
-  awk $(printf -- '-v %s ' "$@") -f "$here/fenced.awk" > plan.json
-  (ulimit -t 20; "$PROGRAM" plan.json speeds.csv --scale "$scale" --out map.ppm) ||
-    { echo "$*: not drawn in time" >&2; return 1; }
-}
+# Takes a plan's settings and a scale.
+draw() { draw_within 20 "$1" --scale "$2"; }
 
 # Prints the processor time of that drawing, in seconds.
 seconds_to_draw() {
@@ -21,23 +12,26 @@ seconds_to_draw() {
   echo "$used" | awk -F '[ms]' 'NR == 2 { print 60 * $1 + $2 }'
 }
 
-# Takes the settings, and then the scale and size of a small plan and of one with 9 times as much in
-# it, on as many pixels. That may take 9 times as long, and the limit is 27, since timing is rough.
-# Work that grows with the square of the plan takes up to 81 times as long.
+# Takes the shared settings, and then the size and scale of a small plan and of one with 9 times as
+# much in it, on as many pixels. That may take 9 times as long, and the limit is 27, since timing is
+# rough. Work that grows with the square of the plan takes up to 81 times as long.
 expect_linear() {
-  small=$(seconds_to_draw $2 $1) || return 1
-  large=$(seconds_to_draw $3 $1) || return 1
+  small=$(seconds_to_draw "$1 $2" "$3") || return 1
+  large=$(seconds_to_draw "$1 $4" "$5") || return 1
   awk "BEGIN { exit !($large <= 27 * $small) }" ||
-    { echo "$1: $small s grew to $large s" >&2; return 1; }
+    { echo "$1 $4: $small s grew to $large s" >&2; return 1; }
 }
 
+cages="reach=1800 fence=cages start=2000"
+
 code=0
-draw 15 layout=round size=360 door=1 || code=1
-draw 200 layout=hall size=10 door=0 || code=1
-for door in 0 1; do
+draw "guard=360 door=1000" 15 || code=1
+draw "$cages across=10 side=70000" 200 || code=1
+for door in 0 1000; do
   for order in forward backward loose; do
-    expect_linear "layout=round door=$door order=$order" "30 size=60" "30 size=540" || code=1
-    expect_linear "layout=hall door=$door order=$order" "105 size=3" "315 size=9" || code=1
+    listing="door=$door order=$order"
+    expect_linear "$listing" guard=60 30 guard=540 30 || code=1
+    expect_linear "$cages $listing" "across=3 side=21000" 105 "across=9 side=63000" 315 || code=1
   done
 done
 exit $code

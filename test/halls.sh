@@ -1,30 +1,21 @@
 #!/bin/sh
-# A hall has to be mapped at the default scale within 30 s on four cores. It counts processor time,
-# so that other work on the machine matters little. The limit is for the optimized build, which
-# `stet test --thorough --scripts` makes.
+# A hall has to be mapped at the default scale within the processor time of 30 s on four cores. That
+# limit is for the optimized build, which `stet test --thorough --scripts` makes.
 set -eu
-
-here=$(dirname "$0")
-cp "$here/../examples/speeds.csv" .
-
-# Takes an awk script and its settings, and draws the plan that it makes.
-draw() {
-  script=$1
-  shift
-  awk $(printf -- '-v %s ' "$@") -f "$here/$script" > plan.json
-  (ulimit -t 120; "$PROGRAM" plan.json speeds.csv --out map.ppm) ||
-    { echo "$*: not drawn in time" >&2; return 1; }
-}
+. "$(dirname "$0")/helpers.sh"
 
 code=0
+draw() { draw_within 120 "$1" || code=1; }
+
+watched="reach=1500 sensors=round numbering=column"
 
 # Outlines that are far from a pixel mustn't slow it, whether they're reaches or sensors.
-draw cells.awk reach=360 || code=1
-draw cells.awk sensor=1440 || code=1
-draw cells.awk side=100000 reach=360 sensor=360 gap=0 || code=1
+draw "side=75000 $watched reach_corners=360"
+draw "side=75000 $watched sensor_corners=1440"
+draw "side=100000 $watched reach_corners=360 sensor_corners=360 fence=panels gap=0"
 
-# Nor must fences that are out of its way, when a robot's nearest fences don't hide it by themselves.
-draw cells.awk gap=20 || code=1
-draw cells.awk gap=2 || code=1
-draw hall.awk side=75000 layout=yard || code=1
+# Nor must fences that are out of its way, when a robot's nearest fences don't hide it alone.
+draw "side=75000 $watched fence=panels gap=20"
+draw "side=75000 $watched fence=panels gap=2"
+draw "side=75000 reach=1000 sensors=door fence=yard"
 exit $code

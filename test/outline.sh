@@ -2,8 +2,7 @@
 # A finely drawn reach has to be checked for tangles quickly. Comparing every pair of its 200,000
 # edges would take minutes.
 set -eu
-
-cp "$(dirname "$0")/../examples/speeds.csv" .
+. "$(dirname "$0")/helpers.sh"
 
 # Draws a round reach on a single pixel. With 1, two corners at its far right are out of order.
 draw() {
@@ -17,7 +16,7 @@ draw() {
     }
     print "]}]}"
   }' > plan.json
-  (ulimit -t 10; "$PROGRAM" plan.json speeds.csv --scale 9 --out "$2")
+  run_within 10 --scale 9 --out "$2"
 }
 
 draw 0 map.ppm
