@@ -3,12 +3,14 @@ import shading { vec2 }
 import ./canvas { Canvas, Pen }
 import ./contours { Contours }
 import ./floor_map
+import ./floor_shading
 import ./geometry { Point }
 import ./grid { Grid, round_number_from }
 import ./key
 import ./lettering { digit_height }
 import ./palette
 import ./plan { Plan }
+import ./plan_lines
 import ./speeds { Table }
 import ./way_lines
 
@@ -27,13 +29,13 @@ pub fn draw(plan: Plan, speeds: Table, grid: Grid, ways: [List<Point>] = []) -> 
   claim map_left + grid.columns <= result.width and map_top + grid.rows <= result.height
   claim every row in 0..grid.rows {
     every column in 0..grid.columns {
-      floor_map.is_on_a_line(plan, grid, column, row)
+      plan_lines.is_on_a_line(plan, grid, column, row)
         or way_lines.is_on_a_stroke(
           way_lines.strokes_of(ways, grid, origin),
           map_left + column,
           map_top + row,
         )
-        or floor_map.shows_verdict(
+        or floor_shading.shows_verdict(
           result.at(map_left + column, map_top + row),
           plan,
           speeds,
