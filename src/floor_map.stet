@@ -1,7 +1,6 @@
 // Draws the floor, shaded by the verdict at each pixel, with the plan's outlines over it.
 import ./canvas { Canvas }
-import ./contours { Contours }
-import ./floor_shading
+import ./floor_shading { Shader }
 import ./grid { Grid }
 import ./plan { Plan }
 import ./plan_lines
@@ -12,19 +11,11 @@ pub fn draw(plan: Plan, speeds: Table, grid: Grid) -> Canvas {
   claim every row in 0..grid.rows {
     every column in 0..grid.columns {
       plan_lines.is_on_a_line(plan, grid, column, row)
-        or floor_shading.shows_verdict(
-          result.at(column, row),
-          plan,
-          speeds,
-          grid,
-          Contours(speeds, grid.scale),
-          column,
-          row,
-        )
+        or Shader(plan, speeds, grid).shows_verdict(result.at(column, row), column, row)
     }
   }
 
-  var map = floor_shading.shade(plan, speeds, grid)
+  var map = Shader(plan, speeds, grid).shade()
   plan_lines.draw(edit map, plan, grid)
   map
 }

@@ -9,37 +9,34 @@ import ./plan { Plan }
 import ./safety { Verdict, is_verdict }
 import ./speeds { Table }
 
-// The color that says this verdict. Only ground that's shaded by distance has contours.
-spec fn color_for(verdict: Verdict, speeds: Table, contours: Contours, pixel: Vec2) -> Rgb {
-  match verdict {
-    :in_reach => palette.reach
-    :fenced_off => palette.fenced_off(pixel)
-    :unseen(separation) => palette.unseen(pixel).mix(palette.contour, contours.coverage(separation))
-    :seen(separation, speed) =>
-      palette.speed_color(speed, speeds).mix(palette.contour, contours.coverage(separation))
-  }
+// All that decides the color of a pixel of the floor.
+pub type Shader {
+  pub readonly plan: read Plan,
+  pub readonly speeds: read Table,
+  pub readonly grid: Grid,
+  contours: Contours,
+}
+
+pub fn Shader.new(plan: Plan, speeds: Table, grid: Grid) -> Shader {
+  claim identical(result.plan, plan) and identical(result.speeds, speeds)
+  claim identical(result.grid, grid) and identical(result.contours, Contours(speeds, grid.scale))
+
+  Shader { plan, speeds, grid, contours: Contours(speeds, grid.scale) }
 }
 
 // Whether the pixel has the color of the verdict that the rules give for its point.
-pub spec fn shows_verdict(
-  pixel: Pixel,
-  plan: Plan,
-  speeds: Table,
-  grid: Grid,
-  contours: Contours,
-  column: Int,
-  row: Int,
-) -> Bool {
+pub spec fn Shader.shows_verdict(self, pixel: Pixel, column: Int, row: Int) -> Bool {
   opaque
 
-  claim if result { pixel.is_reserved == is_blind(plan, grid, column, row) }
+  claim if result { pixel.is_reserved == is_blind(@plan, @grid, column, row) }
 
-  0 <= column < grid.columns and 0 <= row < grid.rows and any verdict: Verdict {
-    is_verdict(plan, speeds, grid.point_at(column, row), verdict)
-      and pixel == paint_for(verdict, speeds, contours, column, row).pixel()
+  0 <= column < @grid.columns and 0 <= row < @grid.rows and any verdict: Verdict {
+    is_verdict(@plan, @speeds, @grid.point_at(column, row), verdict)
+      and pixel == @paint_for(verdict, column, row).pixel()
   }
 }
 
+// Whether the pixel is to be marked as having no sensor.
 pub spec fn is_blind(plan: Plan, grid: Grid, column: Int, row: Int) -> Bool {
   0 <= column < grid.columns
     and 0 <= row < grid.rows
@@ -49,36 +46,23 @@ pub spec fn is_blind(plan: Plan, grid: Grid, column: Int, row: Int) -> Bool {
 // The floor is shaded in squares of this many pixels each way. It only affects speed.
 const tile_side = 32
 
-pub fn shade(plan: Plan, speeds: Table, grid: Grid) -> Canvas {
-  claim result.width == grid.columns and result.height == grid.rows
-  claim every row in 0..grid.rows {
-    every column in 0..grid.columns {
-      shows_verdict(
-        result.at(column, row),
-        plan,
-        speeds,
-        grid,
-        Contours(speeds, grid.scale),
-        column,
-        row,
-      )
-    }
+pub fn Shader.shade(self) -> Canvas {
+  claim result.width == @grid.columns and result.height == @grid.rows
+  claim every row in 0..@grid.rows {
+    every column in 0..@grid.columns { @shows_verdict(result.at(column, row), column, row) }
   }
 
-  contours = Contours(speeds, grid.scale)
-  var map = Canvas(grid.columns, grid.rows, palette.paper)
+  var map = Canvas(@grid.columns, @grid.rows, palette.paper)
 
   // Tiles are made a band at a time, so that the whole map isn't held twice.
-  for band in 0..grid.rows.ceil_div(tile_side) {
-    invariant is_shaded_before(map, plan, speeds, grid, contours, 0, band * tile_side)
+  for band in 0..@grid.rows.ceil_div(tile_side) {
+    invariant @is_shaded_before(map, 0, band * tile_side)
 
     top = band * tile_side
-    tiles = parallel.filled_by(
-      grid.columns.ceil_div(tile_side),
-      at => shade_tile(plan, speeds, grid, contours, at * tile_side, top),
-    )
+    tiles =
+      parallel.filled_by(@grid.columns.ceil_div(tile_side), at => @shade_tile(at * tile_side, top))
     for at, tile in tiles {
-      invariant is_shaded_before(map, plan, speeds, grid, contours, at * tile_side, top)
+      invariant @is_shaded_before(map, at * tile_side, top)
 
       map.paste(tile, at * tile_side, top)
     }
@@ -88,68 +72,62 @@ pub fn shade(plan: Plan, speeds: Table, grid: Grid) -> Canvas {
 }
 
 // Whether all is shaded that comes before the tile with this top left.
-spec fn is_shaded_before(
-  map: Canvas,
-  plan: Plan,
-  speeds: Table,
-  grid: Grid,
-  contours: Contours,
-  left: Int,
-  top: Int,
-) -> Bool {
-  map.width == grid.columns and map.height == grid.rows and every row in 0..grid.rows {
-    every column in 0..grid.columns {
+spec fn Shader.is_shaded_before(self, map: Canvas, left: Int, top: Int) -> Bool {
+  map.width == @grid.columns and map.height == @grid.rows and every row in 0..@grid.rows {
+    every column in 0..@grid.columns {
       if row < top or (row < top + tile_side and column < left) {
-        shows_verdict(map.at(column, row), plan, speeds, grid, contours, column, row)
+        @shows_verdict(map.at(column, row), column, row)
       }
     }
   }
 }
 
-fn shade_tile(
-  plan: Plan,
-  speeds: Table,
-  grid: Grid,
-  contours: Contours,
-  left: Int,
-  top: Int,
-) -> Canvas {
-  require 0 <= left < grid.columns and 0 <= top < grid.rows
-  claim result.width == min(tile_side, grid.columns - left)
-  claim result.height == min(tile_side, grid.rows - top)
+fn Shader.shade_tile(self, left: Int, top: Int) -> Canvas {
+  require 0 <= left < @grid.columns and 0 <= top < @grid.rows
+  claim result.width == min(tile_side, @grid.columns - left)
+  claim result.height == min(tile_side, @grid.rows - top)
   claim every row in top..top + result.height {
     every column in left..left + result.width {
-      shows_verdict(result.at(column - left, row - top), plan, speeds, grid, contours, column, row)
+      @shows_verdict(result.at(column - left, row - top), column, row)
     }
   }
 
-  (width, height) = (min(tile_side, grid.columns - left), min(tile_side, grid.rows - top))
-  points = List.filled_by(width * height, at => grid.point_at(left + at % width, top + at / width))
-  verdicts = safety.judge_all(plan, speeds, points)
+  (width, height) = (min(tile_side, @grid.columns - left), min(tile_side, @grid.rows - top))
+  points = List.filled_by(width * height, at => @grid.point_at(left + at % width, top + at / width))
+  verdicts = safety.judge_all(@plan, @speeds, points)
   Canvas.painted(width, height, (across, down) => {
     (column, row, at) = (left + across, top + down, down * width + across)
-    paint = paint_for(verdicts[at], speeds, contours, column, row)
-    prove shows_verdict(paint.pixel(), plan, speeds, grid, contours, column, row) by {
-      prove points[at] == grid.point_at(column, row)
-      prove is_verdict(plan, speeds, grid.point_at(column, row), verdicts[at])
+    paint = @paint_for(verdicts[at], column, row)
+    prove @shows_verdict(paint.pixel(), column, row) by {
+      prove points[at] == @grid.point_at(column, row)
+      prove is_verdict(@plan, @speeds, @grid.point_at(column, row), verdicts[at])
     }
 
     paint
   })
 }
 
-fn paint_for(verdict: Verdict, speeds: Table, contours: Contours, column: Int, row: Int) -> Paint {
-  claim result.is_reserved == (verdict is :unseen(_))
-  claim identical(
-    result.color,
-    color_for(verdict, speeds, contours, vec2(F32(column) + 0.5, F32(row) + 0.5)),
-  )
+// The color that says this verdict. Only ground that's shaded by distance has contours.
+spec fn Shader.color_for(self, verdict: Verdict, pixel: Vec2) -> Rgb {
+  match verdict {
+    :in_reach => palette.reach
+    :fenced_off => palette.fenced_off(pixel)
+    :unseen(separation) =>
+      palette.unseen(pixel).mix(palette.contour, @contours.coverage(separation))
+    :seen(separation, speed) =>
+      palette.speed_color(speed, @speeds).mix(palette.contour, @contours.coverage(separation))
+  }
+}
 
-  ground = ground_color(verdict, speeds, vec2(F32(column) + 0.5, F32(row) + 0.5))
+fn Shader.paint_for(self, verdict: Verdict, column: Int, row: Int) -> Paint {
+  claim result.is_reserved == (verdict is :unseen(_))
+  claim identical(result.color, @color_for(verdict, vec2(F32(column) + 0.5, F32(row) + 0.5)))
+
+  ground = ground_color(verdict, @speeds, vec2(F32(column) + 0.5, F32(row) + 0.5))
   color = match verdict {
     :in_reach | :fenced_off => ground
     :unseen(separation) | :seen(separation, _) =>
-      ground.mix(palette.contour, contours.coverage(separation))
+      ground.mix(palette.contour, @contours.coverage(separation))
   }
 
   // Blind ground is reserved, so that the lines of the sensors on each side of it can't hide it.

@@ -1,9 +1,8 @@
 // Lays out the whole picture: the map in a frame, with its axes, and the key to its right.
 import shading { vec2 }
 import ./canvas { Canvas, Pen }
-import ./contours { Contours }
 import ./floor_map
-import ./floor_shading
+import ./floor_shading { Shader }
 import ./geometry { Point }
 import ./grid { Grid, round_number_from }
 import ./key
@@ -35,15 +34,8 @@ pub fn draw(plan: Plan, speeds: Table, grid: Grid, ways: [List<Point>] = []) -> 
           map_left + column,
           map_top + row,
         )
-        or floor_shading.shows_verdict(
-          result.at(map_left + column, map_top + row),
-          plan,
-          speeds,
-          grid,
-          Contours(speeds, grid.scale),
-          column,
-          row,
-        )
+        or Shader(plan, speeds, grid)
+          .shows_verdict(result.at(map_left + column, map_top + row), column, row)
     }
   }
 
