@@ -1,6 +1,8 @@
-// A picture in memory. Pixel (0, 0) is at the top left, and its centre is at (0.5, 0.5).
+// A picture in memory. Pixel (0, 0) is at the top left.
 import parallel
 import shading { Rgb, Rgba, Vec2, saturate, smoothstep, vec2 }
+
+pub fn pixel_middle(column: Int, row: Int) -> Vec2 { vec2(F32(column) + 0.5, F32(row) + 0.5) }
 
 // Some pens leave a reserved pixel alone.
 pub data Paint { color: Rgb, is_reserved: Bool = false }
@@ -85,7 +87,7 @@ pub fn Pen.spares(self, pixel: Pixel) -> Bool { @spares_reserved and pixel.is_re
 // How much of a pixel is covered by this pen's line between two positions, from 0 to 1.
 pub fn Pen.coverage(self, from: Vec2, to: Vec2, column: Int, row: Int) -> F32 {
   (radius, path) = (@width / 2, to - from)
-  offset = vec2(F32(column) + 0.5, F32(row) + 0.5) - from
+  offset = pixel_middle(column, row) - from
   share = if from == to { 0 } else { saturate(offset.dot(path) / path.length_squared()) }
   smoothstep(radius + 0.5, radius - 0.5, (offset - path * share).length())
 }
@@ -115,7 +117,7 @@ pub fn Canvas.stroke_where(
   path = to - from
   (top, bottom) = pixels_between(from.y, to.y, margin, @height)
   for row in top..bottom {
-    y = F32(row) + 0.5
+    y = pixel_middle(0, row).y
 
     // Only the part of the line that's near this row can touch it.
     (enters, leaves) = if path.y == 0 {
@@ -131,7 +133,7 @@ pub fn Canvas.stroke_where(
     for column in left..right {
       coverage = pen.coverage(from, to, column, row)
       edit pixel = @pixels[row * @width + column]
-      if coverage > 0 and not pen.spares(pixel) and is_kept(vec2(F32(column) + 0.5, y)) {
+      if coverage > 0 and not pen.spares(pixel) and is_kept(pixel_middle(column, row)) {
         pixel = pixel.mix(pen.color, coverage)
       }
     }

@@ -1,7 +1,7 @@
 // Shades the floor by the verdict at each pixel, a tile at a time.
 import parallel
 import shading { Rgb, Vec2, vec2 }
-import ./canvas { Canvas, Paint, Pixel }
+import ./canvas { Canvas, Paint, Pixel, pixel_middle }
 import ./contours { Contours }
 import ./grid { Grid }
 import ./palette
@@ -108,7 +108,9 @@ fn Shader.shade_tile(self, left: Int, top: Int) -> Canvas {
 }
 
 // The color that says this verdict. Only ground that's shaded by distance has contours.
-spec fn Shader.color_for(self, verdict: Verdict, pixel: Vec2) -> Rgb {
+spec fn Shader.color_for(self, verdict: Verdict, column: Int, row: Int) -> Rgb {
+  // This is written out, so that a slip in pixel_middle can't change the claim too.
+  pixel = vec2(F32(column) + 0.5, F32(row) + 0.5)
   match verdict {
     :in_reach => palette.reach
     :fenced_off => palette.fenced_off(pixel)
@@ -121,9 +123,9 @@ spec fn Shader.color_for(self, verdict: Verdict, pixel: Vec2) -> Rgb {
 
 fn Shader.paint_for(self, verdict: Verdict, column: Int, row: Int) -> Paint {
   claim result.is_reserved == (verdict is :unseen(_))
-  claim identical(result.color, @color_for(verdict, vec2(F32(column) + 0.5, F32(row) + 0.5)))
+  claim identical(result.color, @color_for(verdict, column, row))
 
-  ground = ground_color(verdict, @speeds, vec2(F32(column) + 0.5, F32(row) + 0.5))
+  ground = ground_color(verdict, @speeds, pixel_middle(column, row))
   color = match verdict {
     :in_reach | :fenced_off => ground
     :unseen(separation) | :seen(separation, _) =>

@@ -2,7 +2,8 @@
 // falls on the wrong side of it by rounding.
 import math { tau }
 
-part spots, tangles, runs, shape_proofs, winding_proofs, distance_proofs, tangle_proofs, run_proofs
+part spots, segments, bounds, tangles, runs
+part shape_proofs, segment_proofs, winding_proofs, distance_proofs, tangle_proofs, run_proofs
 
 // A kilometre each way keeps the product of two areas well inside an i128.
 pub const max_coordinate = 1_000_000
@@ -22,14 +23,6 @@ pub data Polygon { corners: List<Point> } where corners.size >= 3
 // A shape includes its outline.
 pub type Shape = circle(Circle) | polygon(Polygon)
 
-// Twice the area of the triangle. It's positive if `point` is to the left of the line from `from`
-// through `to`, and zero if it's on that line.
-pub fn turn(from: Point, to: Point, point: Point) -> Int {
-  claim result == Segment { from, to }.side_of(point.spot())
-
-  (to.x - from.x) * (point.y - from.y) - (to.y - from.y) * (point.x - from.x)
-}
-
 // The square of a vector's length.
 spec fn norm(x: Int, y: Int) -> Int {
   claim result >= 0
@@ -41,46 +34,6 @@ fn Point.squared_distance(self, other: Point) -> Int {
   claim result == norm(other.x - @x, other.y - @y)
 
   (@x - other.x) * (@x - other.x) + (@y - other.y) * (@y - other.y)
-}
-
-// The square of the distance to the segment's nearest point, rounded down.
-pub fn Segment.squared_distance(self, point: Point) -> Int {
-  claim result == squared_gap(self, point)
-
-  along = (@to.x - @from.x) * (point.x - @from.x) + (@to.y - @from.y) * (point.y - @from.y)
-  squared_length = @from.squared_distance(@to)
-  if along <= 0 { return point.squared_distance(@from) }
-  if along >= squared_length { return point.squared_distance(@to) }
-  area = i128(turn(@from, @to, point))
-  Int(area * area / squared_length)
-}
-
-// The same in arithmetic that can't overflow, for the proofs to work with.
-spec fn squared_gap(segment: Segment, point: Point) -> Int {
-  claim result >= 0
-
-  (dx, dy) = (segment.to.x - segment.from.x, segment.to.y - segment.from.y)
-  (x, y) = (point.x - segment.from.x, point.y - segment.from.y)
-  if dx * x + dy * y <= 0 { return norm(x, y) }
-  if dx * x + dy * y >= norm(dx, dy) { return norm(x - dx, y - dy) }
-  area = dx * y - dy * x
-  proof quotient_is_rounded_down(area, norm(dx, dy))
-  area * area / norm(dx, dy)
-}
-
-fn Segment.contains(self, point: Point) -> Bool {
-  claim result == @has(point.spot())
-
-  prove if @spans(point) { @has(point.spot()) } by { spanned_point_is_on_segment(self, point) }
-  prove every blend: Blend {
-    if @at(blend).coincides_with(point.spot()) { @spans(point) }
-  } by {
-    point_on_segment_is_spanned(self, point, blend)
-  }
-
-  min(@from.x, @to.x) <= point.x <= max(@from.x, @to.x)
-    and min(@from.y, @to.y) <= point.y <= max(@from.y, @to.y)
-    and turn(@from, @to, point) == 0
 }
 
 // The edge that ends at this corner.
@@ -205,109 +158,4 @@ fn Circle.inner_polygon(self) -> Polygon {
 
 fn Circle.share_of_radius(self, share: F64) -> Int {
   (F64(@radius) * share).trunc().to_int() else panic("a sine or a cosine is from -1 to 1")
-}
-
-// An upright rectangle, with its edges.
-pub data Bounds { low: Point, high: Point }
-
-pub fn Bounds.of(points: [Point]) -> Bounds {
-  require points.size > 0
-  claim every point in points { result.contains(point) }
-
-  var low = points[0], high = points[0]
-  for point in points {
-    low = Point { x: min(low.x, point.x), y: min(low.y, point.y) }
-    high = Point { x: max(high.x, point.x), y: max(high.y, point.y) }
-  }
-
-  Bounds { low, high }
-}
-
-pub fn Polygon.bounds(self) -> Bounds {
-  claim every corner in @corners { result.contains(corner) }
-
-  Bounds.of(@corners)
-}
-
-pub fn Shape.bounds(self) -> Bounds {
-  claim every point: Point {
-    if @has(point.spot()) { result.contains(point) }
-  }
-
-  match self {
-    :circle(circle) => {
-      proof circle_stays_in_bounds(circle)
-      Circle { centre, radius } = circle
-      Bounds {
-        low: Point { x: centre.x - radius, y: centre.y - radius },
-        high: Point { x: centre.x + radius, y: centre.y + radius },
-      }
-    }
-    :polygon(polygon) => {
-      bounds = polygon.bounds()
-      proof polygon_stays_in_bounds(polygon, bounds)
-      bounds
-    }
-  }
-}
-
-// Whether every part of the shape is in the bounds, or on their edge.
-pub fn Shape.fits_in(self, bounds: Bounds) -> Bool {
-  claim result == @keeps_to(bounds)
-
-  match self {
-    :circle(circle) => {
-      proof circle_keeps_to_its_square(circle, bounds)
-      square = @bounds()
-      bounds.contains(square.low) and bounds.contains(square.high)
-    }
-    :polygon(polygon) => {
-      proof polygon_keeps_to_its_corners(polygon, bounds)
-      polygon.corners.all(corner => bounds.contains(corner))
-    }
-  }
-}
-
-pub fn Bounds.contains(self, point: Point) -> Bool {
-  @low.x <= point.x <= @high.x and @low.y <= point.y <= @high.y
-}
-
-pub fn Bounds.centre(self) -> Point {
-  Point { x: (@low.x + @high.x) / 2, y: (@low.y + @high.y) / 2 }
-}
-
-// Nothing in the bounds is farther than this from their centre.
-pub fn Bounds.radius(self) -> Int {
-  claim result > 0
-  claim every point: Point {
-    if @contains(point) { point.spot().gap_to(@centre()) <= result * result }
-  }
-
-  centre = @centre()
-  across = max(centre.x - @low.x, @high.x - centre.x)
-  up = max(centre.y - @low.y, @high.y - centre.y)
-  prove every point: Point {
-    if @contains(point) { point.spot().gap_to(centre) <= across * across + up * up }
-  } by {
-    square_grows(point.x - centre.x, across)
-    square_grows(point.y - centre.y, up)
-  }
-
-  (across * across + up * up).isqrt() + 1
-}
-
-pub spec fn Bounds.is_outlined_by(self, polygon: Polygon) -> Bool {
-  @low.x <= @high.x
-    and @low.y <= @high.y
-    and polygon.corners.size == 4
-    and polygon.corners[0] == @low
-    and polygon.corners[1] == Point { x: @high.x, y: @low.y }
-    and polygon.corners[2] == @high
-    and polygon.corners[3] == Point { x: @low.x, y: @high.y }
-}
-
-pub fn Bounds.outline(self) -> Polygon {
-  Polygon {
-    corners: [@low, Point { x: @high.x, y: @low.y }, @high, Point { x: @low.x, y: @high.y }],
-  }
 }

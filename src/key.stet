@@ -1,6 +1,6 @@
 // The key, which says what each color, pattern and line on the map means.
-import shading { Rgb, Vec2, vec2 }
-import ./canvas { Canvas, Paint, Pen }
+import shading { Rgb, Vec2 }
+import ./canvas { Canvas, Paint, Pen, pixel_middle }
 import ./contours { Contours }
 import ./geometry { Length }
 import ./lettering
@@ -94,7 +94,7 @@ fn other_entries(contours: Contours) -> List<Entry> {
 
 fn swatch(sample: Sample) -> Canvas {
   Canvas.painted(swatch_width, swatch_height, (column, row) => {
-    Paint { color: sample.color_at(vec2(F32(column) + 0.5, F32(row) + 0.5)) }
+    Paint { color: sample.color_at(pixel_middle(column, row)) }
   })
 }
 

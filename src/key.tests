@@ -1,4 +1,4 @@
-import shading { srgb }
+import shading { srgb, vec2 }
 import ./fixtures { shows, speed_table }
 import ./model { hex_of }
 

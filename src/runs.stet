@@ -6,26 +6,6 @@ pub type Run = Segment where it.from.x == it.to.x or it.from.y == it.to.y
 // How much of a run is in something. It may be `partly` for a run that's all inside.
 pub type Overlap = apart | partly | wholly
 
-// Whether any part of one segment is nearer than this to any part of the other.
-pub spec fn Segment.is_within(self, distance: Int, other: Segment) -> Bool {
-  opaque
-
-  any spot: Spot, blend: Blend { @has(spot) and spot.is_within(distance, other.at(blend)) }
-}
-
-spec fn Spot.is_within(self, distance: Int, other: Spot) -> Bool {
-  scale = @scale * other.scale
-  norm(@x * other.scale - other.x * @scale, @y * other.scale - other.y * @scale)
-    < distance * distance * scale * scale
-}
-
-// Whether any part of the segment is in the shape.
-pub spec fn Shape.touches(self, segment: Segment) -> Bool {
-  opaque
-
-  any spot: Spot { segment.has(spot) and @has(spot) }
-}
-
 pub fn Segment.comes_within(self, distance: Length, run: Run) -> Bool {
   claim result == run.is_within(distance, self)
 
@@ -37,20 +17,6 @@ pub fn Segment.comes_within(self, distance: Length, run: Run) -> Bool {
     or @squared_distance(run.to) < squared
     or run.squared_distance(@from) < squared
     or run.squared_distance(@to) < squared
-}
-
-// Whether no part of the segment is nearer to the point than this.
-pub spec fn Segment.is_at_least(self, distance: Int, point: Point) -> Bool {
-  every spot: Spot {
-    if @has(spot) { not spot.is_nearer_than(distance, point) }
-  }
-}
-
-pub fn Segment.leaves_clearance(self, distance: Length, point: Point) -> Bool {
-  claim result == @is_at_least(distance, point)
-
-  proof gap_says_how_near(self, point, distance)
-  @squared_distance(point) >= distance * distance
 }
 
 pub fn Shape.overlap(self, run: Run) -> Overlap {
@@ -78,15 +44,4 @@ pub fn Shape.overlap(self, run: Run) -> Overlap {
       if polygon.contains(run.from) { :wholly } else { :apart }
     }
   }
-}
-
-pub fn Segment.bounds(self) -> Bounds {
-  Bounds {
-    low: Point { x: min(@from.x, @to.x), y: min(@from.y, @to.y) },
-    high: Point { x: max(@from.x, @to.x), y: max(@from.y, @to.y) },
-  }
-}
-
-fn Bounds.nearest_to(self, point: Point) -> Point {
-  Point { x: point.x.clamp(@low.x, @high.x), y: point.y.clamp(@low.y, @high.y) }
 }

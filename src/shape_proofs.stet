@@ -61,11 +61,6 @@ pub proof fn segment_keeps_to_a_side(line: Segment, segment: Segment, spot: Spot
   }
 }
 
-pub spec fn Bounds.has(self, spot: Spot) -> Bool {
-  @low.x * spot.scale <= spot.x <= @high.x * spot.scale
-    and @low.y * spot.scale <= spot.y <= @high.y * spot.scale
-}
-
 pub proof fn segment_stays_in_bounds(bounds: Bounds, segment: Segment, blend: Blend) {
   require bounds.contains(segment.from) and bounds.contains(segment.to)
   claim bounds.has(segment.at(blend))
@@ -177,12 +172,6 @@ proof fn circle_stays_in_bounds(circle: Circle) {
   } by {
     square_grows(spot.x - circle.centre.x * spot.scale, circle.radius * spot.scale)
     square_grows(spot.y - circle.centre.y * spot.scale, circle.radius * spot.scale)
-  }
-}
-
-pub spec fn Shape.keeps_to(self, bounds: Bounds) -> Bool {
-  every spot: Spot {
-    if @has(spot) { bounds.has(spot) }
   }
 }
 

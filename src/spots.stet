@@ -1,5 +1,5 @@
-// What it means for a spot to be in a shape. The claims are written in these terms, and none of
-// this runs.
+// What it means for a spot to be in a shape, on a segment or in some bounds, and for those to meet
+// or lie near each other. The claims are written in these terms, and none of this runs.
 part of geometry
 
 // The spot (x / scale, y / scale), as exact fractions. Unlike a Point, it may lie between the whole
@@ -32,6 +32,11 @@ pub spec fn Segment.has(self, spot: Spot) -> Bool {
   any blend: Blend { @at(blend).coincides_with(spot) }
 }
 
+// Whether the segments share a spot.
+spec fn meet(first: Segment, second: Segment) -> Bool {
+  any spot: Spot { first.has(spot) and second.has(spot) }
+}
+
 // It's positive if the spot is to the left of the segment's line, and zero if it's on that line.
 pub spec fn Segment.side_of(self, spot: Spot) -> Int {
   (@to.x - @from.x) * (spot.y - @from.y * spot.scale)
@@ -45,6 +50,31 @@ spec fn Spot.gap_to(self, point: Point) -> Int {
 
 pub spec fn Spot.is_nearer_than(self, distance: Int, point: Point) -> Bool {
   @gap_to(point) < distance * distance * @scale * @scale
+}
+
+// Whether no part of the segment is nearer to the point than this.
+pub spec fn Segment.is_at_least(self, distance: Int, point: Point) -> Bool {
+  every spot: Spot {
+    if @has(spot) { not spot.is_nearer_than(distance, point) }
+  }
+}
+
+// Whether any part of one segment is nearer than this to any part of the other.
+pub spec fn Segment.is_within(self, distance: Int, other: Segment) -> Bool {
+  opaque
+
+  any spot: Spot, blend: Blend { @has(spot) and spot.is_within(distance, other.at(blend)) }
+}
+
+spec fn Spot.is_within(self, distance: Int, other: Spot) -> Bool {
+  scale = @scale * other.scale
+  norm(@x * other.scale - other.x * @scale, @y * other.scale - other.y * @scale)
+    < distance * distance * scale * scale
+}
+
+pub spec fn Bounds.has(self, spot: Spot) -> Bool {
+  @low.x * spot.scale <= spot.x <= @high.x * spot.scale
+    and @low.y * spot.scale <= spot.y <= @high.y * spot.scale
 }
 
 // A circle has the spots that are no more than its radius from its centre.
@@ -78,6 +108,20 @@ pub spec fn Shape.has(self, spot: Spot) -> Bool {
   match self {
     :circle(circle) => circle.has(spot)
     :polygon(polygon) => polygon.has(spot)
+  }
+}
+
+// Whether any part of the segment is in the shape.
+pub spec fn Shape.touches(self, segment: Segment) -> Bool {
+  opaque
+
+  any spot: Spot { segment.has(spot) and @has(spot) }
+}
+
+// Whether every part of the shape is in the bounds.
+pub spec fn Shape.keeps_to(self, bounds: Bounds) -> Bool {
+  every spot: Spot {
+    if @has(spot) { bounds.has(spot) }
   }
 }
 

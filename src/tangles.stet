@@ -28,10 +28,6 @@ spec fn edges_clash(corners: [Point], earlier: Int, later: Int) -> Bool {
   meet(first, second)
 }
 
-spec fn meet(first: Segment, second: Segment) -> Bool {
-  any spot: Spot { first.has(spot) and second.has(spot) }
-}
-
 spec fn meet_apart_from(first: Segment, second: Segment, corner: Point) -> Bool {
   any spot: Spot {
     first.has(spot) and second.has(spot) and not spot.coincides_with(corner.spot())
@@ -96,9 +92,6 @@ fn Polygon.first_clash(self) -> Tangle? {
   none
 }
 
-fn Segment.left(self) -> Int { min(@from.x, @to.x) }
-fn Segment.right(self) -> Int { max(@from.x, @to.x) }
-
 fn Polygon.has_clash(self, earlier: Int, later: Int) -> Bool {
   require 0 <= earlier <= later < @corners.size
   proved require @has_no_repeats()
@@ -117,22 +110,4 @@ fn Segment.doubles_back_on(self, last: Segment) -> Bool {
 
   proof neighbours_overlap_at_an_end(last, self)
   @contains(last.from) or last.contains(@to)
-}
-
-fn Segment.meets(self, other: Segment) -> Bool {
-  claim result == meet(self, other)
-
-  proof segments_cross_or_touch(self, other)
-  (@parts_ends_of(other) and other.parts_ends_of(self))
-    or @contains(other.from)
-    or @contains(other.to)
-    or other.contains(@from)
-    or other.contains(@to)
-}
-
-// Whether the other segment has an end strictly on each side of this one's line.
-fn Segment.parts_ends_of(self, other: Segment) -> Bool {
-  claim result == are_opposite(@side_of(other.from.spot()), @side_of(other.to.spot()))
-
-  turn(@from, @to, other.from).sign() * turn(@from, @to, other.to).sign() < 0
 }
