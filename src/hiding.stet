@@ -47,21 +47,36 @@ fn gather(ground: Ground, first: Point, edit is_grouped: List<List<Bool>>) -> Li
   group
 }
 
+// How near a robot's reach is. Of two, the lesser is the nearer, or else the earlier robot's.
+data Nearness { distance: Int, robot: Int }
+
+Nearness is Ordered
+
+// None of the places in the patch with this index is nearer to the robot than `at_best`.
+data Prospect { at_best: Nearness, patch: Int }
+
+Prospect is Ordered
+
 fn HidingPlace.of(group: [Point], robots: [Robot]) -> HidingPlace {
   patches = patches_of(group)
-  var pairings = List<(Int, Int, Int)>()
+  var prospects = List<Prospect>()
   for robot, Robot { reach, .. } in robots {
-    for at, patch in patches { pairings.push((patch.least_distance(reach), robot, at)) }
-  }
-
-  var best = (robots[0].reach.distance_from(group[0]), 0)
-  for (least_distance, robot, at) in pairings.sorted() {
-    if (least_distance, robot) >= best { break }
-    for place in patches[at].points {
-      found = (robots[robot].reach.distance_from(place), robot)
-      if found < best { best = found }
+    for at, patch in patches {
+      at_best = Nearness { distance: patch.least_distance(reach), robot }
+      prospects.push(Prospect { at_best, patch: at })
     }
   }
 
-  HidingPlace { bounds: Bounds.of(group), distance: best.0, robot: best.1 }
+  var nearest = Nearness { distance: robots[0].reach.distance_from(group[0]), robot: 0 }
+  for Prospect { at_best, patch } in prospects.sorted() {
+    // The best prospects come first, so no later one can do better.
+    if at_best >= nearest { break }
+    robot = at_best.robot
+    for place in patches[patch].points {
+      found = Nearness { distance: robots[robot].reach.distance_from(place), robot }
+      if found < nearest { nearest = found }
+    }
+  }
+
+  HidingPlace { bounds: Bounds.of(group), distance: nearest.distance, robot: nearest.robot }
 }
