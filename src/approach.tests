@@ -52,6 +52,7 @@ test "with no walk to a reach, only a clear line makes it near" {
   expect nearest(reach, cage + [segment(1499, 200, 1200, 200)], [], rows) == (at(1500, 150), 150)
 }
 
-test "a reach that's off the floor can be too near" {
+// No user gets this answer, since Report.new refuses such a plan before any search.
+test "the search measures to the reach itself, even if no part of that is on the floor" {
   expect nearest(circle(-500, 1000, 200), [], [], [(500, 9)]) == (at(0, 1000), 300)
 }

@@ -94,6 +94,9 @@ fn Shader.shade_tile(self, left: Int, top: Int) -> Canvas {
 
   (width, height) = (min(tile_side, @grid.columns - left), min(tile_side, @grid.rows - top))
   points = List.filled_by(width * height, at => @grid.point_at(left + at % width, top + at / width))
+
+  // Both of these run in parallel too. A narrow floor has fewer tiles in a band than there are
+  // cores, and those that would stand idle join in here.
   verdicts = safety.judge_all(@plan, @speeds, points)
   Canvas.painted(width, height, (across, down) => {
     (column, row, at) = (left + across, top + down, down * width + across)

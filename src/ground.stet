@@ -4,7 +4,9 @@ import parallel
 import ./geometry { Bounds, Overlap, Point, Run, Segment, Shape }
 import ./plan { Floor, Plan }
 
-// These are in mm.
+// These are in mm. Where a claim below says what a start is, what kind a step is or which floors
+// are refused, it gives 50 and 200_000 in figures. That's on purpose: if it used these constants, a
+// slip in one would change the claim along with the code, and still be proved.
 pub const step_length = 50
 const fence_clearance = 50
 pub const max_floor_side = 200_000

@@ -1,5 +1,5 @@
 // A slow, plain model of the map, for checking a saved picture pixel by pixel. It's written from
-// SPEC.md and NOTES.md, and takes only the colors from the program.
+// the rules that SPEC.md, README.md and NOTES.md give, and takes only the colors from the program.
 //
 // Its cells are simple enough to judge at a glance. Each shape is a disc or an upright box, and
 // each fence is a wall that runs far past the floor, so the walls divide the floor into rooms.

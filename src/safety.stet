@@ -73,7 +73,7 @@ pub spec fn is_verdict(plan: Plan, speeds: Table, point: Point, verdict: Verdict
   }
 }
 
-// It's quickest if the points lie close together.
+// It works on all cores, and is quickest if the points lie close together.
 pub fn judge_all(plan: Plan, speeds: Table, take points: List<Point>) -> List<Verdict> {
   require points.size > 0
   claim result.size == (old points).size

@@ -1,5 +1,6 @@
-// A slow, plain model of --walk, written from its tickets. It tries every step and every place,
-// and takes from the program only what the map has proved about single points.
+// A slow, plain model of --walk, written from the rules that README.md and NOTES.md give. It tries
+// every step and every place, and takes from the program only what the map has proved about single
+// points.
 import ./fixtures { at }
 import ./geometry { Point, Shape, turn }
 import ./plan { AcceptedBox, Plan }
