@@ -1,5 +1,6 @@
 #!/bin/sh
-# Runs the built program, $PROGRAM, on the example, and checks the PPM file and some of its pixels.
+# Runs the built program, $PROGRAM, on the example, and checks the PPM file, some of its pixels and
+# what README.md says of the report.
 set -eu
 
 examples=$(dirname "$0")/../examples
@@ -27,6 +28,18 @@ expect_color 1200 900 be2a2e    # as far off, but seen by neither
 expect_color 6030 7200 16191f   # on the fence
 expect_color 3000 7640 d3d6db   # behind it, between the hatching's lines
 expect_color 3060 7640 7b828d   # and on one of them
+
+# The report is the one that README.md shows.
+"$PROGRAM" cell.json speeds.csv --walk > report
+sed -n '/^    robots\[0\]: ok$/,/^    WARN$/s/^    //p' "$examples/../README.md" | cmp - report
+
+# On standard output it comes after the map, and if it can't be printed the map is still saved.
+"$PROGRAM" cell.json speeds.csv --walk --out /dev/stdout | cat > both
+cat map.ppm report | cmp - both
+code=0
+"$PROGRAM" cell.json speeds.csv --walk --out unreported.ppm > /dev/full 2> err || code=$?
+test "$code" -eq 101
+cmp map.ppm unreported.ppm
 
 # A table that's faster nearer is rejected, and no map is made.
 echo 3000,1599 >> speeds.csv
