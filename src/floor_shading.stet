@@ -56,6 +56,7 @@ pub fn Shader.shade(self) -> Canvas {
 
   // Tiles are made a band at a time, so that the whole map isn't held twice.
   for band in 0..@grid.rows.ceil_div(tile_side) {
+    // The bands above this one are done.
     invariant @is_shaded_before(map, 0, band * tile_side)
 
     top = band * tile_side

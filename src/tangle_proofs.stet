@@ -51,6 +51,8 @@ proof fn overlap_runs_to_an_end(first: Segment, second: Segment, spot: Spot) {
   prove first.side_of(second.to.spot()) == 0 and second.side_of(first.from.spot()) == 0
   one_extent_settles_both(first, second.to)
   one_extent_settles_both(second, first.from)
+
+  // Either may be the shorter.
   if first.spans(second.to) { spanned_point_is_on_segment(first, second.to) }
   if second.spans(first.from) { spanned_point_is_on_segment(second, first.from) }
 }

@@ -169,6 +169,7 @@ fn advance(
 
   var visited = List<Point>()
   for at, place in frontier {
+    // Every step from the earlier places has been followed.
     invariant every done in 0..at { has_no_new_step(counts, ground, gait, frontier[done]) }
 
     for turn, direction in Direction.all {
